@@ -1,0 +1,21 @@
+# Notes
+
+## Open questions
+- **Which operation is a block's, when operations nest?** We take the innermost one that's open when
+  the block is allocated, as that's the reading that can't propose an unsafe arena.
+- **May operations overlap without nesting,** as on several threads? We refuse such a trace. Nothing
+  in it says which operation a block belongs to, and a wrong guess could propose an unsafe arena.
+- **Last in, first out among which blocks?** Among those of one call site, which gets a stack of its
+  own. We don't look for sites that could share one.
+- **Does a site that frees nothing fit a stack?** Yes, as no observed free is out of order. The
+  report says how many of a site's blocks were never freed.
+
+## Rules that must always hold
+1. I'm never told to use a stack where a block was freed while a newer one from its site was live.
+2. I'm never told to use an arena where a block outlives its operation, or has none.
+3. I'm never told to use a pool where the blocks differ in size.
+4. Every rejected pattern points me to a line of my trace that really breaks it, and a pattern that
+   nothing breaks is never rejected.
+5. Every byte total is measured by replaying my trace, in allocators that never give the same memory
+   to two live blocks.
+6. A trace that's malformed or contradicts itself is refused at the faulty line, and gets no advice.

@@ -1,0 +1,79 @@
+// Reads one line of a trace. README.md describes the format.
+must not panic
+
+// Where the traced program had a block. It only serves to match a free with its allocation.
+pub type Address = u64
+
+pub const null: Address = 0
+
+pub type Entry =
+  | blank
+  | begin(operation: [u8])
+  | end(operation: [u8])
+  | alloc(Request)
+  | free(Address)
+  | realloc(from: Address, Request)
+
+pub data Request { address: Address, size: Size, site: [u8] }
+
+pub table Error | message: Str {
+  unknown_event | "expected alloc, free, realloc, begin or end"
+  bad_address   | "expected an address of up to 64 bits, in decimal or with 0x"
+  null_block    | "a block can't be at address 0, so leave failed allocations out"
+  bad_size      | "expected a size in decimal, of at most 2^56 bytes"
+  no_label      | "expected a label at the end of the line"
+  extra_text    | "expected nothing after the address"
+}
+
+const blanks = ascii_set(" \t")
+
+// Returns the first word of `text`, and what follows the blanks after it.
+inline fn cut_word(text: [u8]) -> ([u8], [u8]) {
+  end = text.find_in_or_end(blanks)
+  (text[..end], text[text.skip(end, blanks)..])
+}
+
+fn parse_address(word: [u8]) -> Address {
+  if word.strip_prefix("0x") is some(digits) {
+    return digits.parse_digits_u64(16) else fail Error.bad_address
+  }
+
+  if word == "(nil)" { return null }  // This is how glibc's %p prints a null pointer.
+  word.parse_digits_u64(10) else fail Error.bad_address
+}
+
+fn parse_label(text: [u8]) -> [u8] {
+  if text.is_empty() { fail Error.no_label }
+  text
+}
+
+fn parse_request(text: [u8]) -> Request {
+  (address_word, after_address) = cut_word(text)
+  address = parse_address(address_word)
+  if address == null { fail Error.null_block }
+  (size_word, label) = cut_word(after_address)
+  number = size_word.parse_digits(10) else fail Error.bad_size
+  size = Size.of(number) else fail Error.bad_size
+  Request { address, size, site: parse_label(label) }
+}
+
+pub fn parse(line: [u8]) -> Entry {
+  (keyword, rest) = cut_word(line.trim())
+  if keyword == "alloc" { return :alloc(parse_request(rest)) }
+  if keyword == "free" {
+    (word, extra) = cut_word(rest)
+    address = parse_address(word)
+    if not extra.is_empty() { fail Error.extra_text }
+    return :free(address)
+  }
+
+  if keyword == "realloc" {
+    (word, request) = cut_word(rest)
+    return :realloc(parse_address(word), parse_request(request))
+  }
+
+  if keyword == "begin" { return :begin(parse_label(rest)) }
+  if keyword == "end" { return :end(parse_label(rest)) }
+  if keyword.is_empty() or keyword.starts_with("#") { return :blank }
+  fail Error.unknown_event
+}

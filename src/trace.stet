@@ -1,0 +1,152 @@
+// Builds a trace from its lines, by matching each free with its allocation and each operation's
+// end with its beginning. The rest of the program can then take the trace to be consistent.
+import ./syntax { Address, Request }
+
+// Events are named by their line in the trace, which also serves as the clock.
+pub type Line = Int where it >= 0
+
+// The line of a free or an end that the trace doesn't have. It's later than every real line.
+pub const unseen: Line = Int.max_value()
+
+// With at most this many bytes allocated in all, no address or total in a replay can overflow.
+const max_total_bytes = 1 << 62
+
+pub data Block {
+  size: Size,
+  allocated_at: Line,
+  freed_at: Line = unseen,
+  operation: u32? = none,  // The innermost one that was open at the allocation.
+}
+
+pub type Site { pub readonly label: Text, pub readonly blocks: List<Block> = [] }
+
+pub data Operation { name: u32, began_at: Line, ended_at: Line = unseen }
+
+pub data BlockId { site: u32, index: u32 }
+
+pub type Event = allocate(BlockId) | free(BlockId) | end(operation: u32)
+
+pub type Trace {
+  pub readonly sites: List<Site> = [],
+  pub readonly operations: List<Operation> = [],
+  pub readonly operation_names: List<Text> = [],
+  pub readonly events: List<Event> = [],
+}
+
+pub fn Trace.block(self, id: BlockId) -> Block { @sites[id.site].blocks[id.index] }
+
+pub fn Trace.name_of(self, operation: Operation) -> Str { @operation_names[operation.name] }
+
+pub type Problem =
+  | malformed(syntax.Error)
+  | label_not_utf8
+  | too_many_bytes
+  | address_in_use(allocated_at: Line)
+  | unknown_free
+  | nothing_to_end
+  | not_innermost(name: Text, began_at: Line)
+
+pub data Error { line: Line, problem: Problem }
+
+pub fn Error.message(self) -> Text {
+  reason = match @problem {
+    :malformed(error) => "{error.message}"
+    :label_not_utf8 => "the label isn't UTF-8"
+    :too_many_bytes => "the sizes add up to more than 2^62 bytes"
+    :address_in_use(line) => "the block from line {line} is still live at this address"
+    :unknown_free => "no block is live at this address"
+    :nothing_to_end => "no operation is open"
+    :not_innermost(name, line) => "operations have to nest, and '{name}' from line {line} is open"
+  }
+
+  "line {@line}: {reason}"
+}
+
+pub type Builder {
+  trace: Trace = Trace {},
+  line: Line = 0,
+  total_bytes: Int = 0,
+  live: Map<Address, BlockId> = Map(),
+  open: List<u32> = [],  // The open operations, outermost first.
+  site_numbers: Map<List<u8>, u32> = Map(),
+  name_numbers: Map<List<u8>, u32> = Map(),
+}
+
+pub fn Builder.new() -> Builder { Builder {} }
+
+pub fn Builder.add_line(edit self, text: [u8]) {
+  @line += 1
+  entry = syntax.parse(text) catch e { fail @error(:malformed(e)) }
+  match entry {
+    :blank => {}
+    :begin(name) => @begin(name)
+    :end(name) => @end(name)
+    :alloc(request) => @allocate(request)
+    :free(address) => @free(address)
+    :realloc(from, request) => {
+      @free(from)
+      @allocate(request)
+    }
+  }
+}
+
+pub fn Builder.finish(take self) -> Trace { take @trace }
+
+fn Builder.error(self, take problem: Problem) -> Error { Error { line: @line, problem } }
+
+fn Builder.label_text(self, label: [u8]) -> Text { label.utf8() else fail @error(:label_not_utf8) }
+
+fn Builder.site_number(edit self, label: [u8]) -> u32 {
+  if @site_numbers.get(label) is some(number) { return number }
+  number = u32(@trace.sites.size)
+  @trace.sites.push(Site { label: @label_text(label) })
+  @site_numbers[label] = number
+  number
+}
+
+fn Builder.name_number(edit self, name: [u8]) -> u32 {
+  if @name_numbers.get(name) is some(number) { return number }
+  number = u32(@trace.operation_names.size)
+  @trace.operation_names.push(@label_text(name))
+  @name_numbers[name] = number
+  number
+}
+
+fn Builder.allocate(edit self, request: Request) {
+  if request.size > max_total_bytes - @total_bytes { fail @error(:too_many_bytes) }
+  @total_bytes += request.size
+
+  site = @site_number(request.site)
+  id = BlockId { site, index: u32(@trace.sites[site].blocks.size) }
+  if @live.put(request.address, id) is some(other) {
+    fail @error(:address_in_use(@trace.block(other).allocated_at))
+  }
+
+  block = Block { size: request.size, allocated_at: @line, operation: @open.last() }
+  @trace.sites[site].blocks.push(block)
+  @trace.events.push(:allocate(id))
+}
+
+fn Builder.free(edit self, address: Address) {
+  if address == syntax.null { return }
+  id = @live.swap_remove(address) else fail @error(:unknown_free)
+  @trace.sites[id.site].blocks[id.index].freed_at = @line
+  @trace.events.push(:free(id))
+}
+
+fn Builder.begin(edit self, name: [u8]) {
+  operation = Operation { name: @name_number(name), began_at: @line }
+  @open.push(u32(@trace.operations.size))
+  @trace.operations.push(operation)
+}
+
+fn Builder.end(edit self, name: [u8]) {
+  number = @open.pop() else fail @error(:nothing_to_end)
+  innermost = @trace.operations[number]
+  if @trace.name_of(innermost).bytes != name {
+    fail @error(:not_innermost(@trace.name_of(innermost), innermost.began_at))
+  }
+
+  @trace.operations[number].ended_at = @line
+  @trace.events.push(:end(number))
+}

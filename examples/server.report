@@ -53,4 +53,4 @@ load_config
   stack  fits: saves nothing, takes 4,096 bytes (0 extra)
   pool   fits: saves nothing, takes 4,096 bytes (0 extra), for blocks of 4,096 bytes
   arena  rejected: spoiled by 1 block
-           line 2 allocates a block outside any operation
+           line 2 allocates a block that no operation owns

@@ -11,14 +11,17 @@ import ./trace { Trace }
 
 // Finds the call sites in an allocation trace that could use a stack, a fixed pool or an arena.
 data Options {
-  file: cli.FileOrDash?,      // the trace, or else standard input
+  file: cli.FileOrDash?,  // the trace, or else standard input
+  operation: Text?,  // give blocks only to operations of this name, and ignore those inside them
   spoilers: MaxExamples = 3,  // how many blocks to list for each rejected pattern
 }
 
-Options is cli.Cli { file as "TRACE", spoilers as "-n --spoilers N" }
+Options is cli.Cli {
+  file as "TRACE", operation as "--operation NAME", spoilers as "-n --spoilers N"
+}
 
 fn read_trace(options: Options) -> Trace {
-  var builder = trace.Builder.new()
+  var builder = trace.Builder.new(trace.Settings { owner_name: options.operation })
   io.reader_or_stdin(options.file?.path()).each_line(line => builder.add_line(line))
   builder.finish()
 }
@@ -34,6 +37,10 @@ fn main() -> u8 {
       trace.Error(error) => report_error(1, error.message())
       io.Error(error) => report_error(2, "{error}")
     }
+  }
+
+  if options.operation is some(name) and not traced.operation_names.has(name) {
+    return report_error(2, "the trace has no operation named '{name}'")
   }
 
   text = report.write(traced, study.run(traced, options.spoilers))

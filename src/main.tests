@@ -36,8 +36,23 @@ test "an empty trace has nothing to propose" with scenarios {
 test "--spoilers sets how many are listed" with scenarios {
   with_tool(() => {
     text = report_on("alloc 1 8 a; alloc 2 8 a; alloc 3 8 a", "--spoilers 1")
-    expect text.ends_with("line 1 allocates a block outside any operation\n           and 2 more\n")
+    expect text.ends_with(
+      "line 1 allocates a block that no operation owns\n           and 2 more\n"
+    )
     expect run_command("--spoilers 0 in").exit_code == 2
+  })
+}
+
+test "--operation tries an arena for an outer operation" with scenarios {
+  with_tool(() => {
+    lines =
+      "begin request; begin parse; alloc 1 8 a; alloc 2 9 a; end parse; free 1; free 2; end request"
+    expect report_on(lines).contains("arena  rejected")
+    expect report_on(lines, "--operation request").contains("arena  PROPOSED")
+    expect run_command("--operation reqest in") == CommandResult {
+      exit_code: 2,
+      stderr: "arenas: the trace has no operation named 'reqest'\n",
+    }
   })
 }
 

@@ -29,7 +29,7 @@ fn describe_spoiler(trace: Trace, spoiler: Spoiler) -> Text {
   what = match spoiler.reason {
     :freed_early(newer) => "frees {older} while the one from line {newer.allocated_at} is live"
     :odd_size(usual) => "allocates {bytes(block.size)}, where the usual size is {bytes(usual)}"
-    :no_operation => "allocates a block outside any operation"
+    :no_operation => "allocates a block that no operation owns"
     :outlives(operation) => {
       fate = if block.freed_at == unseen {
         "never freed"

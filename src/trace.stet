@@ -15,7 +15,7 @@ pub data Block {
   size: Size,
   allocated_at: Line,
   freed_at: Line = unseen,
-  operation: u32? = none,  // The innermost one that was open at the allocation.
+  operation: u32? = none,  // The innermost open one, of those that may own blocks.
 }
 
 pub type Site { pub readonly label: Text, pub readonly blocks: List<Block> = [] }
@@ -62,17 +62,23 @@ pub fn Error.message(self) -> Text {
   "line {@line}: {reason}"
 }
 
+pub data Settings {
+  owner_name: Text? = none,  // If it's given, only operations of this name own blocks.
+}
+
 pub type Builder {
+  settings: Settings,
   trace: Trace = Trace {},
   line: Line = 0,
   total_bytes: Int = 0,
   live: Map<Address, BlockId> = Map(),
-  open: List<u32> = [],  // The open operations, outermost first.
+  open: List<u32> = [],    // The open operations, outermost first.
+  owners: List<u32> = [],  // Those of them that may own blocks.
   site_numbers: Map<List<u8>, u32> = Map(),
   name_numbers: Map<List<u8>, u32> = Map(),
 }
 
-pub fn Builder.new() -> Builder { Builder {} }
+pub fn Builder.new(take settings: Settings = Settings {}) -> Builder { Builder { settings } }
 
 pub fn Builder.add_line(edit self, text: [u8]) {
   @line += 1
@@ -122,7 +128,7 @@ fn Builder.allocate(edit self, request: Request) {
     fail @error(:address_in_use(@trace.block(other).allocated_at))
   }
 
-  block = Block { size: request.size, allocated_at: @line, operation: @open.last() }
+  block = Block { size: request.size, allocated_at: @line, operation: @owners.last() }
   @trace.sites[site].blocks.push(block)
   @trace.events.push(:allocate(id))
 }
@@ -134,10 +140,16 @@ fn Builder.free(edit self, address: Address) {
   @trace.events.push(:free(id))
 }
 
+fn Builder.may_own_blocks(self, name: [u8]) -> Bool {
+  if @settings.owner_name is some(owner) { owner.bytes == name } else { true }
+}
+
 fn Builder.begin(edit self, name: [u8]) {
   operation = Operation { name: @name_number(name), began_at: @line }
-  @open.push(u32(@trace.operations.size))
+  number = u32(@trace.operations.size)
   @trace.operations.push(operation)
+  @open.push(number)
+  if @may_own_blocks(name) { @owners.push(number) }
 }
 
 fn Builder.end(edit self, name: [u8]) {
@@ -147,6 +159,7 @@ fn Builder.end(edit self, name: [u8]) {
     fail @error(:not_innermost(@trace.name_of(innermost), innermost.began_at))
   }
 
+  if @owners.last() == number { _ = @owners.pop() }
   @trace.operations[number].ended_at = @line
   @trace.events.push(:end(number))
 }

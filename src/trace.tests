@@ -15,6 +15,13 @@ test "a block belongs to the innermost open operation" {
     == [Operation { name: 0, began_at: 1 }, Operation { name: 1, began_at: 3, ended_at: 5 }]
 }
 
+test "with an owner's name, other operations own no blocks" {
+  lines =
+    "begin y; alloc 1 8 a; begin x; begin y; alloc 2 8 a; end y; alloc 3 8 a; end x; alloc 4 8 a"
+  trace = trace_of(lines, Settings { owner_name: "x" })
+  expect trace.sites[0].blocks.map(block => block.operation) == [none, 1, 1, none]
+}
+
 test "a realloc is a free and then an allocation" {
   trace = trace_of("realloc 0 1 8 a; realloc 1 1 16 a")
   first = BlockId { site: 0, index: 0 }

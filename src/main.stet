@@ -13,6 +13,7 @@ import ./trace { Trace }
 data Options {
   file: cli.FileOrDash?,  // the trace, or else standard input
   operation: Text?,  // give blocks only to operations of this name, and ignore those inside them
+  mid_run: Bool,  // tracing began late, so skip frees of blocks that aren't in the trace
   spoilers: MaxExamples = 3,  // how many blocks to list for each rejected pattern
 }
 
@@ -21,7 +22,8 @@ Options is cli.Cli {
 }
 
 fn read_trace(options: Options) -> Trace {
-  var builder = trace.Builder.new(trace.Settings { owner_name: options.operation })
+  settings = trace.Settings { owner_name: options.operation, skips_unknown_frees: options.mid_run }
+  var builder = trace.Builder.new(settings)
   io.reader_or_stdin(options.file?.path()).each_line(line => builder.add_line(line))
   builder.finish()
 }

@@ -56,6 +56,15 @@ test "--operation tries an arena for an outer operation" with scenarios {
   })
 }
 
+test "--mid-run skips the frees of unknown blocks, and says so" with scenarios {
+  with_tool(() => {
+    expect run_command("", input: "free 7")
+      == refusal("line 1: no block is live at this address (if tracing began late, pass --mid-run)")
+    expect report_on("free 7; realloc 8 9 8 a", "--mid-run")
+      .starts_with("1 block from 1 site, and 0 operations\nSkipped 2 frees of blocks that aren't")
+  })
+}
+
 test "a trace that stops inside an operation" with scenarios {
   with_tool(() => {
     expect report_on("begin x; alloc 1 8 a")

@@ -137,6 +137,10 @@ pub fn write(trace: Trace, study: Study) -> Text {
   blocks = trace.sites.sum(site => site.blocks.size)
   var out = "{blocks.with_noun("block")} from {trace.sites.size.with_noun("site")}"
   out.add(", and {trace.operations.size.with_noun("operation")}\n")
+  if trace.skipped_frees > 0 {
+    out.add("Skipped {trace.skipped_frees.with_noun("free")} of blocks that aren't in the trace\n")
+  }
+
   out.add("\n{totals_table(study.before, study.after.total)}")
   out.add("\n{plan_table(trace, study)}")
   for finding in study.findings.sorted_by(finding => -finding.on_heap.heap_calls) {

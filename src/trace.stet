@@ -31,6 +31,7 @@ pub type Trace {
   pub readonly operations: List<Operation> = [],
   pub readonly operation_names: List<Text> = [],
   pub readonly events: List<Event> = [],
+  pub readonly skipped_frees: Int = 0,
 }
 
 pub fn Trace.block(self, id: BlockId) -> Block { @sites[id.site].blocks[id.index] }
@@ -54,7 +55,7 @@ pub fn Error.message(self) -> Text {
     :label_not_utf8 => "the label isn't UTF-8"
     :too_many_bytes => "the sizes add up to more than 2^62 bytes"
     :address_in_use(line) => "the block from line {line} is still live at this address"
-    :unknown_free => "no block is live at this address"
+    :unknown_free => "no block is live at this address (if tracing began late, pass --mid-run)"
     :nothing_to_end => "no operation is open"
     :not_innermost(name, line) => "operations have to nest, and '{name}' from line {line} is open"
   }
@@ -64,6 +65,7 @@ pub fn Error.message(self) -> Text {
 
 pub data Settings {
   owner_name: Text? = none,  // If it's given, only operations of this name own blocks.
+  skips_unknown_frees: Bool = false,
 }
 
 pub type Builder {
@@ -135,7 +137,12 @@ fn Builder.allocate(edit self, request: Request) {
 
 fn Builder.free(edit self, address: Address) {
   if address == syntax.null { return }
-  id = @live.swap_remove(address) else fail @error(:unknown_free)
+  id = @live.swap_remove(address) else {
+    if not @settings.skips_unknown_frees { fail @error(:unknown_free) }
+    @trace.skipped_frees += 1
+    return
+  }
+
   @trace.sites[id.site].blocks[id.index].freed_at = @line
   @trace.events.push(:free(id))
 }

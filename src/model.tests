@@ -1,0 +1,173 @@
+// Compares whole studies with a slow model. The model is written from the spec's words, and looks
+// at one moment of the trace at a time. It calls none of the program's code.
+import random
+import ./helpers { trace_of }
+import ./patterns { Pattern }
+import ./replay { Cost }
+import ./study
+
+type SiteName = a | b
+type Bytes = Int where it is 0 | 16 | 17
+type Pick = Int where 0 <= it <= 2  // Which live block to free, counting back from the newest.
+type Step = alloc(SiteName, Bytes) | free(Pick) | realloc(Pick, SiteName, Bytes) | begin | end
+
+// `operation` is the line where the block's operation began.
+data Allocation { site: SiteName, size: Int, born: Int, died: Int? = none, operation: Int? }
+
+// A block's address is the line that allocated it.
+type Model {
+  lines: List<Text> = [],
+  blocks: List<Allocation> = [],
+  open: List<Int> = [],
+  ends: Map<Int, Int> = Map(),
+}
+
+fn Model.now(self) -> Int { @lines.size + 1 }
+
+fn Model.allocate(edit self, site: SiteName, size: Int) -> Text {
+  @blocks.push(Allocation { site, size, born: @now(), operation: @open.last() })
+  "{@now()} {size} {site.name}"
+}
+
+fn Model.free(edit self, pick: Pick) -> Int {
+  live = @blocks.filter(block => block.died is none).reversed()
+  if live.is_empty() { return 0 }
+  address = live[pick % live.size].born
+  now = @now()
+  for edit block in @blocks {
+    if block.born == address { block.died = now }
+  }
+
+  address
+}
+
+fn Model.take_step(edit self, step: Step) {
+  line = match step {
+    :alloc(site, size) => "alloc {@allocate(site, size)}"
+    :free(pick) => "free {@free(pick)}"
+    :realloc(pick, site, size) => "realloc {@free(pick)} {@allocate(site, size)}"
+    :begin => {
+      @open.push(@now())
+      "begin x"
+    }
+    :end => {
+      began = @open.pop() else return
+      @ends[began] = @now()
+      "end x"
+    }
+  }
+
+  @lines.push(line)
+}
+
+fn is_live_after(block: Allocation, line: Int) -> Bool {
+  block.born <= line and not (block.died is some(died) and died <= line)
+}
+
+// The line at which a block breaks a pattern, if it does.
+fn Model.offense(self, pattern: Pattern, block: Allocation) -> Int? {
+  peers = @blocks.filter(peer => peer.site == block.site)
+  match pattern {
+    :stack => {
+      died = try block.died
+      newest = try peers.last_where(peer => is_live_after(peer, died - 1))
+      if newest == block { none } else { died }
+    }
+    :pool => {
+      usual = try peers.min_by(one => (-peers.count(other => other.size == one.size), one.born))
+      if block.size == usual.size { none } else { block.born }
+    }
+    :arena => {
+      began = block.operation else return block.born
+      end = @ends.get(began) else return if block.died is none { block.born } else { none }
+      if is_live_after(block, end) { end } else { none }
+    }
+  }
+}
+
+// The most bytes that these blocks ever hold at once. With no pattern, they're on the heap.
+fn Model.peak(self, blocks: [Allocation], pattern: Pattern?) -> Int {
+  var peak = 0
+  for line in 1..@now() {
+    var held = 0
+    for block in blocks {
+      freed = if pattern == :arena { @ends.get(block.operation else 0) } else { block.died }
+      room = if pattern is none { block.size } else if block.size <= 16 { 16 } else { 32 }
+      if is_live_after(Allocation { ..block, died: freed }, line) { held += room }
+    }
+
+    peak = max(peak, held)
+  }
+
+  peak
+}
+
+fn Model.cost(self, blocks: [Allocation], pattern: Pattern?) -> Cost {
+  calls = blocks.size + blocks.count(block => block.died is not none)
+  Cost { heap_calls: if pattern is none { calls } else { 2 }, peak_bytes: @peak(blocks, pattern) }
+}
+
+// Returns the patterns that were proposed.
+fn compare(steps: [Step]) -> List<Pattern> {
+  var model = Model {}
+  for step in steps { model.take_step(step) }
+  trace = trace_of(model.lines.join(";"))
+  actual = study.run(trace, Int.max_value())
+  expect actual.before == model.cost(model.blocks, none)
+  expect actual.findings.size == Set.of(model.blocks.map(block => block.site)).size
+
+  var parts = List<Cost>(), on_heap = List<Allocation>(), in_arena = List<Allocation>()
+  for finding in actual.findings {
+    blocks = model.blocks.filter(block => block.site.name == trace.sites[finding.site].label)
+    expect finding.on_heap == model.cost(blocks, none)
+    var proposal: Pattern? = none
+    for pattern in Pattern.all {
+      trial = finding.trial(pattern)
+      offenses = blocks.filter_map(block => model.offense(pattern, block))
+      expect trial.verdict.examples.map(spoiler => spoiler.line()) == offenses
+      expect trial.verdict.spoiler_count == offenses.size
+      expect trial.cost == if offenses.is_empty() { model.cost(blocks, pattern) } else { none }
+      if proposal is none and offenses.is_empty() and finding.on_heap.heap_calls > 2 {
+        proposal = pattern
+      }
+    }
+
+    expect finding.proposal == proposal
+    match proposal {
+      none => on_heap.extend(blocks)
+      some(:arena) => in_arena.extend(blocks)
+      some(pattern) => parts.push(model.cost(blocks, pattern))
+    }
+  }
+
+  parts.push(model.cost(on_heap, none))
+  if not in_arena.is_empty() { parts.push(model.cost(in_arena, :arena)) }
+  expect actual.after.total.heap_calls == parts.sum(part => part.heap_calls)
+  expect actual.after.total.peak_bytes == parts.sum(part => part.peak_bytes)
+  actual.findings.filter_map(finding => finding.proposal)
+}
+
+test "a study agrees with the model" (steps: List<Step>) { _ = compare(steps) }
+
+// Operations that free all that they allocate, which generated steps seldom make.
+fn tidy_operation(edit rng: random.Rng, depth: Int) -> List<Step> {
+  var steps: List<Step> = [:begin]
+  count = rng.between(1, 3)
+  for _ in 0..count {
+    steps.push(:alloc(SiteName.all[rng.below(2)], [0, 16, 16, 17][rng.below(4)]))
+    if depth > 0 and rng.chance(0.4) { steps.append(tidy_operation(edit rng, depth - 1)) }
+  }
+
+  for left in reverse 1..=count { steps.push(:free(rng.below(left))) }
+  steps.push(:end)
+  steps
+}
+
+test "a study of nested, tidy operations agrees with the model" {
+  var rng = random.new(1), proposed = Set<Pattern>()
+  for _ in 0..300 {
+    proposed.extend(compare(tidy_operation(edit rng, 2) + tidy_operation(edit rng, 1)))
+  }
+
+  expect proposed.size == 3
+}

@@ -19,6 +19,15 @@ pub data Block {
 }
 
 pub type Site { pub readonly label: Text, pub readonly blocks: List<Block> = [] }
+  claim every later in 0..@blocks.size {
+    every earlier in 0..later { @blocks[earlier].allocated_at < @blocks[later].allocated_at }
+  }
+
+fn Site.add(edit self, block: Block) {
+  require if @blocks.last() is some(newest) { newest.allocated_at < block.allocated_at }
+
+  @blocks.push(block)
+}
 
 pub data Operation { name: u32, began_at: Line, ended_at: Line = unseen }
 
@@ -131,7 +140,7 @@ fn Builder.allocate(edit self, request: Request) {
   }
 
   block = Block { size: request.size, allocated_at: @line, operation: @owners.last() }
-  @trace.sites[site].blocks.push(block)
+  @trace.sites[site].add(block)
   @trace.events.push(:allocate(id))
 }
 

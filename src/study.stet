@@ -2,10 +2,11 @@
 import parallel
 import ./patterns { MaxExamples, Pattern, Verdict }
 import ./replay { Assignment, Cost, Outcome }
+import ./rules { suits }
 import ./trace { Trace }
 
 // What became of one pattern at one site. `cost` is none if the pattern was rejected.
-pub data Trial { verdict: Verdict, cost: Cost? = none }
+pub data Trial { verdict: Verdict, cost: Cost? }
 
 pub data Finding {
   site: Int,
@@ -23,17 +24,38 @@ pub data Study {
   after: Outcome,
 }
 
+spec fn Trial.is_right(self, pattern: Pattern, site: Int, trace: Trace) -> Bool {
+  0 <= site < trace.sites.size
+    and @verdict.is_right(pattern, trace.sites[site], trace.operations)
+    and (@cost is none) == (@verdict.examples.size > 0)
+}
+
+spec fn is_safe(pattern: Pattern, site: Int, trace: Trace) -> Bool {
+  0 <= site < trace.sites.size and suits(pattern, trace.sites[site].blocks, trace.operations)
+}
+
+spec fn Finding.is_right(self, trace: Trace) -> Bool {
+  @trials.size == 3
+    and (every pattern: Pattern { @trials[Int(pattern)].is_right(pattern, @site, trace) })
+    and if @proposal is some(pattern) { is_safe(pattern, @site, trace) }
+}
+
 // Gives each site that fits the pattern an allocator of its own, and replays them all in one pass.
 fn try_pattern(trace: Trace, pattern: Pattern, max_examples: MaxExamples) -> List<Trial> {
-  var trials = List<Trial>(), assignments = List<Assignment>()
-  for number, site in trace.sites {
-    verdict = patterns.judge(pattern, site, trace.operations, max_examples)
-    if verdict.fits() { assignments.push(Assignment { pattern, sites: [number] }) }
-    trials.push(Trial { verdict })
+  claim result.size == trace.sites.size
+  claim every site, trial in result { trial.is_right(pattern, site, trace) }
+
+  verdicts = trace.sites.map(site => patterns.judge(pattern, site, trace.operations, max_examples))
+  var assignments = List<Assignment>()
+  for site, verdict in verdicts {
+    if verdict.fits() { assignments.push(Assignment { pattern, sites: [site] }) }
   }
 
-  for index, cost in replay.run(trace, assignments).buffers {
-    trials[assignments[index].sites[0]].cost = cost
+  costs = replay.run(trace, assignments).buffers
+  var trials = List<Trial>(), next = 0
+  for verdict in verdicts {
+    trials.push(Trial { verdict, cost: if verdict.fits() { costs[next] } else { none } })
+    if verdict.fits() { next += 1 }
   }
 
   trials
@@ -42,6 +64,8 @@ fn try_pattern(trace: Trace, pattern: Pattern, max_examples: MaxExamples) -> Lis
 // Takes the first pattern that fits and saves work. They all save the same number of calls, and a
 // later one never needs less memory.
 fn choose(trials: [Trial], on_heap: Cost) -> Pattern? {
+  claim if result is some(pattern) { trials[Int(pattern)].verdict.fits() }
+
   for pattern in Pattern.all {
     trial = trials[Int(pattern)]
     if trial.verdict.fits() and trial.cost is some(cost) and cost.heap_calls < on_heap.heap_calls {
@@ -55,6 +79,14 @@ fn choose(trials: [Trial], on_heap: Cost) -> Pattern? {
 // Each stack and pool serves one site. The other proposals share an arena, as they would in a real
 // program.
 fn plan_for(findings: [Finding]) -> List<Assignment> {
+  claim every assignment in result {
+    every site in assignment.sites {
+      any finding in findings {
+        finding.site == site and finding.proposal == assignment.pattern
+      }
+    }
+  }
+
   var plan = List<Assignment>(), arena_sites = List<Int>()
   for finding in findings {
     pattern = finding.proposal else continue
@@ -72,10 +104,17 @@ fn plan_for(findings: [Finding]) -> List<Assignment> {
 }
 
 pub fn run(trace: Trace, max_examples: MaxExamples) -> Study {
+  claim result.findings.size == trace.sites.size
+  claim every site, finding in result.findings { finding.site == site and finding.is_right(trace) }
+  claim every assignment in result.plan {
+    every site in assignment.sites { is_safe(assignment.pattern, site, trace) }
+  }
+
   baseline = replay.run(trace, [])
   by_pattern = parallel.map(Pattern.all, pattern => try_pattern(trace, pattern, max_examples))
   var findings = List<Finding>()
-  for site, on_heap in baseline.on_heap {
+  for site in 0..trace.sites.size {
+    on_heap = baseline.on_heap[site]
     trials = by_pattern.map(of_pattern => of_pattern[site])
     proposal = choose(trials, on_heap)
     findings.push(Finding { site, on_heap, trials, proposal })

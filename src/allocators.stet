@@ -8,13 +8,22 @@ const alignment = 16
 pub type Offset = Int where it >= 0
 
 // The room that a block takes. Even an empty one needs an address of its own.
-pub fn footprint(size: Size) -> Int { max(size, 1).round_up(alignment) }
+pub fn footprint(size: Size) -> Int {
+  claim result >= size and result >= 16 and result % 16 == 0
+  claim size == 0 or result < size + 16
+
+  max(size, 1).round_up(alignment)
+}
 
 pub type Stack { top: Offset = 0, pub readonly reserved: Offset = 0 }
+  claim @top <= @reserved
 
 pub fn Stack.new() -> Stack { Stack {} }
 
 pub fn Stack.allocate(edit self, size: Size) -> Offset {
+  // The block lies above all that's in use, and inside the buffer.
+  claim result >= old @top and result + size <= @top and @top > result
+
   address = @top
   @top += footprint(size)
   @reserved = max(@reserved, @top)
@@ -23,6 +32,12 @@ pub fn Stack.allocate(edit self, size: Size) -> Offset {
 
 pub fn Stack.free(edit self, address: Offset, size: Size) {
   require address + footprint(size) == @top
+
+  @rewind(address)
+}
+
+fn Stack.rewind(edit self, address: Offset) {
+  require address <= @top
 
   @top = address
 }
@@ -75,7 +90,7 @@ pub fn Arena.release(edit self, operation: u32) {
   require @is_serving(operation)
 
   scope = @scopes.pop() else panic("an arena that serves an operation has its scope")
-  @stack.top = scope.start
+  @stack.rewind(scope.start)
 }
 
 pub fn Arena.holds(self, address: Offset) -> Bool { address < @stack.top }

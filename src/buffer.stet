@@ -8,10 +8,11 @@ pub const word_bytes = 8
 
 const max_dense_words_per_write = 16
 
-pub type Buffer {
-  dense: List<u64> = [],
-  sparse: Map<Int, u64> = Map(),  // These all lie past the end of `dense`.
-  writes: Int = 0,
+pub type Buffer { dense: List<u64> = [], sparse: Map<Int, u64> = Map(), writes: Int = 0 }
+  claim every index, _ in @sparse { index >= @dense.size }
+
+spec fn Buffer.word_at(self, index: Int) -> u64 {
+  if 0 <= index < @dense.size { @dense[index] } else { @sparse.get(index) else 0 }
 }
 
 pub fn Buffer.new() -> Buffer { Buffer {} }
@@ -19,6 +20,7 @@ pub fn Buffer.new() -> Buffer { Buffer {} }
 // Reads the word at an aligned address. One that was never written is 0.
 pub fn Buffer.load(self, address: Int) -> u64 {
   require address >= 0
+  claim result == @word_at(address / word_bytes)
 
   index = address / word_bytes
   if index < @dense.size { @dense[index] } else { @sparse.get(index) else 0 }
@@ -26,6 +28,9 @@ pub fn Buffer.load(self, address: Int) -> u64 {
 
 pub fn Buffer.store(edit self, address: Int, word: u64) {
   require address >= 0
+  claim every at: Int {
+    @word_at(at) == if at == address / word_bytes { word } else { (old self).word_at(at) }
+  }
 
   index = address / word_bytes
   @writes += 1
@@ -35,6 +40,8 @@ pub fn Buffer.store(edit self, address: Int, word: u64) {
 
 // The array at least doubles, so that the sparse words are seldom gone through.
 fn Buffer.grow_past(edit self, last_index: Int) {
+  claim every at: Int { @word_at(at) == (old self).word_at(at) }
+
   @dense.grow_to(max(last_index + 1, 2 * @dense.size), 0)
   for index, word in @sparse {
     if index < @dense.size { @dense[index] = word }

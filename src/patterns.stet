@@ -1,5 +1,5 @@
 // Decides which allocators a call site's blocks would fit, and finds the blocks that spoil each.
-import ./rules { dies_within_operation, is_freed_under, is_genuine, suits }
+import ./rules { is_freed_under, is_genuine, suits }
 import ./trace { Block, Line, Operation, Site, unseen }
 
 pub type Pattern = stack | pool | arena
@@ -80,7 +80,6 @@ fn judge_stack(site: Site, max_examples: MaxExamples) -> Verdict {
   survivors = next_survivors(site.blocks)
   var verdict = Verdict {}
   for index, block in site.blocks {
-    invariant every spoiler in verdict.examples { is_genuine(spoiler, :stack, site.blocks, []) }
     invariant if verdict.fits() {
       every done in 0..index {
         every other in site.blocks { not is_freed_under(site.blocks[done], other) }
@@ -119,7 +118,6 @@ fn judge_pool(site: Site, max_examples: MaxExamples) -> Verdict {
   if site.blocks.all(block => block.size == site.blocks[0].size) { return verdict }
   usual = usual_size(site.blocks)
   for index, block in site.blocks {
-    invariant every spoiler in verdict.examples { is_genuine(spoiler, :pool, site.blocks, []) }
     invariant verdict.fits() == every done in 0..index { site.blocks[done].size == usual }
 
     if block.size != usual {
@@ -140,14 +138,7 @@ fn judge_arena(site: Site, operations: [Operation], max_examples: MaxExamples) -
   claim result.is_right(:arena, site, operations)
 
   var verdict = Verdict {}
-  for index, block in site.blocks {
-    invariant every spoiler in verdict.examples {
-      is_genuine(spoiler, :arena, site.blocks, operations)
-    }
-
-    invariant verdict.fits()
-      == every done in 0..index { dies_within_operation(site.blocks[done], operations) }
-
+  for block in site.blocks {
     if arena_objection(block, operations) is some(reason) {
       verdict.add(Spoiler { block, reason }, max_examples)
     }

@@ -2,7 +2,8 @@
 
 ## Open questions
 - **Which operation is a block's, when operations nest?** We take the innermost one that's open when
-  the block is allocated, as that's the reading that can't propose an unsafe arena.
+  the block is allocated, as that's the strictest reading. `--operation` lets the user choose an
+  outer one.
 - **May operations overlap without nesting,** as on several threads? We refuse such a trace. Nothing
   in it says which operation a block belongs to, and a wrong guess could propose an unsafe arena.
 - **Last in, first out among which blocks?** Among those of one call site, which gets a stack of its
@@ -19,3 +20,17 @@
 5. Every byte total is measured by replaying my trace, in allocators that never give the same memory
    to two live blocks.
 6. A trace that's malformed or contradicts itself is refused at the faulty line, and gets no advice.
+
+## Other rules
+- Freeing address 0 or `(nil)` does nothing, and a realloc from it is an allocation. Allocating at it
+  is an error.
+- A realloc frees the old block first, so only a stack's top block can be reallocated. The new block
+  belongs to the realloc's site and operation.
+- A trace may stop inside an operation. A block of that operation that's still live spoils an arena,
+  as nothing shows that it dies in time.
+- A pool's spoilers are the blocks that differ from the commonest size, which in a tie is the first.
+- Spoilers are listed oldest block first, and sites are listed with the most heap calls first.
+- A pattern is proposed however much extra memory it takes. The report shows the amount.
+- A size may be up to 2^56 bytes, and a trace's sizes may add up to 2^62, so that no total overflows.
+- Labels have to be UTF-8, and the report replaces their control characters.
+- `--operation` with a name that the trace doesn't have is an error.

@@ -4,10 +4,10 @@
 import cli
 import io
 import system
-import ./patterns { MaxExamples }
+import ./plain/summary
+import ./plain/trace
 import ./report
-import ./study
-import ./trace { Trace }
+import ./results { MaxExamples, Results, Settings }
 
 // Finds the call sites in an allocation trace that could use a stack, a fixed pool or an arena.
 data Options {
@@ -21,11 +21,16 @@ Options is cli.Cli {
   file as "TRACE", operation as "--operation NAME", spoilers as "-n --spoilers N"
 }
 
-fn read_trace(options: Options) -> Trace {
-  settings = trace.Settings { owner_name: options.operation, skips_unknown_frees: options.mid_run }
+fn study_trace(options: Options) -> Results {
+  settings = Settings {
+    owner_name: options.operation,
+    skips_unknown_frees: options.mid_run,
+    max_examples: options.spoilers,
+  }
+
   var builder = trace.Builder.new(settings)
   io.reader_or_stdin(options.file?.path()).each_line(line => builder.add_line(line))
-  builder.finish()
+  summary.of_trace(builder.finish(), settings.max_examples)
 }
 
 fn report_error(exit_code: u8, message: Str) -> u8 {
@@ -34,18 +39,18 @@ fn report_error(exit_code: u8, message: Str) -> u8 {
 
 fn main() -> u8 {
   options = cli.read<Options>("arenas") catch e { return cli.report(e) }
-  traced = read_trace(options) catch e {
+  found = study_trace(options) catch e {
     return match e {
-      trace.Error(error) => report_error(1, error.message())
+      results.Error(error) => report_error(1, error.message())
       io.Error(error) => report_error(2, "{error}")
     }
   }
 
-  if options.operation is some(name) and not traced.operation_names.has(name) {
+  if options.operation is some(name) and not found.operation_names.has(name) {
     return report_error(2, "the trace has no operation named '{name}'")
   }
 
-  text = report.write(traced, study.run(traced, options.spoilers))
+  text = report.write(found)
   io.with_stdout(add => add(text)) catch e {
     return report_error(3, "the output is incomplete: {e}")
   }

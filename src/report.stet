@@ -1,10 +1,7 @@
 // Puts a study into words.
 import printf
 import unicode
-import ./patterns { Pattern, Spoiler, Verdict }
-import ./replay { Cost }
-import ./study { Finding, Study }
-import ./trace { Operation, Site, Trace, unseen }
+import ./results { Cost, Example, Finding, Operation, Pattern, Results, unseen }
 
 // How many of the operations that release a site's arena are named.
 const max_named_operations = 3
@@ -15,63 +12,51 @@ fn signed(number: Int) -> Text {
   (if number > 0 { "+" } else { "" }) + number.with_commas()
 }
 
-fn label(site: Site) -> Text { printf.replace_control_chars(site.label) }
+fn label(finding: Finding) -> Text { printf.replace_control_chars(finding.label) }
 
 fn quoted(name: Str) -> Text { "'{printf.replace_control_chars(name)}'" }
 
-fn describe_operation(trace: Trace, operation: Operation) -> Text {
-  "{quoted(trace.name_of(operation))} from line {operation.began_at}"
+fn describe_operation(names: [Text], operation: Operation) -> Text {
+  "{quoted(names[operation.name])} from line {operation.began_at}"
 }
 
-fn describe_spoiler(trace: Trace, spoiler: Spoiler) -> Text {
-  block = spoiler.block
-  older = "the block from line {block.allocated_at}"
-  what = match spoiler.reason {
-    :freed_early(newer) => "frees {older} while the one from line {newer.allocated_at} is live"
-    :odd_size(usual) => "allocates {bytes(block.size)}, where the usual size is {bytes(usual)}"
+fn describe_example(names: [Text], example: Example) -> Text {
+  older = "the block from line {example.allocated_at}"
+  what = match example.offense {
+    :freed_early(_, newer_at) => "frees {older} while the one from line {newer_at} is live"
+    :odd_size(size, usual) => "allocates {bytes(size)}, where the usual size is {bytes(usual)}"
     :no_operation => "allocates a block that no operation owns"
-    :outlives(operation) => {
-      fate = if block.freed_at == unseen {
-        "never freed"
-      } else {
-        "live until line {block.freed_at}"
-      }
-
-      "ends {describe_operation(trace, operation)}, but {older} is {fate}"
+    :outlives(operation, freed_at) => {
+      fate = if freed_at == unseen { "never freed" } else { "live until line {freed_at}" }
+      "ends {describe_operation(names, operation)}, but {older} is {fate}"
     }
     :unfinished(operation) => {
-      "allocates a block that's never freed, and {describe_operation(trace, operation)} never ends"
+      "allocates a block that's never freed, and {describe_operation(names, operation)} never ends"
     }
   }
 
-  "line {spoiler.line()} {what}"
+  "line {example.line()} {what}"
 }
 
-fn add_rejection(edit out: Text, trace: Trace, verdict: Verdict) {
-  out.add("rejected: spoiled by {verdict.spoiler_count.with_noun("block")}\n")
-  for spoiler in verdict.examples { out.add("           {describe_spoiler(trace, spoiler)}\n") }
-  hidden = verdict.spoiler_count - verdict.examples.size
+fn add_rejection(edit out: Text, names: [Text], spoiler_count: Int, examples: [Example]) {
+  out.add("rejected: spoiled by {spoiler_count.with_noun("block")}\n")
+  for example in examples { out.add("           {describe_example(names, example)}\n") }
+  hidden = spoiler_count - examples.size
   if hidden > 0 { out.add("           and {hidden.with_commas()} more\n") }
 }
 
-fn releasing_operations(trace: Trace, site: Site) -> Text {
-  var names = Set<u32>()
-  for block in site.blocks {
-    if block.operation is some(number) { names.add(trace.operations[number].name) }
-  }
-
-  named =
-    names.keys().first_items(max_named_operations).map(name => quoted(trace.operation_names[name]))
-  others = names.size - named.size
+fn releasing_operations(names: [Text], finding: Finding) -> Text {
+  named = finding.released_by.first_items(max_named_operations).map(name => quoted(names[name]))
+  others = finding.released_by.size - named.size
   named.join(", ") + if others > 0 { " and {others.with_noun("other")}" } else { "" }
 }
 
 // What a programmer needs to know to set up the allocator, beside its size.
-fn setup(trace: Trace, site: Site, pattern: Pattern) -> Text {
+fn setup(names: [Text], finding: Finding, pattern: Pattern) -> Text {
   match pattern {
     :stack => ""
-    :pool => ", for blocks of {bytes(site.blocks[0].size)}"
-    :arena => ", released at the end of {releasing_operations(trace, site)}"
+    :pool => ", for blocks of {bytes(finding.first_size)}"
+    :arena => ", released at the end of {releasing_operations(names, finding)}"
   }
 }
 
@@ -82,22 +67,24 @@ fn describe_gain(before: Cost, after: Cost) -> Text {
   "{work}, takes {bytes(after.peak_bytes)} ({extra.with_commas()} extra)"
 }
 
-fn add_finding(edit out: Text, trace: Trace, finding: Finding) {
-  site = trace.sites[finding.site]
-  out.add("\n{label(site)}\n  {site.blocks.size.with_noun("block")}")
-  never_freed = site.blocks.count(block => block.freed_at == unseen)
-  if never_freed > 0 { out.add(" ({never_freed.with_commas()} never freed)") }
+fn add_finding(edit out: Text, names: [Text], finding: Finding) {
+  out.add("\n{label(finding)}\n  {finding.blocks.with_noun("block")}")
+  if finding.never_freed > 0 {
+    out.add(" ({finding.never_freed.with_commas()} never freed)")
+  }
+
   out.add(", {finding.on_heap.heap_calls.with_noun("heap call")}")
   out.add(", peak of {bytes(finding.on_heap.peak_bytes)}\n")
 
   for pattern in Pattern.all {
-    trial = finding.trial(pattern)
     out.add("  {pattern.name.pad_end(5)}  ")
-    if trial.cost is some(cost) {
-      status = if finding.proposal == pattern { "PROPOSED" } else { "fits" }
-      out.add("{status}: {describe_gain(finding.on_heap, cost)}{setup(trace, site, pattern)}\n")
-    } else {
-      add_rejection(edit out, trace, trial.verdict)
+    match finding.trials[Int(pattern)] {
+      :fits(cost) => {
+        status = if finding.proposal == pattern { "PROPOSED" } else { "fits" }
+        gain = describe_gain(finding.on_heap, cost)
+        out.add("{status}: {gain}{setup(names, finding, pattern)}\n")
+      }
+      :rejected(spoiler_count, examples) => add_rejection(edit out, names, spoiler_count, examples)
     }
   }
 }
@@ -117,34 +104,33 @@ fn totals_table(before: Cost, after: Cost) -> Text {
   unicode.format_table(rows, [:left, :right, :right])
 }
 
-fn plan_table(trace: Trace, study: Study) -> Text {
+fn plan_table(study: Results) -> Text {
   if study.plan.is_empty() {
     return "No site would gain from a stack, a pool or an arena.\n"
   }
 
   var rows: List<List<Text>> = [["proposed", "bytes", "for"]]
-  for index, assignment in study.plan {
-    labels = assignment.sites.map(site => label(trace.sites[site]))
-    size = study.after.buffers[index].peak_bytes
-    rows.push([assignment.pattern.name, size.with_commas(), labels[0]])
+  for proposal in study.plan {
+    labels = proposal.sites.map(site => label(study.findings[site]))
+    rows.push([proposal.pattern.name, proposal.bytes.with_commas(), labels[0]])
     for other in labels[1..] { rows.push(["", "", other]) }
   }
 
   unicode.format_table(rows, [:left, :right, :left])
 }
 
-pub fn write(trace: Trace, study: Study) -> Text {
-  blocks = trace.sites.sum(site => site.blocks.size)
-  var out = "{blocks.with_noun("block")} from {trace.sites.size.with_noun("site")}"
-  out.add(", and {trace.operations.size.with_noun("operation")}\n")
-  if trace.skipped_frees > 0 {
-    out.add("Skipped {trace.skipped_frees.with_noun("free")} of blocks that aren't in the trace\n")
+pub fn write(study: Results) -> Text {
+  blocks = study.findings.sum(finding => finding.blocks)
+  var out = "{blocks.with_noun("block")} from {study.findings.size.with_noun("site")}"
+  out.add(", and {study.operations.with_noun("operation")}\n")
+  if study.skipped_frees > 0 {
+    out.add("Skipped {study.skipped_frees.with_noun("free")} of blocks that aren't in the trace\n")
   }
 
-  out.add("\n{totals_table(study.before, study.after.total)}")
-  out.add("\n{plan_table(trace, study)}")
+  out.add("\n{totals_table(study.before, study.after)}")
+  out.add("\n{plan_table(study)}")
   for finding in study.findings.sorted_by(finding => -finding.on_heap.heap_calls) {
-    add_finding(edit out, trace, finding)
+    add_finding(edit out, study.operation_names, finding)
   }
 
   out

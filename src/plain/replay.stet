@@ -3,16 +3,10 @@
 //
 // Each block is stamped at both ends when it's allocated, and the stamps are checked at its free.
 // So an allocator that didn't suit its site would panic, rather than give wrong figures.
+import ../results { Cost, Pattern, calls_per_buffer }
 import ./allocators { Arena, Offset, Pool, Stack, footprint }
 import ./buffer { Buffer, word_bytes }
-import ./patterns { Pattern }
 import ./trace { Block, BlockId, Site, Trace }
-
-// An allocator gets its buffer from the heap, and gives it back.
-const calls_per_buffer = 2
-
-// What an allocator asks of the heap. A realloc counts as a free and an allocation.
-pub data Cost { heap_calls: Int = 0, peak_bytes: Int = 0 }
 
 // An allocator to set up, and the sites that it serves. Only an arena may serve several.
 pub data Assignment { pattern: Pattern, sites: List<Int> }

@@ -1,4 +1,5 @@
-import ./trace { Builder, Settings, Trace }
+import ../results { Settings }
+import ./trace { Builder, Trace }
 
 // Builds a trace from lines that are separated by semicolons.
 pub fn trace_of(lines: Str, settings: Settings = Settings {}) -> Trace {

@@ -1,8 +1,7 @@
 // Decides which allocators a call site's blocks would fit, and finds the blocks that spoil each.
+import ../results { Line, MaxExamples, Operation, Pattern, unseen }
 import ./rules { is_freed_under, is_genuine, suits }
-import ./trace { Block, Line, Operation, Site, unseen }
-
-pub type Pattern = stack | pool | arena
+import ./trace { Block, Site }
 
 pub type Reason =
   | freed_early(newer: Block)  // It was freed while this newer block was live.
@@ -21,8 +20,6 @@ pub fn Spoiler.line(self) -> Line {
     :odd_size(_) | :no_operation | :unfinished(_) => @block.allocated_at
   }
 }
-
-pub type MaxExamples = Int where it >= 1, "must be at least 1"
 
 // How many blocks spoil a pattern, and the oldest few of them.
 pub type Verdict { pub readonly spoiler_count: Int = 0, pub readonly examples: List<Spoiler> = [] }

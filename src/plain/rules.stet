@@ -1,7 +1,8 @@
 // What it means for a site to suit a pattern, and for a spoiler to be genuine. These definitions
 // are only used by claims, and share no code with what they judge.
-import ./patterns { Pattern, Spoiler }
-import ./trace { Block, Operation, unseen }
+import ../results { Operation, Pattern, unseen }
+import ./patterns { Spoiler }
+import ./trace { Block }
 
 pub spec fn is_live(block: Block, line: Int) -> Bool { block.allocated_at < line < block.freed_at }
 

@@ -1,9 +1,8 @@
 // Compares whole studies with a slow model. The model is written from the spec's words, and looks
 // at one moment of the trace at a time. It calls none of the program's code.
 import random
+import ../results { Cost, Pattern }
 import ./helpers { trace_of }
-import ./patterns { Pattern }
-import ./replay { Cost }
 import ./study
 
 type SiteName = a | b

@@ -1,7 +1,8 @@
 // Studies a whole trace: judges each site, tries each pattern that fits, and replays the plan.
 import parallel
-import ./patterns { MaxExamples, Pattern, Verdict }
-import ./replay { Assignment, Cost, Outcome }
+import ../results { Cost, MaxExamples, Pattern }
+import ./patterns { Verdict }
+import ./replay { Assignment, Outcome }
 import ./rules { suits }
 import ./trace { Trace }
 

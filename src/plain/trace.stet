@@ -1,15 +1,7 @@
 // Builds a trace from its lines, by matching each free with its allocation and each operation's
 // end with its beginning. The rest of the program can then take the trace to be consistent.
-import ./syntax { Address, Request }
-
-// Events are named by their line in the trace, which also serves as the clock.
-pub type Line = Int where it >= 0
-
-// The line of a free or an end that the trace doesn't have. It's later than every real line.
-pub const unseen: Line = Int.max_value()
-
-// With at most this many bytes allocated in all, no address or total in a replay can overflow.
-const max_total_bytes = 1 << 62
+import ../results { Error, Line, Operation, Problem, Settings, max_total_bytes, unseen }
+import ../syntax { Address, Request }
 
 pub data Block {
   size: Size,
@@ -29,8 +21,6 @@ fn Site.add(edit self, block: Block) {
   @blocks.push(block)
 }
 
-pub data Operation { name: u32, began_at: Line, ended_at: Line = unseen }
-
 pub data BlockId { site: u32, index: u32 }
 
 pub type Event = allocate(BlockId) | free(BlockId) | end(operation: u32)
@@ -46,36 +36,6 @@ pub type Trace {
 pub fn Trace.block(self, id: BlockId) -> Block { @sites[id.site].blocks[id.index] }
 
 pub fn Trace.name_of(self, operation: Operation) -> Str { @operation_names[operation.name] }
-
-pub type Problem =
-  | malformed(syntax.Error)
-  | label_not_utf8
-  | too_many_bytes
-  | address_in_use(allocated_at: Line)
-  | unknown_free
-  | nothing_to_end
-  | not_innermost(name: Text, began_at: Line)
-
-pub data Error { line: Line, problem: Problem }
-
-pub fn Error.message(self) -> Text {
-  reason = match @problem {
-    :malformed(error) => "{error.message}"
-    :label_not_utf8 => "the label isn't UTF-8"
-    :too_many_bytes => "the sizes add up to more than 2^62 bytes"
-    :address_in_use(line) => "the block from line {line} is still live at this address"
-    :unknown_free => "no block is live at this address (if tracing began late, pass --mid-run)"
-    :nothing_to_end => "no operation is open"
-    :not_innermost(name, line) => "operations have to nest, and '{name}' from line {line} is open"
-  }
-
-  "line {@line}: {reason}"
-}
-
-pub data Settings {
-  owner_name: Text? = none,  // If it's given, only operations of this name own blocks.
-  skips_unknown_frees: Bool = false,
-}
 
 pub type Builder {
   settings: Settings,

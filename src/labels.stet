@@ -1,0 +1,124 @@
+// Numbers labels in the order that they're met, and finds them again where they lie in a trace.
+// Each is handled together with the space before it, so finding one also shows that that's there.
+import masks
+
+pub const key_bytes = 32
+
+// The last 32 bytes of a space and a label, with zeros in front if they're fewer. A label is short
+// if its key has the space, and then no other short label has the same key.
+type Key = [u8; key_bytes]
+
+// The 32 bytes from index n keep the last n bytes of a key.
+const keep_last = zeros_then_ones()
+
+fn zeros_then_ones() -> [u8; 2 * key_bytes] {
+  var bytes = [u8(0); 2 * key_bytes]
+  bytes[key_bytes..].fill(0xff)
+  bytes
+}
+
+pub inline fn key_at(text: [u8], space_at: Int, end: Int) -> Key {
+  require key_bytes <= end <= text.size, 0 <= space_at <= end
+
+  kept = min(end - space_at, key_bytes)
+  var key: Key = [0; key_bytes]
+  for k in 0..key_bytes { key[k] = text[end - key_bytes + k] & keep_last[kept + k] }
+  key
+}
+
+inline fn mix(a: u64, b: u64) -> u64 {
+  left = a ^ 0x9e37_79b9_7f4a_7c15
+  right = b ^ 0xd1b5_4a32_d192_ed03
+  (left *% right) ^ left.mul_high(right)
+}
+
+inline fn hash_of_key(key: [u8]) -> u64 {
+  require key.size == key_bytes
+
+  left = key.load_le64(24) +% key.load_le64(8).rotate_left(29)
+  right = key.load_le64(16) +% key.load_le64(0).rotate_left(29)
+  mix(left, right)
+}
+
+inline fn hash_at(text: [u8], space_at: Int, end: Int) -> u64 {
+  require key_bytes <= end <= text.size, 0 <= space_at <= end
+
+  var hash = hash_of_key(key_at(text, space_at, end))
+  for at in space_at..end - key_bytes by 8 { hash = mix(hash, text.load_le64(at)) }
+  hash
+}
+
+const empty = u32.max_value()
+
+// Each label's slot is the first free one from its hash. With this many slots to spare, a search
+// nearly always ends at the first, which keeps its branch predictable.
+const slots_per_label = 8
+
+pub type Labels {
+  slots: List<u32> = List.filled(64, empty),
+  keys: List<Key> = [],  // A long label has zeros here, so that it's never taken for a short one.
+  store: List<u8> = List.filled(key_bytes, 0),  // Room for a key, and then every space and label.
+  bounds: List<Int> = [key_bytes],
+}
+
+pub fn Labels.new() -> Labels { Labels {} }
+
+pub fn Labels.count(self) -> Size { @keys.size }
+
+// Finds a short label by its key.
+pub inline fn Labels.find_short(self, key: [u8]) -> u32? {
+  require key.size == key_bytes
+
+  var slot = Int.wrap(hash_of_key(key))
+  loop {
+    slot &= @slots.size - 1
+    number = @slots[slot]
+    known = try @keys.get(number)
+    if masks.bitmask_x32(k => known[k] == key[k]) == u32.max_value() { return number }
+    slot += 1
+  }
+}
+
+// Finds the space and the label that are at `space_at..end`.
+pub simd fn Labels.find(self, text: [u8], space_at: Int, end: Int) -> u32? {
+  require key_bytes <= end <= text.size, 0 <= space_at <= end
+
+  var slot = Int.wrap(hash_at(text, space_at, end))
+  loop {
+    slot &= @slots.size - 1
+    number = @slots[slot]
+    if number == empty { return none }
+    if @store[@bounds[number]..@bounds[number + 1]] == text[space_at..end] { return number }
+    slot += 1
+  }
+}
+
+// Returns a label's number, which for a new one is the count of those before it.
+pub fn Labels.number(edit self, label: [u8]) -> u32 {
+  space_at = @store.size
+  @store.push(' ')
+  @store.extend(label)
+  if @find(@store, space_at, @store.size) is some(number) {
+    @store.truncate(space_at)
+    return number
+  }
+
+  number = u32(@keys.size)
+  is_short = label.size < key_bytes
+  @keys.push(if is_short { key_at(@store, space_at, @store.size) } else { [0; key_bytes] })
+  @bounds.push(@store.size)
+  if @keys.size * slots_per_label <= @slots.size {
+    @place(number)
+  } else {
+    @slots = List.filled(2 * @slots.size, empty)
+    for other in 0..=number { @place(other) }
+  }
+
+  number
+}
+
+fn Labels.place(edit self, number: u32) {
+  var slot = Int.wrap(hash_at(@store, @bounds[number], @bounds[number + 1])) & (@slots.size - 1)
+  while @slots[slot] != empty { slot = (slot + 1) & (@slots.size - 1) }
+  @slots[slot] = number
+}

@@ -85,13 +85,8 @@ simd fn Scanner.add_stretch(edit self, window: [u8], size: Size, edit batch: Bat
     (from, to) = (batch.line_count + first, batch.line_count + first + group_lines)
     real = u64.max_value() >> max(first + group_lines - lines.count, 0)
     starts = @starts[first..=first + group_lines]
-    (allocs, frees) = group.read_addresses(
-      window,
-      starts,
-      lines.has_returns,
-      edit batch.addresses[from..to],
-      edit batch.initials[from..to],
-    )
+    (allocs, frees) =
+      group.read_addresses(window, starts, lines.has_returns, edit batch.addresses[from..to])
 
     usual_allocs = group.read_requests(
       window,

@@ -1,5 +1,4 @@
 import random
-import ./batch { alloc_initial }
 
 // Scans the texts in turn, and checks that each line comes out as `syntax.parse` reads it. Returns
 // how many lines went in the columns.
@@ -12,22 +11,13 @@ fn check(texts: [List<u8>]) -> Int {
     names.extend(batch.new_names)
     lines = text.lines()
     expect batch.line_count == lines.size
-    var others = batch.others.reversed()
+    var others: Size = 0
     for row, line in lines {
-      address = batch.addresses[row]
-      entry: Entry = if address == other_line {
-        others.pop() else panic("a line has no entry")
-      } else if batch.initials[row] == alloc_initial {
-        :alloc(Request { address, size: batch.sizes[row], site: batch.sites[row] })
-      } else {
-        :free(address)
-      }
-
-      in_columns += Int(address != other_line)
-      expect_same(entry, line, sites, names)
+      expect_same(batch.entry(row, edit others), line, sites, names)
     }
 
-    expect others.is_empty()
+    expect others == batch.others.size
+    in_columns += lines.size - others
   }
 
   expect Set.of(sites).size == sites.size and Set.of(names).size == names.size

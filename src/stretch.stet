@@ -5,6 +5,7 @@
 // and the addresses of many lines can be worked out at once.
 import hint
 import masks
+import ./batch { free_line }
 import ./digits { HexCount }
 import ./labels { Labels, key_at, key_bytes }
 import ./syntax { Address }
@@ -83,17 +84,15 @@ pub simd fn Group.read_addresses(
   starts: [At],
   has_returns: Bool,
   edit addresses: [Address],
-  edit initials: [u8],
 ) -> (u64, u64) {
   require window.size == window_bytes, starts.size == group_lines + 1
-  require addresses.size == group_lines, initials.size == group_lines
+  require addresses.size == group_lines
 
   hint.no_inline()
 
   for line in 0..group_lines {
     head = window.load_le64(starts[line])
     @heads[line] = head
-    initials[line] = u8.wrap(head)
     at = starts[line] + 7 + Int(head & 1)  // 'a' is odd, and 'f' is even.
     @digits[16 * line..16 * line + 16].copy_from(window[at..at + 16])
   }
@@ -139,7 +138,7 @@ pub simd fn Group.read_requests(
   starts: [At],
   allocs: u64,
   known: Labels,
-  edit sizes: [u32],
+  edit sizes: [i32],
   edit sites: [u32],
 ) -> u64 {
   require window.size == window_bytes, starts.size == group_lines + 1
@@ -147,13 +146,15 @@ pub simd fn Group.read_requests(
 
   hint.no_inline()
 
+  sizes.fill(free_line)
+  sites.fill(0)
   keyed = keep_lines(allocs, line => {
     at = Int(starts[line]) + 8 + @digit_counts[line]
     (size, count) = digits.decimal(window[at + 1..at + 9])
     (space_at, end) = (at + 1 + count, Int(@ends[line]))
     if count == 0 or window[at] != ' ' or window[space_at] != ' ' { return false }
     if not (0 < end - space_at <= key_bytes) { return false }
-    sizes[line] = size
+    sizes[line] = i32(size)
     @keys.chunk(line, key_bytes).copy_from(key_at(window, space_at, end))
     true
   })

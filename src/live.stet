@@ -1,0 +1,174 @@
+// The blocks that are live, by their addresses.
+//
+// An address keeps its slot after its block is freed, and is moved to its home slot whenever it's
+// looked for. As a heap soon uses a freed address again, nearly every event finds its address at
+// home, and has nothing to insert or remove.
+import ./batch { Batch, lookahead, other_line }
+import ./events { Event, Run }
+import ./results { Line }
+import ./syntax { Address }
+
+// An address, and its latest event.
+pub data Slot {
+  address: Address = syntax.null,  // It's null if the slot is empty.
+  signed_size: Int = -1,
+  site: u32 = 0,
+  block: u32 = 0,
+  line: Line = 0,
+}
+
+inline fn Slot.is_live(self) -> Bool { @signed_size >= 0 }
+
+const min_slots = 256
+
+pub type LiveBlocks {
+  slots: List<Slot> = List.filled(min_slots, Slot {}),
+  used_slots: Int = 0,
+  // Each live block has a number, from 1 up to this. A run's events are judged site by site, so a
+  // freed block's number isn't given out again until the next run.
+  pub readonly number_limit: Size = 1,
+  spare: List<u32> = [],
+  spare_count: Size = 0,
+  freed: List<u32> = [],
+  freed_count: Size = 0,
+}
+
+pub fn LiveBlocks.new() -> LiveBlocks { LiveBlocks {} }
+
+// Makes sure of the numbers for this many more allocations, and of room for as many frees.
+pub fn LiveBlocks.reserve(edit self, count: Int) {
+  @spare.grow_to(count, 0)
+  @freed.grow_to(@freed_count + count, 0)
+  while @spare_count < count {
+    @spare[@spare_count] = u32(@number_limit)
+    (@spare_count, @number_limit) = (@spare_count + 1, @number_limit + 1)
+  }
+}
+
+pub fn LiveBlocks.start_run(edit self) {
+  @spare.truncate(@spare_count)
+  @spare.extend(@freed[..@freed_count])
+  (@spare_count, @freed_count) = (@spare.size, 0)
+}
+
+// Where the search for an address starts.
+inline fn home_of(address: Address, slot_count: Size) -> Int {
+  Int.wrap((address *% 0x9e37_79b9_7f4a_7c15).mul_high(u64(slot_count)))
+}
+
+// Returns the slot that has the address, or else the empty one where the search for it ends.
+inline fn search(slots: [Slot], address: Address) -> Int {
+  var at = home_of(address, slots.size)
+  while slots[at].address != address and slots[at].address != syntax.null {
+    at = if at + 1 < slots.size { at + 1 } else { 0 }
+  }
+
+  at
+}
+
+// Forgets the addresses that have no block, and leaves room for as many again as are left.
+fn LiveBlocks.rebuild(edit self) {
+  var live = @slots.take()
+  live.retain(slot => slot.is_live())
+  live.shrink_to_fit()
+  @slots = List.filled(max(min_slots, 4 * live.size), Slot {})
+  for slot in live { @slots[search(@slots, slot.address)] = slot }
+  @used_slots = live.size
+}
+
+// Puts an address in its home slot, adding it if it's new, and returns that slot's index.
+inline fn LiveBlocks.bring_home(edit self, address: Address) -> Int {
+  require address != syntax.null
+
+  if 2 * @used_slots >= @slots.size { @rebuild() }
+  (home, at) = (home_of(address, @slots.size), search(@slots, address))
+  if @slots[at].address == syntax.null {
+    if at != home and not @slots[home].is_live() {
+      @slots[home].address = address
+      return home
+    }
+
+    @slots[at].address = address
+    @used_slots += 1
+  }
+
+  // No slot between the two is empty, so a search still finds the address that's moved away.
+  if at != home { @slots.swap(home, at) }
+  home
+}
+
+pub data InUse { allocated_at: Line }
+
+// Returns the new block's number.
+pub inline fn LiveBlocks.add(
+  edit self,
+  address: Address,
+  size: Size,
+  site: u32,
+  line: Line,
+) -> u32 {
+  at = @bring_home(address)
+  if @slots[at].is_live() { fail InUse { allocated_at: @slots[at].line } }
+  @spare_count -= 1
+  block = @spare[@spare_count]
+  @slots[at] = Slot { address, signed_size: size, site, block, line }
+  block
+}
+
+// Frees the block at an address, if one is live, and returns its slot as that leaves it.
+pub inline fn LiveBlocks.remove(edit self, address: Address) -> Slot? {
+  at = @bring_home(address)
+  edit slot = @slots[at]
+  if not slot.is_live() { return none }
+  slot.signed_size = ~slot.signed_size
+  @freed[@freed_count] = slot.block
+  @freed_count += 1
+  slot
+}
+
+// Returns `a` if every bit of the mask is set, and `b` if none is.
+inline fn pick(mask: Int, a: u32, b: u32) -> u32 { b ^ ((a ^ b) & u32.wrap(mask)) }
+
+// Does the work of `add` and `remove` for the batch's rows from `from` on, with no branch between
+// the two, and adds their events to the run. It returns the first row that needs more than that:
+// one of the others, or one whose address isn't at home, whose site is new, or that's at fault.
+pub simd fn LiveBlocks.match_usual(
+  edit self,
+  batch: Batch,
+  from: Size,
+  site_numbers: [u32],
+  first_line: u32,
+  owner: u32,
+  edit run: Run,
+) -> Size {
+  count = batch.line_count - from
+  addresses = batch.addresses[from..][..count + lookahead]
+  (sizes, sites) = (batch.sizes[from..][..count], batch.sites[from..][..count])
+  edit events = run.events[run.count..][..count]
+  edit slots = @slots[..]
+  edit freed = @freed[..]
+  spare = @spare[..]
+
+  var done: Size = 0, spare_count: Int = @spare_count, freed_count: Int = @freed_count
+  while done < count {
+    slots.prefetch(home_of(addresses[done + lookahead], slots.size))
+    (address, size) = (addresses[done], Int(sizes[done]))
+    edit slot = slots[home_of(address, slots.size)]
+    if address == other_line or slot.address != address or (slot.signed_size ^ size) >= 0 { break }
+    new_site = site_numbers.get(sites[done]) else break
+
+    is_free = size >> 63
+    signed_size = size ^ (slot.signed_size & is_free)
+    site = pick(is_free, slot.site, new_site)
+    block = pick(is_free, slot.block, spare[spare_count - 1])
+    line = first_line + u32(done)
+    slot = Slot { address, signed_size, site, block, line: run.lines_before + line }
+    events[done] = Event { signed_size, site, block, line, owner }
+    freed[freed_count] = block
+    (done, spare_count, freed_count) = (done + 1, spare_count + ~is_free, freed_count - is_free)
+  }
+
+  (@spare_count, @freed_count) = (spare_count, freed_count)
+  run.count += done
+  from + done
+}

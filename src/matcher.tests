@@ -1,0 +1,86 @@
+import random { Rng }
+import ./helpers { any_pieces, any_settings, any_trace }
+import ./plain/trace { Builder, Trace }
+import ./scanner { Scanner }
+
+// An event, with its block known by the line that allocated it.
+data Seen { line: Int, site: u32, signed_size: Int, allocated_at: Int }
+
+type Outcome = matched(List<Seen>, Outline) | refused(Error)
+
+fn plain_outcome(text: [u8], settings: Settings) -> Outcome {
+  var builder = Builder.new(settings)
+  for line in text.lines() {
+    builder.add_line(line) catch e { return :refused(e) }
+  }
+
+  trace = builder.finish()
+  var seen = List<Seen>()
+  for event in trace.events {
+    :allocate(id) | :free(id) = event else continue
+    block = trace.block(id)
+    (line, signed_size) = if event is :free(_) {
+      (block.freed_at, ~block.size)
+    } else {
+      (block.allocated_at, block.size)
+    }
+
+    seen.push(Seen { line, site: id.site, signed_size, allocated_at: block.allocated_at })
+  }
+
+  :matched(seen, Outline {
+    site_labels: trace.sites.map(site => site.label),
+    operation_names: trace.operation_names,
+    operations: trace.operations,
+    skipped_frees: trace.skipped_frees,
+  })
+}
+
+// Each piece goes to any of three scanners, and is a run of its own.
+fn outcome(edit rng: Rng, text: [u8], settings: Settings) -> Outcome {
+  var scanners = List.filled_by(3, number => Scanner.new(number)), matcher = Matcher.new(settings)
+  var batch = Batch {}, run = Run {}, seen = List<Seen>(), lines = Map<u32, Int>()
+  for piece in any_pieces(edit rng, text) {
+    scanners[rng.below(3)].scan(piece, edit batch)
+    matcher.start(edit run)
+    matcher.add(batch, edit run) catch e { return :refused(e) }
+    var numbers = Set<u32>()
+    for event in run.events[..run.count] {
+      line = run.lines_before + event.line
+      if event.signed_size >= 0 {
+        expect 0 < event.block < run.block_limit and not numbers.has(event.block)
+        lines[event.block] = line
+      }
+
+      numbers.add(event.block)
+      allocated_at = lines.get(event.block) else panic("a freed block has a number")
+      seen.push(Seen { line, site: event.site, signed_size: event.signed_size, allocated_at })
+    }
+  }
+
+  :matched(seen, matcher.finish())
+}
+
+test "events are matched, and faults found, as the plain builder does it" (seed: u64) {
+  var rng = random.new(seed)
+  (text, settings) = (any_trace(edit rng, rng.below(1500)), any_settings(edit rng))
+  expect outcome(edit rng, text, settings) == plain_outcome(text, settings)
+}
+
+fn refusal(text: [u8]) -> Error? {
+  var rng = random.new(each(1, 2, 3))
+  found = outcome(edit rng, text, Settings {})
+  expect found == plain_outcome(text, Settings {})
+  if found is :refused(error) { error } else { none }
+}
+
+test "the line whose size is one too many is refused, though it's a usual one" {
+  nearly = "alloc 0x1 {(1 << 56) - 1} a\nfree 0x1\n".repeat(64)
+  expect refusal("{nearly}{"alloc 0x1 8 a\nfree 0x1\n".repeat(20)}")
+    == Error { line: 145, problem: :too_many_bytes }
+}
+
+test "a line with two faults is refused for the same one as ever" {
+  line = each("realloc 0x2 0x1 8 ", "alloc 0x1 8 ", "end ", "begin x\nend ")
+  expect refusal(concat(["alloc 0x1 8 a\n", line, [u8(0xff)]])) is not none
+}

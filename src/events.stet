@@ -18,6 +18,8 @@ pub data Event {
 // Where an operation that may own blocks begins or ends.
 pub data Mark { operation: u32, name: u32, is_end: Bool, line: u32, events_before: Size }
 
+pub data Group { site: u32, start: u32, end: u32 }
+
 pub data Run {
   lines_before: Line = 0,
   // The list is used again for later runs, so only its first `count` events are this one's.
@@ -26,9 +28,53 @@ pub data Run {
   marks: List<Mark> = [],
   site_limit: Size = 0,  // Every site's number is below this.
   block_limit: Size = 0,
+  // The same events again, once they've been sorted by site.
+  by_site: List<Event> = [],
+  groups: List<Group> = [],
 }
 
 pub inline fn Run.add(edit self, event: Event) {
   @events[@count] = event
   @count += 1
+}
+
+// Sorts runs by site, which lets a site's events be judged together, with its state at hand and its
+// branches predictable. `counts` has a zero for each site, between calls.
+pub type Sorter { counts: List<u32> = [], sites: List<u32> = [] }
+
+pub fn Sorter.new() -> Sorter { Sorter {} }
+
+// The groups are in the order of their first events, and each one's events stay in order.
+pub fn Sorter.sort(edit self, edit run: Run) {
+  @counts.grow_to(run.site_limit, 0)
+  @sites.grow_to(run.site_limit + 1, 0)
+  run.by_site.grow_to(run.count, Event {})
+  events = run.events[..run.count]
+  edit counts = @counts[..]
+  edit sites = @sites[..]
+  edit by_site = run.by_site[..]
+
+  var site_count = 0
+  for event in events {
+    count = counts[event.site]
+    counts[event.site] = count + 1
+    sites[site_count] = event.site
+    site_count += Int(count == 0)
+  }
+
+  run.groups.clear()
+  var start: u32 = 0
+  for site in sites[..site_count] {
+    end = start + replace(edit counts[site], start)
+    run.groups.push(Group { site, start, end })
+    start = end
+  }
+
+  for event in events {
+    at = counts[event.site]
+    by_site[at] = event
+    counts[event.site] = at + 1
+  }
+
+  for site in sites[..site_count] { counts[site] = 0 }
 }

@@ -67,3 +67,9 @@ pub fn of_trace(trace: Trace, max_examples: MaxExamples) -> Results {
     after: found.after.total,
   }
 }
+
+pub fn of_text(text: [u8], settings: Settings) -> Results {
+  var builder = Builder.new(settings)
+  for line in text.lines() { builder.add_line(line) }
+  of_trace(builder.finish(), settings.max_examples)
+}

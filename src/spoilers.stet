@@ -1,0 +1,33 @@
+// Counts the blocks that spoil a stack or an arena, and keeps the oldest few. They're found as
+// they're freed, which may be in any order.
+import ./results { Line, MaxExamples, unseen }
+
+// For a stack, `cause` is the line of the newer block. For an arena it's the operation's number.
+pub data Spoiler { allocated_at: Line, freed_at: Line, cause: Int }
+
+pub type Spoilers {
+  pub count: Int = 0,
+  // There are already enough examples that are older than a block from this line or a later one.
+  pub readonly wanted_before: Line = unseen,
+  kept: List<Spoiler> = [],
+}
+
+pub fn Spoilers.new() -> Spoilers { Spoilers {} }
+
+pub fn Spoilers.keep(edit self, spoiler: Spoiler, max_examples: MaxExamples) {
+  @kept.push(spoiler)
+  if @kept.size / 2 >= max_examples {
+    @trim(max_examples)
+    @wanted_before = @kept[max_examples - 1].allocated_at
+  }
+}
+
+fn Spoilers.trim(edit self, max_examples: MaxExamples) {
+  @kept.sort_by(spoiler => spoiler.allocated_at)
+  @kept.truncate(max_examples)
+}
+
+pub fn Spoilers.oldest(edit self, max_examples: MaxExamples) -> List<Spoiler> {
+  @trim(max_examples)
+  @kept.take()
+}

@@ -24,12 +24,20 @@ pub type Meter { live_bytes: Int = 0, pub readonly peak_bytes: Int = 0 }
 
 pub fn Meter.new() -> Meter { Meter {} }
 
-pub inline fn Meter.allocate(edit self, size: Size) {
-  @live_bytes += size
+pub inline fn Meter.change(edit self, bytes: Int) {
+  @live_bytes += bytes
   @peak_bytes = max(@peak_bytes, @live_bytes)
 }
 
+pub inline fn Meter.allocate(edit self, size: Size) { @change(size) }
+
 pub inline fn Meter.free(edit self, size: Size) { @live_bytes -= size }
+
+// Takes in a meter that began at 0 where this one left off.
+pub fn Meter.follow_with(edit self, later: Meter) {
+  @peak_bytes = max(@peak_bytes, @live_bytes + later.peak_bytes)
+  @live_bytes += later.live_bytes
+}
 
 data Frame { address: Offset, stamp: u32 }
 

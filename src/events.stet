@@ -22,6 +22,7 @@ pub data Group { site: u32, start: u32, end: u32 }
 
 pub data Run {
   lines_before: Line = 0,
+  line_count: Int = 0,
   // The list is used again for later runs, so only its first `count` events are this one's.
   events: List<Event> = [],
   count: Size = 0,

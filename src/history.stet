@@ -39,7 +39,7 @@ pub type History {
 }
 
 // A section ends at its first chance after it has this many events.
-pub fn History.new(section_events: Int = 100_000) -> History { History { section_events } }
+pub fn History.new(section_events: Int) -> History { History { section_events } }
 
 inline fn write(events: [Event], index_bits: IndexBits, edit codes: [u8], edit wide: List<Wide>) {
   require codes.size > code_bytes * events.size

@@ -4,10 +4,10 @@
 import cli
 import io
 import system
-import ./plain/summary
-import ./plain/trace
+import ./input { Piece, Stream }
 import ./report
 import ./results { MaxExamples, Results, Settings }
+import ./study { Study }
 
 // Finds the call sites in an allocation trace that could use a stack, a fixed pool or an arena.
 data Options {
@@ -28,9 +28,14 @@ fn study_trace(options: Options) -> Results {
     max_examples: options.spoilers,
   }
 
-  var builder = trace.Builder.new(settings)
-  io.reader_or_stdin(options.file?.path()).each_line(line => builder.add_line(line))
-  summary.of_trace(builder.finish(), settings.max_examples)
+  var study = Study.new(settings), piece = Piece.new()
+  var stream = Stream.new(io.reader_or_stdin(options.file?.path()))
+  while not stream.has_ended {
+    stream.read(edit piece)
+    study.add(piece.text())
+  }
+
+  study.finish()
 }
 
 fn report_error(exit_code: u8, message: Str) -> u8 {

@@ -27,6 +27,14 @@ test "the example, from a file and from standard input" with scenarios {
   })
 }
 
+test "a byte-order mark is skipped, but only at the start" with scenarios {
+  with_tool(() => {
+    expect report_on("\u{feff}alloc 1 8 a") == report_on("alloc 1 8 a")
+    expect run_command("", input: "\n\u{feff}alloc 1 8 a")
+      == refusal("line 2: expected alloc, free, realloc, begin or end")
+  })
+}
+
 test "an empty trace has nothing to propose" with scenarios {
   with_tool(() => {
     expect report_on("").ends_with("gain from a stack, a pool or an arena.\n")

@@ -143,7 +143,7 @@ inline fn Matcher.add_entry(edit self, entry: Entry, batch: Batch, line: u32, ed
 
 // Empties a run, for the events that come next.
 pub fn Matcher.start(edit self, edit run: Run) {
-  (run.lines_before, run.count) = (@lines, 0)
+  (run.lines_before, run.line_count, run.count) = (@lines, 0, 0)
   run.marks.clear()
   @live.start_run()
 }
@@ -176,5 +176,6 @@ pub simd fn Matcher.add(edit self, batch: Batch, edit run: Run) {
   }
 
   (@lines, @total_bytes) = (@lines + batch.line_count, Int(total_after))
+  run.line_count += batch.line_count
   (run.site_limit, run.block_limit) = (@sites.texts.size, @live.number_limit)
 }

@@ -128,6 +128,7 @@ fn Scanner.add_lines(edit self, text: [u8], at: Int, edit batch: Batch) -> Int {
 pub fn Scanner.scan(edit self, text: [u8], edit batch: Batch) {
   (batch.scanner, batch.line_count, batch.new_sites, batch.new_names) = (@number, 0, [], [])
   batch.others.clear()
+  batch.make_room(0)
 
   var at = 0
   while at < text.size {

@@ -1,9 +1,62 @@
-// Puts together what the stages of a study have found, and replays its plan.
+// Studies a trace as it's read. Its text goes through these stages:
+//
+// 1. A scanner reads lines into batches.
+// 2. The matcher checks them, and gathers their events into runs.
+// 3. Each run is added to the history, and sorted by site.
+// 4. Each share of the sites is judged, and replayed in the allocators that it fits.
+//
+// At the end, the plan is made from the sites' findings, and replayed from the history.
 import parallel
+import ./batch { Batch }
+import ./events { Run, Sorter }
 import ./history { History }
-import ./matcher { Outline }
-import ./results { Cost, Finding, Proposal, Results, calls_per_buffer }
+import ./matcher { Matcher, Outline }
+import ./plain/summary
+import ./results { Cost, Finding, Proposal, Results, Settings, calls_per_buffer }
+import ./scanner { Scanner }
 import ./sites { Share, share_count }
+
+// How much is handled at a time. This changes only the speed, and tests make it small.
+pub data Pace { run_lines: Size = 16_000, section_events: Size = 100_000 }
+
+pub data Recorder { history: History, sorter: Sorter = Sorter.new() }
+
+pub fn Recorder.add(edit self, edit run: Run) {
+  @history.add(run)
+  @sorter.sort(edit run)
+}
+
+pub data Study {
+  pace: Pace,
+  scanner: Scanner = Scanner.new(0),
+  batch: Batch = Batch {},
+  matcher: Matcher,
+  run: Run = Run {},  // The one that the matcher is adding to.
+  recorder: Recorder,
+  shares: List<Share>,
+}
+
+pub fn Study.new(settings: Settings, pace: Pace = Pace {}) -> Study {
+  Study {
+    pace,
+    matcher: Matcher.new(settings),
+    recorder: Recorder { history: History.new(pace.section_events) },
+    shares: List.filled_by(share_count, share => Share.new(share, settings.max_examples)),
+  }
+}
+
+// Takes the trace's next lines through every stage, on this core.
+pub fn Study.add(edit self, lines: [u8]) {
+  @scanner.scan(lines, edit @batch)
+  @matcher.add(@batch, edit @run)
+  if @run.line_count >= @pace.run_lines { @end_run() }
+}
+
+fn Study.end_run(edit self) {
+  @recorder.add(edit @run)
+  for edit share in @shares { share.add(@run) }
+  @matcher.start(edit @run)
+}
 
 // Each stack and pool serves one site, so its trial was its replay. The other proposals share an
 // arena, as they would in a real program.
@@ -40,9 +93,11 @@ fn findings_of(take shares: List<Share>, outline: Outline) -> List<Finding> {
   })
 }
 
-pub fn finish(take outline: Outline, take shares: List<Share>, history: History) -> Results {
-  findings = findings_of(shares, outline)
-  peaks = history.replay(findings.map(finding => finding.proposal))
+pub fn Study.finish(take self) -> Results {
+  @end_run()
+  var outline = (take @matcher).finish()
+  findings = findings_of(take @shares, outline)
+  peaks = @recorder.history.replay(findings.map(finding => finding.proposal))
   plan = plan_for(findings, peaks.arena)
   calls_left =
     findings.sum(finding => if finding.proposal is none { finding.on_heap.heap_calls } else { 0 })
@@ -61,4 +116,20 @@ pub fn finish(take outline: Outline, take shares: List<Share>, history: History)
     operation_names: take outline.operation_names,
     skipped_frees: outline.skipped_frees,
   }
+}
+
+// Studies a trace that's given in pieces, which end at the first line feed after each of `cuts`.
+pub fn of_text(text: [u8], settings: Settings, cuts: [u16], pace: Pace) -> Results {
+  tested claim same as summary.of_text
+
+  var study = Study.new(settings, pace), at = 0
+  for cut in cuts {
+    near = min(at + cut, text.size)
+    end = min(near + text[near..].find_or_end('\n') + 1, text.size)
+    study.add(text[at..end])
+    at = end
+  }
+
+  study.add(text[at..])
+  study.finish()
 }

@@ -1,35 +1,28 @@
 import random { Rng }
-import ./batch { Batch }
-import ./events { Run, Sorter }
-import ./helpers { any_lines, any_pieces, any_settings }
-import ./matcher { Matcher }
-import ./plain/summary
-import ./results { Pattern, Settings }
-import ./scanner { Scanner }
+import ./helpers { any_lines, any_settings, any_trace }
+import ./results { Error, Pattern }
 
-// Studies a trace in small runs and sections, so that many of their boundaries are crossed.
+// Studies a trace in small pieces, runs and sections, so that many of their ends are crossed.
+fn study_in_pieces(edit rng: Rng, text: [u8], settings: Settings) -> Results {
+  longest = 1 << rng.below(16)
+  cuts = List.filled_by(rng.below(200), _ => u16(rng.below(longest)))
+  of_text(text, settings, cuts, Pace { run_lines: rng.below(300), section_events: rng.below(200) })
+}
+
 fn compare(edit rng: Rng, text: [u8], settings: Settings) -> Results {
-  var scanner = Scanner.new(0), matcher = Matcher.new(settings), sorter = Sorter.new()
-  var history = History.new(rng.below(200)), batch = Batch {}, run = Run {}
-  var shares = List.filled_by(share_count, share => Share.new(share, settings.max_examples))
-  for piece in any_pieces(edit rng, text) {
-    scanner.scan(piece, edit batch)
-    matcher.start(edit run)
-    matcher.add(batch, edit run)
-    history.add(run)
-    sorter.sort(edit run)
-    for edit share in shares { share.add(run) }
-  }
-
-  found = finish(matcher.finish(), shares, history)
+  found = study_in_pieces(edit rng, text, settings)
   expect found == summary.of_text(text, settings)
   found
 }
 
-test "the results are those of the plain study" (seed: u64) {
+test "the results or the fault are those of the plain study" (seed: u64) {
   var rng = random.new(seed)
-  (text, settings) = (any_lines(edit rng, rng.below(1000)).join("\n"), any_settings(edit rng))
-  _ = compare(edit rng, text, settings)
+  (text, settings) = (any_trace(edit rng, rng.below(1000)), any_settings(edit rng))
+  _ = compare(edit rng, text, settings) catch e {
+    expect summary.of_text(text, settings) fails Error { line, problem }
+      and line == e.line
+      and problem == e.problem
+  }
 }
 
 test "such traces have every proposal, and sites with none" {

@@ -2,12 +2,12 @@
 //
 // Reads an allocation trace, and reports which call sites could use a stack, a pool or an arena.
 import cli
+import cores
 import io
 import system
-import ./input { Piece, Stream }
+import ./pipeline
 import ./report
 import ./results { MaxExamples, Results, Settings }
-import ./study { Study }
 
 // Finds the call sites in an allocation trace that could use a stack, a fixed pool or an arena.
 data Options {
@@ -28,14 +28,7 @@ fn study_trace(options: Options) -> Results {
     max_examples: options.spoilers,
   }
 
-  var study = Study.new(settings), piece = Piece.new()
-  var stream = Stream.new(io.reader_or_stdin(options.file?.path()))
-  while not stream.has_ended {
-    stream.read(edit piece)
-    study.add(piece.text())
-  }
-
-  study.finish()
+  pipeline.run(options.file?.path(), settings, cores.count())
 }
 
 fn report_error(exit_code: u8, message: Str) -> u8 {

@@ -141,15 +141,14 @@ inline fn Matcher.add_entry(edit self, entry: Entry, batch: Batch, line: u32, ed
   }
 }
 
-// Empties a run, for the events that come next.
-pub fn Matcher.start(edit self, edit run: Run) {
-  (run.lines_before, run.line_count, run.count) = (@lines, 0, 0)
-  run.marks.clear()
-  @live.start_run()
-}
-
-// Adds the events of the trace's next batch to the run.
+// Adds the events of the trace's next batch to the run. One that has no lines is begun afresh.
 pub simd fn Matcher.add(edit self, batch: Batch, edit run: Run) {
+  if run.line_count == 0 {
+    (run.lines_before, run.count) = (@lines, 0)
+    run.marks.clear()
+    @live.start_run()
+  }
+
   @sites.start_batch(batch.scanner)
   @names.start_batch(batch.scanner)
   @live.reserve(batch.line_count)

@@ -42,7 +42,7 @@ fn outcome(edit rng: Rng, text: [u8], settings: Settings) -> Outcome {
   var batch = Batch {}, run = Run {}, seen = List<Seen>(), lines = Map<u32, Int>()
   for piece in any_pieces(edit rng, text) {
     scanners[rng.below(3)].scan(piece, edit batch)
-    matcher.start(edit run)
+    run.line_count = 0
     matcher.add(batch, edit run) catch e { return :refused(e) }
     var numbers = Set<u32>()
     for event in run.events[..run.count] {

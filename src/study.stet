@@ -17,7 +17,12 @@ import ./scanner { Scanner }
 import ./sites { Share, share_count }
 
 // How much is handled at a time. This changes only the speed, and tests make it small.
-pub data Pace { run_lines: Size = 16_000, section_events: Size = 100_000 }
+pub data Pace {
+  lone_bytes: Size = 1 << 18,  // A trace of up to this size isn't worth starting other cores for.
+  part_bytes: Size = 1 << 18,
+  run_lines: Size = 15_000,
+  section_events: Size = 100_000,
+}
 
 pub data Recorder { history: History, sorter: Sorter = Sorter.new() }
 
@@ -26,18 +31,17 @@ pub fn Recorder.add(edit self, edit run: Run) {
   @sorter.sort(edit run)
 }
 
-pub data Study {
+// The stages that have to see the whole trace in order.
+pub data Stages {
   pace: Pace,
-  scanner: Scanner = Scanner.new(0),
-  batch: Batch = Batch {},
   matcher: Matcher,
   run: Run = Run {},  // The one that the matcher is adding to.
   recorder: Recorder,
   shares: List<Share>,
 }
 
-pub fn Study.new(settings: Settings, pace: Pace = Pace {}) -> Study {
-  Study {
+pub fn Stages.new(settings: Settings, pace: Pace = Pace {}) -> Stages {
+  Stages {
     pace,
     matcher: Matcher.new(settings),
     recorder: Recorder { history: History.new(pace.section_events) },
@@ -45,17 +49,17 @@ pub fn Study.new(settings: Settings, pace: Pace = Pace {}) -> Study {
   }
 }
 
-// Takes the trace's next lines through every stage, on this core.
-pub fn Study.add(edit self, lines: [u8]) {
-  @scanner.scan(lines, edit @batch)
-  @matcher.add(@batch, edit @run)
+// Takes the trace's next batch through every stage, on this core.
+pub fn Stages.add(edit self, batch: Batch) {
+  @matcher.add(batch, edit @run)
   if @run.line_count >= @pace.run_lines { @end_run() }
 }
 
-fn Study.end_run(edit self) {
+fn Stages.end_run(edit self) {
+  if @run.line_count == 0 { return }
   @recorder.add(edit @run)
   for edit share in @shares { share.add(@run) }
-  @matcher.start(edit @run)
+  @run.line_count = 0
 }
 
 // Each stack and pool serves one site, so its trial was its replay. The other proposals share an
@@ -93,7 +97,7 @@ fn findings_of(take shares: List<Share>, outline: Outline) -> List<Finding> {
   })
 }
 
-pub fn Study.finish(take self) -> Results {
+pub fn Stages.finish(take self) -> Results {
   @end_run()
   var outline = (take @matcher).finish()
   findings = findings_of(take @shares, outline)
@@ -122,14 +126,16 @@ pub fn Study.finish(take self) -> Results {
 pub fn of_text(text: [u8], settings: Settings, cuts: [u16], pace: Pace) -> Results {
   tested claim same as summary.of_text
 
-  var study = Study.new(settings, pace), at = 0
+  var stages = Stages.new(settings, pace), scanner = Scanner.new(0), batch = Batch {}, at = 0
   for cut in cuts {
     near = min(at + cut, text.size)
     end = min(near + text[near..].find_or_end('\n') + 1, text.size)
-    study.add(text[at..end])
+    scanner.scan(text[at..end], edit batch)
+    stages.add(batch)
     at = end
   }
 
-  study.add(text[at..])
-  study.finish()
+  scanner.scan(text[at..], edit batch)
+  stages.add(batch)
+  stages.finish()
 }

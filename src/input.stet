@@ -1,5 +1,6 @@
 // Reads a trace in pieces of whole lines.
 import io
+import system { FsError }
 
 const byte_order_mark = "\u{feff}"
 
@@ -14,39 +15,58 @@ fn Piece.skip_byte_order_mark(edit self) {
   if @text().starts_with(byte_order_mark) { @start += byte_order_mark.size }
 }
 
-// Input that's read in order.
+// Input that's read in order. With no reader it's standard input, which is quicker to read
+// directly.
 pub type Stream {
-  reader: io.Reader,
+  reader: io.Reader?,
+  read_limit: Size where it > 0,
   unfinished_line: List<u8> = [],
   pub readonly bytes_read: Int = 0,
   pub readonly has_ended: Bool = false,
 }
 
-pub fn Stream.new(take reader: io.Reader) -> Stream { Stream { reader } }
+// Waits for some bytes, and returns how many it put in `room`, which is 0 at the end.
+fn Stream.read_some(edit self, edit room: [u8]) -> Int {
+  if edit @reader is some(reader) {
+    count = min(reader.fill(1), room.size)
+    room[..count].copy_from(reader.buffered()[..count])
+    reader.skip(count)
+    return count
+  }
+
+  reason: FsError = match Stdin.read_into(edit room) {
+    :ok(count) => return count
+    :closed => return 0
+    :failed(failure) => failure
+    :canceled => :canceled
+    :timed_out => :busy
+    :malformed => :other
+  }
+
+  fail io.Error { path: "standard input", reason }
+}
 
 // Reads the lines that have arrived. It doesn't wait for more, so that a fault in them is reported
 // even if the writer has stalled.
 pub fn Stream.read(edit self, edit piece: Piece) {
   is_first = @bytes_read == 0
-  piece.buffer.clear()
-  piece.buffer.extend(@unfinished_line)
-  piece.start = 0
+  var filled = @unfinished_line.size
+  piece.buffer.grow_to(filled, 0)
+  piece.buffer[..filled].copy_from(@unfinished_line)
   loop {
-    count = @reader.fill(1)
-    @has_ended = count == 0
-    piece.end = piece.buffer.size
-    if @has_ended { break }
-    last_feed = @reader.buffered().find_last('\n')
-    piece.buffer.extend(@reader.buffered())
-    @reader.skip(count)
-    @bytes_read += count
-    if last_feed is some(at) {
-      piece.end += at + 1
-      break
-    }
+    // The room starts small, in case the input is.
+    room = min(@read_limit, 4096 + @bytes_read)
+    piece.buffer.grow_to(filled + room, 0)
+    from = filled
+    filled += @read_some(edit piece.buffer[from..from + room])
+    @bytes_read += filled - from
+    @has_ended = filled == from
+    last_feed = piece.buffer[from..filled].find_last('\n')
+    (piece.start, piece.end) = (0, if last_feed is some(at) { from + at + 1 } else { filled })
+    if @has_ended or last_feed is not none { break }
   }
 
-  @unfinished_line = copy piece.buffer[piece.end..]
+  @unfinished_line = copy piece.buffer[piece.end..filled]
   if is_first { piece.skip_byte_order_mark() }
 }
 
@@ -106,7 +126,7 @@ pub fn open(path: Path?, max_streamed_bytes: Size, part_bytes: Size) -> Input {
   file = if path is some(named) {
     io.open(named)
   } else {
-    io.open_stdin() else return :stream(Stream.new(io.stdin()))
+    io.open_stdin() else return :stream(Stream { reader: none, read_limit: part_bytes })
   }
 
   stat = file.stat()
@@ -114,5 +134,5 @@ pub fn open(path: Path?, max_streamed_bytes: Size, part_bytes: Size) -> Input {
     return :parts(Parts { file, size: stat.size, part_bytes })
   }
 
-  :stream(Stream.new(file.into_reader()))
+  :stream(Stream { reader: file.into_reader(), read_limit: part_bytes })
 }

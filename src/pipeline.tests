@@ -47,6 +47,11 @@ test "a fault is reported though the writer has stalled" {
     == :refused(Error { line: 31, problem: :unknown_free })
 }
 
+test "standard input that can't be read gives no results" {
+  Stdin.read_into.answer_next(:failed(:is_folder))
+  expect run(none, Settings {}, 2) fails io.Error { path: "standard input", reason: :is_folder, .. }
+}
+
 test "a read that fails gives no results, but an earlier line's fault comes first" {
   is_faulty = each(false, true)
   Fs.files["in"] = concat([if is_faulty { "free 1\n" } else { "" }, "# a comment\n".repeat(100)])

@@ -3,6 +3,7 @@
 // An address keeps its slot after its block is freed, and is moved to its home slot whenever it's
 // looked for. As a heap soon uses a freed address again, nearly every event finds its address at
 // home, and has nothing to insert or remove.
+import hint
 import ./batch { Batch, lookahead, other_line }
 import ./events { Event, Run }
 import ./results { Line }
@@ -24,6 +25,7 @@ const min_slots = 256
 pub type LiveBlocks {
   slots: List<Slot> = List.filled(min_slots, Slot {}),
   used_slots: Int = 0,
+  homes: List<u32> = [],  // For each row of the current batch.
   // Each live block has a number, from 1 up to this. A run's events are judged site by site, so a
   // freed block's number isn't given out again until the next run.
   pub readonly number_limit: Size = 1,
@@ -52,13 +54,13 @@ pub fn LiveBlocks.start_run(edit self) {
 }
 
 // Where the search for an address starts.
-inline fn home_of(address: Address, slot_count: Size) -> Int {
-  Int.wrap((address *% 0x9e37_79b9_7f4a_7c15).mul_high(u64(slot_count)))
+inline fn home_of(address: Address, slot_count: u32) -> u32 {
+  u32((((address *% 0x9e37_79b9_7f4a_7c15) >> 32) * u64(slot_count)) >> 32)
 }
 
 // Returns the slot that has the address, or else the empty one where the search for it ends.
 inline fn search(slots: [Slot], address: Address) -> Int {
-  var at = home_of(address, slots.size)
+  var at = Int(home_of(address, u32(slots.size)))
   while slots[at].address != address and slots[at].address != syntax.null {
     at = if at + 1 < slots.size { at + 1 } else { 0 }
   }
@@ -81,7 +83,7 @@ inline fn LiveBlocks.bring_home(edit self, address: Address) -> Int {
   require address != syntax.null
 
   if 2 * @used_slots >= @slots.size { @rebuild() }
-  (home, at) = (home_of(address, @slots.size), search(@slots, address))
+  (home, at) = (Int(home_of(address, u32(@slots.size))), search(@slots, address))
   if @slots[at].address == syntax.null {
     if at != home and not @slots[home].is_live() {
       @slots[home].address = address
@@ -126,8 +128,20 @@ pub inline fn LiveBlocks.remove(edit self, address: Address) -> Slot? {
   slot
 }
 
-// Returns `a` if every bit of the mask is set, and `b` if none is.
-inline fn pick(mask: Int, a: u32, b: u32) -> u32 { b ^ ((a ^ b) & u32.wrap(mask)) }
+// In place of a home, this marks a row that isn't a usual alloc or free.
+const no_home = u32.max_value()
+
+// Works out the home of each of the batch's addresses, many at a time. If the table is then
+// rebuilt, the rest of the batch is only slower, since a slot's address is always compared.
+pub simd fn LiveBlocks.find_homes(edit self, batch: Batch) {
+  addresses = batch.addresses[..batch.line_count + lookahead]
+  @homes.grow_to(addresses.size, no_home)
+  edit homes = @homes[..addresses.size]
+  slot_count = u32(@slots.size)
+  for row, address in addresses {
+    homes[row] = if address == other_line { no_home } else { home_of(address, slot_count) }
+  }
+}
 
 // Does the work of `add` and `remove` for the batch's rows from `from` on, with no branch between
 // the two, and adds their events to the run. It returns the first row that needs more than that:
@@ -141,34 +155,44 @@ pub simd fn LiveBlocks.match_usual(
   owner: u32,
   edit run: Run,
 ) -> Size {
+  require from <= batch.line_count <= u32.max_value() - first_line
+
+  hint.no_inline()
+
   count = batch.line_count - from
-  addresses = batch.addresses[from..][..count + lookahead]
+  (addresses, homes) = (batch.addresses[from..][..count], @homes[from..][..count + lookahead])
   (sizes, sites) = (batch.sizes[from..][..count], batch.sites[from..][..count])
   edit events = run.events[run.count..][..count]
   edit slots = @slots[..]
-  edit freed = @freed[..]
-  spare = @spare[..]
+  edit freed = @freed[@freed_count..][..count]
+  spare = @spare[@spare_count - count..@spare_count]
+  line_before = Size(run.lines_before + first_line)
 
-  var done: Size = 0, spare_count: Int = @spare_count, freed_count: Int = @freed_count
+  var done: Size = 0, frees: Size = 0, spare_left: Size = count
   while done < count {
-    slots.prefetch(home_of(addresses[done + lookahead], slots.size))
-    (address, size) = (addresses[done], Int(sizes[done]))
-    edit slot = slots[home_of(address, slots.size)]
-    if address == other_line or slot.address != address or (slot.signed_size ^ size) >= 0 { break }
-    new_site = site_numbers.get(sites[done]) else break
+    invariant frees <= done and spare_left == count - done + frees
 
-    is_free = size >> 63
-    signed_size = size ^ (slot.signed_size & is_free)
-    site = pick(is_free, slot.site, new_site)
-    block = pick(is_free, slot.block, spare[spare_count - 1])
-    line = first_line + u32(done)
-    slot = Slot { address, signed_size, site, block, line: run.lines_before + line }
-    events[done] = Event { signed_size, site, block, line, owner }
-    freed[freed_count] = block
-    (done, spare_count, freed_count) = (done + 1, spare_count + ~is_free, freed_count - is_free)
+    slots.prefetch(homes[done + lookahead])
+    edit slot = slots.get(homes[done]) else break
+    size = Int(sizes[done])
+    if slot.address != addresses[done] or (slot.signed_size ^ size) >= 0 { break }
+    new_site = site_numbers.get(sites[done]) else break
+    new_block = spare[spare_left - 1]
+    (old_size, old_site, old_block) = (slot.signed_size, slot.site, slot.block)
+    freed[frees] = old_block
+
+    is_free = size < 0
+    signed_size = if is_free { ~old_size } else { size }
+    site = if is_free { old_site } else { new_site }
+    block = if is_free { old_block } else { new_block }
+    (slot.signed_size, slot.site, slot.block, slot.line) =
+      (signed_size, site, block, line_before + done)
+    events[done] = Event { signed_size, site, block, line: first_line + u32(done), owner }
+    (done, frees, spare_left) = (done + 1, frees + Int(is_free), spare_left - 1 + Int(is_free))
   }
 
-  (@spare_count, @freed_count) = (spare_count, freed_count)
+  @spare_count -= done - frees
+  @freed_count += frees
   run.count += done
   from + done
 }

@@ -152,6 +152,7 @@ pub simd fn Matcher.add(edit self, batch: Batch, edit run: Run) {
   @sites.start_batch(batch.scanner)
   @names.start_batch(batch.scanner)
   @live.reserve(batch.line_count)
+  @live.find_homes(batch)
   run.events.grow_to(run.count + batch.line_count + batch.others.size, Event {})
 
   // Usual rows needn't add up their sizes one by one, unless that finds the line that has too many.

@@ -96,7 +96,7 @@ pub inline fn Pool.free(edit self, slot: u32, stamp: u32) {
 data Scope { operation: u32, blocks_below: u32, start: Offset }
 
 // Operations nest, so an inner one's blocks lie above those of the ones around it. `scope` is the
-// innermost's, and the bottom one is empty.
+// innermost's.
 pub type Arena {
   top: Offset = 0,
   pub readonly reserved: Offset = 0,
@@ -121,6 +121,16 @@ pub inline fn Arena.release(edit self) {
   @top = @scope.start
   @stamps.truncate(@scope.blocks_below)
   @scope = @outer_scopes.pop() else panic("an arena released more operations than it served")
+}
+
+pub inline fn Arena.is_outermost(self) -> Bool { @outer_scopes.is_empty() }
+
+// Frees all of the outermost operation's blocks at once, and gives the arena to another.
+pub inline fn Arena.start_over(edit self, operation: u32) {
+  require @outer_scopes.is_empty()
+
+  (@top, @scope.operation) = (0, operation)
+  @stamps.clear()
 }
 
 // Returns how many blocks lie below the new one.

@@ -44,6 +44,17 @@ test "an arena releases an inner operation's blocks, and keeps the outer one's" 
   expect arena.operation() == 0 and arena.top == 0 and arena.reserved == 80
 }
 
+test "an arena starts over for the next outermost operation" {
+  var arena = Arena.new()
+  for operation in [u32(1), 2] {
+    expect arena.is_outermost()
+    arena.start_over(operation)
+    expect arena.allocate(20, operation) == 0 and arena.operation() == operation
+  }
+
+  expect arena.reserved == 32
+}
+
 type Misuse = freed_from_under | odd_size | slot_taken | released | room_taken
 
 fn commit(misuse: Misuse) {

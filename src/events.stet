@@ -1,14 +1,15 @@
 // A run of a trace's events, with each free matched to its block. The later stages of a study can
 // take these to be consistent.
-import ./results { Line }
 
 // Operations are numbered from 1, and this owns the blocks that none of them does.
 pub const no_operation: u32 = 0
 
+// A block's size. For a free, every bit is flipped, which makes it negative.
+pub type SignedSize = Int where ~(1 << 56) <= it <= 1 << 56
+
 // An allocation or a free. A realloc is one of each, on the same line.
 pub data Event {
-  // The block's size. For a free, every bit is flipped, which makes it negative.
-  signed_size: Int = 0,
+  signed_size: SignedSize = 0,
   site: u32 = 0,
   block: u32 = 0,
   line: u32 = 0,              // This counts on from the run's `lines_before`.
@@ -18,10 +19,17 @@ pub data Event {
 // Where an operation that may own blocks begins or ends.
 pub data Mark { operation: u32, name: u32, is_end: Bool, line: u32, events_before: Size }
 
-pub data Group { site: u32, start: u32, end: u32 }
+// Sites are dealt out by their numbers to this many shares, which can be judged at the same time.
+pub const share_count = 2
+
+// Where a site's events are, once they're sorted.
+pub data Group { site: u32, start: u32, count: u32 }
+
+// The sorted events have this many spare ones after them, so that a loop can look ahead.
+pub const lookahead = 12
 
 pub data Run {
-  lines_before: Line = 0,
+  lines_before: Size = 0,
   line_count: Int = 0,
   // The list is used again for later runs, so only its first `count` events are this one's.
   events: List<Event> = [],
@@ -31,7 +39,7 @@ pub data Run {
   block_limit: Size = 0,
   // The same events again, once they've been sorted by site.
   by_site: List<Event> = [],
-  groups: List<Group> = [],
+  groups: [List<Group>; share_count] = [[]; share_count],
 }
 
 pub inline fn Run.add(edit self, event: Event) {
@@ -45,11 +53,11 @@ pub type Sorter { counts: List<u32> = [], sites: List<u32> = [] }
 
 pub fn Sorter.new() -> Sorter { Sorter {} }
 
-// The groups are in the order of their first events, and each one's events stay in order.
+// A share's groups are in the order of their first events, and each one's events stay in order.
 pub fn Sorter.sort(edit self, edit run: Run) {
   @counts.grow_to(run.site_limit, 0)
   @sites.grow_to(run.site_limit + 1, 0)
-  run.by_site.grow_to(run.count, Event {})
+  run.by_site.grow_to(run.count + lookahead, Event {})
   events = run.events[..run.count]
   edit counts = @counts[..]
   edit sites = @sites[..]
@@ -63,12 +71,17 @@ pub fn Sorter.sort(edit self, edit run: Run) {
     site_count += Int(count == 0)
   }
 
-  run.groups.clear()
-  var start: u32 = 0
+  for edit groups in run.groups { groups.clear() }
   for site in sites[..site_count] {
-    end = start + replace(edit counts[site], start)
-    run.groups.push(Group { site, start, end })
-    start = end
+    run.groups[site % share_count].push(Group { site, start: 0, count: counts[site] })
+  }
+
+  var start: u32 = 0
+  for edit groups in run.groups {
+    for edit group in groups {
+      (group.start, counts[group.site]) = (start, start)
+      start += group.count
+    }
   }
 
   for event in events {

@@ -5,14 +5,14 @@
 // home, and has nothing to insert or remove.
 import hint
 import ./batch { Batch, lookahead, other_line }
-import ./events { Event, Run }
+import ./events { Event, Run, SignedSize }
 import ./results { Line }
 import ./syntax { Address }
 
 // An address, and its latest event.
 pub data Slot {
   address: Address = syntax.null,  // It's null if the slot is empty.
-  signed_size: Int = -1,
+  signed_size: SignedSize = -1,
   site: u32 = 0,
   block: u32 = 0,
   line: Line = 0,

@@ -2,10 +2,10 @@
 // to one core, where its state is in the cache. Batches and runs go through every stage in order.
 import io
 import ./batch { Batch }
-import ./events { Run }
+import ./events { Run, share_count }
 import ./input { Stream }
 import ./matcher { Matcher }
-import ./sites { Share, share_count }
+import ./sites { Share }
 import ./study { Pace, Recorder, Stages }
 
 // The input's `number`th piece. If it couldn't be read, that's only reported in its turn.

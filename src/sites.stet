@@ -1,7 +1,8 @@
 // Judges call sites as their events come, and replays each in all the allocators that it has fitted
 // so far. It keeps only the blocks that are live.
+import hint
 import ./allocators { Arena, Meter, Pool, Stack }
-import ./events { Event, Run, no_operation }
+import ./events { Event, Run, lookahead, no_operation, share_count }
 import ./matcher { Outline }
 import ./results {
   Cost, Example, Finding, Line, MaxExamples, Offense, Operation, Pattern, Trial, calls_per_buffer,
@@ -28,16 +29,18 @@ data Block {
 data Owner { ended_at: Line = 0, name: u32 = 0 }
 
 // The operations from number `first` on. All of those before it ended before the current run.
-type Owners { first: Int = 0, recent: List<Owner> = [] }
+type Owners { first: u32 = 0, recent: List<Owner> = [] }
 
 inline fn Owners.is_open(self, operation: u32, line: Line) -> Bool {
-  @recent.get(operation - @first) is some(owner) and line < owner.ended_at
+  @recent.get(Int(operation) - @first) is some(owner) and line < owner.ended_at
 }
+
+inline fn Owners.name(self, operation: u32) -> u32 { @recent[Int(operation) - @first].name }
 
 fn Owners.add(edit self, run: Run) {
   ended = @recent.find_where(owner => owner.ended_at == unseen) else @recent.size
   @recent.remove_range(0, ended)
-  @first += ended
+  @first += u32(ended)
   for mark in run.marks {
     if mark.is_end {
       @recent[mark.operation - @first].ended_at = run.lines_before + mark.line
@@ -71,46 +74,39 @@ type Site {
   arena: Arena = Arena.new(),
   released_by: Names = Names {},
   sizes: Sizes,
+  max_examples: MaxExamples,
 }
 
 inline fn Site.allocate_in_arena(
   edit self,
-  event: Event,
   size: Size,
-  line: Line,
+  number: u32,
+  block: Block,
   owners: Owners,
 ) -> u32 {
   // An operation's blocks are released when the site next needs the arena, as no one can tell.
-  while @arena.operation() != event.owner {
-    if @arena.operation() == no_operation or owners.is_open(@arena.operation(), line) {
-      @arena.enter(event.owner)
-      @released_by.add(owners.recent[event.owner - owners.first].name)
-      break
+  while @arena.operation() != block.operation {
+    if owners.is_open(@arena.operation(), block.allocated_at) {
+      @arena.enter(block.operation)
+    } else if @arena.is_outermost() {
+      @arena.start_over(block.operation)
+    } else {
+      @arena.release()
+      continue
     }
 
-    @arena.release()
+    @released_by.add(owners.name(block.operation))
+    break
   }
 
-  @arena.allocate(size, event.block)
+  @arena.allocate(size, number)
 }
 
-inline fn Site.allocate(
-  edit self,
-  event: Event,
-  size: Size,
-  line: Line,
-  edit blocks: [Block],
-  owners: Owners,
-  max_examples: MaxExamples,
-) {
+inline fn Site.allocate(edit self, event: Event, size: Size, line: Line, owners: Owners) -> Block {
+  var block = Block { allocated_at: line, site: event.site, operation: event.owner }
   @blocks += 1
   @heap.allocate(size)
-  @sizes.add(size, line, max_examples)
-  blocks[@newest].newer = event.block
-  edit block = blocks[event.block]
-  block = Block { allocated_at: line, site: event.site, older: @newest, operation: event.owner }
-  @newest = event.block
-
+  @sizes.add(size, line, @max_examples)
   if @stack_spoilers.count == 0 { _ = @stack.allocate(size, event.block) }
   if size != @sizes.first {
     @is_uniform = false
@@ -119,72 +115,113 @@ inline fn Site.allocate(
   }
 
   if @arena_spoilers.count == 0 and event.owner != no_operation {
-    block.arena_place = @allocate_in_arena(event, size, line, owners)
+    block.arena_place = @allocate_in_arena(size, event.block, block, owners)
   }
+
+  block
 }
 
-fn Site.keep_stack_spoiler(
-  edit self,
-  block: Block,
-  newer: Block,
-  freed_at: Line,
-  max_examples: MaxExamples,
-) {
+// A pattern's first spoiler is always kept, which is when its allocator is dropped.
+fn Site.keep_stack_spoiler(edit self, spoiler: Spoiler) {
+  hint.no_inline()
   @stack = Stack.new()
-  @stack_spoilers.keep(
-    Spoiler { allocated_at: block.allocated_at, freed_at, cause: newer.allocated_at },
-    max_examples,
-  )
+  @stack_spoilers.keep(spoiler, @max_examples)
 }
 
-fn Site.add_arena_spoiler(edit self, block: Block, freed_at: Line, max_examples: MaxExamples) {
-  if @arena_spoilers.count == 0 { (@arena, @released_by) = (Arena.new(), Names {}) }
+fn Site.keep_arena_spoiler(edit self, spoiler: Spoiler) {
+  hint.no_inline()
+  (@arena, @released_by) = (Arena.new(), Names {})
+  @arena_spoilers.keep(spoiler, @max_examples)
+}
+
+inline fn Site.add_arena_spoiler(edit self, block: Block, freed_at: Line) {
   @arena_spoilers.count += 1
   if block.allocated_at < @arena_spoilers.wanted_before {
-    @arena_spoilers.keep(
-      Spoiler { allocated_at: block.allocated_at, freed_at, cause: block.operation },
-      max_examples,
-    )
+    @keep_arena_spoiler(Spoiler {
+      allocated_at: block.allocated_at,
+      freed_at,
+      cause: block.operation,
+    })
   }
 }
 
 inline fn Site.free(
   edit self,
-  event: Event,
+  block: Block,
+  number: u32,
   size: Size,
   line: Line,
-  edit blocks: [Block],
+  blocks: [Block],
   owners: Owners,
-  max_examples: MaxExamples,
 ) {
   @heap.free(size)
-  block = blocks[event.block]
-  blocks[event.block].allocated_at = unseen
-  blocks[block.older].newer = block.newer
-  blocks[block.newer].older = block.older
   is_under = block.newer != no_block
-  @newest = if is_under { @newest } else { block.older }
-
   @stack_spoilers.count += Int(is_under)
   if @stack_spoilers.count == 0 {
-    @stack.free(event.block)
+    @stack.free(number)
   } else if block.allocated_at < @stack_spoilers.wanted_before and is_under {
-    @keep_stack_spoiler(block, blocks[block.newer], line, max_examples)
+    cause = blocks[block.newer].allocated_at
+    @keep_stack_spoiler(Spoiler { allocated_at: block.allocated_at, freed_at: line, cause })
   }
 
-  if @is_uniform { @pool.free(block.pool_slot, event.block) }
+  if @is_uniform { @pool.free(block.pool_slot, number) }
   if not owners.is_open(block.operation, line) {
-    @add_arena_spoiler(block, line, max_examples)
+    @add_arena_spoiler(block, line)
   } else if @arena_spoilers.count == 0 {
-    @arena.free(block.arena_place, event.block)
+    @arena.free(block.arena_place, number)
   }
 }
 
-// How many events ahead a block is fetched.
-const lookahead = 12
+inline fn Site.link(edit self, number: u32, block: Block, edit blocks: [Block]) {
+  blocks[@newest].newer = number
+  blocks[number] = Block { ..block, older: @newest }
+  @newest = number
+}
 
-// Sites are dealt out to this many shares, which can be judged at the same time.
-pub const share_count = 2
+inline fn Site.unlink(edit self, number: u32, edit blocks: [Block]) -> Block {
+  block = blocks[number]
+  blocks[number].allocated_at = unseen
+  blocks[block.older].newer = block.newer
+  blocks[block.newer].older = block.older
+  @newest = if block.newer == no_block { block.older } else { @newest }
+  block
+}
+
+// Takes the group's events. The list has `lookahead` more after any group's.
+inline fn Site.add(
+  edit self,
+  events: [Event],
+  count: Size,
+  lines_before: Size,
+  edit blocks: [Block],
+  owners: Owners,
+) {
+  require events.size == count + lookahead
+
+  @heap_calls += count
+  var at: Size = 0
+  while at < count {
+    blocks.prefetch(events[at + lookahead].block)
+    (event, next) = (events[at], events[at + 1])
+    line = lines_before + event.line
+    at += 1
+    if event.signed_size < 0 {
+      block = @unlink(event.block, edit blocks)
+      @free(block, event.block, ~event.signed_size, line, blocks, owners)
+      continue
+    }
+
+    block = @allocate(event, event.signed_size, line, owners)
+    if at == count or next.block != event.block {
+      @link(event.block, block, edit blocks)
+      continue
+    }
+
+    // Most blocks are freed before their site's next one is allocated, and needn't be kept.
+    @free(block, event.block, event.signed_size, lines_before + next.line, blocks, owners)
+    at += 1
+  }
+}
 
 // The sites whose numbers leave `share` when they're divided by the count of shares.
 pub type Share {
@@ -197,48 +234,29 @@ pub type Share {
 
 pub fn Share.new(share: Int, max_examples: MaxExamples) -> Share { Share { share, max_examples } }
 
-simd fn Site.add(
-  edit self,
-  events: [Event],
-  start: u32,
-  end: u32,
-  lines_before: Line,
-  edit blocks: [Block],
-  owners: Owners,
-  max_examples: MaxExamples,
-) {
-  @heap_calls += end - start
-  for at in start..end {
-    if events.get(at + lookahead) is some(later) { blocks.prefetch(later.block) }
-    event = events[at]
-    line = lines_before + event.line
-    if event.signed_size >= 0 {
-      @allocate(event, event.signed_size, line, edit blocks, owners, max_examples)
-    } else {
-      @free(event, ~event.signed_size, line, edit blocks, owners, max_examples)
-    }
-  }
-}
-
 // Takes the next run, once that has been sorted.
 pub simd fn Share.add(edit self, run: Run) {
   @blocks.grow_to(run.block_limit, Block {})
   @owners.add(run)
-  for group in run.groups {
-    if group.site % share_count != @share { continue }
+  groups = run.groups[@share]
+  for number, group in groups {
+    if groups.get(number + 1) is some(next) { @sites.prefetch(next.site / share_count) }
     if group.site / share_count == @sites.size {
       size = run.by_site[group.start].signed_size
-      @sites.push(Site { pool: Pool.new(size), sizes: Sizes.new(size) })
+      @sites.push(Site {
+        max_examples: @max_examples,
+        pool: Pool.new(size),
+        sizes: Sizes.new(size),
+      })
     }
 
+    events = run.by_site[group.start..][..group.count + lookahead]
     @sites[group.site / share_count].add(
-      run.by_site[..run.count],
-      group.start,
-      group.end,
+      events,
+      group.count,
       run.lines_before,
       edit @blocks,
       @owners,
-      @max_examples,
     )
   }
 }
@@ -327,7 +345,7 @@ fn Site.finish(
 pub fn Share.finish(edit self, outline: Outline) -> List<Finding> {
   for block in @blocks.take() {
     if block.allocated_at == unseen { continue }
-    @sites[block.site / share_count].add_arena_spoiler(block, unseen, @max_examples)
+    @sites[block.site / share_count].add_arena_spoiler(block, unseen)
   }
 
   var findings = List<Finding>()

@@ -7,31 +7,27 @@ import ./allocators { Arena, Meter }
 import ./events { Event, Run }
 import ./results { Pattern }
 
-// A code has an index in its low bits, and a size in the rest. The index is one of these two, or is
-// twice one more than a site's number, plus 1 for a free.
+// A code has one more than its site's number in its low bits, and its signed size in the rest.
 const code_bytes = 3
 const code_bits = 8 * code_bytes
-const begin_index = 0
-const end_index = 1
 
-inline fn index_of(event: Event) -> Int { 2 * (Int(event.site) + 1) + Int(event.signed_size < 0) }
+type SiteBits = Int where 0 <= it <= code_bits - 2
 
-inline fn size_of(event: Event) -> Int { event.signed_size ^ (event.signed_size >> 63) }
+// These codes have 0 for their site, and say what they are in place of a size. A wide event is one
+// that doesn't fit in a code.
+const begin_mark = 0
+const end_mark = 1
+const wide_mark = -1
 
-// An event that doesn't fit in a code. Its code has every bit set, and no other code is as large.
-data Wide { index: Int, size: Size }
-const wide_code = (1 << code_bits) - 1
-
-type IndexBits = Int where 0 <= it <= code_bits
-
-// Some codes, and then a spare byte so that each can be read as four.
-data Record { index_bits: IndexBits, codes: List<u8>, wide: List<Wide> }
+// The codes are followed by a spare byte, so that each can be read as four.
+data Record { site_bits: SiteBits, codes: List<u8>, wide: List<Event> }
 
 // A section starts with no operation open, so it can be replayed without those before it.
 type Section = List<Record>
 
 pub type History {
   section_events: Int,
+  pub readonly heap: Meter = Meter.new(),  // With every site left as it is.
   sections: List<Section> = [[]],
   events_in_section: Int = 0,
   depth: Int = 0,
@@ -41,104 +37,148 @@ pub type History {
 // A section ends at its first chance after it has this many events.
 pub fn History.new(section_events: Int) -> History { History { section_events } }
 
-inline fn write(events: [Event], index_bits: IndexBits, edit codes: [u8], edit wide: List<Wide>) {
-  require codes.size > code_bytes * events.size
+// What an event adds to the bytes that are live.
+inline fn bytes_added(signed_size: Int) -> Int { signed_size - (signed_size >> 63) }
 
-  // With too many sites for the index, this leaves room for no size at all.
-  size_limit = wide_code >> index_bits
-  for at, event in events {
-    (index, size) = (index_of(event), size_of(event))
-    if size >= size_limit { wide.push(Wide { index, size }) }
-    code = if size < size_limit { (size << index_bits) | index } else { wide_code }
-    codes.store_le32(code_bytes * at, u32.wrap(code))
-  }
+inline fn code_of(signed_size: Int, site_part: Int, site_bits: SiteBits) -> u32 {
+  (u32.wrap(signed_size) <<% site_bits) | u32.wrap(site_part)
 }
 
-fn History.add_record(edit self, index_bits: IndexBits, count: Int, take wide: List<Wide>) {
+// Only sizes below `size_limit` fit in a code.
+inline fn History.write(
+  edit self,
+  events: [Event],
+  count: Size,
+  site_bits: SiteBits,
+  size_limit: u32,
+  edit wide: List<Event>,
+) {
+  edit codes = @scratch[code_bytes * count..][..=code_bytes * events.size]
+  var heap = @heap
+  for at, event in events {
+    heap.change(bytes_added(event.signed_size))
+    if u64.wrap(event.signed_size + size_limit) < 2 * u64(size_limit) {
+      codes.store_le32(code_bytes * at, code_of(event.signed_size, Int(event.site) + 1, site_bits))
+    } else {
+      codes.store_le32(code_bytes * at, code_of(wide_mark, 0, site_bits))
+      wide.push(event)
+    }
+  }
+
+  @heap = heap
+}
+
+fn History.add_record(edit self, site_bits: SiteBits, count: Int, take wide: List<Event>) {
   codes = copy @scratch[..=code_bytes * count]
-  @sections[@sections.size - 1].push(Record { index_bits, codes, wide })
+  @sections[@sections.size - 1].push(Record { site_bits, codes, wide })
   @events_in_section += count
 }
 
 pub simd fn History.add(edit self, run: Run) {
-  index_bits = min((2 * run.site_limit + 1).bit_width(), code_bits)
+  // With millions of sites, every event is wide.
+  (site_bits, size_limit) = match SiteBits.of(run.site_limit.bit_width()) {
+    some(bits) => (bits, u32(1) << (code_bits - 1 - bits))
+    none => (0, 0)
+  }
+
   @scratch.grow_to(code_bytes * (run.count + run.marks.size) + 1, 0)
-  var from = 0, count = 0, wide = List<Wide>()
+  var from = 0, count = 0, wide = List<Event>()
   for mark in run.marks {
-    write(
-      run.events[from..mark.events_before],
-      index_bits,
-      edit @scratch[code_bytes * count..],
-      edit wide,
-    )
+    @write(run.events[from..mark.events_before], count, site_bits, size_limit, edit wide)
     count += mark.events_before - from
-    @scratch.store_le32(code_bytes * count, if mark.is_end { end_index } else { begin_index })
+    code = code_of(if mark.is_end { end_mark } else { begin_mark }, 0, site_bits)
+    @scratch.store_le32(code_bytes * count, code)
     (from, count) = (mark.events_before, count + 1)
     @depth += if mark.is_end { -1 } else { 1 }
     if @depth == 0 and @events_in_section >= @section_events {
-      @add_record(index_bits, count, wide.take())
+      @add_record(site_bits, count, wide.take())
       @sections.push([])
       (count, @events_in_section) = (0, 0)
     }
   }
 
-  write(run.events[from..run.count], index_bits, edit @scratch[code_bytes * count..], edit wide)
-  @add_record(index_bits, count + run.count - from, wide)
+  @write(run.events[from..run.count], count, site_bits, size_limit, edit wide)
+  @add_record(site_bits, count + run.count - from, wide)
 }
 
-// What an event does in a replay. Its size is added to the traced program's heap with the first
-// sign, and to the heap that the plan leaves with the second.
-data Role { traced_sign: i8, planned_sign: i8, is_for_arena: Bool }
+// Where a code goes in a replay. A stack or a pool has been replayed already, in its trial.
+type Destination = nowhere | heap | arena | marks
 
-// Returns the role of each index.
-fn roles_for(proposals: [Pattern?]) -> List<Role> {
-  var roles = List.filled(2, Role { traced_sign: 0, planned_sign: 0, is_for_arena: true })
+// Returns the destination for each value of a code's low bits.
+fn destinations_for(proposals: [Pattern?]) -> List<Destination> {
+  var destinations: List<Destination> = [:marks]
   for proposal in proposals {
-    stays: i8 = if proposal is none { 1 } else { 0 }
-    roles.push(Role { traced_sign: 1, planned_sign: stays, is_for_arena: proposal == :arena })
-    roles.push(Role { traced_sign: -1, planned_sign: -stays, is_for_arena: false })
+    destinations.push(match proposal {
+      none => :heap
+      some(:arena) => :arena
+      some(:stack | :pool) => :nowhere
+    })
   }
 
-  roles
+  destinations
 }
-
-pub data Peaks { traced_heap: Int, planned_heap: Int, arena: Int }
 
 type Replay {
-  traced: Meter = Meter.new(),
-  planned: Meter = Meter.new(),
+  heap: Meter = Meter.new(),
   arena: Arena = Arena.new(),
+  // A record's events are narrowed down in these lists, which saves guessing where each one goes.
+  codes: List<u32> = [],
+  arena_steps: List<Int> = [],  // A step is a size to allocate, or a mark with its bits flipped.
 }
 
-// In the arena's list of sizes, this stands for an operation's beginning, and -1 for its end.
-const begin_size = -2
-
-simd fn Replay.add(edit self, record: Record, roles: [Role], edit for_arena: List<Int>) {
-  count = record.codes.size / code_bytes
-  for_arena.grow_to(count, 0)
-  edit picked = for_arena[..]
-  var traced = @traced, planned = @planned, picked_count = 0, wides = 0
+// Keeps the codes that go somewhere, and returns how many there are.
+inline fn Replay.pick_codes(edit self, record: Record, destinations: [Destination]) -> Int {
+  (all, count) = (record.codes[..], record.codes.size / code_bytes)
+  site_mask = (u32(1) << record.site_bits) - 1
+  @codes.grow_to(count, 0)
+  edit picked = @codes[..count]
+  var picked_count = 0
   for at in 0..count {
-    code = Int(record.codes.load_le32(code_bytes * at)) & wide_code
-    var index = code & ((1 << record.index_bits) - 1), size = code >> record.index_bits
-    if code == wide_code {
-      (index, size, wides) = (record.wide[wides].index, record.wide[wides].size, wides + 1)
-    }
-
-    role = roles[index]
-    traced.change(size * role.traced_sign)
-    planned.change(size * role.planned_sign)
-    picked[picked_count] = if index <= end_index { index - 2 } else { size }
-    picked_count += Int(role.is_for_arena)
+    code = all.load_le32(code_bytes * at)
+    picked[picked_count] = code
+    picked_count += Int(destinations[code & site_mask] != :nowhere)
   }
 
-  (@traced, @planned) = (traced, planned)
+  picked_count
+}
 
-  // A block was checked when it was freed from its own site's arena, so it needs no stamp here.
-  for size in picked[..picked_count] {
-    if size >= 0 {
-      _ = @arena.allocate(size, 0)
-    } else if size == begin_size {
+// Replays the heap's codes, and returns how many steps the others have for the arena.
+inline fn Replay.add_to_heap(
+  edit self,
+  count: Int,
+  record: Record,
+  destinations: [Destination],
+) -> Int {
+  site_mask = (u32(1) << record.site_bits) - 1
+  wide_code = code_of(wide_mark, 0, record.site_bits) <<% 8
+  @arena_steps.grow_to(count, 0)
+  edit steps = @arena_steps[..count]
+  var heap = @heap, step_count = 0, wides = 0
+  for code in @codes[..count] {
+    var site_part = code & site_mask
+    var signed_size = Int(i32.wrap(code <<% 8)) >> (8 + record.site_bits)
+    if code <<% 8 == wide_code {
+      event = record.wide[wides]
+      (site_part, signed_size, wides) = (event.site + 1, event.signed_size, wides + 1)
+    }
+
+    destination = destinations[site_part]
+    heap.change(bytes_added(signed_size) & -Int(destination == :heap))
+    steps[step_count] = signed_size ^ -Int(destination == :marks)
+    step_count += Int((destination != :heap) & (destination != :nowhere) & (signed_size >= 0))
+  }
+
+  @heap = heap
+  step_count
+}
+
+simd fn Replay.add(edit self, record: Record, destinations: [Destination]) {
+  count = @add_to_heap(@pick_codes(record, destinations), record, destinations)
+  for step in @arena_steps[..count] {
+    if step >= 0 {
+      // The block was checked as it was freed from its own site's arena, so it needs no stamp here.
+      _ = @arena.allocate(step, 0)
+    } else if step == ~begin_mark {
       @arena.enter(0)
     } else {
       @arena.release()
@@ -146,21 +186,22 @@ simd fn Replay.add(edit self, record: Record, roles: [Role], edit for_arena: Lis
   }
 }
 
-// Replays the trace on the heap, and with each site's proposal.
+pub data Peaks { heap: Int, arena: Int }
+
+// Replays the sites that have no proposal on the heap, and those that have an arena in one.
 pub fn History.replay(self, proposals: [Pattern?]) -> Peaks {
-  roles = roles_for(proposals)
+  destinations = destinations_for(proposals)
   parts = parallel.map(@sections, section => {
-    var replay = Replay {}, for_arena = List<Int>()
-    for record in section { replay.add(record, roles, edit for_arena) }
-    (replay.traced, replay.planned, replay.arena.reserved)
+    var replay = Replay {}
+    for record in section { replay.add(record, destinations) }
+    (replay.heap, replay.arena.reserved)
   })
 
-  var traced = Meter.new(), planned = Meter.new(), arena = 0
-  for (traced_part, planned_part, reserved) in parts {
-    traced.follow_with(traced_part)
-    planned.follow_with(planned_part)
+  var heap = Meter.new(), arena = 0
+  for (heap_part, reserved) in parts {
+    heap.follow_with(heap_part)
     arena = max(arena, reserved)
   }
 
-  Peaks { traced_heap: traced.peak_bytes, planned_heap: planned.peak_bytes, arena }
+  Peaks { heap: heap.peak_bytes, arena }
 }

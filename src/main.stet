@@ -48,8 +48,10 @@ fn main() -> u8 {
     return report_error(2, "the trace has no operation named '{name}'")
   }
 
-  text = report.write(found)
-  io.with_stdout(add => add(text)) catch e {
+  parts = report.write(found)
+  io.with_stdout(add => {
+    for part in parts { add(part) }
+  }) catch e {
     return report_error(3, "the output is incomplete: {e}")
   }
 

@@ -1,10 +1,13 @@
 // Puts a study into words.
+import parallel
 import printf
 import unicode
 import ./results { Cost, Example, Finding, Operation, Pattern, Results, unseen }
 
 // How many of the operations that release a site's arena are named.
 const max_named_operations = 3
+
+const findings_per_part = 100
 
 fn bytes(count: Int) -> Text { count.with_noun("byte") }
 
@@ -119,7 +122,8 @@ fn plan_table(study: Results) -> Text {
   unicode.format_table(rows, [:left, :right, :left])
 }
 
-pub fn write(study: Results) -> Text {
+// Returns the report in parts, to be printed one after another.
+pub fn write(study: Results) -> List<Text> {
   blocks = study.findings.sum(finding => finding.blocks)
   var out = "{blocks.with_noun("block")} from {study.findings.size.with_noun("site")}"
   out.add(", and {study.operations.with_noun("operation")}\n")
@@ -129,9 +133,16 @@ pub fn write(study: Results) -> Text {
 
   out.add("\n{totals_table(study.before, study.after)}")
   out.add("\n{plan_table(study)}")
-  for finding in study.findings.sorted_by(finding => -finding.on_heap.heap_calls) {
-    add_finding(edit out, study.operation_names, finding)
-  }
+  order = study.findings.sorted_indexes((a, b) => a.on_heap.heap_calls > b.on_heap.heap_calls)
+  var parts = parallel.map(order.chunks(findings_per_part).list(), sites => {
+    var part = ""
+    for site in sites {
+      add_finding(edit part, study.operation_names, study.findings[site])
+    }
 
-  out
+    part
+  })
+
+  parts.insert(0, out)
+  parts
 }

@@ -296,25 +296,21 @@ fn choose(trials: [Trial; 3], on_heap: Cost) -> Pattern? {
   none
 }
 
-fn Site.finish(
-  edit self,
-  label: Str,
-  operations: [Operation],
-  max_examples: MaxExamples,
-) -> Finding {
+fn Site.finding(self, label: Str, operations: [Operation]) -> Finding {
   stack: Trial = if @stack_spoilers.count == 0 {
     fits(@stack.reserved)
   } else {
     :rejected(
       @stack_spoilers.count,
-      @stack_spoilers.oldest(max_examples).map(spoiler => stack_example(spoiler)),
+      @stack_spoilers.oldest(@max_examples).map(spoiler => stack_example(spoiler)),
     )
   }
 
   pool = if @is_uniform {
     fits(@pool.reserved())
   } else {
-    @sizes.rejection(@blocks, max_examples) else panic("a site with two sizes has an odd one")
+    (copy @sizes).rejection(@blocks, @max_examples)
+      else panic("a site with two sizes has an odd one")
   }
 
   arena: Trial = if @arena_spoilers.count == 0 {
@@ -322,7 +318,7 @@ fn Site.finish(
   } else {
     :rejected(
       @arena_spoilers.count,
-      @arena_spoilers.oldest(max_examples).map(spoiler => arena_example(spoiler, operations)),
+      @arena_spoilers.oldest(@max_examples).map(spoiler => arena_example(spoiler, operations)),
     )
   }
 
@@ -341,23 +337,16 @@ fn Site.finish(
   }
 }
 
-// Returns a finding for each of the share's sites, in order.
-pub fn Share.finish(edit self, outline: Outline) -> List<Finding> {
+// Counts the blocks that were never freed, once the trace has ended.
+pub fn Share.finish(edit self) {
   for block in @blocks.take() {
     if block.allocated_at == unseen { continue }
     @sites[block.site / share_count].add_arena_spoiler(block, unseen)
   }
+}
 
-  var findings = List<Finding>()
-  for index, edit site in @sites {
-    findings.push(
-      site.finish(
-        outline.site_labels[index * share_count + @share],
-        outline.operations,
-        @max_examples,
-      )
-    )
-  }
+pub fn Share.finding(self, site: Int, outline: Outline) -> Finding {
+  require site % share_count == @share
 
-  findings
+  @sites[site / share_count].finding(outline.site_labels[site], outline.operations)
 }

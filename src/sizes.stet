@@ -76,7 +76,7 @@ simd fn Sizes.count_recent(edit self) {
 
 // Returns none if all of the site's `blocks` have the same size. Otherwise the spoilers are those
 // that differ from the commonest size, which in a tie is the one that was seen first.
-pub fn Sizes.rejection(edit self, blocks: Int, max_examples: MaxExamples) -> Trial? {
+pub fn Sizes.rejection(take self, blocks: Int, max_examples: MaxExamples) -> Trial? {
   @count_recent()
   if @tallies.is_empty() { return none }
   var usual = Tally { size: @first, count: blocks - @tallies.sum(tally => tally.count) }

@@ -17,17 +17,13 @@ pub fn Spoilers.new() -> Spoilers { Spoilers {} }
 pub fn Spoilers.keep(edit self, spoiler: Spoiler, max_examples: MaxExamples) {
   @kept.push(spoiler)
   if @kept.size / 2 >= max_examples {
-    @trim(max_examples)
+    @kept = @oldest(max_examples)
     @wanted_before = @kept[max_examples - 1].allocated_at
   }
 }
 
-fn Spoilers.trim(edit self, max_examples: MaxExamples) {
-  @kept.sort_by(spoiler => spoiler.allocated_at)
-  @kept.truncate(max_examples)
-}
-
-pub fn Spoilers.oldest(edit self, max_examples: MaxExamples) -> List<Spoiler> {
-  @trim(max_examples)
-  @kept.take()
+pub fn Spoilers.oldest(self, max_examples: MaxExamples) -> List<Spoiler> {
+  var oldest = @kept.sorted_by(spoiler => spoiler.allocated_at)
+  oldest.truncate(max_examples)
+  oldest
 }

@@ -89,12 +89,11 @@ fn plan_for(findings: [Finding], arena_bytes: Int) -> List<Proposal> {
 }
 
 fn findings_of(take shares: List<Share>, outline: Outline) -> List<Finding> {
-  var found = List.filled(share_count, List<Finding>())
-  parallel.each_index(share_count, share => { found[share] = shares[share].finish(outline) })
-  for edit of_share in found { of_share.reverse() }
-  List.filled_by(outline.site_labels.size, site => {
-    found[site % share_count].pop() else panic("each site is in its share")
-  })
+  shares.parallel_each((_, edit share) => share.finish())
+  parallel.filled_by(
+    outline.site_labels.size,
+    site => shares[site % share_count].finding(site, outline),
+  )
 }
 
 pub fn Stages.finish(take self) -> Results {
@@ -108,11 +107,11 @@ pub fn Stages.finish(take self) -> Results {
   Results {
     before: Cost {
       heap_calls: findings.sum(finding => finding.on_heap.heap_calls),
-      peak_bytes: peaks.traced_heap,
+      peak_bytes: @recorder.history.heap.peak_bytes,
     },
     after: Cost {
       heap_calls: calls_left + calls_per_buffer * plan.size,
-      peak_bytes: peaks.planned_heap + plan.sum(proposal => proposal.bytes),
+      peak_bytes: peaks.heap + plan.sum(proposal => proposal.bytes),
     },
     findings,
     plan,

@@ -38,7 +38,7 @@ test "such traces have every proposal, and sites with none" {
 test "sizes on each side of the largest that a code holds, as sites are added" {
   var rng = random.new(1), text = ""
   for site in 0..9 {
-    for bits in 18..=22 {
+    for bits in 18..=23 {
       text.add("begin x\n")
       for less in 0..3 { text.add("alloc {less + 1} {(1 << bits) - less} s{site}\n") }
       text.add(

@@ -1,37 +1,76 @@
-// Keeps a trace's events in three bytes each, and replays them all once the plan is known.
+// Keeps a trace's events in a few bytes each, and replays them all once the plan is known.
 //
 // Which sites stay on the heap, and which share an arena, may change at a trace's last line. So the
 // totals can't be measured as the trace is read.
 import parallel
 import ./allocators { Arena, Meter }
-import ./events { Event, Run }
+import ./events { Event, Mark, Run }
 import ./results { Pattern }
 
-// A code has one more than its site's number in its low bits, and its signed size in the rest.
-const code_bytes = 3
-const code_bits = 8 * code_bytes
+// The codes of one record all have the same number of bytes. A code has one more than its site's
+// number in its low bits, and its signed size in the rest.
+type CodeBytes = Int where 2 <= it <= 8
+type SiteBits = Int where 0 <= it <= 32
+data Format { code_bytes: CodeBytes, site_bits: SiteBits } where site_bits <= 8 * code_bytes - 2
 
-type SiteBits = Int where 0 <= it <= code_bits - 2
+inline fn Format.code(self, signed_size: Int, site_part: Int) -> u64 {
+  (u64.wrap(signed_size) <<% @site_bits) | u64.wrap(site_part)
+}
+
+inline fn Format.site_part(self, code: u64) -> Int { Int(code & ((u64(1) << @site_bits) - 1)) }
+
+// A code is read as eight bytes, so this has to drop those of the codes after it.
+inline fn Format.signed_size(self, code: u64) -> Int {
+  spare_bits = 64 - 8 * @code_bytes
+  Int.wrap(code <<% spare_bits) >> (spare_bits + @site_bits)
+}
+
+// A signed size fits in a code if it's from minus this up to just below it.
+inline fn Format.size_limit(self) -> u64 { u64(1) << min(8 * @code_bytes - 1 - @site_bits, 62) }
+
+inline fn fits(signed_size: Int, limit: u64) -> Bool { limit +% u64.wrap(signed_size) < 2 * limit }
 
 // These codes have 0 for their site, and say what they are in place of a size. A wide event is one
-// that doesn't fit in a code.
+// that doesn't fit in a code, and is kept whole.
 const begin_mark = 0
 const end_mark = 1
 const wide_mark = -1
+const wide_bytes = 24
 
-// The codes are followed by a spare byte, so that each can be read as four.
-data Record { site_bits: SiteBits, codes: List<u8>, wide: List<Event> }
+// Returns the format that takes the least room, going by some of the run's events.
+fn format_for(run: Run) -> Format {
+  site_bits = run.site_limit.bit_width()
+  sample = List.filled_by(run.count.ceil_div(61), at => run.events[61 * at].signed_size)
+  var best = Format { code_bytes: 8, site_bits }, least = 8 * sample.size
+  for code_bytes in max(2, (site_bits + 2).ceil_div(8))..8 {
+    if code_bytes * sample.size >= least { break }
+    format = Format { code_bytes, site_bits }
+    room = code_bytes * sample.size
+      + wide_bytes * sample.count(size => not fits(size, format.size_limit()))
+    if room < least { (best, least) = (format, room) }
+  }
+
+  best
+}
+
+// Some codes that lie together in a page.
+data Record { format: Format, page: Int, start: Size, count: Size = 0, wide: List<Event> = [] }
 
 // A section starts with no operation open, so it can be replayed without those before it.
 type Section = List<Record>
 
+// Each page is several times as large as the last, up to this size. It takes memory only as it
+// fills.
+const max_page_bytes = 64 << 20
+
 pub type History {
   section_events: Int,
   pub readonly heap: Meter = Meter.new(),  // With every site left as it is.
+  pages: List<List<u8>> = [[]],
+  used_bytes: Size = 0,  // Of the last page.
   sections: List<Section> = [[]],
   events_in_section: Int = 0,
   depth: Int = 0,
-  scratch: List<u8> = [],
 }
 
 // A section ends at its first chance after it has this many events.
@@ -40,65 +79,66 @@ pub fn History.new(section_events: Int) -> History { History { section_events } 
 // What an event adds to the bytes that are live.
 inline fn bytes_added(signed_size: Int) -> Int { signed_size - (signed_size >> 63) }
 
-inline fn code_of(signed_size: Int, site_part: Int, site_bits: SiteBits) -> u32 {
-  (u32.wrap(signed_size) <<% site_bits) | u32.wrap(site_part)
-}
-
-// Only sizes below `size_limit` fit in a code.
-inline fn History.write(
-  edit self,
-  events: [Event],
-  count: Size,
-  site_bits: SiteBits,
-  size_limit: u32,
-  edit wide: List<Event>,
-) {
-  edit codes = @scratch[code_bytes * count..][..=code_bytes * events.size]
-  var heap = @heap
-  for at, event in events {
-    heap.change(bytes_added(event.signed_size))
-    if u64.wrap(event.signed_size + size_limit) < 2 * u64(size_limit) {
-      codes.store_le32(code_bytes * at, code_of(event.signed_size, Int(event.site) + 1, site_bits))
-    } else {
-      codes.store_le32(code_bytes * at, code_of(wide_mark, 0, site_bits))
-      wide.push(event)
-    }
+fn History.start_record(edit self, format: Format, max_codes: Int) -> Record {
+  needed = format.code_bytes * max_codes + 8
+  last_size = @pages[@pages.size - 1].size
+  if @used_bytes + needed > last_size {
+    @pages.push(List.filled(max(needed, min(8 * last_size, max_page_bytes)), 0))
+    @used_bytes = 0
   }
 
-  @heap = heap
+  Record { format, page: @pages.size - 1, start: @used_bytes }
 }
 
-fn History.add_record(edit self, site_bits: SiteBits, count: Int, take wide: List<Event>) {
-  codes = copy @scratch[..=code_bytes * count]
-  @sections[@sections.size - 1].push(Record { site_bits, codes, wide })
-  @events_in_section += count
+inline fn History.write_events(edit self, events: [Event], edit record: Record) {
+  (format, limit) = (record.format, record.format.size_limit())
+  edit page = @pages[record.page][..]
+  var heap = @heap, at: Int = @used_bytes
+  for event in events {
+    heap.change(bytes_added(event.signed_size))
+    if fits(event.signed_size, limit) {
+      page.store_le64(at, format.code(event.signed_size, Int(event.site) + 1))
+    } else {
+      page.store_le64(at, format.code(wide_mark, 0))
+      record.wide.push(event)
+    }
+
+    at += format.code_bytes
+  }
+
+  (@heap, @used_bytes) = (heap, at)
+  record.count += events.size
+}
+
+inline fn History.write_mark(edit self, mark: Mark, edit record: Record) {
+  code = record.format.code(if mark.is_end { end_mark } else { begin_mark }, 0)
+  @pages[record.page].store_le64(@used_bytes, code)
+  @used_bytes += record.format.code_bytes
+  record.count += 1
+  @depth += if mark.is_end { -1 } else { 1 }
+}
+
+fn History.end_record(edit self, take record: Record) {
+  @events_in_section += record.count
+  @sections[@sections.size - 1].push(record)
 }
 
 pub simd fn History.add(edit self, run: Run) {
-  // With millions of sites, every event is wide.
-  (site_bits, size_limit) = match SiteBits.of(run.site_limit.bit_width()) {
-    some(bits) => (bits, u32(1) << (code_bits - 1 - bits))
-    none => (0, 0)
-  }
-
-  @scratch.grow_to(code_bytes * (run.count + run.marks.size) + 1, 0)
-  var from = 0, count = 0, wide = List<Event>()
+  var record = @start_record(format_for(run), run.count + run.marks.size), from: Size = 0
   for mark in run.marks {
-    @write(run.events[from..mark.events_before], count, site_bits, size_limit, edit wide)
-    count += mark.events_before - from
-    code = code_of(if mark.is_end { end_mark } else { begin_mark }, 0, site_bits)
-    @scratch.store_le32(code_bytes * count, code)
-    (from, count) = (mark.events_before, count + 1)
-    @depth += if mark.is_end { -1 } else { 1 }
+    @write_events(run.events[from..mark.events_before], edit record)
+    @write_mark(mark, edit record)
+    from = mark.events_before
     if @depth == 0 and @events_in_section >= @section_events {
-      @add_record(site_bits, count, wide.take())
+      rest = Record { format: record.format, page: record.page, start: @used_bytes }
+      @end_record(replace(edit record, rest))
       @sections.push([])
-      (count, @events_in_section) = (0, 0)
+      @events_in_section = 0
     }
   }
 
-  @write(run.events[from..run.count], count, site_bits, size_limit, edit wide)
-  @add_record(site_bits, count + run.count - from, wide)
+  @write_events(run.events[from..run.count], edit record)
+  @end_record(record)
 }
 
 // Where a code goes in a replay. A stack or a pool has been replayed already, in its trial.
@@ -122,21 +162,25 @@ type Replay {
   heap: Meter = Meter.new(),
   arena: Arena = Arena.new(),
   // A record's events are narrowed down in these lists, which saves guessing where each one goes.
-  codes: List<u32> = [],
+  codes: List<u64> = [],
   arena_steps: List<Int> = [],  // A step is a size to allocate, or a mark with its bits flipped.
 }
 
 // Keeps the codes that go somewhere, and returns how many there are.
-inline fn Replay.pick_codes(edit self, record: Record, destinations: [Destination]) -> Int {
-  (all, count) = (record.codes[..], record.codes.size / code_bytes)
-  site_mask = (u32(1) << record.site_bits) - 1
-  @codes.grow_to(count, 0)
-  edit picked = @codes[..count]
+inline fn Replay.pick_codes(
+  edit self,
+  record: Record,
+  page: [u8],
+  destinations: [Destination],
+) -> Int {
+  format = record.format
+  @codes.grow_to(record.count, 0)
+  edit picked = @codes[..record.count]
   var picked_count = 0
-  for at in 0..count {
-    code = all.load_le32(code_bytes * at)
+  for at in 0..record.count {
+    code = page.load_le64(record.start + format.code_bytes * at)
     picked[picked_count] = code
-    picked_count += Int(destinations[code & site_mask] != :nowhere)
+    picked_count += Int(destinations[format.site_part(code)] != :nowhere)
   }
 
   picked_count
@@ -149,17 +193,15 @@ inline fn Replay.add_to_heap(
   record: Record,
   destinations: [Destination],
 ) -> Int {
-  site_mask = (u32(1) << record.site_bits) - 1
-  wide_code = code_of(wide_mark, 0, record.site_bits) <<% 8
+  format = record.format
   @arena_steps.grow_to(count, 0)
   edit steps = @arena_steps[..count]
   var heap = @heap, step_count = 0, wides = 0
   for code in @codes[..count] {
-    var site_part = code & site_mask
-    var signed_size = Int(i32.wrap(code <<% 8)) >> (8 + record.site_bits)
-    if code <<% 8 == wide_code {
+    var site_part = format.site_part(code), signed_size = format.signed_size(code)
+    if site_part | (signed_size ^ wide_mark) == 0 {
       event = record.wide[wides]
-      (site_part, signed_size, wides) = (event.site + 1, event.signed_size, wides + 1)
+      (site_part, signed_size, wides) = (Int(event.site) + 1, event.signed_size, wides + 1)
     }
 
     destination = destinations[site_part]
@@ -172,8 +214,8 @@ inline fn Replay.add_to_heap(
   step_count
 }
 
-simd fn Replay.add(edit self, record: Record, destinations: [Destination]) {
-  count = @add_to_heap(@pick_codes(record, destinations), record, destinations)
+simd fn Replay.add(edit self, record: Record, page: [u8], destinations: [Destination]) {
+  count = @add_to_heap(@pick_codes(record, page, destinations), record, destinations)
   for step in @arena_steps[..count] {
     if step >= 0 {
       // The block was checked as it was freed from its own site's arena, so it needs no stamp here.
@@ -193,7 +235,7 @@ pub fn History.replay(self, proposals: [Pattern?]) -> Peaks {
   destinations = destinations_for(proposals)
   parts = parallel.map(@sections, section => {
     var replay = Replay {}
-    for record in section { replay.add(record, destinations) }
+    for record in section { replay.add(record, @pages[record.page], destinations) }
     (replay.heap, replay.arena.reserved)
   })
 

@@ -50,6 +50,7 @@ fn work(core: Int, parts: read Parts?, changed: tasks.Notify) {
 }
 
 fn share_out(take schedule: Schedule, core_count: Int, parts: read Parts?) -> Stages {
+  cores.use_huge_pages()
   changed = tasks.Notify.new()
   with Jobs = take schedule {
     cores.each(core_count, core => work(core, parts, changed))

@@ -35,21 +35,16 @@ test "such traces have every proposal, and sites with none" {
   expect proposed.size == 4
 }
 
-test "sizes on each side of the largest that a code holds, as sites are added" {
-  var rng = random.new(1), text = ""
-  for site in 0..9 {
-    for bits in 18..=23 {
+test "sizes on each side of the largest that the history's codes hold" {
+  var rng = random.new(each(1, 2, 3, 4)), text = ""
+  for bits in [12, 13, 20, 21, 28, 29, 36, 37, 44, 45, 52, 53] {
+    for site in 0..3 {
       text.add("begin x\n")
       for less in 0..3 { text.add("alloc {less + 1} {(1 << bits) - less} s{site}\n") }
-      text.add(
-        if site % 2 == 0 {
-          "free 1\nfree 2\nfree 3\nend x\n"
-        } else {
-          "end x\nfree 1\nfree 2\nfree 3\n"
-        }
-      )
+      frees = "free 1\nfree 2\nfree 3\n"
+      text.add(if site == 0 { "{frees}end x\n" } else { "end x\n{frees}" })
     }
   }
 
-  _ = compare(edit rng, text, Settings {})
+  _ = compare(edit rng, each(text, "{text}alloc 1 {1 << 56} s1\nalloc 2 8 s3\n"), Settings {})
 }

@@ -53,9 +53,12 @@ pub fn LiveBlocks.start_run(edit self) {
   (@spare_count, @freed_count) = (@spare.size, 0)
 }
 
-// Where the search for an address starts.
+// Where the search for an address starts. With only one multiplication, blocks that are evenly
+// spaced would crowd into a few homes at some spacings.
 inline fn home_of(address: Address, slot_count: u32) -> u32 {
-  u32((((address *% 0x9e37_79b9_7f4a_7c15) >> 32) * u64(slot_count)) >> 32)
+  mixed = address *% 0x9e37_79b9_7f4a_7c15
+  hash = (mixed ^ (mixed >> 32)) *% 0xd6e8_feb8_6659_fd93
+  u32(((hash >> 32) * u64(slot_count)) >> 32)
 }
 
 // Returns the slot that has the address, or else the empty one where the search for it ends.

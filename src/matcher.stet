@@ -1,6 +1,6 @@
 // Matches each free with its allocation, and each operation's end with its beginning. Every fault
 // in a trace is reported from here.
-import ./batch { Batch, Entry, Request }
+import ./batch { Batch, Entry, Request, other_line }
 import ./events { Event, Mark, Run, no_operation }
 import ./labels { Labels }
 import ./live { InUse, LiveBlocks }
@@ -161,7 +161,7 @@ pub simd fn Matcher.add(edit self, batch: Batch, edit run: Run) {
   first_line = u32(@lines - run.lines_before + 1)
   var row: Size = 0, others: Size = 0
   loop {
-    if is_within_total {
+    if is_within_total and batch.addresses[row] != other_line {
       sites = @sites.by_scanner[batch.scanner]
       row = @live.match_usual(batch, row, sites, first_line + u32(row), @owner, edit run)
     }

@@ -37,6 +37,7 @@ inline fn Scanner.usual_request(self, window: [u8], from: Int, end: Int) -> Requ
 inline fn Scanner.usual_entry(self, window: [u8], start: At, end: Int) -> Entry? {
   require window.size == window_bytes
 
+  if end <= start { return :blank }
   text = window[start..]
   if text.starts_with("end ") { return :end(try known_label(@names, window, start + 3, end)) }
   if text.starts_with("begin ") {

@@ -3,7 +3,6 @@
 // An address keeps its slot after its block is freed, and is moved to its home slot whenever it's
 // looked for. As a heap soon uses a freed address again, nearly every event finds its address at
 // home, and has nothing to insert or remove.
-import hint
 import ./batch { Batch, lookahead, other_line }
 import ./events { Event, Run, SignedSize }
 import ./results { Line }
@@ -159,8 +158,6 @@ pub simd fn LiveBlocks.match_usual(
   edit run: Run,
 ) -> Size {
   require from <= batch.line_count <= u32.max_value() - first_line
-
-  hint.no_inline()
 
   count = batch.line_count - from
   (addresses, homes) = (batch.addresses[from..][..count], @homes[from..][..count + lookahead])

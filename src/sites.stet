@@ -1,6 +1,5 @@
 // Judges call sites as their events come, and replays each in all the allocators that it has fitted
 // so far. It keeps only the blocks that are live.
-import hint
 import ./allocators { Arena, Meter, Pool, Stack }
 import ./events { Event, Run, lookahead, no_operation, share_count }
 import ./matcher { Outline }
@@ -123,13 +122,11 @@ inline fn Site.allocate(edit self, event: Event, size: Size, line: Line, owners:
 
 // A pattern's first spoiler is always kept, which is when its allocator is dropped.
 fn Site.keep_stack_spoiler(edit self, spoiler: Spoiler) {
-  hint.no_inline()
   @stack = Stack.new()
   @stack_spoilers.keep(spoiler, @max_examples)
 }
 
 fn Site.keep_arena_spoiler(edit self, spoiler: Spoiler) {
-  hint.no_inline()
   (@arena, @released_by) = (Arena.new(), Names {})
   @arena_spoilers.keep(spoiler, @max_examples)
 }

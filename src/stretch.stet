@@ -3,7 +3,6 @@
 //
 // It makes several short passes, so that none has to guess whether an alloc or a free comes next,
 // and the addresses of many lines can be worked out at once.
-import hint
 import masks
 import ./batch { free_line }
 import ./digits { HexCount }
@@ -30,8 +29,6 @@ pub data Lines { count: Size, has_returns: Bool }
 // Finds the lines that end in the stretch. If that's shorter than usual, zeros have to follow it.
 pub simd fn find_lines(window: [u8], size: Size, edit starts: Starts) -> Lines {
   require window.size == window_bytes, size <= stretch_bytes
-
-  hint.no_inline()
 
   var count: Size = 0, returns = [u8(0); 64]
   for at in margin..margin + size by 64 {
@@ -88,8 +85,6 @@ pub simd fn Group.read_addresses(
   require window.size == window_bytes, starts.size == group_lines + 1
   require addresses.size == group_lines
 
-  hint.no_inline()
-
   for line in 0..group_lines {
     head = window.load_le64(starts[line])
     @heads[line] = head
@@ -143,8 +138,6 @@ pub simd fn Group.read_requests(
 ) -> u64 {
   require window.size == window_bytes, starts.size == group_lines + 1
   require sizes.size == group_lines, sites.size == group_lines
-
-  hint.no_inline()
 
   sizes.fill(free_line)
   sites.fill(0)

@@ -9,5 +9,5 @@ python3 "$(dirname "$0")/busy_server.py" > "$trace"
 
 # The checksum of the report that the program wrote before it was tuned.
 expected='200963573 1366399'
-[ "$("$PROGRAM" "$trace" | cksum)" = "$expected" ] || { echo 'wrong report on a file'; exit 1; }
-[ "$(cat "$trace" | "$PROGRAM" | cksum)" = "$expected" ] || { echo 'wrong report on a pipe'; exit 1; }
+[ "$("$PROGRAM" "$trace" | cksum)" = "$expected" ] || { echo 'wrong on a file'; exit 1; }
+[ "$(cat "$trace" | "$PROGRAM" | cksum)" = "$expected" ] || { echo 'wrong on a pipe'; exit 1; }

@@ -1,5 +1,5 @@
 #!/bin/sh
-# Pipes 4.4 million events through the built program, $PROGRAM, with one spoiler hidden among them.
+# Runs 4.4 million events through the built program, $PROGRAM, with one spoiler hidden among them.
 set -eu
 
 awk 'BEGIN {
@@ -16,7 +16,7 @@ awk 'BEGIN {
     print "end request"
   }
   for (r = 0; r < requests; r++) printf "free %d\n", 1000 + r
-}' | "$PROGRAM" > out
+}' | tee trace | "$PROGRAM" > out
 
 expect_line() {
   grep -qE -- "$1" out || { echo "expected '$1' in:"; cat out; exit 1; }
@@ -29,3 +29,16 @@ expect_line '^stack +624 +scratch$'
 expect_line '^arena +128 +token$'
 expect_line '^pool +32 +almost$'
 expect_line 'line 2592595 frees the block from line 2592593 while the one from line 2592594 is live'
+
+# A file is read in parts, and the work is shared out in another way for each number of cores.
+for cores in 1 2 3 8; do
+  STET_CORES=$cores "$PROGRAM" trace | cmp out -
+  cat trace | STET_CORES=$cores "$PROGRAM" | cmp out -
+done
+
+# Of two faults, the first is reported, whichever core comes to its line first.
+if { cat trace; echo 'free 1'; cat trace; echo 'nonsense'; } | "$PROGRAM" > out 2>&1; then
+  echo 'a faulty trace was accepted'
+  exit 1
+fi
+expect_line '^arenas: line 4400001: no block is live'

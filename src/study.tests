@@ -48,3 +48,25 @@ test "sizes on each side of the largest that the history's codes hold" {
 
   _ = compare(edit rng, each(text, "{text}alloc 1 {1 << 56} s1\nalloc 2 8 s3\n"), Settings {})
 }
+
+test "an arena that more than 64 names release, with more sizes than are counted at once" {
+  var rng = random.new(1), text = ""
+  for operation in 0..1700 {
+    text.add("begin name {operation % 70}\n")
+    for block in 1..=10 { text.add("alloc 0x{block} {rng.below(300)} site\n") }
+    for block in 1..=10 { text.add("free 0x{block}\n") }
+    text.add("end name {operation % 70}\n")
+  }
+
+  expect compare(edit rng, text, Settings {}).findings[0].released_by.size == 70
+}
+
+test "a trace is refused for too many bytes, and for a site that isn't UTF-8" {
+  var rng = random.new(1)
+  huge = "alloc 1 {1 << 56} a\nfree 1\n".repeat(65)
+  expect compare(edit rng, huge, Settings {}) fails Error { line: 129, problem: :too_many_bytes }
+  expect compare(edit rng, concat(["alloc 1 8 ", [u8(0xff)]]), Settings {}) fails Error {
+    line: 1,
+    problem: :label_not_utf8,
+  }
+}

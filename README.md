@@ -34,7 +34,9 @@ That prints [examples/server.report](examples/server.report), which includes:
                line 16 ends 'request' from line 4, but the block from line 5 is live until line 20
                line 27 ends 'request' from line 18, but the block from line 19 is live until line 29
 
-With no file, it reads standard input. Ten million events take about 2 seconds and 400 MB.
+With no file, it reads standard input. On four cores, a busy server's trace of 20 million events
+(640 MB) takes about 0.5 seconds from a file or 0.7 through a pipe, and 155 MB. It uses up to eight
+cores, or fewer if `STET_CORES` says so. On one, that trace takes about 1.7 seconds.
 
 - `--operation NAME` gives blocks only to operations of that name. Use it to ask whether blocks that
   outlive an inner operation, such as `parse`, would fit an arena for `request`.
@@ -65,25 +67,41 @@ Operations have to nest, and a block belongs to the innermost. In C, a line can 
 - What an allocator "takes" is the buffer that it needed in the replay, with blocks aligned to 16
   bytes. "Extra" compares that with the site's peak of requested bytes. The heap's own overhead isn't
   in the trace, so the real difference is likely to be smaller.
-- Each site's figures are for an allocator of its own. The totals come from one more replay, in which
-  the arena's sites share it, and every buffer is held for the whole run.
+- Each site's figures are for an allocator of its own. For the totals, the sites that stay on the
+  heap are replayed again together, and so are the arena's sites, which share it. Every buffer is
+  held for the whole run.
 
 ## How far it's checked
 
-Proved, for every trace once it has been read, in the terms of [src/rules.stet](src/rules.stet):
+There are two versions of the study. The program runs the fast one, which judges and replays each
+site as the trace is read ([src/study.stet](src/study.stet) lists its stages). The plain one, in
+[src/plain](src/plain), holds the whole trace in memory, and is there to check the fast one.
+
+**The fast version's verdicts and figures are tested, not proved.** On generated traces, its results
+and its refusals are compared with the plain version's, with the trace cut at random places and the
+cores taking their turns in random orders.
+
+Proved of the plain version, for every trace once it has been read, in the terms of
+[src/plain/rules.stet](src/plain/rules.stet):
 
 - A stack is proposed only if every observed free is last in, first out, a pool only if all sizes are
   equal, and an arena only if every block is freed before its operation ends.
 - A pattern is rejected exactly when some block spoils it. Each rejection has at least one spoiler,
   which is a block of that site and really breaks the pattern in the way that's recorded.
+- A replay's memory keeps what's written to it, and a stack puts each new block at or above its top.
 
-Also proved: parsing a line can't panic, a replay's memory keeps what's written to it, and a stack
-puts each new block at or above its top.
+Proved of the fast version, and only of these steps: the choice among a site's trials never picks a
+rejected one, the plan has only what was chosen, and a stack puts each new block at or above its
+top. The parser that both versions share can't panic, but the fast one reads most lines with a
+scanner that's only tested against it.
 
-Checked on every run: the replay stamps both ends of each block in a stack, pool or arena, and stops
-if a stamp has changed when the block is freed.
+Checked on every run: a site's own stack, pool or arena keeps a stamp for each block, and the
+program stops if that isn't there when the block is freed. The shared arena's replay doesn't check
+again.
 
-Only tested: reading the trace into blocks and operations, the choice among patterns that fit, the
-number of spoilers, the line that each one cites, and all counts of calls and bytes. Those are
-compared with a slow model on generated traces. The options, the refusal of faulty traces and the
-report's wording have example tests, and a script runs 4.4 million events through the built program.
+Only tested in the plain version too: reading the trace into blocks and operations, the choice among
+patterns that fit, the number of spoilers, the line that each one cites, and all counts of calls and
+bytes. Those are compared with a slow model on generated traces. The options, the refusal of faulty
+traces and the report's wording have example tests, and a script runs 4.4 million events through the
+built program. `PROGRAM=tmp/arenas slow/busy_server.sh` checks the report on the busy server's
+trace.

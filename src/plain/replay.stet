@@ -1,5 +1,5 @@
 // Runs a trace's events through real allocators, and measures what they take. Every count of calls
-// and of bytes in the report is made here.
+// and of bytes in the plain version's results is made here.
 //
 // Each block is stamped at both ends when it's allocated, and the stamps are checked at its free.
 // So an allocator that didn't suit its site would panic, rather than give wrong figures.

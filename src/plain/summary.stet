@@ -1,4 +1,5 @@
 // The plain way to study a trace: hold all of it in memory, and go over it once for each question.
+// The program doesn't run this. It's what the fast study is checked against.
 import ../results {
   Example, Finding, MaxExamples, Offense, Pattern, Proposal, Results, Settings, Trial, unseen,
 }

@@ -170,6 +170,7 @@ pub simd fn LiveBlocks.match_usual(
 
   var done: Size = 0, frees: Size = 0, spare_left: Size = count
   while done < count {
+    // Each row so far has taken one spare number or freed one, so neither list can run out.
     invariant frees <= done and spare_left == count - done + frees
 
     slots.prefetch(homes[done + lookahead])

@@ -34,3 +34,5 @@
 - A size may be up to 2^56 bytes, and a trace's sizes may add up to 2^62, so that no total overflows.
 - Labels have to be UTF-8, and the report replaces their control characters.
 - `--operation` with a name that the trace doesn't have is an error.
+- A file of over 256 KB is read only as far as it went when it was opened. If it shrinks meanwhile,
+  it counts as unreadable.

@@ -82,7 +82,7 @@ and its refusals are compared with the plain version's, with the trace cut at ra
 cores taking their turns in random orders.
 
 Proved of the plain version, for every trace once it has been read, in the terms of
-[src/plain/rules.stet](src/plain/rules.stet):
+[src/rules.stet](src/rules.stet):
 
 - A stack is proposed only if every observed free is last in, first out, a pool only if all sizes are
   equal, and an arena only if every block is freed before its operation ends.

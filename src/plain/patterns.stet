@@ -1,7 +1,8 @@
 // Decides which allocators a call site's blocks would fit, and finds the blocks that spoil each.
 import ../results { Line, MaxExamples, Operation, Pattern, unseen }
-import ./rules { is_freed_under, is_genuine, suits }
-import ./trace { Block, Site }
+import ../rules { Block, is_freed_under, suits }
+import ./spoilers { is_genuine }
+import ./trace { Site }
 
 pub type Reason =
   | freed_early(newer: Block)  // It was freed while this newer block was live.

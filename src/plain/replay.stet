@@ -6,7 +6,8 @@
 import ../results { Cost, Pattern, calls_per_buffer }
 import ./allocators { Arena, Offset, Pool, Stack, footprint }
 import ./buffer { Buffer, word_bytes }
-import ./trace { Block, BlockId, Site, Trace }
+import ../rules { Block }
+import ./trace { BlockId, Site, Trace }
 
 // An allocator to set up, and the sites that it serves. Only an arena may serve several.
 pub data Assignment { pattern: Pattern, sites: List<Int> }

@@ -3,7 +3,7 @@ import parallel
 import ../results { Cost, MaxExamples, Pattern }
 import ./patterns { Verdict }
 import ./replay { Assignment, Outcome }
-import ./rules { suits }
+import ../rules { suits }
 import ./trace { Trace }
 
 // What became of one pattern at one site. `cost` is none if the pattern was rejected.

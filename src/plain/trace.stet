@@ -1,14 +1,8 @@
 // Builds a trace from its lines, by matching each free with its allocation and each operation's
 // end with its beginning. The rest of the program can then take the trace to be consistent.
 import ../results { Error, Line, Operation, Problem, Settings, max_total_bytes, unseen }
+import ../rules { Block }
 import ../syntax { Address, Request }
-
-pub data Block {
-  size: Size,
-  allocated_at: Line,
-  freed_at: Line = unseen,
-  operation: u32? = none,  // The innermost open one, of those that may own blocks.
-}
 
 pub type Site { pub readonly label: Text, pub readonly blocks: List<Block> = [] }
   claim every later in 0..@blocks.size {

@@ -1,28 +1,16 @@
 // Judges call sites as their events come, and replays each in all the allocators that it has fitted
 // so far. It keeps only the blocks that are live.
 import ./allocators { Arena, Meter, Pool, Stack }
+import ./chains { Chain, LiveBlock, agree_on, chain_stays_whole, differ_only_in, holds, no_block }
 import ./events { Event, Run, lookahead, no_operation, share_count }
 import ./matcher { Outline }
+import ./past { Past, are_over_by, operation_index }
 import ./results {
   Cost, Example, Finding, Line, MaxExamples, Offense, Operation, Pattern, Trial, calls_per_buffer,
   unseen,
 }
 import ./sizes { Sizes }
 import ./spoilers { Spoiler, Spoilers }
-
-// Blocks are numbered from 1. Links to none lead to block 0, which saves testing for them.
-const no_block: u32 = 0
-
-// A live block. Those of a site are linked in the order that they were allocated.
-data Block {
-  allocated_at: Line = unseen,  // It's unseen while no block has this number.
-  site: u32 = 0,
-  older: u32 = no_block,
-  newer: u32 = no_block,
-  operation: u32 = no_operation,
-  pool_slot: u32 = 0,
-  arena_place: u32 = 0,
-}
 
 // An operation that may own blocks. A number that no such operation has looks long ended.
 data Owner { ended_at: Line = 0, name: u32 = 0 }
@@ -64,7 +52,8 @@ type Site {
   blocks: Int = 0,
   heap_calls: Int = 0,
   heap: Meter = Meter.new(),
-  newest: u32 = no_block,
+  chain: Chain,
+  moment: Int = 0,  // That of the latest event.
   is_uniform: Bool = true,
   stack_spoilers: Spoilers = Spoilers.new(),
   arena_spoilers: Spoilers = Spoilers.new(),
@@ -74,13 +63,41 @@ type Site {
   released_by: Names = Names {},
   sizes: Sizes,
   max_examples: MaxExamples,
+  past: ProofOnly<Past> = proof_only(Past.new()),
+}
+
+// The site's live blocks in the list are those of its past that haven't been freed.
+spec fn has_live_blocks(blocks: [LiveBlock], site: Int, past: Past) -> Bool {
+  opaque
+  (every index, block in past.blocks {
+    number = past.numbers[index]
+    if block.freed_at == unseen {
+      holds(blocks, site, number)
+        and blocks[number].allocated_at == block.allocated_at
+        and operation_index(blocks[number].operation) == block.operation
+        and every later in index + 1..past.numbers.size { past.numbers[later] != number }
+    }
+  })
+    and every number in 1..blocks.size {
+      if holds(blocks, site, number) {
+        any index, block in past.blocks {
+          block.freed_at == unseen and past.numbers[index] == number
+        }
+      }
+    }
+}
+
+spec fn Site.is_up_to_date(self, blocks: [LiveBlock]) -> Bool {
+  @chain.is_whole(blocks)
+    and has_live_blocks(blocks, @chain.site, @past)
+    and are_over_by(@past.blocks, @moment)
 }
 
 inline fn Site.allocate_in_arena(
   edit self,
   size: Size,
   number: u32,
-  block: Block,
+  block: LiveBlock,
   owners: Owners,
 ) -> u32 {
   // An operation's blocks are released when the site next needs the arena, as no one can tell.
@@ -101,8 +118,14 @@ inline fn Site.allocate_in_arena(
   @arena.allocate(size, number)
 }
 
-inline fn Site.allocate(edit self, event: Event, size: Size, line: Line, owners: Owners) -> Block {
-  var block = Block { allocated_at: line, site: event.site, operation: event.owner }
+inline fn Site.allocate(
+  edit self,
+  event: Event,
+  size: Size,
+  line: Line,
+  owners: Owners,
+) -> LiveBlock {
+  var block = LiveBlock { allocated_at: line, site: @chain.site, operation: event.owner }
   @blocks += 1
   @heap.allocate(size)
   @sizes.add(size, line, @max_examples)
@@ -131,7 +154,7 @@ fn Site.keep_arena_spoiler(edit self, spoiler: Spoiler) {
   @arena_spoilers.keep(spoiler, @max_examples)
 }
 
-inline fn Site.add_arena_spoiler(edit self, block: Block, freed_at: Line) {
+inline fn Site.add_arena_spoiler(edit self, block: LiveBlock, freed_at: Line) {
   @arena_spoilers.count += 1
   if block.allocated_at < @arena_spoilers.wanted_before {
     @keep_arena_spoiler(Spoiler {
@@ -144,11 +167,11 @@ inline fn Site.add_arena_spoiler(edit self, block: Block, freed_at: Line) {
 
 inline fn Site.free(
   edit self,
-  block: Block,
+  block: LiveBlock,
   number: u32,
   size: Size,
   line: Line,
-  blocks: [Block],
+  blocks: [LiveBlock],
   owners: Owners,
 ) {
   @heap.free(size)
@@ -169,19 +192,74 @@ inline fn Site.free(
   }
 }
 
-inline fn Site.link(edit self, number: u32, block: Block, edit blocks: [Block]) {
-  blocks[@newest].newer = number
-  blocks[number] = Block { ..block, older: @newest }
-  @newest = number
+inline fn Site.move_to(edit self, moment: Int) {
+  if moment <= @moment { panic("a site's events come in order") }
+  @moment = moment
 }
 
-inline fn Site.unlink(edit self, number: u32, edit blocks: [Block]) -> Block {
-  block = blocks[number]
-  blocks[number].allocated_at = unseen
-  blocks[block.older].newer = block.newer
-  blocks[block.newer].older = block.older
-  @newest = if block.newer == no_block { block.older } else { @newest }
-  block
+inline fn Site.add_free(
+  edit self,
+  event: Event,
+  lines_before: Size,
+  edit blocks: [LiveBlock],
+  owners: Owners,
+) {
+  proved require @is_up_to_date(blocks) and event.signed_size < 0
+  claim @is_up_to_date(blocks) and @chain.site == old @chain.site
+  claim @past == (old @past).with_event(event, lines_before)
+  claim differ_only_in(@chain.site, old blocks, blocks)
+
+  (number, line) = (event.block, lines_before + event.line)
+  @move_to(2 * line)
+  if number == no_block
+      or blocks[number].allocated_at == unseen
+      or blocks[number].site != @chain.site {
+    panic("a freed block is live, and is its site's")
+  }
+
+  block = @chain.unlink(number, edit blocks)
+  @free(block, number, ~event.signed_size, line, blocks, owners)
+  @past = proof_only(@past.with_event(event, lines_before))
+}
+
+// Most blocks are freed before their site's next one is allocated, and needn't be kept. Returns
+// true if `next` is such a free, and has been taken too.
+inline fn Site.add_block(
+  edit self,
+  event: Event,
+  next: Event,
+  has_next: Bool,
+  lines_before: Size,
+  edit blocks: [LiveBlock],
+  owners: Owners,
+) -> Bool {
+  proved require @is_up_to_date(blocks) and event.signed_size >= 0
+  claim @is_up_to_date(blocks) and @chain.site == old @chain.site
+  claim if result {
+    has_next and @past == (old @past).with_event(event, lines_before).with_event(next, lines_before)
+  } else {
+    @past == (old @past).with_event(event, lines_before)
+  }
+
+  claim differ_only_in(@chain.site, old blocks, blocks)
+
+  (number, line) = (event.block, lines_before + event.line)
+  @move_to(2 * line + 1)
+  if number == no_block or blocks[number].allocated_at != unseen {
+    panic("a new block's number isn't in use")
+  }
+
+  block = @allocate(event, event.signed_size, line, owners)
+  @past = proof_only(@past.with_event(event, lines_before))
+  if not has_next or next.block != number or next.signed_size >= 0 {
+    @chain.link(number, block, edit blocks)
+    return false
+  }
+
+  @move_to(2 * (lines_before + next.line))
+  @free(block, number, event.signed_size, lines_before + next.line, blocks, owners)
+  @past = proof_only(@past.with_event(next, lines_before))
+  true
 }
 
 // Takes the group's events. The list has `lookahead` more after any group's.
@@ -190,50 +268,59 @@ inline fn Site.add(
   events: [Event],
   count: Size,
   lines_before: Size,
-  edit blocks: [Block],
+  edit blocks: [LiveBlock],
   owners: Owners,
 ) {
   require events.size == count + lookahead
+  proved require @is_up_to_date(blocks)
+  claim @is_up_to_date(blocks) and @chain.site == old @chain.site
+  claim @past == (old @past).after(events[..count], lines_before)
+  claim differ_only_in(@chain.site, old blocks, blocks)
 
   @heap_calls += count
   var at: Size = 0
   while at < count {
+    invariant at <= count and @is_up_to_date(blocks) and @chain.site == old @chain.site
+    invariant @past == (old @past).after(events[..at], lines_before)
+    invariant differ_only_in(@chain.site, old blocks, blocks)
+
     blocks.prefetch(events[at + lookahead].block)
     (event, next) = (events[at], events[at + 1])
-    line = lines_before + event.line
     at += 1
     if event.signed_size < 0 {
-      block = @unlink(event.block, edit blocks)
-      @free(block, event.block, ~event.signed_size, line, blocks, owners)
-      continue
+      @add_free(event, lines_before, edit blocks, owners)
+    } else if @add_block(event, next, at < count, lines_before, edit blocks, owners) {
+      at += 1
     }
-
-    block = @allocate(event, event.signed_size, line, owners)
-    if at == count or next.block != event.block {
-      @link(event.block, block, edit blocks)
-      continue
-    }
-
-    // Most blocks are freed before their site's next one is allocated, and needn't be kept.
-    @free(block, event.block, event.signed_size, lines_before + next.line, blocks, owners)
-    at += 1
   }
 }
 
 // The sites whose numbers leave `share` when they're divided by the count of shares.
 pub type Share {
-  share: Int,
+  share: Int where 0 <= it < share_count,
+  is_finished: Bool = false,
   max_examples: MaxExamples,
   sites: List<Site> = [],
-  blocks: List<Block> = [],
+  blocks: List<LiveBlock> = [],
   owners: Owners = Owners {},
 }
+  claim every index, site in @sites {
+    site.chain.site == index * share_count + @share
+      and (@is_finished or site.is_up_to_date(@blocks))
+  }
+  claim every number in 1..@blocks.size {
+    site = @blocks[number].site
+    @blocks[number].allocated_at == unseen
+      or (site % share_count == @share and site / share_count < @sites.size)
+  }
 
 pub fn Share.new(share: Int, max_examples: MaxExamples) -> Share { Share { share, max_examples } }
 
 // Takes the next run, once that has been sorted.
 pub simd fn Share.add(edit self, run: Run) {
-  @blocks.grow_to(run.block_limit, Block {})
+  require not @is_finished
+
+  @blocks.grow_to(run.block_limit, LiveBlock {})
   @owners.add(run)
   groups = run.groups[@share]
   for number, group in groups {
@@ -241,6 +328,7 @@ pub simd fn Share.add(edit self, run: Run) {
     if group.site / share_count == @sites.size {
       size = run.by_site[group.start].signed_size
       @sites.push(Site {
+        chain: Chain { site: u32(@sites.size * share_count + @share) },
         max_examples: @max_examples,
         pool: Pool.new(size),
         sizes: Sizes.new(size),
@@ -336,6 +424,7 @@ fn Site.finding(self, label: Str, operations: [Operation]) -> Finding {
 
 // Counts the blocks that were never freed, once the trace has ended.
 pub fn Share.finish(edit self) {
+  @is_finished = true
   for block in @blocks.take() {
     if block.allocated_at == unseen { continue }
     @sites[block.site / share_count].add_arena_spoiler(block, unseen)

@@ -1,0 +1,55 @@
+// What a site's events say of its blocks. The judge doesn't keep this, but it's proved against it.
+import ./events { Event, no_operation }
+import ./results { Line, unseen }
+import ./rules { Block }
+
+// Every block that a site has had, oldest first, and the number that each one's events have.
+pub spec type Past { pub readonly blocks: List<Block> = [], pub readonly numbers: List<u32> = [] }
+  claim @blocks.size == @numbers.size
+
+pub spec fn Past.new() -> Past { Past {} }
+
+// The index that an operation has in the trace's list of them.
+pub spec fn operation_index(operation: u32) -> u32? {
+  if operation == no_operation { none } else { operation - 1 }
+}
+
+// A number may be given out again, so it stands for the latest block that had it.
+pub spec fn Past.index_of(self, number: u32) -> Int? {
+  @numbers.find_last_where(other => other == number)
+}
+
+pub spec fn with_free(blocks: [Block], index: Int, line: Line) -> [Block] {
+  require 0 <= index < blocks.size
+
+  blocks.with_item_at(index, Block { ..blocks[index], freed_at: line })
+}
+
+pub spec fn Past.with_event(self, event: Event, lines_before: Size) -> Past {
+  line = lines_before + event.line
+  if event.signed_size < 0 {
+    index = @index_of(event.block) else return self
+    return Past { ..self, blocks: with_free(@blocks, index, line) }
+  }
+
+  block = Block {
+    size: event.signed_size,
+    allocated_at: line,
+    operation: operation_index(event.owner),
+  }
+
+  Past { blocks: @blocks + [block], numbers: @numbers + [event.block] }
+}
+
+pub spec fn Past.after(self, events: [Event], lines_before: Size) -> Past {
+  last = events.last() else return self
+  @after(events[..events.size - 1], lines_before).with_event(last, lines_before)
+}
+
+// A line has two moments, as a realloc frees one block and then allocates another.
+pub spec fn are_over_by(blocks: [Block], moment: Int) -> Bool {
+  every block in blocks {
+    2 * block.allocated_at + 1 <= moment
+      and (block.freed_at == unseen or 2 * block.freed_at <= moment)
+  }
+}

@@ -19,26 +19,34 @@ pub spec fn Past.index_of(self, number: u32) -> Int? {
   @numbers.find_last_where(other => other == number)
 }
 
+pub spec fn block_of(event: Event, line: Line) -> Block {
+  require event.signed_size >= 0
+
+  Block { size: event.signed_size, allocated_at: line, operation: operation_index(event.owner) }
+}
+
 pub spec fn with_free(blocks: [Block], index: Int, line: Line) -> [Block] {
   require 0 <= index < blocks.size
 
   blocks.with_item_at(index, Block { ..blocks[index], freed_at: line })
 }
 
+pub spec fn Past.with_block(self, number: u32, block: Block) -> Past {
+  Past { blocks: @blocks + [block], numbers: @numbers + [number] }
+}
+
+pub spec fn Past.with_free(self, number: u32, line: Line) -> Past {
+  index = @index_of(number) else return self
+  Past { ..self, blocks: with_free(@blocks, index, line) }
+}
+
 pub spec fn Past.with_event(self, event: Event, lines_before: Size) -> Past {
   line = lines_before + event.line
   if event.signed_size < 0 {
-    index = @index_of(event.block) else return self
-    return Past { ..self, blocks: with_free(@blocks, index, line) }
+    @with_free(event.block, line)
+  } else {
+    @with_block(event.block, block_of(event, line))
   }
-
-  block = Block {
-    size: event.signed_size,
-    allocated_at: line,
-    operation: operation_index(event.owner),
-  }
-
-  Past { blocks: @blocks + [block], numbers: @numbers + [event.block] }
 }
 
 pub spec fn Past.after(self, events: [Event], lines_before: Size) -> Past {
@@ -52,4 +60,12 @@ pub spec fn are_over_by(blocks: [Block], moment: Int) -> Bool {
     2 * block.allocated_at + 1 <= moment
       and (block.freed_at == unseen or 2 * block.freed_at <= moment)
   }
+}
+
+// The block is live, and the line is later than all that has happened.
+pub spec fn is_freeable(blocks: [Block], index: Int, line: Line) -> Bool {
+  0 <= index < blocks.size
+    and blocks[index].freed_at == unseen
+    and line != unseen
+    and are_over_by(blocks, 2 * line - 1)
 }

@@ -52,6 +52,11 @@ pub fn Example.line(self) -> Line {
 // What became of one pattern at one site. The examples are the oldest of the spoilers.
 pub type Trial = fits(Cost) | rejected(spoiler_count: Int, examples: List<Example>)
 
+// The trial of an allocator that needed a buffer of this size.
+pub fn fits_in(bytes: Int) -> Trial {
+  :fits(Cost { heap_calls: calls_per_buffer, peak_bytes: bytes })
+}
+
 pub data Finding {
   label: Text,
   blocks: Int,

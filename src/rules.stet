@@ -1,6 +1,7 @@
-// What it means for a site's blocks to suit a pattern. Both versions of the study are proved
-// against these definitions, which only claims use, and which share no code with what they judge.
-import ./results { Line, Operation, Pattern, unseen }
+// What it means for a site's blocks to suit a pattern, and for a verdict to be right. Both versions
+// of the study are proved against these definitions, which only claims use, and which share no code
+// with what they judge.
+import ./results { Example, Line, Operation, Pattern, Trial, unseen }
 
 // A block's whole life.
 pub data Block {
@@ -39,4 +40,85 @@ pub spec fn suits(pattern: Pattern, blocks: [Block], operations: [Operation]) ->
 
 pub spec fn belongs_to(block: Block, operation: Operation, operations: [Operation]) -> Bool {
   block.operation is some(number) and operations.get(number) == operation
+}
+
+pub spec fn is_freed_early(block: Block, blocks: [Block]) -> Bool {
+  any newer in blocks { is_freed_under(block, newer) }
+}
+
+pub spec fn count_of_size(blocks: [Block], size: Int) -> Int {
+  blocks.count(block => block.size == size)
+}
+
+pub spec fn is_commonest(size: Int, blocks: [Block]) -> Bool {
+  every block in blocks {
+    count_of_size(blocks, block.size) <= count_of_size(blocks, size)
+  }
+}
+
+pub spec fn is_spoiler_count(
+  count: Int,
+  pattern: Pattern,
+  blocks: [Block],
+  operations: [Operation],
+) -> Bool {
+  match pattern {
+    :stack => count == blocks.count(block => is_freed_early(block, blocks))
+    :pool => any usual in blocks {
+      is_commonest(usual.size, blocks) and count == blocks.size - count_of_size(blocks, usual.size)
+    }
+    :arena => count == blocks.count(block => not dies_within_operation(block, operations))
+  }
+}
+
+// The example is one of the site's blocks, and all that it says is true and breaks the pattern.
+pub spec fn is_genuine(
+  example: Example,
+  pattern: Pattern,
+  blocks: [Block],
+  operations: [Operation],
+) -> Bool {
+  any block in blocks {
+    block.allocated_at == example.allocated_at and match example.offense {
+      :freed_early(freed_at, newer_at) => {
+        pattern == :stack and block.freed_at == freed_at and any newer in blocks {
+          newer.allocated_at == newer_at and is_freed_under(block, newer)
+        }
+      }
+      :odd_size(size, usual) => {
+        pattern == :pool and block.size == size and size != usual and is_commonest(usual, blocks)
+      }
+      :no_operation => pattern == :arena and block.operation is none
+      :outlives(operation, freed_at) => {
+        pattern == :arena
+          and belongs_to(block, operation, operations)
+          and operation.ended_at != unseen
+          and block.freed_at == freed_at
+          and freed_at >= operation.ended_at
+      }
+      :unfinished(operation) => {
+        pattern == :arena
+          and belongs_to(block, operation, operations)
+          and operation.ended_at == unseen
+          and block.freed_at == unseen
+      }
+    }
+  }
+}
+
+pub spec fn is_right(
+  trial: Trial,
+  pattern: Pattern,
+  blocks: [Block],
+  operations: [Operation],
+) -> Bool {
+  match trial {
+    :fits(_) => suits(pattern, blocks, operations)
+    :rejected(count, examples) => {
+      not suits(pattern, blocks, operations)
+        and is_spoiler_count(count, pattern, blocks, operations)
+        and not examples.is_empty()
+        and every example in examples { is_genuine(example, pattern, blocks, operations) }
+    }
+  }
 }

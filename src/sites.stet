@@ -1,16 +1,17 @@
 // Judges call sites as their events come, and replays each in all the allocators that it has fitted
 // so far. It keeps only the blocks that are live.
-import ./allocators { Arena, Meter, Pool, Stack }
+import ./allocators { Arena, Meter, Pool }
 import ./chains { Chain, LiveBlock, agree_on, chain_stays_whole, differ_only_in, holds, no_block }
 import ./events { Event, Run, lookahead, no_operation, share_count }
 import ./matcher { Outline }
-import ./past { Past, are_over_by, operation_index }
+import ./past { Past, are_over_by, block_of, is_freeable, operation_index }
 import ./results {
-  Cost, Example, Finding, Line, MaxExamples, Offense, Operation, Pattern, Trial, calls_per_buffer,
-  unseen,
+  Cost, Example, Finding, Line, MaxExamples, Offense, Operation, Pattern, Trial, fits_in, unseen,
 }
+import ./rules { is_right }
 import ./sizes { Sizes }
 import ./spoilers { Spoiler, Spoilers }
+import ./stack_trial { StackTrial, knows_newer }
 
 // An operation that may own blocks. A number that no such operation has looks long ended.
 data Owner { ended_at: Line = 0, name: u32 = 0 }
@@ -55,9 +56,8 @@ type Site {
   chain: Chain,
   moment: Int = 0,  // That of the latest event.
   is_uniform: Bool = true,
-  stack_spoilers: Spoilers = Spoilers.new(),
   arena_spoilers: Spoilers = Spoilers.new(),
-  stack: Stack = Stack.new(),
+  stack: StackTrial = StackTrial.new(),
   pool: Pool,
   arena: Arena = Arena.new(),
   released_by: Names = Names {},
@@ -91,6 +91,11 @@ spec fn Site.is_up_to_date(self, blocks: [LiveBlock]) -> Bool {
   @chain.is_whole(blocks)
     and has_live_blocks(blocks, @chain.site, @past)
     and are_over_by(@past.blocks, @moment)
+    and @is_judged()
+}
+
+spec fn Site.is_judged(self) -> Bool {
+  @blocks == @past.blocks.size and @stack.blocks == @past.blocks
 }
 
 inline fn Site.allocate_in_arena(
@@ -118,18 +123,16 @@ inline fn Site.allocate_in_arena(
   @arena.allocate(size, number)
 }
 
-inline fn Site.allocate(
-  edit self,
-  event: Event,
-  size: Size,
-  line: Line,
-  owners: Owners,
-) -> LiveBlock {
+inline fn Site.allocate(edit self, event: Event, line: Line, owners: Owners) -> LiveBlock {
+  proved require @is_judged() and event.signed_size >= 0 and are_over_by(@past.blocks, 2 * line)
+  claim @is_judged() and @past == (old @past).with_block(event.block, block_of(event, line))
+
+  size = Size(event.signed_size)
   var block = LiveBlock { allocated_at: line, site: @chain.site, operation: event.owner }
   @blocks += 1
   @heap.allocate(size)
   @sizes.add(size, line, @max_examples)
-  if @stack_spoilers.count == 0 { _ = @stack.allocate(size, event.block) }
+  @stack.allocate(size, event.block, proof_only(block_of(event, line)))
   if size != @sizes.first {
     @is_uniform = false
   } else if @is_uniform {
@@ -140,15 +143,11 @@ inline fn Site.allocate(
     block.arena_place = @allocate_in_arena(size, event.block, block, owners)
   }
 
+  @past = proof_only(@past.with_block(event.block, block_of(event, line)))
   block
 }
 
 // A pattern's first spoiler is always kept, which is when its allocator is dropped.
-fn Site.keep_stack_spoiler(edit self, spoiler: Spoiler) {
-  @stack = Stack.new()
-  @stack_spoilers.keep(spoiler, @max_examples)
-}
-
 fn Site.keep_arena_spoiler(edit self, spoiler: Spoiler) {
   (@arena, @released_by) = (Arena.new(), Names {})
   @arena_spoilers.keep(spoiler, @max_examples)
@@ -174,22 +173,22 @@ inline fn Site.free(
   blocks: [LiveBlock],
   owners: Owners,
 ) {
-  @heap.free(size)
-  is_under = block.newer != no_block
-  @stack_spoilers.count += Int(is_under)
-  if @stack_spoilers.count == 0 {
-    @stack.free(number)
-  } else if block.allocated_at < @stack_spoilers.wanted_before and is_under {
-    cause = blocks[block.newer].allocated_at
-    @keep_stack_spoiler(Spoiler { allocated_at: block.allocated_at, freed_at: line, cause })
-  }
+  proved require @is_judged() and knows_newer(block, blocks, @past.blocks)
+  proved require @past.index_of(number) is some(index)
+    and is_freeable(@past.blocks, index, line)
+    and @past.blocks[index].allocated_at == block.allocated_at
+  claim @is_judged() and @past == (old @past).with_free(number, line)
 
+  @heap.free(size)
+  @stack.free(block, number, line, blocks, @max_examples, proof_only(@past.index_of(number) else 0))
   if @is_uniform { @pool.free(block.pool_slot, number) }
   if not owners.is_open(block.operation, line) {
     @add_arena_spoiler(block, line)
   } else if @arena_spoilers.count == 0 {
     @arena.free(block.arena_place, number)
   }
+
+  @past = proof_only(@past.with_free(number, line))
 }
 
 inline fn Site.move_to(edit self, moment: Int) {
@@ -219,7 +218,6 @@ inline fn Site.add_free(
 
   block = @chain.unlink(number, edit blocks)
   @free(block, number, ~event.signed_size, line, blocks, owners)
-  @past = proof_only(@past.with_event(event, lines_before))
 }
 
 // Most blocks are freed before their site's next one is allocated, and needn't be kept. Returns
@@ -249,8 +247,7 @@ inline fn Site.add_block(
     panic("a new block's number isn't in use")
   }
 
-  block = @allocate(event, event.signed_size, line, owners)
-  @past = proof_only(@past.with_event(event, lines_before))
+  block = @allocate(event, line, owners)
   if not has_next or next.block != number or next.signed_size >= 0 {
     @chain.link(number, block, edit blocks)
     return false
@@ -258,7 +255,6 @@ inline fn Site.add_block(
 
   @move_to(2 * (lines_before + next.line))
   @free(block, number, event.signed_size, lines_before + next.line, blocks, owners)
-  @past = proof_only(@past.with_event(next, lines_before))
   true
 }
 
@@ -306,6 +302,7 @@ pub type Share {
 }
   claim every index, site in @sites {
     site.chain.site == index * share_count + @share
+      and site.is_judged()
       and (@is_finished or site.is_up_to_date(@blocks))
   }
   claim every number in 1..@blocks.size {
@@ -346,13 +343,6 @@ pub simd fn Share.add(edit self, run: Run) {
   }
 }
 
-fn stack_example(spoiler: Spoiler) -> Example {
-  Example {
-    allocated_at: spoiler.allocated_at,
-    offense: :freed_early(spoiler.freed_at, spoiler.cause),
-  }
-}
-
 fn arena_example(spoiler: Spoiler, operations: [Operation]) -> Example {
   offense: Offense = match operations.get(spoiler.cause - 1) {
     none => :no_operation
@@ -361,10 +351,6 @@ fn arena_example(spoiler: Spoiler, operations: [Operation]) -> Example {
   }
 
   Example { allocated_at: spoiler.allocated_at, offense }
-}
-
-fn fits(reserved: Int) -> Trial {
-  :fits(Cost { heap_calls: calls_per_buffer, peak_bytes: reserved })
 }
 
 // Takes the first pattern that fits and saves work. They all save the same number of calls, and a
@@ -382,24 +368,19 @@ fn choose(trials: [Trial; 3], on_heap: Cost) -> Pattern? {
 }
 
 fn Site.finding(self, label: Str, operations: [Operation]) -> Finding {
-  stack: Trial = if @stack_spoilers.count == 0 {
-    fits(@stack.reserved)
-  } else {
-    :rejected(
-      @stack_spoilers.count,
-      @stack_spoilers.oldest(@max_examples).map(spoiler => stack_example(spoiler)),
-    )
-  }
+  proved require @is_judged()
+  claim is_right(result.trials[0], :stack, @past.blocks, operations)
 
+  stack = @stack.verdict(@max_examples)
   pool = if @is_uniform {
-    fits(@pool.reserved())
+    fits_in(@pool.reserved())
   } else {
     (copy @sizes).rejection(@blocks, @max_examples)
       else panic("a site with two sizes has an odd one")
   }
 
   arena: Trial = if @arena_spoilers.count == 0 {
-    fits(@arena.reserved)
+    fits_in(@arena.reserved)
   } else {
     :rejected(
       @arena_spoilers.count,

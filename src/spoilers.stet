@@ -9,12 +9,16 @@ pub type Spoilers {
   pub count: Int = 0,
   // There are already enough examples that are older than a block from this line or a later one.
   pub readonly wanted_before: Line = unseen,
-  kept: List<Spoiler> = [],
+  pub readonly kept: List<Spoiler> = [],
 }
+  claim if @kept.is_empty() { @wanted_before == unseen }
 
 pub fn Spoilers.new() -> Spoilers { Spoilers {} }
 
 pub fn Spoilers.keep(edit self, spoiler: Spoiler, max_examples: MaxExamples) {
+  claim @count == old @count and not @kept.is_empty()
+  claim every kept in @kept { kept == spoiler or (old @kept).has(kept) }
+
   @kept.push(spoiler)
   if @kept.size / 2 >= max_examples {
     @kept = @oldest(max_examples)
@@ -23,6 +27,9 @@ pub fn Spoilers.keep(edit self, spoiler: Spoiler, max_examples: MaxExamples) {
 }
 
 pub fn Spoilers.oldest(self, max_examples: MaxExamples) -> List<Spoiler> {
+  claim result.size == min(@kept.size, max_examples)
+  claim every spoiler in result { @kept.has(spoiler) }
+
   var oldest = @kept.sorted_by(spoiler => spoiler.allocated_at)
   oldest.truncate(max_examples)
   oldest

@@ -2,7 +2,7 @@
 // so far. It keeps only the blocks that are live.
 import ./allocators { Arena, Meter, Pool }
 import ./chains { Chain, LiveBlock, agree_on, chain_stays_whole, differ_only_in, holds, no_block }
-import ./events { Event, Run, lookahead, no_operation, share_count }
+import ./events { Event, Group, Run, lookahead, no_operation, share_count }
 import ./matcher { Outline }
 import ./past { Past, are_over_by, block_of, is_freeable, operation_index }
 import ./results {
@@ -88,6 +88,7 @@ spec fn has_live_blocks(blocks: [LiveBlock], site: Int, past: Past) -> Bool {
 }
 
 spec fn Site.is_up_to_date(self, blocks: [LiveBlock]) -> Bool {
+  opaque
   @chain.is_whole(blocks)
     and has_live_blocks(blocks, @chain.site, @past)
     and are_over_by(@past.blocks, @moment)
@@ -95,7 +96,12 @@ spec fn Site.is_up_to_date(self, blocks: [LiveBlock]) -> Bool {
 }
 
 spec fn Site.is_judged(self) -> Bool {
-  @blocks == @past.blocks.size and @stack.blocks == @past.blocks
+  @blocks == @past.blocks.size
+    and @stack.blocks == @past.blocks
+    and @sizes.are_of(@past.blocks)
+    and (if @is_uniform {
+      every block in @past.blocks { block.size == @sizes.first }
+    })
 }
 
 inline fn Site.allocate_in_arena(
@@ -131,7 +137,7 @@ inline fn Site.allocate(edit self, event: Event, line: Line, owners: Owners) -> 
   var block = LiveBlock { allocated_at: line, site: @chain.site, operation: event.owner }
   @blocks += 1
   @heap.allocate(size)
-  @sizes.add(size, line, @max_examples)
+  @sizes.add(size, line)
   @stack.allocate(size, event.block, proof_only(block_of(event, line)))
   if size != @sizes.first {
     @is_uniform = false
@@ -300,46 +306,74 @@ pub type Share {
   blocks: List<LiveBlock> = [],
   owners: Owners = Owners {},
 }
-  claim every index, site in @sites {
-    site.chain.site == index * share_count + @share
-      and site.is_judged()
-      and (@is_finished or site.is_up_to_date(@blocks))
-  }
-  claim every number in 1..@blocks.size {
-    site = @blocks[number].site
-    @blocks[number].allocated_at == unseen
-      or (site % share_count == @share and site / share_count < @sites.size)
-  }
+  claim every site in @sites { site.is_judged() }
+  claim @is_finished or are_up_to_date(@sites, @share, @blocks)
+
+spec fn are_up_to_date(sites: [Site], share: Int, blocks: [LiveBlock]) -> Bool {
+  (every index, site in sites {
+    site.chain.site == index * share_count + share and site.is_up_to_date(blocks)
+  })
+    and every number in 1..blocks.size {
+      site = blocks[number].site
+      blocks[number].allocated_at == unseen
+        or (site % share_count == share and site / share_count < sites.size)
+    }
+}
+
+proof fn stays_up_to_date(site: Site, before: [LiveBlock], after: [LiveBlock]) {
+  require site.is_up_to_date(before), agree_on(site.chain.site, before, after)
+  claim site.is_up_to_date(after)
+
+  chain_stays_whole(site.chain, before, after)
+}
 
 pub fn Share.new(share: Int, max_examples: MaxExamples) -> Share { Share { share, max_examples } }
+
+fn Share.make_room(edit self, block_limit: Size) {
+  spec before = @blocks
+  @blocks.grow_to(block_limit, LiveBlock {})
+  prove @is_finished or every site in @sites { site.is_up_to_date(@blocks) } by {
+    if not @is_finished {
+      prove every site in @sites { site.is_up_to_date(@blocks) } by {
+        stays_up_to_date(site, before, @blocks)
+      }
+    }
+  }
+}
+
+fn Share.add_site(edit self, first_size: Size) {
+  @sites.push(Site {
+    chain: Chain { site: u32(@sites.size * share_count + @share) },
+    max_examples: @max_examples,
+    pool: Pool.new(first_size),
+    sizes: Sizes.new(first_size, @max_examples),
+  })
+}
+
+inline fn Share.add_group(edit self, group: Group, run: Run) {
+  proved require not @is_finished
+  claim not @is_finished
+
+  index = group.site / share_count
+  if index == @sites.size { @add_site(run.by_site[group.start].signed_size) }
+  events = run.by_site[group.start..][..group.count + lookahead]
+  spec before = @blocks
+  @sites[index].add(events, group.count, run.lines_before, edit @blocks, @owners)
+  prove every other, site in @sites { site.is_up_to_date(@blocks) } by {
+    if other != index { stays_up_to_date(site, before, @blocks) }
+  }
+}
 
 // Takes the next run, once that has been sorted.
 pub simd fn Share.add(edit self, run: Run) {
   require not @is_finished
 
-  @blocks.grow_to(run.block_limit, LiveBlock {})
+  @make_room(run.block_limit)
   @owners.add(run)
   groups = run.groups[@share]
   for number, group in groups {
     if groups.get(number + 1) is some(next) { @sites.prefetch(next.site / share_count) }
-    if group.site / share_count == @sites.size {
-      size = run.by_site[group.start].signed_size
-      @sites.push(Site {
-        chain: Chain { site: u32(@sites.size * share_count + @share) },
-        max_examples: @max_examples,
-        pool: Pool.new(size),
-        sizes: Sizes.new(size),
-      })
-    }
-
-    events = run.by_site[group.start..][..group.count + lookahead]
-    @sites[group.site / share_count].add(
-      events,
-      group.count,
-      run.lines_before,
-      edit @blocks,
-      @owners,
-    )
+    @add_group(group, run)
   }
 }
 
@@ -370,12 +404,13 @@ fn choose(trials: [Trial; 3], on_heap: Cost) -> Pattern? {
 fn Site.finding(self, label: Str, operations: [Operation]) -> Finding {
   proved require @is_judged()
   claim is_right(result.trials[0], :stack, @past.blocks, operations)
+  claim is_right(result.trials[1], :pool, @past.blocks, operations)
 
   stack = @stack.verdict(@max_examples)
   pool = if @is_uniform {
     fits_in(@pool.reserved())
   } else {
-    (copy @sizes).rejection(@blocks, @max_examples)
+    (copy @sizes).rejection(@blocks, proof_only(@past.blocks))
       else panic("a site with two sizes has an odd one")
   }
 

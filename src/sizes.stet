@@ -1,94 +1,123 @@
-// Judges a site for a pool, from its blocks' sizes as they come.
+// Finds the blocks that spoil a site's pool, from their sizes as they come.
 import ./results { Example, Line, MaxExamples, Trial }
+import ./rules { Block, count_of_size, is_commonest, is_right, suits }
+import ./tallies { Tallies, Tally }
 
-data Tally { size: Size, count: Int }
-data Sample { size: Size, allocated_at: Line }
+pub data Sample { size: Size, allocated_at: Line }
 
-// In the list of recent sizes, this stands for the next of the large ones.
-const large = u16.max_value()
-
-// It's quicker to count this many sizes together than each as it comes.
-const min_counted_at_once = 16_384
-
-pub type Sizes {
-  pub readonly first: Size,
-  // The sizes that differ from the first: those that have been counted, in the order that they were
-  // first seen, and then the others.
-  recent: List<u16> = [],
-  recent_limit: Int = min_counted_at_once,
-  recent_large: List<Size> = [],
-  tallies: List<Tally> = [],
-  // The usual size isn't known until the end, so enough blocks are kept to have examples for any.
-  // For n examples, those are the first 2n blocks, of which only one size can have more than n, and
-  // then the next n that aren't of that size.
-  samples: List<Sample> = [],
+// The usual size isn't known until the end, so enough blocks are kept to have examples for any.
+// For n examples, those are the first 2n blocks, of which only one size can have more than n, and
+// then the next n that aren't of that size.
+type Samples {
+  max_examples: MaxExamples,
+  kept: List<Sample> = [],
   is_sampling: Bool = true,
   unsampled_size: Int = -1,
 }
 
-pub fn Sizes.new(first: Size) -> Sizes { Sizes { first } }
-
-pub inline fn Sizes.add(edit self, size: Size, line: Line, max_examples: MaxExamples) {
-  if @is_sampling and size != @unsampled_size { @sample(size, line, max_examples) }
-  if size == @first { return }
-  if size >= large { @recent_large.push(size) }
-  @recent.push(u16(min(size, large)))
-  if @recent.size >= @recent_limit { @count_recent() }
-}
-
-fn Sizes.sample(edit self, size: Size, allocated_at: Line, max_examples: MaxExamples) {
-  @samples.push(Sample { size, allocated_at })
-  if @unsampled_size < 0 and @samples.size / 2 == max_examples {
-    @unsampled_size = @samples.map(sample => sample.size).sorted()[max_examples]
-  }
-
-  @is_sampling = @samples.size / 3 < max_examples
-}
-
-// Finds each size's tally, in a table if the size is small enough, or else in a map.
-type Index { small: List<u32>, others: Map<Size, u32> = Map() }
-
-// Returns the place where a size's number is kept, which is 0 until it's set.
-inline fn Index.entry(edit self, size: Size) -> edit u32 {
-  if size < @small.size { @small[size] } else { @others.get_or_insert(size, 0) }
-}
-
-simd fn Sizes.count_recent(edit self) {
-  table_size = min(Int(@recent.max() else return) + 1, 64 * @recent.size)
-  var index = Index { small: List.filled(table_size, 0) }, larges = 0
-  for at, tally in @tallies { index.entry(tally.size) = u32(at + 1) }
-  for code in @recent {
-    size = if code == large { @recent_large[larges] } else { code }
-    larges += Int(code == large)
-    edit number = index.entry(size)
-    if number == 0 {
-      @tallies.push(Tally { size, count: 0 })
-      number = u32(@tallies.size)
+// These are samples of the blocks that were seen. Until one has a second size, none is missed.
+spec fn Samples.are_of(self, seen: [Sample], first: Size) -> Bool {
+  (every sample in @kept { seen.has(sample) })
+    and (if @kept.is_empty() {
+      seen.is_empty() and @unsampled_size < 0
+    } else {
+      @kept[0].size == first
+    })
+    and if every sample in @kept { sample.size == first } {
+      @is_sampling
+        and (every sample in seen { sample.size == first })
+        and (@unsampled_size == first or (@unsampled_size < 0 and @kept.size < 2 * @max_examples))
     }
-
-    @tallies[number - 1].count += 1
-  }
-
-  @recent.clear()
-  @recent_large.clear()
-  @recent_limit = max(min_counted_at_once, 2 * @tallies.size)
 }
 
-// Returns none if all of the site's `blocks` have the same size. Otherwise the spoilers are those
-// that differ from the commonest size, which in a tie is the one that was seen first.
-pub fn Sizes.rejection(take self, blocks: Int, max_examples: MaxExamples) -> Trial? {
-  @count_recent()
-  if @tallies.is_empty() { return none }
-  var usual = Tally { size: @first, count: blocks - @tallies.sum(tally => tally.count) }
-  for tally in @tallies {
+fn Samples.keep(edit self, sample: Sample, first: Size) {
+  require not @kept.is_empty() or sample.size == first
+
+  @kept.push(sample)
+  if @unsampled_size < 0 and @kept.size / 2 == @max_examples {
+    @unsampled_size = @kept.map(kept => kept.size).sorted()[@max_examples]
+  }
+
+  @is_sampling = @kept.size / 3 < @max_examples
+}
+
+pub type Sizes {
+  pub readonly first: Size,
+  others: Tallies = Tallies.new(),
+  samples: Samples,
+  pub readonly seen: ProofOnly<List<Sample>> = proof_only([]),
+}
+  claim @samples.are_of(@seen, @first)
+  claim every size: Size {
+    @others.sizes().count_of(size) == if size == @first { 0 } else { count_in(@seen, size) }
+  }
+  claim @others.sizes().size + count_in(@seen, @first) == @seen.size
+
+spec fn count_in(seen: [Sample], size: Int) -> Int { seen.count(sample => sample.size == size) }
+
+// `first` is the size of the first block that will be added.
+pub fn Sizes.new(first: Size, max_examples: MaxExamples) -> Sizes {
+  Sizes { first, samples: Samples { max_examples } }
+}
+
+pub inline fn Sizes.add(edit self, size: Size, allocated_at: Line) {
+  claim @seen == old @seen + [Sample { size, allocated_at }]
+
+  sample = Sample { size, allocated_at }
+  if @samples.is_sampling and size != @samples.unsampled_size { @samples.keep(sample, @first) }
+  if size != @first { @others.add(size) }
+  @seen = proof_only(@seen + [sample])
+}
+
+// These are the blocks that were added.
+pub spec fn Sizes.are_of(self, blocks: [Block]) -> Bool {
+  @seen.size == blocks.size and every at, block in blocks {
+    @seen[at].size == block.size and @seen[at].allocated_at == block.allocated_at
+  }
+}
+
+proof fn counts_agree(seen: [Sample], blocks: [Block], size: Int) {
+  require seen.size == blocks.size, every at, block in blocks { seen[at].size == block.size }
+  claim count_in(seen, size) == count_of_size(blocks, size)
+}
+
+// Returns the commonest size, which in a tie is the one that was seen first.
+fn commonest(first: Tally, others: [Tally]) -> Tally {
+  claim result == first or others.has(result)
+  claim result.count >= first.count and every tally in others { result.count >= tally.count }
+
+  var usual = first
+  for tally in others {
     if tally.count > usual.count { usual = tally }
   }
 
-  odd = @samples.filter(sample => sample.size != usual.size)
-  examples = odd.first_items(max_examples).map(sample => Example {
+  usual
+}
+
+// Returns none if all of the site's blocks have the same size. Otherwise the spoilers are those
+// that differ from the commonest size.
+pub fn Sizes.rejection(take self, block_count: Int, blocks: ProofOnly<List<Block>>) -> Trial? {
+  proved require @are_of(blocks) and block_count == blocks.size
+  claim (result is none) == suits(:pool, blocks, [])
+  claim if result is some(trial) { is_right(trial, :pool, blocks, []) }
+
+  prove every size: Size { count_in(@seen, size) == count_of_size(blocks, size) } by {
+    counts_agree(@seen, blocks, size)
+  }
+
+  @others.count_recent()
+  others = @others.tallies
+  if others.is_empty() { return none }
+  first = Tally { size: @first, count: block_count - others.sum(tally => tally.count) }
+  usual = commonest(first, others)
+  prove usual.count == count_of_size(blocks, usual.size) and usual.count > 0
+  prove is_commonest(usual.size, blocks)
+  odd = @samples.kept.filter(sample => sample.size != usual.size)
+  prove not odd.is_empty()
+  examples = odd.first_items(@samples.max_examples).map(sample => Example {
     allocated_at: sample.allocated_at,
     offense: :odd_size(sample.size, usual.size),
   })
 
-  :rejected(blocks - usual.count, examples)
+  :rejected(block_count - usual.count, examples)
 }

@@ -1,9 +1,9 @@
 import random
 
 fn check(all: [Size], max_examples: MaxExamples) {
-  var sizes = Sizes.new(all.first() else return), counts = Map<Size, Int>()
+  var sizes = Sizes.new(all.first() else return, max_examples), counts = Map<Size, Int>()
   for line, size in all {
-    sizes.add(size, line, max_examples)
+    sizes.add(size, line)
     counts.increment(size)
   }
 
@@ -17,7 +17,7 @@ fn check(all: [Size], max_examples: MaxExamples) {
   }
 
   expected: Trial = :rejected(spoilers.size, copy spoilers.first_items(max_examples))
-  expect sizes.rejection(all.size, max_examples)
+  expect sizes.rejection(all.size, proof_only([]))
     == if spoilers.is_empty() { none } else { expected }
 }
 

@@ -30,7 +30,7 @@ pub const lookahead = 12
 
 pub data Run {
   lines_before: Size = 0,
-  line_count: Int = 0,
+  line_count: Size = 0,
   // The list is used again for later runs, so only its first `count` events are this one's.
   events: List<Event> = [],
   count: Size = 0,

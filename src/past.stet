@@ -1,6 +1,6 @@
 // What a site's events say of its blocks. The judge doesn't keep this, but it's proved against it.
-import ./events { Event, no_operation }
-import ./results { Line, unseen }
+import ./events { Event, Mark, no_operation }
+import ./results { Line, Operation, unseen }
 import ./rules { Block }
 
 // Every block that a site has had, oldest first, and the number that each one's events have.
@@ -68,4 +68,33 @@ pub spec fn is_freeable(blocks: [Block], index: Int, line: Line) -> Bool {
     and blocks[index].freed_at == unseen
     and line != unseen
     and are_over_by(blocks, 2 * line - 1)
+}
+
+// What the marks say of the operations that may own blocks: where each ends, by its number.
+pub spec data Ends { lines: SpecMap<Int, Line> = SpecMap() }
+
+// A number that no such operation has looks long ended.
+pub spec fn Ends.of(self, operation: Int) -> Line { @lines.get(operation) else 0 }
+
+pub spec fn owner_of(block: Block) -> Int {
+  if block.operation is some(index) { Int(index) + 1 } else { no_operation }
+}
+
+pub spec fn Ends.with_mark(self, mark: Mark, lines_before: Size) -> Ends {
+  line = if mark.is_end { lines_before + mark.line } else { unseen }
+  Ends { lines: @lines.with_entry(mark.operation, line) }
+}
+
+pub spec fn Ends.after(self, marks: [Mark], lines_before: Size) -> Ends {
+  last = marks.last() else return self
+  @after(marks[..marks.size - 1], lines_before).with_mark(last, lines_before)
+}
+
+// The operations of these blocks end where the list says that they do.
+pub spec fn Ends.agree_with(self, operations: [Operation], blocks: [Block]) -> Bool {
+  every block in blocks {
+    if block.operation is some(index) {
+      index < operations.size and operations[index].ended_at == @of(owner_of(block))
+    }
+  }
 }

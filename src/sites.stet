@@ -1,53 +1,16 @@
 // Judges call sites as their events come, and replays each in all the allocators that it has fitted
 // so far. It keeps only the blocks that are live.
-import ./allocators { Arena, Meter, Pool }
+import ./allocators { Meter, Pool }
+import ./arena_trial { ArenaTrial }
 import ./chains { Chain, LiveBlock, agree_on, chain_stays_whole, differ_only_in, holds, no_block }
-import ./events { Event, Group, Run, lookahead, no_operation, share_count }
+import ./events { Event, Group, Run, lookahead, share_count }
 import ./matcher { Outline }
-import ./past { Past, are_over_by, block_of, is_freeable, operation_index }
-import ./results {
-  Cost, Example, Finding, Line, MaxExamples, Offense, Operation, Pattern, Trial, fits_in, unseen,
-}
+import ./owners { Owners, are_same_until }
+import ./past { Ends, Past, are_over_by, block_of, is_freeable, operation_index, owner_of }
+import ./results { Cost, Finding, Line, MaxExamples, Operation, Pattern, Trial, fits_in, unseen }
 import ./rules { is_right }
 import ./sizes { Sizes }
-import ./spoilers { Spoiler, Spoilers }
 import ./stack_trial { StackTrial, knows_newer }
-
-// An operation that may own blocks. A number that no such operation has looks long ended.
-data Owner { ended_at: Line = 0, name: u32 = 0 }
-
-// The operations from number `first` on. All of those before it ended before the current run.
-type Owners { first: u32 = 0, recent: List<Owner> = [] }
-
-inline fn Owners.is_open(self, operation: u32, line: Line) -> Bool {
-  @recent.get(Int(operation) - @first) is some(owner) and line < owner.ended_at
-}
-
-inline fn Owners.name(self, operation: u32) -> u32 { @recent[Int(operation) - @first].name }
-
-fn Owners.add(edit self, run: Run) {
-  ended = @recent.find_where(owner => owner.ended_at == unseen) else @recent.size
-  @recent.remove_range(0, ended)
-  @first += u32(ended)
-  for mark in run.marks {
-    if mark.is_end {
-      @recent[mark.operation - @first].ended_at = run.lines_before + mark.line
-    } else {
-      @recent.grow_to(mark.operation - @first, Owner {})
-      @recent.push(Owner { ended_at: unseen, name: mark.name })
-    }
-  }
-}
-
-// Names in the order that they came. The mask has a bit for each of them that's below 64.
-type Names { mask: u64 = 0, all: Set<u32> = Set() }
-
-inline fn Names.add(edit self, name: u32) {
-  bit = if name < 64 { u64(1) << name } else { 0 }
-  if @mask & bit != 0 { return }
-  @mask |= bit
-  @all.add(name)
-}
 
 type Site {
   blocks: Int = 0,
@@ -56,11 +19,9 @@ type Site {
   chain: Chain,
   moment: Int = 0,  // That of the latest event.
   is_uniform: Bool = true,
-  arena_spoilers: Spoilers = Spoilers.new(),
   stack: StackTrial = StackTrial.new(),
   pool: Pool,
-  arena: Arena = Arena.new(),
-  released_by: Names = Names {},
+  arena: ArenaTrial = ArenaTrial.new(),
   sizes: Sizes,
   max_examples: MaxExamples,
   past: ProofOnly<Past> = proof_only(Past.new()),
@@ -87,51 +48,42 @@ spec fn has_live_blocks(blocks: [LiveBlock], site: Int, past: Past) -> Bool {
     }
 }
 
-spec fn Site.is_up_to_date(self, blocks: [LiveBlock]) -> Bool {
+// Each trial has had all of the site's blocks.
+spec fn Site.is_judged(self) -> Bool {
+  @blocks == @past.blocks.size
+    and @stack.blocks == @past.blocks
+    and @arena.blocks == @past.blocks
+    and @sizes.are_of(@past.blocks)
+    and (not @is_uniform or every block in @past.blocks { block.size == @sizes.first })
+}
+
+// The arena's spoilers are the blocks that were freed too late, and those of the live ones whose
+// numbers are below `counted`.
+spec fn Site.has_counted(self, owners: Owners, counted: Int) -> Bool {
+  @arena.is_spoiler.size == @past.blocks.size and every index, block in @past.blocks {
+    if block.freed_at == unseen {
+      @arena.is_spoiler[index] == (@past.numbers[index] < counted)
+    } else {
+      owner_of(block) < owners.limit()
+        and @arena.is_spoiler[index] == (block.freed_at >= owners.ends.of(owner_of(block)))
+    }
+  }
+}
+
+spec fn Site.is_up_to_date(self, blocks: [LiveBlock], owners: Owners) -> Bool {
   opaque
   @chain.is_whole(blocks)
     and has_live_blocks(blocks, @chain.site, @past)
     and are_over_by(@past.blocks, @moment)
     and @is_judged()
-}
-
-spec fn Site.is_judged(self) -> Bool {
-  @blocks == @past.blocks.size
-    and @stack.blocks == @past.blocks
-    and @sizes.are_of(@past.blocks)
-    and (if @is_uniform {
-      every block in @past.blocks { block.size == @sizes.first }
-    })
-}
-
-inline fn Site.allocate_in_arena(
-  edit self,
-  size: Size,
-  number: u32,
-  block: LiveBlock,
-  owners: Owners,
-) -> u32 {
-  // An operation's blocks are released when the site next needs the arena, as no one can tell.
-  while @arena.operation() != block.operation {
-    if owners.is_open(@arena.operation(), block.allocated_at) {
-      @arena.enter(block.operation)
-    } else if @arena.is_outermost() {
-      @arena.start_over(block.operation)
-    } else {
-      @arena.release()
-      continue
-    }
-
-    @released_by.add(owners.name(block.operation))
-    break
-  }
-
-  @arena.allocate(size, number)
+    and @has_counted(owners, 0)
 }
 
 inline fn Site.allocate(edit self, event: Event, line: Line, owners: Owners) -> LiveBlock {
   proved require @is_judged() and event.signed_size >= 0 and are_over_by(@past.blocks, 2 * line)
-  claim @is_judged() and @past == (old @past).with_block(event.block, block_of(event, line))
+  proved require @has_counted(owners, 0)
+  claim @is_judged() and @has_counted(owners, 0)
+  claim @past == (old @past).with_block(event.block, block_of(event, line))
 
   size = Size(event.signed_size)
   var block = LiveBlock { allocated_at: line, site: @chain.site, operation: event.owner }
@@ -145,29 +97,10 @@ inline fn Site.allocate(edit self, event: Event, line: Line, owners: Owners) -> 
     block.pool_slot = @pool.allocate(size, event.block)
   }
 
-  if @arena_spoilers.count == 0 and event.owner != no_operation {
-    block.arena_place = @allocate_in_arena(size, event.block, block, owners)
-  }
-
+  block.arena_place =
+    @arena.allocate(size, event.block, block, owners, proof_only(block_of(event, line)))
   @past = proof_only(@past.with_block(event.block, block_of(event, line)))
   block
-}
-
-// A pattern's first spoiler is always kept, which is when its allocator is dropped.
-fn Site.keep_arena_spoiler(edit self, spoiler: Spoiler) {
-  (@arena, @released_by) = (Arena.new(), Names {})
-  @arena_spoilers.keep(spoiler, @max_examples)
-}
-
-inline fn Site.add_arena_spoiler(edit self, block: LiveBlock, freed_at: Line) {
-  @arena_spoilers.count += 1
-  if block.allocated_at < @arena_spoilers.wanted_before {
-    @keep_arena_spoiler(Spoiler {
-      allocated_at: block.allocated_at,
-      freed_at,
-      cause: block.operation,
-    })
-  }
 }
 
 inline fn Site.free(
@@ -180,20 +113,17 @@ inline fn Site.free(
   owners: Owners,
 ) {
   proved require @is_judged() and knows_newer(block, blocks, @past.blocks)
+  proved require @has_counted(owners, 0) and line >= owners.lines_before
   proved require @past.index_of(number) is some(index)
     and is_freeable(@past.blocks, index, line)
-    and @past.blocks[index].allocated_at == block.allocated_at
-  claim @is_judged() and @past == (old @past).with_free(number, line)
+    and @arena.awaits(block, index)
+  claim @is_judged() and @has_counted(owners, 0) and @past == (old @past).with_free(number, line)
 
+  index: ProofOnly<Int> = proof_only(@past.index_of(number) else 0)
   @heap.free(size)
-  @stack.free(block, number, line, blocks, @max_examples, proof_only(@past.index_of(number) else 0))
+  @stack.free(block, number, line, blocks, @max_examples, index)
   if @is_uniform { @pool.free(block.pool_slot, number) }
-  if not owners.is_open(block.operation, line) {
-    @add_arena_spoiler(block, line)
-  } else if @arena_spoilers.count == 0 {
-    @arena.free(block.arena_place, number)
-  }
-
+  @arena.free(block, number, line, owners, @max_examples, index)
   @past = proof_only(@past.with_free(number, line))
 }
 
@@ -202,19 +132,13 @@ inline fn Site.move_to(edit self, moment: Int) {
   @moment = moment
 }
 
-inline fn Site.add_free(
-  edit self,
-  event: Event,
-  lines_before: Size,
-  edit blocks: [LiveBlock],
-  owners: Owners,
-) {
-  proved require @is_up_to_date(blocks) and event.signed_size < 0
-  claim @is_up_to_date(blocks) and @chain.site == old @chain.site
-  claim @past == (old @past).with_event(event, lines_before)
+inline fn Site.add_free(edit self, event: Event, edit blocks: [LiveBlock], owners: Owners) {
+  proved require @is_up_to_date(blocks, owners) and event.signed_size < 0
+  claim @is_up_to_date(blocks, owners) and @chain.site == old @chain.site
+  claim @past == (old @past).with_event(event, owners.lines_before)
   claim differ_only_in(@chain.site, old blocks, blocks)
 
-  (number, line) = (event.block, lines_before + event.line)
+  (number, line) = (event.block, owners.lines_before + event.line)
   @move_to(2 * line)
   if number == no_block
       or blocks[number].allocated_at == unseen
@@ -233,21 +157,22 @@ inline fn Site.add_block(
   event: Event,
   next: Event,
   has_next: Bool,
-  lines_before: Size,
   edit blocks: [LiveBlock],
   owners: Owners,
 ) -> Bool {
-  proved require @is_up_to_date(blocks) and event.signed_size >= 0
-  claim @is_up_to_date(blocks) and @chain.site == old @chain.site
+  proved require @is_up_to_date(blocks, owners) and event.signed_size >= 0
+  claim @is_up_to_date(blocks, owners) and @chain.site == old @chain.site
   claim if result {
-    has_next and @past == (old @past).with_event(event, lines_before).with_event(next, lines_before)
+    has_next
+      and @past
+        == (old @past).with_event(event, owners.lines_before).with_event(next, owners.lines_before)
   } else {
-    @past == (old @past).with_event(event, lines_before)
+    @past == (old @past).with_event(event, owners.lines_before)
   }
 
   claim differ_only_in(@chain.site, old blocks, blocks)
 
-  (number, line) = (event.block, lines_before + event.line)
+  (number, line) = (event.block, owners.lines_before + event.line)
   @move_to(2 * line + 1)
   if number == no_block or blocks[number].allocated_at != unseen {
     panic("a new block's number isn't in use")
@@ -259,8 +184,8 @@ inline fn Site.add_block(
     return false
   }
 
-  @move_to(2 * (lines_before + next.line))
-  @free(block, number, event.signed_size, lines_before + next.line, blocks, owners)
+  @move_to(2 * (owners.lines_before + next.line))
+  @free(block, number, event.signed_size, owners.lines_before + next.line, blocks, owners)
   true
 }
 
@@ -269,32 +194,34 @@ inline fn Site.add(
   edit self,
   events: [Event],
   count: Size,
-  lines_before: Size,
   edit blocks: [LiveBlock],
   owners: Owners,
 ) {
   require events.size == count + lookahead
-  proved require @is_up_to_date(blocks)
-  claim @is_up_to_date(blocks) and @chain.site == old @chain.site
-  claim @past == (old @past).after(events[..count], lines_before)
+  proved require @is_up_to_date(blocks, owners)
+  claim @is_up_to_date(blocks, owners) and @chain.site == old @chain.site
+  claim @past == (old @past).after(events[..count], owners.lines_before)
+  claim @moment <= 2 * owners.lines + 1
   claim differ_only_in(@chain.site, old blocks, blocks)
 
   @heap_calls += count
   var at: Size = 0
   while at < count {
-    invariant at <= count and @is_up_to_date(blocks) and @chain.site == old @chain.site
-    invariant @past == (old @past).after(events[..at], lines_before)
+    invariant at <= count and @is_up_to_date(blocks, owners) and @chain.site == old @chain.site
+    invariant @past == (old @past).after(events[..at], owners.lines_before)
     invariant differ_only_in(@chain.site, old blocks, blocks)
 
     blocks.prefetch(events[at + lookahead].block)
     (event, next) = (events[at], events[at + 1])
     at += 1
     if event.signed_size < 0 {
-      @add_free(event, lines_before, edit blocks, owners)
-    } else if @add_block(event, next, at < count, lines_before, edit blocks, owners) {
+      @add_free(event, edit blocks, owners)
+    } else if @add_block(event, next, at < count, edit blocks, owners) {
       at += 1
     }
   }
+
+  if @moment > 2 * owners.lines + 1 { panic("an event is on one of its run's lines") }
 }
 
 // The sites whose numbers leave `share` when they're divided by the count of shares.
@@ -304,14 +231,20 @@ pub type Share {
   max_examples: MaxExamples,
   sites: List<Site> = [],
   blocks: List<LiveBlock> = [],
-  owners: Owners = Owners {},
+  owners: Owners = Owners.new(),
 }
   claim every site in @sites { site.is_judged() }
-  claim @is_finished or are_up_to_date(@sites, @share, @blocks)
+  claim if @is_finished {
+    every site in @sites { site.has_counted(@owners, 1 << 32) }
+  } else {
+    are_up_to_date(@sites, @share, @blocks, @owners)
+  }
 
-spec fn are_up_to_date(sites: [Site], share: Int, blocks: [LiveBlock]) -> Bool {
+spec fn are_up_to_date(sites: [Site], share: Int, blocks: [LiveBlock], owners: Owners) -> Bool {
   (every index, site in sites {
-    site.chain.site == index * share_count + share and site.is_up_to_date(blocks)
+    site.chain.site == index * share_count + share
+      and site.is_up_to_date(blocks, owners)
+      and site.moment <= 2 * owners.lines + 1
   })
     and every number in 1..blocks.size {
       site = blocks[number].site
@@ -320,24 +253,38 @@ spec fn are_up_to_date(sites: [Site], share: Int, blocks: [LiveBlock]) -> Bool {
     }
 }
 
-proof fn stays_up_to_date(site: Site, before: [LiveBlock], after: [LiveBlock]) {
-  require site.is_up_to_date(before), agree_on(site.chain.site, before, after)
-  claim site.is_up_to_date(after)
+proof fn stays_up_to_date(site: Site, before: [LiveBlock], after: [LiveBlock], owners: Owners) {
+  require site.is_up_to_date(before, owners), agree_on(site.chain.site, before, after)
+  claim site.is_up_to_date(after, owners)
 
   chain_stays_whole(site.chain, before, after)
 }
 
+// An operation that ends later doesn't change whether a block was freed in time.
+proof fn ignores_later_ends(site: Site, blocks: [LiveBlock], before: Owners, after: Owners) {
+  require site.is_up_to_date(blocks, before), site.moment <= 2 * before.lines + 1
+  require are_same_until(before.lines, before.ends, after.ends, before.limit())
+  require after.limit() >= before.limit()
+  claim site.is_up_to_date(blocks, after)
+}
+
+// What the share has been told of one of its sites, and of the operations.
+pub spec fn Share.past(self, site: Int) -> Past {
+  if @sites.get(site / share_count) is some(known) { known.past } else { Past.new() }
+}
+
+pub spec fn Share.ends(self) -> Ends { @owners.ends }
+
 pub fn Share.new(share: Int, max_examples: MaxExamples) -> Share { Share { share, max_examples } }
 
-fn Share.make_room(edit self, block_limit: Size) {
-  spec before = @blocks
-  @blocks.grow_to(block_limit, LiveBlock {})
-  prove @is_finished or every site in @sites { site.is_up_to_date(@blocks) } by {
-    if not @is_finished {
-      prove every site in @sites { site.is_up_to_date(@blocks) } by {
-        stays_up_to_date(site, before, @blocks)
-      }
-    }
+fn Share.start_run(edit self, run: Run) {
+  proved require not @is_finished
+
+  @blocks.grow_to(run.block_limit, LiveBlock {})
+  @owners.add(run)
+  prove every site in @sites { site.is_up_to_date(@blocks, @owners) } by {
+    ignores_later_ends(site, old @blocks, old @owners, @owners)
+    stays_up_to_date(site, old @blocks, @blocks, @owners)
   }
 }
 
@@ -358,9 +305,9 @@ inline fn Share.add_group(edit self, group: Group, run: Run) {
   if index == @sites.size { @add_site(run.by_site[group.start].signed_size) }
   events = run.by_site[group.start..][..group.count + lookahead]
   spec before = @blocks
-  @sites[index].add(events, group.count, run.lines_before, edit @blocks, @owners)
-  prove every other, site in @sites { site.is_up_to_date(@blocks) } by {
-    if other != index { stays_up_to_date(site, before, @blocks) }
+  @sites[index].add(events, group.count, edit @blocks, @owners)
+  prove every other, site in @sites { site.is_up_to_date(@blocks, @owners) } by {
+    if other != index { stays_up_to_date(site, before, @blocks, @owners) }
   }
 }
 
@@ -368,23 +315,12 @@ inline fn Share.add_group(edit self, group: Group, run: Run) {
 pub simd fn Share.add(edit self, run: Run) {
   require not @is_finished
 
-  @make_room(run.block_limit)
-  @owners.add(run)
+  @start_run(run)
   groups = run.groups[@share]
   for number, group in groups {
     if groups.get(number + 1) is some(next) { @sites.prefetch(next.site / share_count) }
     @add_group(group, run)
   }
-}
-
-fn arena_example(spoiler: Spoiler, operations: [Operation]) -> Example {
-  offense: Offense = match operations.get(spoiler.cause - 1) {
-    none => :no_operation
-    some(operation) if operation.ended_at == unseen => :unfinished(operation)
-    some(operation) => :outlives(operation, spoiler.freed_at)
-  }
-
-  Example { allocated_at: spoiler.allocated_at, offense }
 }
 
 // Takes the first pattern that fits and saves work. They all save the same number of calls, and a
@@ -405,6 +341,9 @@ fn Site.finding(self, label: Str, operations: [Operation]) -> Finding {
   proved require @is_judged()
   claim is_right(result.trials[0], :stack, @past.blocks, operations)
   claim is_right(result.trials[1], :pool, @past.blocks, operations)
+  claim if @arena.is_settled(operations) {
+    is_right(result.trials[2], :arena, @past.blocks, operations)
+  }
 
   stack = @stack.verdict(@max_examples)
   pool = if @is_uniform {
@@ -414,15 +353,7 @@ fn Site.finding(self, label: Str, operations: [Operation]) -> Finding {
       else panic("a site with two sizes has an odd one")
   }
 
-  arena: Trial = if @arena_spoilers.count == 0 {
-    fits_in(@arena.reserved)
-  } else {
-    :rejected(
-      @arena_spoilers.count,
-      @arena_spoilers.oldest(@max_examples).map(spoiler => arena_example(spoiler, operations)),
-    )
-  }
-
+  arena = @arena.verdict(@max_examples, operations)
   on_heap = Cost { heap_calls: @heap_calls, peak_bytes: @heap.peak_bytes }
   trials = [stack, pool, arena]
   proposal = choose(trials, on_heap)
@@ -433,22 +364,55 @@ fn Site.finding(self, label: Str, operations: [Operation]) -> Finding {
     first_size: @sizes.first,
     on_heap,
     trials,
-    released_by: @released_by.all.keys(),
+    released_by: @arena.released_by(),
     proposal,
   }
 }
 
+inline fn Site.count_leak(
+  edit self,
+  block: LiveBlock,
+  number: u32,
+  blocks: [LiveBlock],
+  owners: Owners,
+) {
+  proved require @is_judged() and @has_counted(owners, number)
+  proved require has_live_blocks(blocks, @chain.site, @past) and holds(blocks, @chain.site, number)
+  proved require block == blocks[number]
+  claim @is_judged() and @has_counted(owners, number + 1) and @past == old @past
+
+  @arena.add_spoiler(block, unseen, @max_examples, proof_only(@past.index_of(number) else 0))
+}
+
 // Counts the blocks that were never freed, once the trace has ended.
 pub fn Share.finish(edit self) {
-  @is_finished = true
-  for block in @blocks.take() {
+  require not @is_finished
+
+  blocks = @blocks.take()
+  for number in 1..blocks.size {
+    invariant @sites.size == old @sites.size and every index, site in @sites {
+      site.chain.site == index * share_count + @share
+        and site.is_judged()
+        and site.has_counted(@owners, number)
+        and has_live_blocks(blocks, site.chain.site, site.past)
+    }
+
+    block = blocks[number]
     if block.allocated_at == unseen { continue }
-    @sites[block.site / share_count].add_arena_spoiler(block, unseen)
+    @sites[block.site / share_count].count_leak(block, u32(number), blocks, @owners)
   }
+
+  @is_finished = true
 }
 
 pub fn Share.finding(self, site: Int, outline: Outline) -> Finding {
-  require site % share_count == @share
+  require site % share_count == @share and @is_finished
+  spec blocks = @past(site).blocks
+  claim is_right(result.trials[0], :stack, blocks, outline.operations)
+  claim is_right(result.trials[1], :pool, blocks, outline.operations)
+  claim if @ends().agree_with(outline.operations, blocks) {
+    is_right(result.trials[2], :arena, blocks, outline.operations)
+  }
 
   @sites[site / share_count].finding(outline.site_labels[site], outline.operations)
 }

@@ -47,48 +47,23 @@ pub inline fn Run.add(edit self, event: Event) {
   @count += 1
 }
 
-// Sorts runs by site, which lets a site's events be judged together, with its state at hand and its
-// branches predictable. `counts` has a zero for each site, between calls.
-pub type Sorter { counts: List<u32> = [], sites: List<u32> = [] }
+pub spec fn of_site(events: [Event], site: Int) -> [Event] {
+  events.filter(event => event.site == site)
+}
 
-pub fn Sorter.new() -> Sorter { Sorter {} }
+pub spec fn Run.events_of(self, site: Int) -> [Event] { of_site(@events.first_items(@count), site) }
 
-// A share's groups are in the order of their first events, and each one's events stay in order.
-pub fn Sorter.sort(edit self, edit run: Run) {
-  @counts.grow_to(run.site_limit, 0)
-  @sites.grow_to(run.site_limit + 1, 0)
-  run.by_site.grow_to(run.count + lookahead, Event {})
-  events = run.events[..run.count]
-  edit counts = @counts[..]
-  edit sites = @sites[..]
-  edit by_site = run.by_site[..]
-
-  var site_count = 0
-  for event in events {
-    count = counts[event.site]
-    counts[event.site] = count + 1
-    sites[site_count] = event.site
-    site_count += Int(count == 0)
-  }
-
-  for edit groups in run.groups { groups.clear() }
-  for site in sites[..site_count] {
-    run.groups[site % share_count].push(Group { site, start: 0, count: counts[site] })
-  }
-
-  var start: u32 = 0
-  for edit groups in run.groups {
-    for edit group in groups {
-      (group.start, counts[group.site]) = (start, start)
-      start += group.count
+// Each site that has events has one group, in its own share, and that has just those, in order.
+pub spec fn Run.is_sorted(self) -> Bool {
+  (every share, groups in @groups {
+    every at, group in groups {
+      group.site % share_count == share
+        and group.start + group.count <= @by_site.size
+        and @by_site[group.start..group.start + group.count] == @events_of(group.site)
+        and every earlier in 0..at { groups[earlier].site != group.site }
     }
-  }
-
-  for event in events {
-    at = counts[event.site]
-    by_site[at] = event
-    counts[event.site] = at + 1
-  }
-
-  for site in sites[..site_count] { counts[site] = 0 }
+  })
+    and every site: u32 {
+      @events_of(site).is_empty() or any group in @groups[site % share_count] { group.site == site }
+    }
 }

@@ -226,7 +226,7 @@ inline fn Site.add(
 
 // The sites whose numbers leave `share` when they're divided by the count of shares.
 pub type Share {
-  share: Int where 0 <= it < share_count,
+  pub readonly share: Int where 0 <= it < share_count,
   is_finished: Bool = false,
   max_examples: MaxExamples,
   sites: List<Site> = [],
@@ -299,7 +299,15 @@ fn Share.add_site(edit self, first_size: Size) {
 
 inline fn Share.add_group(edit self, group: Group, run: Run) {
   proved require not @is_finished
-  claim not @is_finished
+  claim not @is_finished and @owners == old @owners and @share == old @share
+  claim every site: u32 {
+    if site / share_count == group.site / share_count {
+      @past(site) == (old self).past(site)
+        .after(run.by_site[group.start..group.start + group.count], @owners.lines_before)
+    } else {
+      @past(site) == (old self).past(site)
+    }
+  }
 
   index = group.site / share_count
   if index == @sites.size { @add_site(run.by_site[group.start].signed_size) }
@@ -314,10 +322,31 @@ inline fn Share.add_group(edit self, group: Group, run: Run) {
 // Takes the next run, once that has been sorted.
 pub simd fn Share.add(edit self, run: Run) {
   require not @is_finished
+  claim @share == old @share and @ends() == (old self).ends().after(run.marks, run.lines_before)
+  claim if run.is_sorted() {
+    every site: u32 {
+      if site % share_count == @share {
+        @past(site) == (old self).past(site).after(run.events_of(site), run.lines_before)
+      }
+    }
+  }
 
   @start_run(run)
   groups = run.groups[@share]
   for number, group in groups {
+    invariant if run.is_sorted() {
+      every site: u32 {
+        if site % share_count == @share {
+          @past(site)
+            == if any done in groups[..number] { done.site == site } {
+              (old self).past(site).after(run.events_of(site), run.lines_before)
+            } else {
+              (old self).past(site)
+            }
+        }
+      }
+    }
+
     if groups.get(number + 1) is some(next) { @sites.prefetch(next.site / share_count) }
     @add_group(group, run)
   }

@@ -1,6 +1,7 @@
 import sim
 import tasks
-import ./events { Mark, Sorter }
+import ./events { Mark }
+import ./sorter { Sorter }
 
 fn alloc(block: u32, line: u32, site: u32 = 0) -> Event {
   Event { signed_size: 8, site, block, line }

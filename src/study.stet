@@ -8,13 +8,14 @@
 // At the end, the plan is made from the sites' findings, and replayed from the history.
 import parallel
 import ./batch { Batch }
-import ./events { Run, Sorter, share_count }
+import ./events { Run, share_count }
 import ./history { History }
 import ./matcher { Matcher, Outline }
 import ./plain/summary
 import ./results { Cost, Finding, Proposal, Results, Settings, calls_per_buffer }
 import ./scanner { Scanner }
 import ./sites { Share }
+import ./sorter { Sorter }
 
 // How much is handled at a time. This changes only the speed, and tests make it small.
 pub data Pace {

@@ -5,7 +5,7 @@ import ./batch { Batch }
 import ./events { Run, share_count }
 import ./input { Stream }
 import ./matcher { Matcher }
-import ./sites { Share }
+import ./shares { Share }
 import ./study { Pace, Recorder, Stages }
 
 // The input's `number`th piece. If it couldn't be read, that's only reported in its turn.

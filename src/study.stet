@@ -14,7 +14,7 @@ import ./matcher { Matcher, Outline }
 import ./plain/summary
 import ./results { Cost, Finding, Proposal, Results, Settings, calls_per_buffer }
 import ./scanner { Scanner }
-import ./sites { Share }
+import ./shares { Share }
 import ./sorter { Sorter }
 
 // How much is handled at a time. This changes only the speed, and tests make it small.

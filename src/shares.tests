@@ -1,6 +1,6 @@
 import sim
 import tasks
-import ./events { Mark }
+import ./events { Event, Mark }
 import ./sorter { Sorter }
 
 fn alloc(block: u32, line: u32, site: u32 = 0) -> Event {

@@ -9,6 +9,11 @@ import ./pipeline
 import ./report
 import ./results { MaxExamples, Results, Settings }
 
+// The only results that are reported are those that the study's claims are about.
+claim before report.write(results) {
+  any pipeline.run returned found { identical(found, results) }
+}
+
 // Finds the call sites in an allocation trace that could use a stack, a fixed pool or an arena.
 data Options {
   file: cli.FileOrDash?,  // the trace, or else standard input

@@ -38,14 +38,14 @@ type Open { operation: u32, outer_owner: u32 }
 
 pub type Matcher {
   settings: Settings,
-  lines: Line = 0,
+  pub readonly lines: Line = 0,
   total_bytes: Int = 0,
   live: LiveBlocks = LiveBlocks.new(),
   open: List<Open> = [],  // The outermost comes first.
   owner: u32 = no_operation,
   sites: Numbering = Numbering {},
   names: Numbering = Numbering {},
-  operations: List<Operation> = [],
+  pub readonly operations: List<Operation> = [],
   skipped_frees: Int = 0,
 }
 

@@ -53,7 +53,7 @@ pub spec fn are_same_until(line: Int, before: Ends, after: Ends, limit: Int) -> 
 }
 
 fn Owners.start_run(edit self, line_count: Size) {
-  claim @ends == old @ends and @limit() == (old self).limit()
+  claim identical(@ends, old @ends) and @limit() == (old self).limit()
   claim @lines_before == old @lines and @lines == @lines_before + line_count
 
   ended = @recent.find_where(owner => owner.ended_at == unseen) else @recent.size
@@ -63,7 +63,8 @@ fn Owners.start_run(edit self, line_count: Size) {
 }
 
 inline fn Owners.add_mark(edit self, mark: Mark) {
-  claim @ends == (old @ends).with_mark(mark, @lines_before) and @limit() >= (old self).limit()
+  claim identical(@ends, (old @ends).with_mark(mark, @lines_before))
+    and @limit() >= (old self).limit()
   claim are_same_until(@lines_before, old @ends, @ends, (old self).limit())
 
   (at, line) = (mark.operation - @first, @lines_before + mark.line)
@@ -84,13 +85,13 @@ inline fn Owners.add_mark(edit self, mark: Mark) {
 pub fn Owners.add(edit self, run: Run) {
   require run.lines_before == @lines
   claim @lines_before == run.lines_before and @lines == run.lines_before + run.line_count
-  claim @ends == (old @ends).after(run.marks, run.lines_before)
+  claim identical(@ends, (old @ends).after(run.marks, run.lines_before))
   claim @limit() >= (old self).limit()
   claim are_same_until(old @lines, old @ends, @ends, (old self).limit())
 
   @start_run(run.line_count)
   for at, mark in run.marks {
-    invariant @ends == (old @ends).after(run.marks[..at], run.lines_before)
+    invariant identical(@ends, (old @ends).after(run.marks[..at], run.lines_before))
     invariant @limit() >= (old self).limit()
     invariant are_same_until(old @lines, old @ends, @ends, (old self).limit())
 

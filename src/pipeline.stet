@@ -60,6 +60,10 @@ fn share_out(take schedule: Schedule, core_count: Int, parts: read Parts?) -> St
 
 // Studies the file, or standard input if there's no path.
 pub fn run(path: Path?, settings: Settings, available_cores: Int, pace: Pace = Pace {}) -> Results {
+  claim if succeeds {
+    any Stages.finish(stages) returned _ { stages.vouches_for(result) }
+  }
+
   core_count = min(available_cores, max_cores)
   var stages = Stages.new(settings, pace)
   match take input.open(path, pace.lone_bytes, pace.part_bytes) {

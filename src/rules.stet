@@ -1,7 +1,7 @@
 // What it means for a site's blocks to suit a pattern, and for a verdict to be right. Both versions
 // of the study are proved against these definitions, which only claims use, and which share no code
 // with what they judge.
-import ./results { Example, Line, Operation, Pattern, Trial, unseen }
+import ./results { Example, Line, Operation, Pattern, Results, Trial, unseen }
 
 // A block's whole life.
 pub data Block {
@@ -121,4 +121,60 @@ pub spec fn is_right(
         and every example in examples { is_genuine(example, pattern, blocks, operations) }
     }
   }
+}
+
+// The results tell the user to use this pattern at this site, in its finding or in the plan.
+pub spec fn advises(results: Results, site: Int, pattern: Pattern) -> Bool {
+  (results.findings.get(site) is some(finding) and finding.proposal == pattern)
+    or any proposal in results.plan { proposal.pattern == pattern and proposal.sites.has(site) }
+}
+
+// All that the results say of whether this site fits this pattern is right.
+pub spec fn is_right_about(
+  results: Results,
+  site: Int,
+  pattern: Pattern,
+  blocks: [Block],
+  operations: [Operation],
+) -> Bool {
+  (not advises(results, site, pattern) or suits(pattern, blocks, operations))
+    and if results.findings.get(site) is some(finding) {
+      is_right(finding.trials[Int(pattern)], pattern, blocks, operations)
+    }
+}
+
+// What happens on this line of the trace breaks the pattern.
+spec fn is_broken_at(
+  line: Int,
+  pattern: Pattern,
+  blocks: [Block],
+  operations: [Operation],
+) -> Bool {
+  any block in blocks {
+    match pattern {
+      :stack => line == block.freed_at and is_freed_early(block, blocks)
+      :pool => line == block.allocated_at and any other in blocks { other.size != block.size }
+      :arena => {
+        end = if block.operation is some(index) {
+          operations.get(index)?.ended_at else unseen
+        } else {
+          unseen
+        }
+
+        not dies_within_operation(block, operations)
+          and line == if end == unseen { block.allocated_at } else { end }
+      }
+    }
+  }
+}
+
+// The line that the report cites for an example is one that breaks the pattern.
+pub proof fn cited_line_breaks_it(
+  example: Example,
+  pattern: Pattern,
+  blocks: [Block],
+  operations: [Operation],
+) {
+  require is_genuine(example, pattern, blocks, operations)
+  claim is_broken_at(example.line(), pattern, blocks, operations)
 }

@@ -4,7 +4,7 @@ import ./events { Group, Run, lookahead, share_count }
 import ./matcher { Outline }
 import ./owners { Owners }
 import ./past { Ends, Past }
-import ./results { Finding, MaxExamples, unseen }
+import ./results { Finding, MaxExamples, Operation, unseen }
 import ./rules { is_right }
 import ./sites { Site, has_live_blocks, ignores_later_ends, stays_up_to_date }
 
@@ -44,6 +44,9 @@ pub spec fn Share.past(self, site: Int) -> Past {
 
 pub spec fn Share.ends(self) -> Ends { @owners.ends }
 
+// How many of the trace's lines it has had.
+pub fn Share.lines(self) -> Size { @owners.lines }
+
 pub fn Share.new(share: Int, max_examples: MaxExamples) -> Share { Share { share, max_examples } }
 
 fn Share.start_run(edit self, run: Run) {
@@ -63,7 +66,7 @@ fn Share.add_site(edit self, first_size: Size) {
 
 inline fn Share.add_group(edit self, group: Group, run: Run) {
   proved require not @is_finished
-  claim not @is_finished and @owners == old @owners and @share == old @share
+  claim not @is_finished and identical(@owners, old @owners) and @share == old @share
   claim every site: u32 {
     if site / share_count == group.site / share_count {
       @past(site) == (old self).past(site)
@@ -86,7 +89,8 @@ inline fn Share.add_group(edit self, group: Group, run: Run) {
 // Takes the next run, once that has been sorted.
 pub simd fn Share.add(edit self, run: Run) {
   require not @is_finished
-  claim @share == old @share and @ends() == (old self).ends().after(run.marks, run.lines_before)
+  claim @share == old @share
+    and identical(@ends(), (old self).ends().after(run.marks, run.lines_before))
   claim if run.is_sorted() {
     every site: u32 {
       if site % share_count == @share {
@@ -119,11 +123,14 @@ pub simd fn Share.add(edit self, run: Run) {
 // Counts the blocks that were never freed, once the trace has ended.
 pub fn Share.finish(edit self) {
   require not @is_finished
+  claim @share == old @share and identical(@ends(), (old self).ends())
+  claim every site: u32 { @past(site) == (old self).past(site) }
 
   blocks = @blocks.take()
   for number in 1..blocks.size {
     invariant @sites.size == old @sites.size and every index, site in @sites {
       site.chain.site == index * share_count + @share
+        and site.past == (old @sites)[index].past
         and site.is_judged()
         and site.has_counted(@owners, number)
         and has_live_blocks(blocks, site.chain.site, site.past)
@@ -137,14 +144,22 @@ pub fn Share.finish(edit self) {
   @is_finished = true
 }
 
+// The finding is right for the blocks that the share was told of. For an arena, it also has to have
+// been told where their operations end.
+pub spec fn Share.vouches_for(self, finding: Finding, site: Int, operations: [Operation]) -> Bool {
+  blocks = @past(site).blocks
+  site % share_count == @share
+    and (finding.proposal is none or finding.trials[Int(finding.proposal else :stack)] is :fits(_))
+    and is_right(finding.trials[0], :stack, blocks, operations)
+    and is_right(finding.trials[1], :pool, blocks, operations)
+    and if @ends().agree_with(operations, blocks) {
+      is_right(finding.trials[2], :arena, blocks, operations)
+    }
+}
+
 pub fn Share.finding(self, site: Int, outline: Outline) -> Finding {
   require site % share_count == @share and @is_finished
-  spec blocks = @past(site).blocks
-  claim is_right(result.trials[0], :stack, blocks, outline.operations)
-  claim is_right(result.trials[1], :pool, blocks, outline.operations)
-  claim if @ends().agree_with(outline.operations, blocks) {
-    is_right(result.trials[2], :arena, blocks, outline.operations)
-  }
+  claim @vouches_for(result, site, outline.operations) and result.label == outline.site_labels[site]
 
   @sites[site / share_count].finding(outline.site_labels[site], outline.operations)
 }

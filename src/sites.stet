@@ -250,6 +250,8 @@ pub spec fn Site.is_settled(self, operations: [Operation]) -> Bool { @arena.is_s
 
 pub fn Site.finding(self, label: Str, operations: [Operation]) -> Finding {
   proved require @is_judged()
+  claim result.label == label
+  claim if result.proposal is some(pattern) { result.trials[Int(pattern)] is :fits(_) }
   claim is_right(result.trials[0], :stack, @past.blocks, operations)
   claim is_right(result.trials[1], :pool, @past.blocks, operations)
   claim if @is_settled(operations) { is_right(result.trials[2], :arena, @past.blocks, operations) }

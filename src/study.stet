@@ -11,8 +11,10 @@ import ./batch { Batch }
 import ./events { Run, share_count }
 import ./history { History }
 import ./matcher { Matcher, Outline }
+import ./past { Ends, Past }
 import ./plain/summary
-import ./results { Cost, Finding, Proposal, Results, Settings, calls_per_buffer }
+import ./results { Cost, Finding, Pattern, Proposal, Results, Settings, calls_per_buffer }
+import ./rules { is_right_about }
 import ./scanner { Scanner }
 import ./shares { Share }
 import ./sorter { Sorter }
@@ -28,6 +30,8 @@ pub data Pace {
 pub data Recorder { history: History, sorter: Sorter = Sorter.new() }
 
 pub fn Recorder.add(edit self, edit run: Run) {
+  claim run.is_sorted() and run == Run { ..old run, by_site: run.by_site, groups: run.groups }
+
   @history.add(run)
   @sorter.sort(edit run)
 }
@@ -39,6 +43,32 @@ pub data Stages {
   run: Run = Run {},  // The one that the matcher is adding to.
   recorder: Recorder,
   shares: List<Share>,
+} where shares.size == share_count and every number, share in shares { share.share == number }
+
+// What a site's share has been told of it, or will have been once the run ends.
+spec fn Stages.past(self, site: u32) -> Past {
+  past = @shares[site % share_count].past(site)
+  if @run.line_count == 0 { past } else { past.after(@run.events_of(site), @run.lines_before) }
+}
+
+spec fn Stages.ends(self, share: Int) -> Ends {
+  require 0 <= share < share_count
+
+  ends = @shares[share].ends()
+  if @run.line_count == 0 { ends } else { ends.after(@run.marks, @run.lines_before) }
+}
+
+// Rules 1 to 4 hold for the blocks that each site's events describe. For an arena, the marks also
+// have to agree with the matcher's list of operations.
+pub spec fn Stages.vouches_for(self, results: Results) -> Bool {
+  every site: u32 {
+    blocks = @past(site).blocks
+    every pattern: Pattern {
+      if pattern != :arena or @ends(site % share_count).agree_with(@matcher.operations, blocks) {
+        is_right_about(results, site, pattern, blocks, @matcher.operations)
+      }
+    }
+  }
 }
 
 pub fn Stages.new(settings: Settings, pace: Pace = Pace {}) -> Stages {
@@ -57,6 +87,10 @@ pub fn Stages.add(edit self, batch: Batch) {
 }
 
 fn Stages.end_run(edit self) {
+  claim @run.line_count == 0 and identical(@matcher, old @matcher)
+  claim every site: u32 { @past(site) == (old self).past(site) }
+  claim every share in 0..share_count { identical(@ends(share), (old self).ends(share)) }
+
   if @run.line_count == 0 { return }
   @recorder.add(edit @run)
   for edit share in @shares { share.add(@run) }
@@ -90,6 +124,15 @@ fn plan_for(findings: [Finding], arena_bytes: Int) -> List<Proposal> {
 }
 
 fn findings_of(take shares: List<Share>, outline: Outline) -> List<Finding> {
+  proved require shares.size == share_count
+  claim result.size == outline.site_labels.size
+  claim every site: u32 {
+    if result.get(site) is some(finding) {
+      finding.label == outline.site_labels[site]
+        and (old shares)[site % share_count].vouches_for(finding, site, outline.operations)
+    }
+  }
+
   shares.parallel_each((_, edit share) => share.finish())
   parallel.filled_by(
     outline.site_labels.size,
@@ -98,7 +141,13 @@ fn findings_of(take shares: List<Share>, outline: Outline) -> List<Finding> {
 }
 
 pub fn Stages.finish(take self) -> Results {
+  claim (old self).vouches_for(result)
+
   @end_run()
+  if @shares.any(share => share.lines() != @matcher.lines) {
+    panic("every share has had every run")
+  }
+
   var outline = (take @matcher).finish()
   findings = findings_of(take @shares, outline)
   peaks = @recorder.history.replay(findings.map(finding => finding.proposal))

@@ -1,4 +1,6 @@
 import random { Rng }
+import sim
+import tasks
 import ./helpers { any_lines, any_settings, any_trace }
 import ./results { Error, Pattern }
 
@@ -69,4 +71,16 @@ test "a trace is refused for too many bytes, and for a site that isn't UTF-8" {
     line: 1,
     problem: :label_not_utf8,
   }
+}
+
+test "a study that has lost its last run gives no results" {
+  var stages = Stages.new(Settings {}), scanner = Scanner.new(0), batch = Batch {}
+  scanner.scan("alloc 1 8 a", edit batch)
+  stages.add(batch)
+  stages.end_run()
+  scanner.scan("alloc 2 9 a", edit batch)
+  stages.add(batch)
+  stages.run = Run {}
+  sim.allow_panics(1)
+  expect tasks.isolated(() => (copy stages).finish()) fails tasks.StopReport(_)
 }

@@ -55,7 +55,7 @@ test "an arena starts over for the next outermost operation" {
   expect arena.reserved == 32
 }
 
-type Misuse = freed_from_under | odd_size | slot_taken | released | room_taken
+type Misuse = freed_from_under | odd_size | slot_taken | slot_free | released | room_taken
 
 fn commit(misuse: Misuse) {
   var stack = Stack.new(), pool = Pool.new(8), arena = Arena.new()
@@ -66,6 +66,13 @@ fn commit(misuse: Misuse) {
     }
     :odd_size => _ = pool.allocate(9, 1)
     :slot_taken => pool.free(pool.allocate(8, 1), 2)
+    :slot_free => {
+      // The second slot ends up with a link to the first, whose index is the same as its old stamp.
+      slots = [pool.allocate(8, 1), pool.allocate(8, 0)]
+      pool.free(slots[0], 1)
+      pool.free(slots[1], 0)
+      pool.free(slots[1], 0)
+    }
     :released | :room_taken => {
       arena.enter(1)
       place = arena.allocate(8, 1)

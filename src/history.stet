@@ -30,6 +30,18 @@ inline fn Format.size_limit(self) -> u64 { u64(1) << min(8 * @code_bytes - 1 - @
 
 inline fn fits(signed_size: Int, limit: u64) -> Bool { limit +% u64.wrap(signed_size) < 2 * limit }
 
+// An event that fits in a code reads back, whatever the codes after it are.
+pub proof fn codes_read_back(format: Format, signed_size: Int, site_part: Int, loaded: u64) {
+  spec spare_bits = 64 - 8 * format.code_bytes
+
+  require Int.min_value() <= signed_size <= Int.max_value()
+    and fits(signed_size, format.size_limit())
+  require 0 <= site_part < 1 << format.site_bits
+  require loaded <<% spare_bits == format.code(signed_size, site_part) <<% spare_bits
+
+  claim format.signed_size(loaded) == signed_size and format.site_part(loaded) == site_part by bits
+}
+
 // These codes have 0 for their site, and say what they are in place of a size. A wide event is one
 // that doesn't fit in a code, and is kept whole.
 const begin_mark = 0
@@ -146,6 +158,12 @@ type Destination = nowhere | heap | arena | marks
 
 // Returns the destination for each value of a code's low bits.
 fn destinations_for(proposals: [Pattern?]) -> List<Destination> {
+  claim result.size == proposals.size + 1 and result[0] == :marks
+  claim every site, proposal in proposals {
+    (result[site + 1] == :arena) == (proposal == :arena)
+      and (result[site + 1] == :heap) == (proposal is none)
+  }
+
   var destinations: List<Destination> = [:marks]
   for proposal in proposals {
     destinations.push(match proposal {
@@ -161,9 +179,13 @@ fn destinations_for(proposals: [Pattern?]) -> List<Destination> {
 type Replay {
   heap: Meter = Meter.new(),
   arena: Arena = Arena.new(),
+  arena_blocks: Int = 0,             // How many are live,
+  blocks_at_begins: List<Int> = [],  // and how many were when each open operation began.
   // A record's events are narrowed down in these lists, which saves guessing where each one goes.
   codes: List<u64> = [],
-  arena_steps: List<Int> = [],  // A step is a size to allocate, or a mark with its bits flipped.
+  // A step is a size to allocate, or else has its bits flipped, and is a mark plus twice the count
+  // of the arena's live blocks.
+  arena_steps: List<Int> = [],
 }
 
 // Keeps the codes that go somewhere, and returns how many there are.
@@ -196,7 +218,7 @@ inline fn Replay.add_to_heap(
   format = record.format
   @arena_steps.grow_to(count, 0)
   edit steps = @arena_steps[..count]
-  var heap = @heap, step_count = 0, wides = 0
+  var heap = @heap, arena_blocks = @arena_blocks, step_count = 0, wides = 0
   for code in @codes[..count] {
     var site_part = format.site_part(code), signed_size = format.signed_size(code)
     if site_part | (signed_size ^ wide_mark) == 0 {
@@ -206,25 +228,38 @@ inline fn Replay.add_to_heap(
 
     destination = destinations[site_part]
     heap.change(bytes_added(signed_size) & -Int(destination == :heap))
-    steps[step_count] = signed_size ^ -Int(destination == :marks)
+    arena_blocks += ((signed_size >> 63) | 1) & -Int(destination == :arena)
+    steps[step_count] = if destination == :marks {
+      ~(signed_size + 2 * arena_blocks)
+    } else {
+      signed_size
+    }
+
     step_count += Int((destination != :heap) & (destination != :nowhere) & (signed_size >= 0))
   }
 
-  @heap = heap
+  (@heap, @arena_blocks) = (heap, arena_blocks)
   step_count
+}
+
+// The history doesn't say which block a free is of, so this can only check their count.
+inline fn Replay.add_mark(edit self, mark: Int, live_blocks: Int) {
+  if mark == begin_mark {
+    if @arena.is_outermost() and live_blocks != 0 { panic("a block in the arena has an operation") }
+    @blocks_at_begins.push(live_blocks)
+    @arena.enter(0)
+  } else {
+    allowed = @blocks_at_begins.pop() else panic("an operation that ends has begun")
+    if live_blocks > allowed { panic("a live block was released") }
+    @arena.release()
+  }
 }
 
 simd fn Replay.add(edit self, record: Record, page: [u8], destinations: [Destination]) {
   count = @add_to_heap(@pick_codes(record, page, destinations), record, destinations)
-  for step in @arena_steps[..count] {
-    if step >= 0 {
-      // The block was checked as it was freed from its own site's arena, so it needs no stamp here.
-      _ = @arena.allocate(step, 0)
-    } else if step == ~begin_mark {
-      @arena.enter(0)
-    } else {
-      @arena.release()
-    }
+  for at in 0..count {
+    step = @arena_steps[at]
+    if step >= 0 { _ = @arena.allocate(step, 0) } else { @add_mark(~step & 1, ~step >> 1) }
   }
 }
 
@@ -236,6 +271,7 @@ pub fn History.replay(self, proposals: [Pattern?]) -> Peaks {
   parts = parallel.map(@sections, section => {
     var replay = Replay {}
     for record in section { replay.add(record, @pages[record.page], destinations) }
+    if replay.arena_blocks != 0 { panic("every block in the arena is freed") }
     (replay.heap, replay.arena.reserved)
   })
 

@@ -4,22 +4,12 @@
 // looked for. As a heap soon uses a freed address again, nearly every event finds its address at
 // home, and has nothing to insert or remove.
 import ./batch { Batch, lookahead, other_line }
-import ./events { Event, Run, SignedSize }
+import ./events { Event, Run }
 import ./results { Line }
-import ./syntax { Address }
-
-// An address, and its latest event.
-pub data Slot {
-  address: Address = syntax.null,  // It's null if the slot is empty.
-  signed_size: SignedSize = -1,
-  site: u32 = 0,
-  block: u32 = 0,
-  line: Line = 0,
+import ./slots {
+  Held, Slot, bring_home, has_just, home_of, is_table, min_slots, rebuild, slot_is_its_address,
 }
-
-inline fn Slot.is_live(self) -> Bool { @signed_size >= 0 }
-
-const min_slots = 256
+import ./syntax { Address }
 
 pub type LiveBlocks {
   slots: List<Slot> = List.filled(min_slots, Slot {}),
@@ -32,7 +22,9 @@ pub type LiveBlocks {
   spare_count: Size = 0,
   freed: List<u32> = [],
   freed_count: Size = 0,
+  pub readonly held: ProofOnly<Held> = proof_only(SpecMap()),
 }
+  claim is_table(@slots) and has_just(@slots, @held) and @slots.size <= no_home
 
 pub fn LiveBlocks.new() -> LiveBlocks { LiveBlocks {} }
 
@@ -52,53 +44,12 @@ pub fn LiveBlocks.start_run(edit self) {
   (@spare_count, @freed_count) = (@spare.size, 0)
 }
 
-// Where the search for an address starts. With only one multiplication, blocks that are evenly
-// spaced would crowd into a few homes at some spacings.
-inline fn home_of(address: Address, slot_count: u32) -> u32 {
-  mixed = address *% 0x9e37_79b9_7f4a_7c15
-  hash = (mixed ^ (mixed >> 32)) *% 0xd6e8_feb8_6659_fd93
-  u32(((hash >> 32) * u64(slot_count)) >> 32)
-}
+// Returns the index of the address's slot.
+inline fn LiveBlocks.find(edit self, address: Address) -> Int {
+  claim 0 <= result < @slots.size and @slots[result].address == address and address != syntax.null
 
-// Returns the slot that has the address, or else the empty one where the search for it ends.
-inline fn search(slots: [Slot], address: Address) -> Int {
-  var at = Int(home_of(address, u32(slots.size)))
-  while slots[at].address != address and slots[at].address != syntax.null {
-    at = if at + 1 < slots.size { at + 1 } else { 0 }
-  }
-
-  at
-}
-
-// Forgets the addresses that have no block, and leaves room for as many again as are left.
-fn LiveBlocks.rebuild(edit self) {
-  var live = @slots.take()
-  live.retain(slot => slot.is_live())
-  live.shrink_to_fit()
-  @slots = List.filled(max(min_slots, 4 * live.size), Slot {})
-  for slot in live { @slots[search(@slots, slot.address)] = slot }
-  @used_slots = live.size
-}
-
-// Puts an address in its home slot, adding it if it's new, and returns that slot's index.
-inline fn LiveBlocks.bring_home(edit self, address: Address) -> Int {
-  require address != syntax.null
-
-  if 2 * @used_slots >= @slots.size { @rebuild() }
-  (home, at) = (Int(home_of(address, u32(@slots.size))), search(@slots, address))
-  if @slots[at].address == syntax.null {
-    if at != home and not @slots[home].is_live() {
-      @slots[home].address = address
-      return home
-    }
-
-    @slots[at].address = address
-    @used_slots += 1
-  }
-
-  // No slot between the two is empty, so a search still finds the address that's moved away.
-  if at != home { @slots.swap(home, at) }
-  home
+  if 2 * @used_slots >= @slots.size { @used_slots = rebuild(edit @slots, @held) }
+  bring_home(edit @slots, address, edit @used_slots, @held)
 }
 
 pub data InUse { allocated_at: Line }
@@ -111,20 +62,48 @@ pub inline fn LiveBlocks.add(
   site: u32,
   line: Line,
 ) -> u32 {
-  at = @bring_home(address)
+  claim fails == (old @held).has(address)
+  claim if succeeds {
+    identical(@held, (old @held).with_entry(address, Slot {
+      address,
+      signed_size: size,
+      site,
+      block: result,
+      line,
+    }))
+  }
+
+  at = @find(address)
+  proof slot_is_its_address(@slots, @held, at, @slots[at])
   if @slots[at].is_live() { fail InUse { allocated_at: @slots[at].line } }
   @spare_count -= 1
   block = @spare[@spare_count]
-  @slots[at] = Slot { address, signed_size: size, site, block, line }
+  slot = Slot { address, signed_size: size, site, block, line }
+  proof slot_is_its_address(@slots, @held, at, slot)
+  @slots[at] = slot
+  @held = proof_only(@held.with_entry(address, slot))
   block
 }
 
 // Frees the block at an address, if one is live, and returns its slot as that leaves it.
 pub inline fn LiveBlocks.remove(edit self, address: Address) -> Slot? {
-  at = @bring_home(address)
+  claim if (old @held).get(address) is some(slot) {
+    result == Slot { ..slot, signed_size: ~slot.signed_size }
+      and identical(@held, (old @held).without(address))
+  } else {
+    result is none and identical(@held, old @held)
+  }
+
+  at = @find(address)
+  proof slot_is_its_address(@slots, @held, at, Slot {
+    ..@slots[at],
+    signed_size: ~@slots[at].signed_size,
+  })
+
   edit slot = @slots[at]
   if not slot.is_live() { return none }
   slot.signed_size = ~slot.signed_size
+  @held = proof_only(@held.without(address))
   @freed[@freed_count] = slot.block
   @freed_count += 1
   slot
@@ -133,9 +112,18 @@ pub inline fn LiveBlocks.remove(edit self, address: Address) -> Slot? {
 // In place of a home, this marks a row that isn't a usual alloc or free.
 const no_home = u32.max_value()
 
+// No row that isn't a usual one has a home.
+pub spec fn LiveBlocks.has_homes_for(self, batch: Batch) -> Bool {
+  batch.line_count <= min(@homes.size, batch.addresses.size) and every row in 0..batch.line_count {
+    batch.addresses[row] != other_line or @homes[row] == no_home
+  }
+}
+
 // Works out the home of each of the batch's addresses, many at a time. If the table is then
 // rebuilt, the rest of the batch is only slower, since a slot's address is always compared.
 pub simd fn LiveBlocks.find_homes(edit self, batch: Batch) {
+  claim @has_homes_for(batch)
+
   addresses = batch.addresses[..batch.line_count + lookahead]
   @homes.grow_to(addresses.size, no_home)
   edit homes = @homes[..addresses.size]
@@ -158,6 +146,7 @@ pub simd fn LiveBlocks.match_usual(
   edit run: Run,
 ) -> Size {
   require from <= batch.line_count <= u32.max_value() - first_line
+  proved require @has_homes_for(batch)
 
   count = batch.line_count - from
   (addresses, homes) = (batch.addresses[from..][..count], @homes[from..][..count + lookahead])
@@ -169,11 +158,15 @@ pub simd fn LiveBlocks.match_usual(
   line_before = Size(run.lines_before + first_line)
 
   var done: Size = 0, frees: Size = 0, spare_left: Size = count
+  spec var held = @held
   while done < count {
+    invariant is_table(slots) and has_just(slots, held)
+
     // Each row so far has taken one spare number or freed one, so neither list can run out.
     invariant frees <= done and spare_left == count - done + frees
 
     slots.prefetch(homes[done + lookahead])
+    spec before = slots
     edit slot = slots.get(homes[done]) else break
     size = Int(sizes[done])
     if slot.address != addresses[done] or (slot.signed_size ^ size) >= 0 { break }
@@ -186,12 +179,16 @@ pub simd fn LiveBlocks.match_usual(
     signed_size = if is_free { ~old_size } else { size }
     site = if is_free { old_site } else { new_site }
     block = if is_free { old_block } else { new_block }
+    spec new = Slot { address: slot.address, signed_size, site, block, line: line_before + done }
+    proof slot_is_its_address(before, held, homes[done], new)
+    spec held = if is_free { held.without(new.address) } else { held.with_entry(new.address, new) }
     (slot.signed_size, slot.site, slot.block, slot.line) =
       (signed_size, site, block, line_before + done)
     events[done] = Event { signed_size, site, block, line: first_line + u32(done), owner }
     (done, frees, spare_left) = (done + 1, frees + Int(is_free), spare_left - 1 + Int(is_free))
   }
 
+  @held = proof_only(held)
   @spare_count -= done - frees
   @freed_count += frees
   run.count += done

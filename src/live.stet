@@ -25,20 +25,112 @@ pub type LiveBlocks {
   pub readonly held: ProofOnly<Held> = proof_only(SpecMap()),
 }
   claim is_table(@slots) and has_just(@slots, @held) and @slots.size <= no_home
+  claim @spare_count <= @spare.size and @freed_count <= @freed.size
+  claim are_dealt(@spare[..@spare_count], @freed[..@freed_count], @held, @number_limit)
+
+pub spec fn is_unused(number: u32, held: Held) -> Bool {
+  every address: Address { held.get(address)?.block != number }
+}
+
+// No number is in two places, and each is below the limit.
+spec fn are_dealt(spare: [u32], freed: [u32], held: Held, limit: Int) -> Bool {
+  opaque
+  are_idle(spare, held, limit)
+    and are_idle(freed, held, limit)
+    and (every number in spare {
+      every other in freed { other != number }
+    })
+    and every address: Address {
+      if held.get(address) is some(slot) {
+        slot.block < limit
+          and every other: Address { other == address or held.get(other)?.block != slot.block }
+      }
+    }
+}
+
+spec fn are_idle(numbers: [u32], held: Held, limit: Int) -> Bool {
+  every at, number in numbers {
+    number < limit
+      and is_unused(number, held)
+      and every earlier in 0..at { numbers[earlier] != number }
+  }
+}
+
+proof fn number_is_taken(spare: [u32], freed: [u32], held: Held, limit: Int, slot: Slot) {
+  require are_dealt(spare, freed, held, limit), spare.last() == slot.block
+  claim is_unused(slot.block, held)
+  claim are_dealt(spare[..spare.size - 1], freed, held.with_entry(slot.address, slot), limit)
+}
+
+proof fn number_is_freed(spare: [u32], freed: [u32], held: Held, limit: Int, slot: Slot) {
+  require are_dealt(spare, freed, held, limit), held.get(slot.address) == slot
+  claim are_dealt(spare, freed + [slot.block], held.without(slot.address), limit)
+}
+
+// What's live after an event at this address, or none if the event is wrong. A new block needs an
+// address and a number that no live one has, and a free has to be of the block that's there.
+pub spec fn after_event(held: Held, address: Address, event: Event, lines_before: Size) -> Held? {
+  Event { signed_size, site, block, .. } = event
+  if signed_size >= 0 {
+    if held.has(address) or not is_unused(block, held) { return none }
+    return held.with_entry(address, Slot {
+      address,
+      signed_size,
+      site,
+      block,
+      line: lines_before + event.line,
+    })
+  }
+
+  slot = try held.get(address)
+  if (slot.signed_size, slot.site, slot.block) != (~signed_size, site, block) { return none }
+  held.without(address)
+}
+
+pub spec fn after_events(
+  held: Held,
+  addresses: [Address],
+  events: [Event],
+  lines_before: Size,
+) -> Held? {
+  last = events.last() else return held
+  before = try after_events(held, addresses, events[..events.size - 1], lines_before)
+  after_event(before, try addresses.get(events.size - 1), last, lines_before)
+}
+
+// The event is the kind that this row of the batch's columns has, with its size and its site.
+pub spec fn is_of_row(event: Event, batch: Batch, row: Int, site_numbers: [u32]) -> Bool {
+  batch.addresses.get(row) is some(address)
+    and batch.sizes.get(row) is some(size)
+    and batch.sites.get(row) is some(site)
+    and address != other_line
+    and if size < 0 {
+      event.signed_size < 0
+    } else {
+      event.signed_size == size and site_numbers.get(site) == event.site
+    }
+}
 
 pub fn LiveBlocks.new() -> LiveBlocks { LiveBlocks {} }
 
 // Makes sure of the numbers for this many more allocations, and of room for as many frees.
 pub fn LiveBlocks.reserve(edit self, count: Int) {
+  claim identical(@held, old @held)
+
   @spare.grow_to(count, 0)
   @freed.grow_to(@freed_count + count, 0)
   while @spare_count < count {
+    invariant @spare_count <= @spare.size
+    invariant are_dealt(@spare[..@spare_count], @freed[..@freed_count], @held, @number_limit)
+
     @spare[@spare_count] = u32(@number_limit)
     (@spare_count, @number_limit) = (@spare_count + 1, @number_limit + 1)
   }
 }
 
 pub fn LiveBlocks.start_run(edit self) {
+  claim identical(@held, old @held)
+
   @spare.truncate(@spare_count)
   @spare.extend(@freed[..@freed_count])
   (@spare_count, @freed_count) = (@spare.size, 0)
@@ -63,6 +155,7 @@ pub inline fn LiveBlocks.add(
   line: Line,
 ) -> u32 {
   claim fails == (old @held).has(address)
+  claim if succeeds { is_unused(result, old @held) }
   claim if succeeds {
     identical(@held, (old @held).with_entry(address, Slot {
       address,
@@ -76,10 +169,11 @@ pub inline fn LiveBlocks.add(
   at = @find(address)
   proof slot_is_its_address(@slots, @held, at, @slots[at])
   if @slots[at].is_live() { fail InUse { allocated_at: @slots[at].line } }
-  @spare_count -= 1
-  block = @spare[@spare_count]
+  block = @spare[@spare_count - 1]
   slot = Slot { address, signed_size: size, site, block, line }
   proof slot_is_its_address(@slots, @held, at, slot)
+  proof number_is_taken(@spare[..@spare_count], @freed[..@freed_count], @held, @number_limit, slot)
+  @spare_count -= 1
   @slots[at] = slot
   @held = proof_only(@held.with_entry(address, slot))
   block
@@ -102,6 +196,7 @@ pub inline fn LiveBlocks.remove(edit self, address: Address) -> Slot? {
 
   edit slot = @slots[at]
   if not slot.is_live() { return none }
+  proof number_is_freed(@spare[..@spare_count], @freed[..@freed_count], @held, @number_limit, slot)
   slot.signed_size = ~slot.signed_size
   @held = proof_only(@held.without(address))
   @freed[@freed_count] = slot.block
@@ -147,7 +242,28 @@ pub simd fn LiveBlocks.match_usual(
 ) -> Size {
   require from <= batch.line_count <= u32.max_value() - first_line
   proved require @has_homes_for(batch)
+  spec before = old run.events[..run.count]
+  claim from <= result <= batch.line_count and run.count == before.size + result - from
+  claim run == Run { ..old run, events: run.events, count: run.count }
+  claim run.count <= run.events.size and run.events[..before.size] == before
+  claim every done, event in run.events[before.size..run.count] {
+    is_of_row(event, batch, from + done, site_numbers)
+      and event.line == first_line + done
+      and event.owner == owner
+  }
 
+  claim identical(
+    after_events(
+      old @held,
+      batch.addresses[from..],
+      run.events[before.size..run.count],
+      run.lines_before,
+    ),
+    some(@held),
+  )
+
+  spec (all_spare, freed_before) = (@spare, @freed[..@freed_count])
+  spec lines_before = run.lines_before
   count = batch.line_count - from
   (addresses, homes) = (batch.addresses[from..][..count], @homes[from..][..count + lookahead])
   (sizes, sites) = (batch.sizes[from..][..count], batch.sites[from..][..count])
@@ -161,12 +277,27 @@ pub simd fn LiveBlocks.match_usual(
   spec var held = @held
   while done < count {
     invariant is_table(slots) and has_just(slots, held)
+    invariant are_dealt(
+      all_spare[..@spare_count - done + frees],
+      freed_before + freed[..frees],
+      held,
+      @number_limit,
+    )
+    invariant identical(
+      after_events(@held, batch.addresses[from..], events[..done], lines_before),
+      some(held),
+    )
+    invariant every at, event in events[..done] {
+      is_of_row(event, batch, from + at, site_numbers)
+        and event.line == first_line + at
+        and event.owner == owner
+    }
 
     // Each row so far has taken one spare number or freed one, so neither list can run out.
     invariant frees <= done and spare_left == count - done + frees
 
     slots.prefetch(homes[done + lookahead])
-    spec before = slots
+    spec slots_before = slots
     edit slot = slots.get(homes[done]) else break
     size = Int(sizes[done])
     if slot.address != addresses[done] or (slot.signed_size ^ size) >= 0 { break }
@@ -180,7 +311,14 @@ pub simd fn LiveBlocks.match_usual(
     site = if is_free { old_site } else { new_site }
     block = if is_free { old_block } else { new_block }
     spec new = Slot { address: slot.address, signed_size, site, block, line: line_before + done }
-    proof slot_is_its_address(before, held, homes[done], new)
+    proof slot_is_its_address(slots_before, held, homes[done], new)
+    spec spare_now = all_spare[..@spare_count - done + frees]
+    proof if is_free {
+      number_is_freed(spare_now, freed_before + freed[..frees], held, @number_limit, slot)
+    } else {
+      number_is_taken(spare_now, freed_before + freed[..frees], held, @number_limit, new)
+    }
+
     spec held = if is_free { held.without(new.address) } else { held.with_entry(new.address, new) }
     (slot.signed_size, slot.site, slot.block, slot.line) =
       (signed_size, site, block, line_before + done)

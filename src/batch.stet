@@ -22,7 +22,7 @@ pub const free_line: i32 = -1
 // Most lines are a usual alloc or free, and are held in columns that have an item for each line.
 // Those are used again for later batches, so they may be longer than `line_count`.
 pub data Batch {
-  scanner: Int = 0,
+  scanner: Size = 0,
   line_count: Size = 0,
   addresses: List<Address> = [],
   sizes: List<i32> = [],

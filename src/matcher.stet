@@ -2,37 +2,10 @@
 // in a trace is reported from here.
 import ./batch { Batch, Entry, Request, other_line }
 import ./events { Event, Mark, Run, no_operation }
-import ./labels { Labels }
 import ./live { InUse, LiveBlocks }
+import ./numbering { Labeling, Numbering }
 import ./results { Error, Line, Operation, Problem, Settings, max_total_bytes }
 import ./syntax { Address }
-
-// Turns the numbers that each scanner gave its labels into numbers for the whole trace.
-type Numbering {
-  labels: Labels = Labels.new(),
-  texts: List<Text> = [],
-  by_scanner: List<List<u32>> = [],
-  first_new: Int = 0,  // The number that the current batch's scanner gave its first new label.
-}
-
-fn Numbering.start_batch(edit self, scanner: Int) {
-  @by_scanner.grow_to(scanner + 1, [])
-  @first_new = @by_scanner[scanner].size
-}
-
-// Returns none for a label that isn't UTF-8.
-inline fn Numbering.number(edit self, scanner: Int, scanned: u32, new: [List<u8>]) -> u32? {
-  if @by_scanner[scanner].get(scanned) is some(number) { return number }
-  @learn(scanner, new[scanned - @first_new])
-}
-
-fn Numbering.learn(edit self, scanner: Int, label: [u8]) -> u32? {
-  text = try label.utf8()
-  number = @labels.number(label)
-  if number == @texts.size { @texts.push(text) }
-  @by_scanner[scanner].push(number)
-  number
-}
 
 type Open { operation: u32, outer_owner: u32 }
 
@@ -43,10 +16,13 @@ pub type Matcher {
   live: LiveBlocks = LiveBlocks.new(),
   open: List<Open> = [],  // The outermost comes first.
   owner: u32 = no_operation,
-  sites: Numbering = Numbering {},
-  names: Numbering = Numbering {},
+  sites: Numbering = Numbering.new(),
+  names: Numbering = Numbering.new(),
   pub readonly operations: List<Operation> = [],
   skipped_frees: Int = 0,
+  // What the numbers in the current batch stand for.
+  batch_sites: ProofOnly<Labeling> = proof_only([]),
+  batch_names: ProofOnly<Labeling> = proof_only([]),
 }
 
 pub fn Matcher.new(take settings: Settings) -> Matcher { Matcher { settings } }
@@ -61,18 +37,23 @@ pub data Outline {
 
 pub fn Matcher.finish(take self) -> Outline {
   Outline {
-    site_labels: take @sites.texts,
-    operation_names: take @names.texts,
+    site_labels: (take @sites).into_texts(),
+    operation_names: (take @names).into_texts(),
     operations: take @operations,
     skipped_frees: @skipped_frees,
   }
 }
 
+spec fn Matcher.is_reading(self, batch: Batch) -> Bool {
+  @sites.is_reading(batch.scanner, @batch_sites, batch.new_sites)
+    and @names.is_reading(batch.scanner, @batch_names, batch.new_names)
+}
+
 inline fn Matcher.allocate(edit self, request: Request, batch: Batch, line: u32, edit run: Run) {
   if request.size > max_total_bytes - @total_bytes { fail Problem.too_many_bytes }
   @total_bytes += request.size
-  site =
-    @sites.number(batch.scanner, request.site, batch.new_sites) else fail Problem.label_not_utf8
+  site = @sites.number(batch.scanner, request.site, batch.new_sites, @batch_sites)
+    else fail Problem.label_not_utf8
   block = @live.add(request.address, request.size, site, run.lines_before + line) catch InUse(e) {
     fail Problem.address_in_use(e.allocated_at)
   }
@@ -102,7 +83,8 @@ fn Matcher.may_own_blocks(self, name: u32) -> Bool {
 }
 
 inline fn Matcher.begin(edit self, scanned: u32, batch: Batch, line: u32, edit run: Run) {
-  name = @names.number(batch.scanner, scanned, batch.new_names) else fail Problem.label_not_utf8
+  name = @names.number(batch.scanner, scanned, batch.new_names, @batch_names)
+    else fail Problem.label_not_utf8
   @operations.push(Operation { name, began_at: run.lines_before + line })
   operation = u32(@operations.size)
   @open.push(Open { operation, outer_owner: @owner })
@@ -115,7 +97,7 @@ inline fn Matcher.begin(edit self, scanned: u32, batch: Batch, line: u32, edit r
 inline fn Matcher.end(edit self, scanned: u32, batch: Batch, line: u32, edit run: Run) {
   Open { operation, outer_owner } = @open.pop() else fail Problem.nothing_to_end
   Operation { name, began_at, .. } = @operations[operation - 1]
-  if @names.number(batch.scanner, scanned, batch.new_names) != name {
+  if @names.number(batch.scanner, scanned, batch.new_names, @batch_names) != name {
     fail Problem.not_innermost(@names.texts[name], began_at)
   }
 
@@ -149,8 +131,10 @@ pub simd fn Matcher.add(edit self, batch: Batch, edit run: Run) {
     @live.start_run()
   }
 
-  @sites.start_batch(batch.scanner)
-  @names.start_batch(batch.scanner)
+  @batch_sites = proof_only(@sites.known(batch.scanner) + batch.new_sites)
+  @batch_names = proof_only(@names.known(batch.scanner) + batch.new_names)
+  @sites.start_batch(batch.scanner, proof_only(batch.new_sites))
+  @names.start_batch(batch.scanner, proof_only(batch.new_names))
   @live.reserve(batch.line_count)
   @live.find_homes(batch)
   run.events.grow_to(run.count + batch.line_count + batch.others.size, Event {})
@@ -161,6 +145,8 @@ pub simd fn Matcher.add(edit self, batch: Batch, edit run: Run) {
   first_line = u32(@lines - run.lines_before + 1)
   var row: Size = 0, others: Size = 0
   loop {
+    invariant @is_reading(batch) and @live.has_homes_for(batch)
+
     if is_within_total and batch.addresses[row] != other_line {
       sites = @sites.by_scanner[batch.scanner]
       row = @live.match_usual(batch, row, sites, first_line + u32(row), @owner, edit run)
@@ -175,6 +161,8 @@ pub simd fn Matcher.add(edit self, batch: Batch, edit run: Run) {
     row += 1
   }
 
+  @sites.end_batch(batch.scanner, batch.new_sites, @batch_sites)
+  @names.end_batch(batch.scanner, batch.new_names, @batch_names)
   (@lines, @total_bytes) = (@lines + batch.line_count, Int(total_after))
   run.line_count += batch.line_count
   (run.site_limit, run.block_limit) = (@sites.texts.size, @live.number_limit)

@@ -11,13 +11,13 @@ import ./stretch { At, Group, Starts, group_lines, margin, stretch_bytes, window
 import ./syntax
 
 pub type Scanner {
-  number: Int,
+  number: Size,
   sites: Labels = Labels.new(),
   names: Labels = Labels.new(),
   starts: Box<Starts> = Box.of([margin; stretch_bytes + group_lines + 1]),
 }
 
-pub fn Scanner.new(number: Int) -> Scanner { Scanner { number } }
+pub fn Scanner.new(number: Size) -> Scanner { Scanner { number } }
 
 inline fn known_label(labels: Labels, window: [u8], space_at: Int, end: Int) -> u32? {
   if end <= space_at or window[space_at] != ' ' { return none }

@@ -1,0 +1,160 @@
+// What a trace means: the blocks and the operations that its lines describe, and whether it has a
+// fault. The program doesn't keep a ledger, but the matcher is proved against one.
+import ./numbering { Labeling, with_label }
+import ./past { with_free }
+import ./results { Line, Operation, Settings, max_total_bytes, unseen }
+import ./rules { Block }
+import ./syntax { Address, null }
+
+pub spec data Asked { address: Address, size: Size, site: List<u8> }
+
+// What one line says.
+pub spec type Statement =
+  | blank
+  | begin(name: List<u8>)
+  | end(name: List<u8>)
+  | alloc(Asked)
+  | free(Address)
+  | realloc(from: Address, Asked)
+  | malformed
+
+pub spec fn Statement.bytes(self) -> Int {
+  if self is :alloc(asked) | :realloc(_, asked) { asked.size } else { 0 }
+}
+
+// A site's blocks, oldest first, and where each of them was.
+pub spec data Account { blocks: List<Block> = [], addresses: List<Address> = [] }
+
+pub spec fn Account.latest_at(self, address: Address) -> Int? {
+  @addresses.find_last_where(other => other == address)
+}
+
+pub spec data Ledger {
+  settings: Settings,
+  is_sound: Bool = true,  // No line so far is at fault.
+  lines: Int = 0,
+  total_bytes: Int = 0,
+  skipped_frees: Int = 0,
+  site_labels: Labeling = [],
+  accounts: List<Account> = [],             // For each of those sites.
+  live: SpecMap<Address, u32> = SpecMap(),  // The site of the live block at each address.
+  names: Labeling = [],
+  operations: List<Operation> = [],
+  may_own: List<Bool> = [],  // For each of those operations.
+  open: List<Int> = [],      // The outermost comes first.
+}
+
+pub spec fn Ledger.account(self, site: Int) -> Account { @accounts.get(site) else Account {} }
+
+spec fn Ledger.line(self) -> Line { max(0, min(@lines, unseen)) }
+
+spec fn Ledger.at_fault(self) -> Ledger { Ledger { ..self, is_sound: false } }
+
+// The innermost of these operations that may own blocks.
+pub spec fn owner_among(open: [Int], may_own: [Bool]) -> u32? {
+  innermost = try open.last()
+  if may_own.get(innermost) == true {
+    u32.of(innermost)
+  } else {
+    owner_among(open[..open.size - 1], may_own)
+  }
+}
+
+spec fn Ledger.with_account(self, site: Int, account: Account) -> Ledger {
+  if 0 <= site < @accounts.size {
+    return Ledger { ..self, accounts: @accounts.with_item_at(site, account) }
+  }
+
+  Ledger { ..self, accounts: @accounts + [account] }
+}
+
+pub spec fn Ledger.with_alloc(self, asked: Asked) -> Ledger {
+  site_labels = with_label(@site_labels, asked.site)
+  site = site_labels.find(asked.site) else 0
+  block = Block { size: asked.size, allocated_at: @line(), operation: owner_among(@open, @may_own) }
+  account = Account {
+    blocks: @account(site).blocks + [block],
+    addresses: @account(site).addresses + [asked.address],
+  }
+
+  Ledger {
+    ..@with_account(site, account),
+    is_sound: @is_sound
+      and is_utf8(asked.site)
+      and not @live.has(asked.address)
+      and @total_bytes + asked.size <= max_total_bytes,
+    total_bytes: @total_bytes + asked.size,
+    site_labels,
+    live: @live.with_entry(asked.address, u32.wrap(min(site, u32.max_value()))),
+  }
+}
+
+pub spec fn Ledger.with_free(self, address: Address) -> Ledger {
+  if address == null { return self }
+  site = @live.get(address) else {
+    if not @settings.skips_unknown_frees { return @at_fault() }
+    return Ledger { ..self, skipped_frees: @skipped_frees + 1 }
+  }
+
+  account = @account(site)
+  index = account.latest_at(address) else return @at_fault()
+  if index >= account.blocks.size { return @at_fault() }
+  freed = Account { ..account, blocks: with_free(account.blocks, index, @line()) }
+  Ledger { ..@with_account(site, freed), live: @live.without(address) }
+}
+
+pub spec fn Ledger.with_begin(self, name: [u8]) -> Ledger {
+  names = with_label(@names, name)
+  number = u32.of(names.find(name) else 0) else 0
+  may_own = if @settings.owner_name is some(owner) { owner.bytes == name } else { true }
+  Ledger {
+    ..self,
+    is_sound: @is_sound and is_utf8(name),
+    names,
+    operations: @operations + [Operation { name: number, began_at: @line() }],
+    may_own: @may_own + [may_own],
+    open: @open + [@operations.size],
+  }
+}
+
+pub spec fn Ledger.with_end(self, name: [u8]) -> Ledger {
+  index = @open.last() else return @at_fault()
+  innermost = @operations.get(index) else return @at_fault()
+  Ledger {
+    ..self,
+    is_sound: @is_sound and @names.get(innermost.name) == name,
+    operations: @operations.with_item_at(index, Operation { ..innermost, ended_at: @line() }),
+    open: @open[..@open.size - 1],
+  }
+}
+
+pub spec fn Ledger.at_next_line(self) -> Ledger { Ledger { ..self, lines: @lines + 1 } }
+
+pub spec fn Ledger.with_line(self, statement: Statement) -> Ledger {
+  next = @at_next_line()
+  match statement {
+    :blank => next
+    :begin(name) => next.with_begin(name)
+    :end(name) => next.with_end(name)
+    :alloc(asked) => next.with_alloc(asked)
+    :free(address) => next.with_free(address)
+    :realloc(from, asked) => next.with_free(from).with_alloc(asked)
+    :malformed => next.at_fault()
+  }
+}
+
+pub spec fn Ledger.after(self, statements: [Statement]) -> Ledger {
+  claim result.lines == @lines + statements.size
+  claim result.total_bytes == @total_bytes + statements.sum(statement => statement.bytes())
+
+  last = statements.last() else return self
+  @after(statements[..statements.size - 1]).with_line(last)
+}
+
+// Of the lines after those that the ledger has had, this is the first that's at fault.
+pub spec fn Ledger.is_first_fault(self, line: Int, statements: [Statement]) -> Bool {
+  row = line - @lines - 1
+  0 <= row < statements.size
+    and @after(statements[..row]).is_sound
+    and not @after(statements[..=row]).is_sound
+}

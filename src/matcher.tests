@@ -1,4 +1,6 @@
 import random { Rng }
+import sim
+import tasks
 import ./helpers { any_pieces, any_settings, any_trace }
 import ./plain/trace { Builder, Trace }
 import ./scanner { Scanner }
@@ -83,4 +85,12 @@ test "the line whose size is one too many is refused, though it's a usual one" {
 test "a line with two faults is refused for the same one as ever" {
   line = each("realloc 0x2 0x1 8 ", "alloc 0x1 8 ", "end ", "begin x\nend ")
   expect refusal(concat(["alloc 0x1 8 a\n", line, [u8(0xff)]])) is not none
+}
+
+test "a matcher that has refused a line can't be finished" {
+  var scanner = Scanner.new(0), matcher = Matcher.new(Settings {}), batch = Batch {}, run = Run {}
+  scanner.scan("free 1", edit batch)
+  expect matcher.add(batch, edit run) fails Error { line: 1, problem: :unknown_free }
+  sim.allow_panics(1)
+  expect tasks.isolated(() => (copy matcher).finish()) fails tasks.StopReport(_)
 }

@@ -2,8 +2,8 @@
 // fault. The program doesn't keep a ledger, but the matcher is proved against one.
 import ./numbering { Labeling, with_label }
 import ./past { with_free }
-import ./results { Line, Operation, Settings, max_total_bytes, unseen }
-import ./rules { Block }
+import ./results { Line, Operation, Pattern, Results, Settings, max_total_bytes, unseen }
+import ./rules { Block, is_right_about }
 import ./syntax { Address, null }
 
 pub spec data Asked { address: Address, size: Size, site: List<u8> }
@@ -157,4 +157,16 @@ pub spec fn Ledger.is_first_fault(self, line: Int, statements: [Statement]) -> B
   0 <= row < statements.size
     and @after(statements[..row]).is_sound
     and not @after(statements[..=row]).is_sound
+}
+
+// The trace has no fault, the results have a finding for each of its sites, and rules 1 to 4 hold.
+pub spec fn Ledger.bears_out(self, results: Results) -> Bool {
+  @is_sound
+    and results.findings.size == @site_labels.size
+    and (every site, finding in results.findings { finding.label.bytes == @site_labels[site] })
+    and every site: u32 {
+      every pattern: Pattern {
+        is_right_about(results, site, pattern, @account(site).blocks, @operations)
+      }
+    }
 }

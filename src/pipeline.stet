@@ -64,6 +64,14 @@ pub fn run(path: Path?, settings: Settings, available_cores: Int, pace: Pace = P
     any Stages.finish(stages) returned _ { stages.vouches_for(result) }
   }
 
+  // The results are right for the lines that the matcher took. On several cores, this takes it that
+  // the schedule hands each run on as it is. That each comes once and in turn is checked as it
+  // runs.
+  claim if succeeds {
+    (any share_out returned stages { not stages.is_in_step() })
+      or any Stages.finish(stages) returned _ { stages.matcher.ledger.bears_out(result) }
+  }
+
   core_count = min(available_cores, max_cores)
   var stages = Stages.new(settings, pace)
   match take input.open(path, pace.lone_bytes, pace.part_bytes) {

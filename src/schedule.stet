@@ -81,6 +81,20 @@ fn Schedule.matching_job(edit self) -> Job? {
 
 // Returns none if the core has to wait. The last stage that has work comes first.
 pub fn Schedule.next_job(edit self, core: Int) -> Job? {
+  // Each piece is given out once, is matched in its turn, and has been by the time that a core
+  // stops.
+  claim if result is some(:scan(scanned)) {
+    scanned.number == old @pieces_taken and @pieces_taken == scanned.number + 1
+  } else {
+    @pieces_taken == old @pieces_taken
+  }
+
+  claim if result is some(:matching(scanned, _, _)) {
+    scanned.number == @pieces_matched and @matcher is none
+  }
+
+  claim if result is some(:stop) { @piece_count == @pieces_matched and @runs_left == 0 }
+
   if @piece_count == @pieces_matched and @runs_left == 0 { return :stop }
   for share in reverse 0..share_count {
     if @may_run(2 + share, core)
@@ -111,6 +125,8 @@ pub fn Schedule.return_stream(edit self, take stream: Stream) {
 }
 
 pub fn Schedule.finish_job(edit self, take job: Job) {
+  claim @pieces_matched == old @pieces_matched + Int(old job is :matching(_, _, _))
+
   match take job {
     :scan(scanned) => @scanned.push(scanned)
     :matching(scanned, matcher, run) => {

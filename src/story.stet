@@ -1,6 +1,6 @@
 // All the events and marks that the matcher has made, and what it takes for them to be true to a
 // ledger.
-import ./events { Event, Mark, Run }
+import ./events { Event, Mark, Run, of_site }
 import ./ledger { Asked, Ledger, owner_among }
 import ./live { after_event }
 import ./past { Ends, Past, operation_index }
@@ -128,4 +128,40 @@ pub proof fn free_keeps_it_true(
     story.with_event(event, lines_before).is_true_to(after, now_held)
       and after.is_sound == ledger.is_sound
   }
+}
+
+proof fn events_follow_on(story: Story, events: [Event], lines_before: Size, site: u32) {
+  decreases events.size
+  claim past_in(story.with_events(events, lines_before).events, site)
+    == past_in(story.events, site).after(of_site(events, site), lines_before)
+
+  if not events.is_empty() {
+    events_follow_on(story, events[..events.size - 1], lines_before, site)
+  }
+}
+
+proof fn marks_follow_on(earlier: [DatedMark], marks: [Mark], lines_before: Size) {
+  decreases marks.size
+  claim identical(
+    ends_in(earlier + marks.map(mark => DatedMark { mark, lines_before })),
+    ends_in(earlier).after(marks, lines_before),
+  )
+
+  if not marks.is_empty() {
+    marks_follow_on(earlier, marks[..marks.size - 1], lines_before)
+  }
+}
+
+// The story can be followed a run at a time, and a site at a time.
+pub proof fn run_follows_on(story: Story, run: Run) {
+  spec after = story.with_run(run)
+  claim identical(ends_in(after.marks), ends_in(story.marks).after(run.marks, run.lines_before))
+  claim every site: u32 {
+    past_in(after.events, site)
+      == past_in(story.events, site).after(run.events_of(site), run.lines_before)
+  } by {
+    events_follow_on(story, run.events.first_items(run.count), run.lines_before, site)
+  }
+
+  marks_follow_on(story.marks, run.marks, run.lines_before)
 }

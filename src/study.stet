@@ -10,14 +10,16 @@ import parallel
 import ./batch { Batch }
 import ./events { Run, share_count }
 import ./history { History }
+import ./ledger { Ledger }
 import ./matcher { Matcher, Outline }
 import ./past { Ends, Past }
 import ./plain/summary
-import ./results { Cost, Finding, Pattern, Proposal, Results, Settings, calls_per_buffer }
+import ./results { Cost, Error, Finding, Pattern, Proposal, Results, Settings, calls_per_buffer }
 import ./rules { is_right_about }
 import ./scanner { Scanner }
 import ./shares { Share }
 import ./sorter { Sorter }
+import ./story { ends_in, past_in, run_follows_on }
 
 // How much is handled at a time. This changes only the speed, and tests make it small.
 pub data Pace {
@@ -71,7 +73,19 @@ pub spec fn Stages.vouches_for(self, results: Results) -> Bool {
   }
 }
 
+// Each share has had just the runs that the matcher has ended, and `run` is the one that it's on.
+pub spec fn Stages.is_in_step(self) -> Bool {
+  told = if @run.line_count == 0 { @matcher.story } else { @matcher.earlier }
+  (@run.line_count == 0 or @matcher.is_adding_to(@run))
+    and (every share in @shares { identical(share.ends(), ends_in(told.marks)) })
+    and every site: u32 {
+      @shares[site % share_count].past(site) == past_in(told.events, site)
+    }
+}
+
 pub fn Stages.new(settings: Settings, pace: Pace = Pace {}) -> Stages {
+  claim result.is_in_step() and identical(result.matcher.ledger, Ledger { settings })
+
   Stages {
     pace,
     matcher: Matcher.new(settings),
@@ -82,6 +96,12 @@ pub fn Stages.new(settings: Settings, pace: Pace = Pace {}) -> Stages {
 
 // Takes the trace's next batch through every stage, on this core.
 pub fn Stages.add(edit self, batch: Batch) {
+  spec ledger = old @matcher.ledger
+  spec statements = (old @matcher).statements_in(batch)
+  claim if succeeds { identical(@matcher.ledger, ledger.after(statements)) }
+  claim if fails Error(error) { ledger.is_first_fault(error.line, statements) }
+  claim if succeeds and (old self).is_in_step() { @is_in_step() }
+
   @matcher.add(batch, edit @run)
   if @run.line_count >= @pace.run_lines { @end_run() }
 }
@@ -90,8 +110,10 @@ fn Stages.end_run(edit self) {
   claim @run.line_count == 0 and identical(@matcher, old @matcher)
   claim every site: u32 { @past(site) == (old self).past(site) }
   claim every share in 0..share_count { identical(@ends(share), (old self).ends(share)) }
+  claim if (old self).is_in_step() { @is_in_step() }
 
   if @run.line_count == 0 { return }
+  proof run_follows_on(@matcher.earlier, @run)
   @recorder.add(edit @run)
   for edit share in @shares { share.add(@run) }
   @run.line_count = 0
@@ -142,6 +164,7 @@ fn findings_of(take shares: List<Share>, outline: Outline) -> List<Finding> {
 
 pub fn Stages.finish(take self) -> Results {
   claim (old self).vouches_for(result)
+  claim if (old self).is_in_step() { (old @matcher.ledger).bears_out(result) }
 
   @end_run()
   if @shares.any(share => share.lines() != @matcher.lines) {

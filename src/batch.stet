@@ -37,7 +37,13 @@ pub data Batch {
 // The columns have this many spare rows at their end, so that a loop can look ahead without a test.
 pub const lookahead = 16
 
-pub fn Batch.make_room(edit self, more_lines: Int) {
+pub spec fn Batch.has_room_for(self, more_lines: Int) -> Bool {
+  @line_count + more_lines <= min(@addresses.size, min(@sizes.size, @sites.size))
+}
+
+pub fn Batch.make_room(edit self, more_lines: Size) {
+  claim @has_room_for(more_lines)
+
   size = @line_count + more_lines + lookahead
   @addresses.grow_to(size, other_line)
   @sizes.grow_to(size, 0)

@@ -55,6 +55,7 @@ pub inline fn eight_hex(text: [u8], edit values: [u64], edit counts: [HexCount])
 // Returns the value and the count of the decimal digits that 8 bytes start with.
 pub inline fn decimal(text: [u8]) -> (u32, Int) {
   require text.size == 8
+  claim result.0 < 100_000_000 and 0 <= result.1 <= 8 by bits
 
   values = text.load_le64(0) ^ 0x3030_3030_3030_3030
   flags = ((values +% 0x7676_7676_7676_7676) | values) & 0x8080_8080_8080_8080

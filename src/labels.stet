@@ -60,6 +60,14 @@ pub type Labels {
   store: List<u8> = List.filled(key_bytes, 0),  // Room for a key, and then every space and label.
   bounds: List<Int> = [key_bytes],
 }
+  claim 0 < @slots.size <= 64 + 2 * slots_per_label * @keys.size and @keys.size <= empty
+  claim every number in @slots { number == empty or number < @keys.size }
+  claim @bounds.size == @keys.size + 1
+    and (every bound in @bounds { key_bytes <= bound <= @store.size })
+    and every number in 0..@keys.size { @bounds[number] < @bounds[number + 1] }
+
+// That many would take some hundreds of gigabytes.
+pub fn too_many_labels() -> never { panic("a trace has fewer than 2^32 - 1 labels") }
 
 pub fn Labels.new() -> Labels { Labels {} }
 
@@ -103,6 +111,7 @@ pub fn Labels.number(edit self, label: [u8]) -> u32 {
     return number
   }
 
+  if @keys.size >= empty { too_many_labels() }
   number = u32(@keys.size)
   is_short = label.size < key_bytes
   @keys.push(if is_short { key_at(@store, space_at, @store.size) } else { [0; key_bytes] })

@@ -16,6 +16,7 @@ pub type Scanner {
   names: Labels = Labels.new(),
   starts: Box<Starts> = Box.of([margin; stretch_bytes + group_lines + 1]),
 }
+  claim @starts[0] == margin
 
 pub fn Scanner.new(number: Size) -> Scanner { Scanner { number } }
 
@@ -78,11 +79,17 @@ fn Scanner.any_entry(edit self, line: [u8], edit batch: Batch) -> Entry {
 // Adds the lines that end in a stretch of `size` bytes, and returns how many bytes they have.
 simd fn Scanner.add_stretch(edit self, window: [u8], size: Size, edit batch: Batch) -> Int {
   require window.size == window_bytes, size <= stretch_bytes
+  proved require stretch.has_no_feed(window, margin + size, margin + stretch_bytes)
+  claim 0 <= batch.line_count - old batch.line_count <= result <= size
 
   lines = stretch.find_lines(window, size, edit @starts)
-  batch.make_room(lines.count.round_up(group_lines))
+  group_count = lines.count.ceil_div(group_lines)
+  batch.make_room(group_count * group_lines)
   var group = Group.new()
-  for first in 0..lines.count by group_lines {
+  for number in 0..group_count {
+    invariant batch.has_room_for(group_count * group_lines)
+
+    first = number * group_lines
     (from, to) = (batch.line_count + first, batch.line_count + first + group_lines)
     real = u64.max_value() >> max(first + group_lines - lines.count, 0)
     starts = @starts[first..=first + group_lines]
@@ -114,7 +121,10 @@ simd fn Scanner.add_stretch(edit self, window: [u8], size: Size, edit batch: Bat
 }
 
 // Adds the lines that end in the stretch from `at`, and returns how many bytes they have.
-fn Scanner.add_lines(edit self, text: [u8], at: Int, edit batch: Batch) -> Int {
+fn Scanner.add_lines(edit self, text: [u8], at: Size, edit batch: Batch) -> Int {
+  require at <= text.size
+  claim 0 <= batch.line_count - old batch.line_count <= result <= text.size - at
+
   if text.slice(at - margin, at - margin + window_bytes) is some(window) {
     return @add_stretch(window, stretch_bytes, edit batch)
   }
@@ -127,12 +137,16 @@ fn Scanner.add_lines(edit self, text: [u8], at: Int, edit batch: Batch) -> Int {
 
 // Puts the lines of `text` in the batch, in place of what it held. The last needs no line feed.
 pub fn Scanner.scan(edit self, text: [u8], edit batch: Batch) {
+  claim never panics except [labels.too_many_labels]
+
   (batch.scanner, batch.line_count, batch.new_sites, batch.new_names) = (@number, 0, [], [])
   batch.others.clear()
   batch.make_room(0)
 
   var at = 0
   while at < text.size {
+    invariant batch.line_count <= at
+
     taken = @add_lines(text, at, edit batch)
     at += taken
     if taken == 0 {

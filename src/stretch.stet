@@ -26,12 +26,52 @@ pub type Starts = [At; stretch_bytes + group_lines + 1]
 
 pub data Lines { count: Size, has_returns: Bool }
 
+pub spec fn has_no_feed(text: [u8], from: Int, to: Int) -> Bool {
+  0 <= from <= to <= text.size and every at in from..to { text[at] != '\n' }
+}
+
+// Just `count` lines end before `end`, and these are where they and the one after them start.
+pub spec fn are_starts(starts: [At], count: Int, window: [u8], end: Int) -> Bool {
+  0 <= count < starts.size
+    and starts[0] == margin
+    and count <= starts[count] - margin
+    and has_no_feed(window, starts[count], end)
+    and every line in 0..count {
+      starts[line + 1] <= starts[count]
+        and has_no_feed(window, starts[line], starts[line + 1] - 1)
+        and window[starts[line + 1] - 1] == '\n'
+    }
+}
+
+// The mask has the line feeds among the 64 bytes at `at` that come after the first `count` lines,
+// and those bring them to `found`.
+spec fn are_left(feeds: u64, found: Int, starts: [At], count: Int, window: [u8], at: Int) -> Bool {
+  0 <= count < starts.size
+    and count + feeds.count_ones() == found
+    and starts[count] <= at + 64 <= window.size
+    and at >= 0
+    and are_starts(starts, count, window, max(at, starts[count]))
+    and every k in 0..64 {
+      has_bit(feeds, k) == (at + k >= starts[count] and window[at + k] == '\n')
+    }
+}
+
+proof fn one_bit_fewer(mask: u64) {
+  claim masks.clear_first_set_bit(mask).count_ones() == mask.count_ones() - Int(mask != 0) by bits
+  claim (mask.count_ones() == 0) == (mask == 0) by bits
+}
+
 // Finds the lines that end in the stretch. If that's shorter than usual, zeros have to follow it.
 pub simd fn find_lines(window: [u8], size: Size, edit starts: Starts) -> Lines {
   require window.size == window_bytes, size <= stretch_bytes
+  proved require starts[0] == margin and has_no_feed(window, margin + size, margin + stretch_bytes)
+  claim are_starts(starts, result.count, window, margin + size)
 
   var count: Size = 0, returns = [u8(0); 64]
-  for at in margin..margin + size by 64 {
+  for chunk in 0..size.ceil_div(64) {
+    invariant are_starts(starts, count, window, margin + 64 * chunk)
+
+    at = margin + 64 * chunk
     for k in 0..64 {
       returns[k] |= if window[at + k] == '\r' { 0xff } else { 0 }
     }
@@ -41,12 +81,17 @@ pub simd fn find_lines(window: [u8], size: Size, edit starts: Starts) -> Lines {
 
     // Writing a few too many is quicker than a loop whose end can't be predicted.
     loop {
-      edit next = starts[count + 1..count + 5]
+      invariant are_left(feeds, found, starts, count, window, at)
+
       for k in 0..4 {
-        next[k] = u16(at + 1 + masks.first_set_bit(feeds))
+        invariant are_left(feeds, found, starts, min(count + k, found), window, at)
+
+        proof one_bit_fewer(feeds)
+        starts[count + 1 + k] = u16(at + 1 + masks.first_set_bit(feeds))
         feeds = masks.clear_first_set_bit(feeds)
       }
 
+      proof one_bit_fewer(feeds)
       if feeds == 0 { break }
       count += 4
     }

@@ -1,6 +1,8 @@
 // Reads one line of a trace. README.md describes the format.
 must not panic
 
+part usual_lines
+
 // Where the traced program had a block. It only serves to match a free with its allocation.
 pub type Address = u64
 
@@ -58,6 +60,16 @@ fn parse_request(text: [u8]) -> Request {
 }
 
 pub fn parse(line: [u8]) -> Entry {
+  claim never panics
+  claim terminates
+  claim if succeeds {
+    match result {
+      :begin(name) | :end(name) => is_label(name)
+      :alloc(request) | :realloc(_, request) => is_label(request.site)
+      :blank | :free(_) => true
+    }
+  }
+
   (keyword, rest) = cut_word(line.trim())
   if keyword == "alloc" { return :alloc(parse_request(rest)) }
   if keyword == "free" {

@@ -5,9 +5,12 @@
 // and the addresses of many lines can be worked out at once.
 import masks
 import ./batch { free_line }
-import ./digits { HexCount }
-import ./labels { Labels, key_at, key_bytes }
-import ./syntax { Address }
+import ./digits { HexCount, starts_with_number }
+import ./labels { Labels, is_key_of, key_at, key_bytes }
+import ./ledger { Asked, Statement }
+import ./numbering { Labeling }
+import ./reading { has_hex, has_word, says_alloc, says_free, statement_of }
+import ./syntax { Address, is_label }
 
 pub const stretch_bytes = 16_384
 
@@ -118,6 +121,55 @@ pub fn Group.new() -> Group { Group {} }
 const alloc_head = "alloc 0x".bytes.load_le64_padded()
 const free_head = "free 0x".bytes.load_le64_padded()
 
+proof fn heads_are_words(window: [u8], start: At) {
+  require window.size == window_bytes
+
+  spec head = window.load_le64(start)
+  claim if head == alloc_head {
+    head & 1 == 1
+      and has_word(window, start, "alloc ")
+      and window[start + 6] == '0'
+      and window[start + 7] == 'x'
+  }
+
+  claim if head <<% 8 == free_head <<% 8 {
+    head & 1 == 0
+      and has_word(window, start, "free ")
+      and window[start + 5] == '0'
+      and window[start + 6] == 'x'
+  }
+}
+
+// The line ends at the line feed before `next`, or at a carriage return before that.
+pub spec fn is_end(end: Int, window: [u8], next: Int) -> Bool {
+  end == next - 1 or (end == next - 2 and window.get(end) == '\r')
+}
+
+// The line starts as a usual alloc of this address does.
+pub spec fn Group.starts_alloc(
+  self,
+  line: masks.Lane64,
+  window: [u8],
+  start: At,
+  address: Address,
+) -> Bool {
+  address != syntax.null
+    and has_word(window, start, "alloc ")
+    and has_hex(window, start + 6, @digit_counts[line], address)
+}
+
+// What's in the window from `start` to `end` says this.
+pub spec fn says(window: [u8], start: Int, end: Int, statement: Statement) -> Bool {
+  0 <= start <= end <= window.size and statement_of(window[start..end]) == statement
+}
+
+spec fn digits_at(window: [u8], start: At) -> [u8] {
+  require window.size == window_bytes
+
+  at = start + 7 + Int(window.load_le64(start) & 1)
+  window[at..at + 16]
+}
+
 // Reads each line's address. Returns the lines that start as a usual alloc does, and those that are
 // a usual free.
 pub simd fn Group.read_addresses(
@@ -129,8 +181,25 @@ pub simd fn Group.read_addresses(
 ) -> (u64, u64) {
   require window.size == window_bytes, starts.size == group_lines + 1
   require addresses.size == group_lines
+  claim every line in 0..group_lines { is_end(@ends[line], window, starts[line + 1]) }
+  claim every line in 0..group_lines {
+    not has_bit(result.0, line) or @starts_alloc(line, window, starts[line], addresses[line])
+  }
+
+  claim every line in 0..group_lines {
+    if has_bit(result.1, line) {
+      not has_bit(result.0, line)
+        and addresses[line] != syntax.null
+        and says(window, starts[line], @ends[line], :free(addresses[line]))
+    }
+  }
 
   for line in 0..group_lines {
+    invariant every done in 0..line {
+      @heads[done] == window.load_le64(starts[done])
+        and @digits[16 * done..16 * done + 16] == digits_at(window, starts[done])
+    }
+
     head = window.load_le64(starts[line])
     @heads[line] = head
     at = starts[line] + 7 + Int(head & 1)  // 'a' is odd, and 'f' is even.
@@ -145,30 +214,124 @@ pub simd fn Group.read_addresses(
   }
 
   for part in 0..group_lines / 8 {
+    invariant every done in 0..8 * part {
+      starts_with_number(
+        @digits[16 * done..16 * done + 16],
+        16,
+        addresses[done],
+        @digit_counts[done],
+      )
+    }
+
     digits.eight_hex(
       @digits.chunk(part, 128),
       edit addresses.chunk(part, 8),
       edit @digit_counts.chunk(part, 8),
     )
+    prove every k in 0..8 {
+      line = 8 * part + k
+      @digits[128 * part..128 * part + 128][16 * k..16 * k + 16]
+        == @digits[16 * line..16 * line + 16]
+    }
   }
 
   has_address = masks.bitmask_x64(k => addresses[k] != syntax.null)
   allocs = masks.bitmask_x64(k => @heads[k] == alloc_head)
   frees = masks.bitmask_x64(k => @heads[k] <<% 8 == free_head <<% 8)
   ends_there = masks.bitmask_x64(k => starts[k] + 7 + u16(@digit_counts[k]) == @ends[k])
+  prove every line in 0..group_lines {
+    if addresses[line] != syntax.null {
+      (@heads[line] != alloc_head or @starts_alloc(line, window, starts[line], addresses[line]))
+        and if @heads[line] <<% 8 == free_head <<% 8 {
+          @heads[line] != alloc_head
+            and says(
+              window,
+              starts[line],
+              starts[line] + 7 + @digit_counts[line],
+              :free(addresses[line]),
+            )
+        }
+    }
+  } by {
+    heads_are_words(window, starts[line])
+    if addresses[line] != syntax.null and @heads[line] <<% 8 == free_head <<% 8 {
+      says_free(window, starts[line], @digit_counts[line], addresses[line])
+    }
+  }
+
   (allocs & has_address, frees & has_address & ends_there)
 }
 
-// Calls `test` for each line in a mask, and returns the mask of those that pass.
-inline fn keep_lines(lines: u64, test: fn(masks.Lane64) -> Bool) -> u64 {
-  var kept = lines, left = lines
-  while left != 0 {
-    line = masks.first_set_bit(left)
-    left = masks.clear_first_set_bit(left)
-    if not test(line) { kept ^= u64(1) << line }
+// The line is an alloc of this address and size, if what its key is of is a label.
+spec fn is_keyed(
+  key: [u8],
+  window: [u8],
+  start: At,
+  end: End,
+  address: Address,
+  size: i32,
+) -> Bool {
+  opaque
+  size >= 0 and end <= window.size and any space_at in 0..end {
+    site = window[space_at + 1..end]
+    is_key_of(key, site)
+      and (not is_label(site)
+        or says(window, start, end, :alloc(Asked { address, size: Int(size), site })))
+  }
+}
+
+// Reads an alloc's size and its label's key, unless the rest of its line isn't usual.
+inline fn read_size_and_key(
+  window: [u8],
+  start: At,
+  hex_count: HexCount,
+  end: End,
+  edit size: i32,
+  edit key: [u8],
+  address: ProofOnly<Address>,
+) -> Bool {
+  require window.size == window_bytes, key.size == key_bytes
+  proved require address != syntax.null
+    and has_word(window, start, "alloc ")
+    and has_hex(window, start + 6, hex_count, address)
+  claim not result or is_keyed(key, window, start, end, address, size)
+
+  at = Int(start) + 8 + hex_count
+  (value, count) = digits.decimal(window[at + 1..at + 9])
+  space_at = at + 1 + count
+  if count == 0 or window[at] != ' ' or window[space_at] != ' ' { return false }
+  if not (0 < end - space_at <= key_bytes) { return false }
+  size = i32(value)
+  key.copy_from(key_at(window, space_at, end))
+  spec site = window[space_at + 1..end]
+  prove is_key_of(key, site)
+  proof if is_label(site) {
+    says_alloc(window, start, hex_count, count, end, Asked { address, size: value, site })
   }
 
-  kept
+  true
+}
+
+// The line is an alloc of this address and size, at the site that has this number.
+pub spec fn says_request(
+  window: [u8],
+  start: At,
+  end: End,
+  address: Address,
+  size: i32,
+  site: u32,
+  known: Labeling,
+) -> Bool {
+  address != syntax.null
+    and size >= 0
+    and site < known.size
+    and says(window, start, end, :alloc(Asked { address, size: Int(size), site: known[site] }))
+}
+
+proof fn bit_is_dropped(mask: u64, line: masks.Lane64) {
+  claim every k in 0..64 {
+    has_bit(mask & ~(u64(1) << line), k) == (has_bit(mask, k) and k != line)
+  } by bits
 }
 
 // Reads the size and the site of each of `allocs`, and returns those that are usual to their end.
@@ -180,26 +343,90 @@ pub simd fn Group.read_requests(
   known: Labels,
   edit sizes: [i32],
   edit sites: [u32],
+  addresses: ProofOnly<List<Address>>,
 ) -> u64 {
   require window.size == window_bytes, starts.size == group_lines + 1
   require sizes.size == group_lines, sites.size == group_lines
 
+  // Only labels that `syntax.parse` gave are known, so one that's found has no blanks around it.
+  proved require addresses.size == group_lines and every label in known.all { is_label(label) }
+  proved require every line in 0..group_lines {
+    not has_bit(allocs, line) or @starts_alloc(line, window, starts[line], addresses[line])
+  }
+
+  claim @ends == old @ends
+  claim every line in 0..group_lines {
+    (has_bit(allocs, line) or sizes[line] == free_line)
+      and if has_bit(result, line) {
+        has_bit(allocs, line)
+          and says_request(
+            window,
+            starts[line],
+            @ends[line],
+            addresses[line],
+            sizes[line],
+            sites[line],
+            known.all,
+          )
+      }
+  }
+
   sizes.fill(free_line)
   sites.fill(0)
-  keyed = keep_lines(allocs, line => {
-    at = Int(starts[line]) + 8 + @digit_counts[line]
-    (size, count) = digits.decimal(window[at + 1..at + 9])
-    (space_at, end) = (at + 1 + count, Int(@ends[line]))
-    if count == 0 or window[at] != ' ' or window[space_at] != ' ' { return false }
-    if not (0 < end - space_at <= key_bytes) { return false }
-    sizes[line] = i32(size)
-    @keys.chunk(line, key_bytes).copy_from(key_at(window, space_at, end))
-    true
-  })
+  var usual = allocs, left = allocs
+  while left != 0 {
+    invariant every k in 0..group_lines {
+      key = @keys[key_bytes * k..key_bytes * k + key_bytes]
+      (has_bit(allocs, k)
+          or (sizes[k] == free_line and not has_bit(left, k) and not has_bit(usual, k)))
+        and (not has_bit(usual, k)
+          or has_bit(left, k)
+          or is_keyed(key, window, starts[k], @ends[k], addresses[k], sizes[k]))
+    }
 
-  // Only labels that `syntax.parse` gave are known, so one that's found has no blanks around it.
-  keep_lines(keyed, line => {
-    sites[line] = known.find_short(@keys.chunk(line, key_bytes)) else return false
-    true
-  })
+    line = masks.first_set_bit(left)
+    left = masks.clear_first_set_bit(left)
+    proof bit_is_dropped(usual, line)
+    is_read = read_size_and_key(
+      window,
+      starts[line],
+      @digit_counts[line],
+      @ends[line],
+      edit sizes[line],
+      edit @keys.chunk(line, key_bytes),
+      proof_only(addresses[line]),
+    )
+    if not is_read { usual &= ~(u64(1) << line) }
+  }
+
+  left = usual
+  spec keyed = usual
+  while left != 0 {
+    invariant every k in 0..group_lines {
+      (has_bit(keyed, k) or (not has_bit(left, k) and not has_bit(usual, k)))
+        and (not has_bit(usual, k)
+          or has_bit(left, k)
+          or says_request(window, starts[k], @ends[k], addresses[k], sizes[k], sites[k], known.all))
+    }
+
+    line = masks.first_set_bit(left)
+    left = masks.clear_first_set_bit(left)
+    proof bit_is_dropped(usual, line)
+    if known.find_short(@keys.chunk(line, key_bytes)) is some(site) {
+      sites[line] = site
+      prove says_request(
+        window,
+        starts[line],
+        @ends[line],
+        addresses[line],
+        sizes[line],
+        site,
+        known.all,
+      )
+    } else {
+      usual &= ~(u64(1) << line)
+    }
+  }
+
+  usual
 }

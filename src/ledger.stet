@@ -151,6 +151,17 @@ pub spec fn Ledger.after(self, statements: [Statement]) -> Ledger {
   @after(statements[..statements.size - 1]).with_line(last)
 }
 
+pub proof fn lines_follow_on(ledger: Ledger, statements: [Statement], from: Int, to: Int) {
+  require 0 <= from <= to <= statements.size
+  decreases to
+  claim identical(
+    ledger.after(statements[..from]).after(statements[from..to]),
+    ledger.after(statements[..to]),
+  )
+
+  if to > from { lines_follow_on(ledger, statements, from, to - 1) }
+}
+
 // Of the lines after those that the ledger has had, this is the first that's at fault.
 pub spec fn Ledger.is_first_fault(self, line: Int, statements: [Statement]) -> Bool {
   row = line - @lines - 1

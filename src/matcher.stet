@@ -4,7 +4,7 @@ part matcher_proofs
 
 import ./batch { Batch, Entry, Request, bytes_add_up, other_line }
 import ./events { Event, Mark, Run, no_operation }
-import ./ledger { Ledger, Statement, owner_among }
+import ./ledger { Ledger, Statement, lines_follow_on, owner_among }
 import ./live { InUse, LiveBlocks, after_events, is_of_row }
 import ./numbering { Labeling, Numbering }
 import ./past { operation_index }
@@ -22,8 +22,8 @@ pub type Matcher {
   live: LiveBlocks = LiveBlocks.new(),
   open: List<Open> = [],  // The outermost comes first.
   owner: u32 = no_operation,
-  sites: Numbering = Numbering.new(),
-  names: Numbering = Numbering.new(),
+  pub readonly sites: Numbering = Numbering.new(),
+  pub readonly names: Numbering = Numbering.new(),
   pub readonly operations: List<Operation> = [],
   skipped_frees: Int = 0,
   is_midway: Bool = false,  // It's in a batch, or it stopped at a fault in one.
@@ -302,6 +302,11 @@ pub spec fn Matcher.statements_in(self, batch: Batch) -> [Statement] {
   )
 }
 
+pub spec fn Matcher.has_learned(self, batch: Batch, before: Matcher) -> Bool {
+  @sites.known(batch.scanner) == before.sites.known(batch.scanner) + batch.new_sites
+    and @names.known(batch.scanner) == before.names.known(batch.scanner) + batch.new_names
+}
+
 inline fn Matcher.start_batch(edit self, batch: Batch, edit run: Run) {
   require not @is_midway
   claim @is_reading(batch) and identical(@ledger, old @ledger) and @story == old @story
@@ -340,6 +345,7 @@ pub simd fn Matcher.add(edit self, batch: Batch, edit run: Run) {
   }
 
   claim if fails Error(error) { ledger.is_first_fault(error.line, statements) }
+  claim if succeeds { @has_learned(batch, old self) }
   claim if succeeds {
     run.line_count == old run.line_count + batch.line_count
       and (batch.line_count > 0 or @story == old @story)

@@ -45,17 +45,6 @@ proof fn end_keeps_them_open(open: [Open], owner: u32, indexes: [Int], may_own: 
   owner_may_own(indexes[..depth], may_own)
 }
 
-proof fn lines_follow_on(ledger: Ledger, statements: [Statement], from: Int, to: Int) {
-  require 0 <= from <= to <= statements.size
-  decreases to
-  claim identical(
-    ledger.after(statements[..from]).after(statements[from..to]),
-    ledger.after(statements[..to]),
-  )
-
-  if to > from { lines_follow_on(ledger, statements, from, to - 1) }
-}
-
 // These are the events that `match_usual` has made for the batch's rows from `from` on.
 proof fn usual_rows_keep_it_true(
   matcher: Matcher,

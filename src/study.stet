@@ -10,10 +10,11 @@ import parallel
 import ./batch { Batch }
 import ./events { Run, share_count }
 import ./history { History }
-import ./ledger { Ledger }
+import ./ledger { Ledger, lines_follow_on }
 import ./matcher { Matcher, Outline }
 import ./past { Ends, Past }
 import ./plain/summary
+import ./reading { pieces_follow_on, statements_in }
 import ./results { Cost, Error, Finding, Pattern, Proposal, Results, Settings, calls_per_buffer }
 import ./rules { is_right_about }
 import ./scanner { Scanner }
@@ -83,7 +84,15 @@ pub spec fn Stages.is_in_step(self) -> Bool {
     }
 }
 
+// It's in step, and has had every label that the scanner has met.
+pub spec fn Stages.keeps_up_with(self, scanner: Scanner) -> Bool {
+  @is_in_step()
+    and @matcher.sites.known(scanner.number) == scanner.sites.all
+    and @matcher.names.known(scanner.number) == scanner.names.all
+}
+
 pub fn Stages.new(settings: Settings, pace: Pace = Pace {}) -> Stages {
+  claim result.matcher.sites.by_scanner.is_empty() and result.matcher.names.by_scanner.is_empty()
   claim result.is_in_step() and identical(result.matcher.ledger, Ledger { settings })
 
   Stages {
@@ -94,14 +103,17 @@ pub fn Stages.new(settings: Settings, pace: Pace = Pace {}) -> Stages {
   }
 }
 
-// Takes the trace's next batch through every stage, on this core.
-pub fn Stages.add(edit self, batch: Batch) {
+// Takes the trace's next lines through every stage, on this core. `batch` is only for scratch.
+pub fn Stages.add(edit self, text: [u8], edit scanner: Scanner, edit batch: Batch) {
   spec ledger = old @matcher.ledger
-  spec statements = (old @matcher).statements_in(batch)
-  claim if succeeds { identical(@matcher.ledger, ledger.after(statements)) }
-  claim if fails Error(error) { ledger.is_first_fault(error.line, statements) }
-  claim if succeeds and (old self).is_in_step() { @is_in_step() }
+  proved require @keeps_up_with(scanner)
+  claim if succeeds {
+    @keeps_up_with(scanner) and identical(@matcher.ledger, ledger.after(statements_in(text)))
+  }
 
+  claim if fails Error(error) { ledger.is_first_fault(error.line, statements_in(text)) }
+
+  scanner.scan(text, edit batch)
   @matcher.add(batch, edit @run)
   if @run.line_count >= @pace.run_lines { @end_run() }
 }
@@ -198,16 +210,60 @@ pub fn Stages.finish(take self) -> Results {
 pub fn of_text(text: [u8], settings: Settings, cuts: [u16], pace: Pace) -> Results {
   tested claim same as summary.of_text
 
+  of_pieces(text, settings, cuts, pace)
+}
+
+// Tests would work out these claims too if they were `of_text`'s, and have time for fewer traces.
+fn of_pieces(text: [u8], settings: Settings, cuts: [u16], pace: Pace) -> Results {
+  spec empty = Ledger { settings }
+
+  // A trace gets results that are right for it, or else is refused at its first faulty line.
+  claim if succeeds { empty.after(statements_in(text)).bears_out(result) }
+  claim if fails Error(error) { empty.is_first_fault(error.line, statements_in(text)) }
+
   var stages = Stages.new(settings, pace), scanner = Scanner.new(0), batch = Batch {}, at = 0
   for cut in cuts {
+    invariant 0 <= at <= text.size and (at == 0 or at == text.size or text[at - 1] == '\n')
+    invariant stages.keeps_up_with(scanner)
+      and identical(stages.matcher.ledger, empty.after(statements_in(text[..at])))
+
     near = min(at + cut, text.size)
     end = min(near + text[near..].find_or_end('\n') + 1, text.size)
-    scanner.scan(text[at..end], edit batch)
-    stages.add(batch)
+    proof piece_follows_on(empty, text, at, end)
+    stages.add(text[at..end], edit scanner, edit batch)
     at = end
   }
 
-  scanner.scan(text[at..], edit batch)
-  stages.add(batch)
+  proof piece_follows_on(empty, text, at, text.size)
+  stages.add(text[at..], edit scanner, edit batch)
   stages.finish()
+}
+
+proof fn piece_follows_on(ledger: Ledger, text: [u8], from: Int, to: Int) {
+  require 0 <= from <= to <= text.size
+  require from == 0 or from == text.size or text[from - 1] == '\n'
+  require to == 0 or to == text.size or text[to - 1] == '\n'
+
+  spec before = ledger.after(statements_in(text[..from]))
+  spec piece = statements_in(text[from..to])
+  claim identical(before.after(piece), ledger.after(statements_in(text[..to])))
+  claim every line: Int {
+    if before.is_first_fault(line, piece) { ledger.is_first_fault(line, statements_in(text)) }
+  } by {
+    pieces_follow_on(text[..to], from)
+    pieces_follow_on(text, to)
+    done = statements_in(text[..from]).size
+    if before.is_first_fault(line, piece) {
+      lines_follow_on(ledger, statements_in(text), done, line - ledger.lines - 1)
+      lines_follow_on(ledger, statements_in(text), done, line - ledger.lines)
+    }
+  }
+
+  pieces_follow_on(text[..to], from)
+  lines_follow_on(
+    ledger,
+    statements_in(text[..to]),
+    statements_in(text[..from]).size,
+    statements_in(text[..to]).size,
+  )
 }

@@ -75,11 +75,9 @@ test "a trace is refused for too many bytes, and for a site that isn't UTF-8" {
 
 test "a study that has lost its last run gives no results" {
   var stages = Stages.new(Settings {}), scanner = Scanner.new(0), batch = Batch {}
-  scanner.scan("alloc 1 8 a", edit batch)
-  stages.add(batch)
+  stages.add("alloc 1 8 a", edit scanner, edit batch)
   stages.end_run()
-  scanner.scan("alloc 2 9 a", edit batch)
-  stages.add(batch)
+  stages.add("alloc 2 9 a", edit scanner, edit batch)
   stages.run = Run {}
   sim.allow_panics(1)
   expect tasks.isolated(() => (copy stages).finish()) fails tasks.StopReport(_)

@@ -181,3 +181,60 @@ pub spec fn Ledger.bears_out(self, results: Results) -> Bool {
       }
     }
 }
+
+// A trace with no fault has none in any of its first lines, and has no line that's malformed.
+pub proof fn a_fault_is_never_forgotten(ledger: Ledger, statements: [Statement]) {
+  require ledger.after(statements).is_sound
+  decreases statements.size
+  claim every count in 0..=statements.size { ledger.after(statements[..count]).is_sound }
+  claim every statement in statements { statement != :malformed }
+
+  if not statements.is_empty() {
+    a_fault_is_never_forgotten(ledger, statements[..statements.size - 1])
+  }
+}
+
+// Each block is allocated while its operation is open, and before it's freed.
+spec fn Ledger.is_in_order(self) -> Bool {
+  (every depth, index in @open {
+    @operations.get(index) is some(operation)
+      and operation.ended_at == unseen
+      and every outer in 0..depth { @open[outer] < index }
+  })
+    and (every operation in @operations { operation.began_at <= @lines })
+    and every account in @accounts {
+      every block in account.blocks {
+        block.allocated_at <= @lines
+          and block.allocated_at < block.freed_at
+          and if block.operation is some(index) {
+            @operations.get(index) is some(operation)
+              and operation.began_at < block.allocated_at < operation.ended_at
+          }
+      }
+    }
+}
+
+pub proof fn owner_may_own(open: [Int], may_own: [Bool]) {
+  claim if owner_among(open, may_own) is some(index) {
+    may_own.get(index) == true and open.has(index)
+  }
+}
+
+proof fn line_keeps_order(ledger: Ledger, statement: Statement) {
+  require ledger.is_in_order(), 0 <= ledger.lines < unseen - 1
+  claim ledger.with_line(statement).is_in_order() by { cases statement }
+
+  owner_may_own(ledger.open, ledger.may_own)
+}
+
+// So a block that's said to outlive its operation really was live at that one's end.
+pub proof fn lives_are_in_order(settings: Settings, statements: [Statement]) {
+  require statements.size < unseen
+  decreases statements.size
+  claim Ledger { settings }.after(statements).is_in_order()
+
+  if statements.last() is some(last) {
+    lives_are_in_order(settings, statements[..statements.size - 1])
+    line_keeps_order(Ledger { settings }.after(statements[..statements.size - 1]), last)
+  }
+}

@@ -4,13 +4,13 @@ part matcher_proofs
 
 import ./batch { Batch, Entry, Request, bytes_add_up, other_line }
 import ./events { Event, Mark, Run, no_operation }
-import ./ledger { Ledger, Statement, lines_follow_on, owner_among }
+import ./ledger { Ledger, Statement, lines_follow_on, owner_among, owner_may_own }
 import ./live { InUse, LiveBlocks, after_events, is_of_row }
 import ./numbering { Labeling, Numbering }
 import ./past { operation_index }
 import ./results { Error, Line, Operation, Problem, Settings, max_total_bytes }
 import ./slots { Slot }
-import ./story { Story, alloc_keeps_it_true, free_keeps_it_true, owner_may_own }
+import ./story { Story, alloc_keeps_it_true, free_keeps_it_true }
 import ./syntax { Address }
 
 type Open { operation: u32, outer_owner: u32 }

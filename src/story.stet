@@ -1,7 +1,7 @@
 // All the events and marks that the matcher has made, and what it takes for them to be true to a
 // ledger.
 import ./events { Event, Mark, Run, of_site }
-import ./ledger { Asked, Ledger, owner_among }
+import ./ledger { Asked, Ledger, owner_among, owner_may_own }
 import ./live { after_event }
 import ./past { Ends, Past, operation_index }
 import ./slots { Held }
@@ -80,12 +80,6 @@ pub spec fn has_ends_of(marks: [DatedMark], ledger: Ledger) -> Bool {
 
 pub spec fn Story.is_true_to(self, ledger: Ledger, held: Held) -> Bool {
   has_blocks_of(@events, held, ledger) and has_ends_of(@marks, ledger)
-}
-
-pub proof fn owner_may_own(open: [Int], may_own: [Bool]) {
-  claim if owner_among(open, may_own) is some(index) {
-    may_own.get(index) == true and open.has(index)
-  }
 }
 
 pub proof fn alloc_keeps_it_true(

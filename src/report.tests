@@ -1,0 +1,127 @@
+// Reads reports as a user would, and looks up each line that they cite in the trace.
+import random
+import ./helpers { any_lines }
+import ./results { Settings }
+import ./study { Pace }
+
+fn address_in(word: Str) -> u64 {
+  address = if word.strip_prefix("0x") is some(digits) {
+    digits.parse_digits_u64(16)
+  } else {
+    word.to_u64()
+  }
+
+  address else 0
+}
+
+// The words of each line of a trace.
+type Lines { words: List<List<Text>> }
+
+fn Lines.at(self, line: Int) -> [Text] { @words[line - 1] }
+
+// The address, the size and the site that a line allocates.
+fn Lines.request(self, line: Int) -> [Text] {
+  expect @at(line)[0] is "alloc" | "realloc"
+  @at(line).last_items(3)
+}
+
+// The line that frees the block from this one.
+fn Lines.free_of(self, line: Int) -> Int? {
+  address = address_in(@request(line)[0])
+  later = try @words[line..].find_where(words => {
+    words.size > 1 and words[0] is "free" | "realloc" and address_in(words[1]) == address
+  })
+
+  line + 1 + later
+}
+
+// The lines where the operations that are open after this one began.
+fn Lines.open_after(self, line: Int) -> List<Int> {
+  var open = List<Int>()
+  for at, words in @words[..line] {
+    if words.first() == "begin" { open.push(at + 1) }
+    if words.first() == "end" { _ = open.pop() }
+  }
+
+  open
+}
+
+// Checks one spoiler of a site, and returns which kind it is.
+fn Lines.check(self, site: Str, spoiler: Str) -> Text {
+  numbers = spoiler.words().filter_map(word => word.replace(",", "").to_int())
+  if spoiler.contains(" frees the block") {
+    [line, older, newer] = numbers else panic("it names three lines")
+    expect @request(older)[2] == site and @request(newer)[2] == site and older < newer < line
+    expect @free_of(older) == line and (@free_of(newer) else line + 1) > line
+    return "freed early"
+  }
+
+  if spoiler.contains(" ends '") {
+    [line, began, block, ..] = numbers else panic("it names three lines")
+    expect @request(block)[2] == site and @open_after(block).last() == began
+    expect @at(line)[0] == "end" and @open_after(line - 1).last() == began
+    expect @free_of(block) == numbers.get(3) and (@free_of(block) else line + 1) > line
+    return "outlives"
+  }
+
+  line = numbers[0]
+  expect @request(line)[2] == site
+  if spoiler.contains("the usual size") {
+    expect @request(line)[1] == "{numbers[1]}" and numbers[1] != numbers[2]
+    expect @words.any(words => words.last() == site and words[words.size - 2] == "{numbers[2]}")
+    return "odd size"
+  }
+
+  if spoiler.contains("no operation owns") {
+    expect @open_after(line).is_empty()
+    return "no operation"
+  }
+
+  expect spoiler.ends_with("never ends") and @free_of(line) is none
+  expect @open_after(line).last() == numbers[1] and @open_after(@words.size).has(numbers[1])
+  "unfinished"
+}
+
+// Returns the kinds of spoiler that the report of a generated trace has.
+fn check_report(seed: u64) -> Set<Text> {
+  var rng = random.new(seed)
+  trace = any_lines(edit rng, 120)
+  lines = Lines { words: trace.map(line => line.words().map(word => copy word)) }
+  found = study.of_text(trace.join("\n"), Settings {}, [], Pace {})
+  parts = write(found)
+  for proposal in found.plan {
+    label = found.findings[proposal.sites[0]].label
+    expect parts[0].lines()
+      .any(row => row.starts_with(proposal.pattern.name) and row.ends_with(" {label}"))
+  }
+
+  var kinds = Set<Text>()
+  sections = parts[1..].join("")
+    .split_text("\n\n")
+    .filter(section => not section.is_empty())
+    .map(section => copy section)
+  expect sections.size == found.findings.size
+  for section in sections {
+    rows = section.trim().lines().map(row => row.trim())
+    finding =
+      found.findings.first_where(one => one.label == rows[0]) else panic("a section is a site's")
+    proposed = rows.filter(row => row.contains("PROPOSED")).map(row => row.cut(' ').0)
+    expect proposed.first() == finding.proposal?.name and proposed.size <= 1
+    for at, row in rows {
+      if row.contains("rejected") { expect rows[at + 1].starts_with("line ") }
+      if row.starts_with("line ") { kinds.add(lines.check(rows[0], row)) }
+    }
+  }
+
+  kinds
+}
+
+test "what a report says of a line is true of that line of the trace" (seed: u64) {
+  _ = check_report(seed)
+}
+
+test "such reports have every kind of spoiler" {
+  var kinds = Set<Text>()
+  for seed in 0..60 { kinds.add_all(check_report(u64(seed))) }
+  expect kinds.size == 5
+}

@@ -1,6 +1,6 @@
-import system { FakeDisk }
+import system { FakeDisk, FakeStdin }
 
-with Fs, Disk, FileInfo, FileControl = FakeDisk.new()
+with Fs, Disk, FileInfo, FileControl = FakeDisk.new(), Stdin = FakeStdin.new("")
 
 type LineBytes = Int where 0 <= it <= 700
 type PartBytes = Int where 1 <= it <= 300
@@ -22,4 +22,31 @@ test "a file's parts have each of its lines once" (
   }
 
   expect all == text.bytes
+}
+
+test "a stream's pieces have each of its lines once, however it arrives" (
+  lines: List<LineBytes>,
+  read_limit: PartBytes,
+  write_bytes: PartBytes,
+  has_mark: Bool,
+) {
+  text = lines.map(length => "x".repeat(length)).join("\n")
+  written = concat([if has_mark { byte_order_mark } else { "" }, text])
+  Fs.files["in"] = copy written
+  for at in 0..written.size by write_bytes {
+    Stdin.after(1ms * at, written[at..].first_items(write_bytes))
+  }
+
+  paths: List<Path?> = ["in", none]
+  for path in paths {
+    :stream(opened) = open(path, written.size, read_limit) else panic("a small input is streamed")
+    var stream = opened, piece = Piece.new(), all = List<u8>()
+    while not stream.has_ended {
+      stream.read(edit piece)
+      expect stream.has_ended or piece.text().ends_with("\n")
+      all.extend(piece.text())
+    }
+
+    expect all == text.bytes
+  }
 }

@@ -1,5 +1,9 @@
 // These tests run the real main on a simulated machine.
-import server/scenarios { CommandResult, run_command, start_command }
+import random
+import server/scenarios { CommandResult, run_command, start_command, write_file }
+import ./helpers { any_lines, any_settings, any_trace }
+import ./plain/summary
+import ./study
 
 const example: [u8] = embed "../examples/server.trace"
 const example_report: [u8] = embed "../examples/server.report"
@@ -112,5 +116,47 @@ test "a reader that goes away ends the tool with 141" with scenarios {
     process = start_command("in")
     process.close_output()
     expect process.wait_for_exit(1m) == 141
+  })
+}
+
+// What the command should do, going by the plain study.
+fn plain_result(text: [u8], settings: Settings) -> CommandResult {
+  found = summary.of_text(text, settings) catch e { return refusal(e.message()) }
+  if settings.owner_name is some(name) and not found.operation_names.has(name) {
+    return CommandResult {
+      exit_code: 2,
+      stderr: "arenas: the trace has no operation named '{name}'\n",
+    }
+  }
+
+  CommandResult { stdout: report.write(found).join("") }
+}
+
+fn compare_with_plain(text: [u8], settings: Settings) {
+  var options = "--spoilers {settings.max_examples}"
+  if settings.skips_unknown_frees { options.add(" --mid-run") }
+  if settings.owner_name is some(name) { options.add(" --operation {name}") }
+  expected = plain_result(text, settings)
+  write_file("trace", text)
+  expect run_command("{options} trace") == expected
+  expect run_command(options, input: text) == expected
+}
+
+test "the command reports or refuses as the plain study does, with any options" (seed: u64)
+    with scenarios {
+  var rng = random.new(seed)
+  (text, settings) = (any_trace(edit rng, rng.below(300)), any_settings(edit rng))
+  with_tool(() => compare_with_plain(text, settings))
+}
+
+test "and on a trace that's long enough for several parts and runs" with scenarios {
+  set_time_limit(120s)
+  var rng = random.new(3)
+  text = any_lines(edit rng, 25_000).join("\n")
+  pace = study.Pace {}
+  expect text.size > 2 * pace.part_bytes and text.count("\n") > pace.run_lines
+  with_tool(() => {
+    compare_with_plain(text, Settings {})
+    compare_with_plain("{text}\nend never begun\n{text}", Settings {})
   })
 }

@@ -5,7 +5,7 @@ import ./events { no_operation }
 import ./owners { Owners }
 import ./past { owner_of, with_free }
 import ./results { Example, Line, MaxExamples, Offense, Operation, Trial, fits_in, unseen }
-import ./rules { Block, dies_within_operation, is_genuine, is_right }
+import ./rules { Block, dies_within_operation, is_right }
 import ./spoilers { Spoiler, Spoilers }
 
 // Names in the order that they came. The mask has a bit for each of them that's below 64.
@@ -160,20 +160,9 @@ pub spec fn ArenaTrial.is_settled(self, operations: [Operation]) -> Bool {
   }
 }
 
-proof fn counts_agree(is_spoiler: [Bool], blocks: [Block], operations: [Operation]) {
-  require is_spoiler.size == blocks.size
-  require every index, block in blocks {
-    is_spoiler[index] == not dies_within_operation(block, operations)
-  }
-
-  claim is_spoiler.count_of(true)
-    == blocks.count(block => not dies_within_operation(block, operations))
-}
-
 pub fn ArenaTrial.verdict(self, max_examples: MaxExamples, operations: [Operation]) -> Trial {
   claim if @is_settled(operations) { is_right(result, :arena, @blocks, operations) }
 
-  proof if @is_settled(operations) { counts_agree(@is_spoiler, @blocks, operations) }
   if @spoilers.count == 0 { return fits_in(@replay.arena.reserved) }
   examples = @spoilers.oldest(max_examples).map(spoiler => example_of(spoiler, operations))
   :rejected(@spoilers.count, examples)

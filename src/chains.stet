@@ -123,8 +123,3 @@ pub inline fn Chain.unlink(edit self, number: u32, edit blocks: [LiveBlock]) -> 
   @newest = if block.newer == no_block { block.older } else { @newest }
   block
 }
-
-pub proof fn chain_stays_whole(chain: Chain, before: [LiveBlock], after: [LiveBlock]) {
-  require chain.is_whole(before), agree_on(chain.site, before, after)
-  claim chain.is_whole(after)
-}

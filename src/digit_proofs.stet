@@ -18,22 +18,11 @@ spec fn is_packed(word: u64, nibbles: [u8]) -> Bool {
   nibbles.size == 16 and every k in 0..16 { nibble_at(word, k) == nibbles[k] }
 }
 
-proof fn bytes_are_swapped(bytes: [u8], word: u64) {
-  require bytes.size == 8, word == bytes.load_le64(0).swap_bytes()
-  claim word == bytes.load_be64(0)
-}
-
 proof fn pairs_are_packed(word: u64, pairs: [u8], nibbles: [u8]) {
   require pairs.size == 8, nibbles.size == 16, word == pairs.load_be64(0)
   require every k in 0..16 { nibbles[k] < 16 }
   require every k in 0..8 { pairs[k] == 16 * nibbles[2 * k] + nibbles[2 * k + 1] }
   claim is_packed(word, nibbles)
-
-  prove every k in 0..8 {
-    16 * nibble_at(word, 2 * k) + nibble_at(word, 2 * k + 1) == pairs[k]
-  } by bits
-
-  prove every k in 0..16 { nibble_at(word, k) == nibbles[k] } by { cases k }
 }
 
 spec fn are_pairs_of(pairs: [u8], nibbles: [u8]) -> Bool {
@@ -46,22 +35,8 @@ proof fn part_is_packed(word: u64, pairs: [u8], nibbles: [u8], part: Int) {
   require 0 <= part < 8, pairs.size == 64, are_pairs_of(pairs, nibbles)
   require word == pairs.load_le64(8 * part).swap_bytes()
 
-  spec own_pairs = pairs[8 * part..8 * part + 8]
   spec own = nibbles[16 * part..16 * part + 16]
   claim is_packed(word, own)
-
-  bytes_are_swapped(own_pairs, word)
-  prove every k in 0..8 { pairs[8 * part + k] == 16 * own[2 * k] + own[2 * k + 1] }
-  pairs_are_packed(word, own_pairs, own)
-}
-
-proof fn one_nibble_more(word: u64, count: Int) {
-  require 1 <= count <= 16
-  claim word >> (64 - 4 * count)
-      == 16 * (if count == 1 { 0 } else { word >> (68 - 4 * count) })
-        + nibble_at(word, count - 1) by {
-    cases count
-  }
 }
 
 proof fn hex_has_value(word: u64, nibbles: [u8], text: [u8], count: Int) {
@@ -70,10 +45,7 @@ proof fn hex_has_value(word: u64, nibbles: [u8], text: [u8], count: Int) {
   decreases count
   claim value_of_digits(text[..count], 16) == if count == 0 { 0 } else { word >> (64 - 4 * count) }
 
-  if count > 0 {
-    hex_has_value(word, nibbles, text, count - 1)
-    one_nibble_more(word, count)
-  }
+  if count > 0 { hex_has_value(word, nibbles, text, count - 1) }
 }
 
 proof fn flags_give_count(word: u64, flags: [u8]) {
@@ -118,7 +90,6 @@ proof fn bytes_are_digits(text: [u8], values: u64) {
   require text.size == 8, values == text.load_le64(0) ^ 0x3030_3030_3030_3030
   claim every k in 0..8 { min(byte_of(values, k), 10) == min(digit_of(text[k]), 10) }
 
-  prove every k in 0..8 { byte_of(values, k) == text[k] ^ 0x30 } by bits
   prove every byte: u8 { min(byte ^ 0x30, 10) == min(digit_of(byte), 10) }
 }
 

@@ -79,10 +79,6 @@ pub inline fn eight_hex(text: [u8], edit values: [u64], edit counts: [HexCount])
   for k in 0..8 { all_digits[k] = pairs.load_le64(8 * k).swap_bytes() }
   for k in 0..8 { all_flags[k] = flag_pairs.load_le64(8 * k).swap_bytes() }
   for k in 0..8 {
-    invariant every done in 0..k {
-      starts_with_number(text[16 * done..16 * done + 16], 16, values[done], counts[done])
-    }
-
     count = all_flags[k].leading_zeros()
     proof {
       (from, to) = (16 * k, 16 * k + 16)

@@ -32,7 +32,6 @@ proof fn a_key_has_one_label(key: [u8], label: [u8], other: [u8]) {
   claim label == other
 
   prove key[key_bytes - 1 - label.size] == ' ' and key[key_bytes - 1 - other.size] == ' '
-  prove every at in 0..label.size { key[key_bytes - label.size + at] == label[at] }
 }
 
 pub inline fn key_at(text: [u8], space_at: Int, end: Int) -> Key {
@@ -113,7 +112,6 @@ pub inline fn Labels.find_short(self, key: [u8]) -> u32? {
     number = @slots[slot]
     known = try @keys.get(number)
     if masks.bitmask_x32(k => known[k] == key[k]) == u32.max_value() {
-      prove known[..] == key
       prove every label: List<u8> { not is_key_of(key, label) or @all[number] == label } by {
         if is_key_of(key, label) {
           prove key[key_bytes - 1 - label.size] == ' '

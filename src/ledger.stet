@@ -222,7 +222,7 @@ pub proof fn owner_may_own(open: [Int], may_own: [Bool]) {
 
 proof fn line_keeps_order(ledger: Ledger, statement: Statement) {
   require ledger.is_in_order(), 0 <= ledger.lines < unseen - 1
-  claim ledger.with_line(statement).is_in_order() by { cases statement }
+  claim ledger.with_line(statement).is_in_order()
 
   owner_may_own(ledger.open, ledger.may_own)
 }

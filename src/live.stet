@@ -120,9 +120,6 @@ pub fn LiveBlocks.reserve(edit self, count: Int) {
   @spare.grow_to(count, 0)
   @freed.grow_to(@freed_count + count, 0)
   while @spare_count < count {
-    invariant @spare_count <= @spare.size
-    invariant are_dealt(@spare[..@spare_count], @freed[..@freed_count], @held, @number_limit)
-
     @spare[@spare_count] = u32(@number_limit)
     (@spare_count, @number_limit) = (@spare_count + 1, @number_limit + 1)
   }
@@ -172,7 +169,6 @@ pub inline fn LiveBlocks.add(
   block = @spare[@spare_count - 1]
   slot = Slot { address, signed_size: size, site, block, line }
   proof slot_is_its_address(@slots, @held, at, slot)
-  proof number_is_taken(@spare[..@spare_count], @freed[..@freed_count], @held, @number_limit, slot)
   @spare_count -= 1
   @slots[at] = slot
   @held = proof_only(@held.with_entry(address, slot))
@@ -276,22 +272,10 @@ pub simd fn LiveBlocks.match_usual(
   var done: Size = 0, frees: Size = 0, spare_left: Size = count
   spec var held = @held
   while done < count {
-    invariant is_table(slots) and has_just(slots, held)
-    invariant are_dealt(
-      all_spare[..@spare_count - done + frees],
-      freed_before + freed[..frees],
-      held,
-      @number_limit,
-    )
     invariant identical(
       after_events(@held, batch.addresses[from..], events[..done], lines_before),
       some(held),
     )
-    invariant every at, event in events[..done] {
-      is_of_row(event, batch, from + at, site_numbers)
-        and event.line == first_line + at
-        and event.owner == owner
-    }
 
     // Each row so far has taken one spare number or freed one, so neither list can run out.
     invariant frees <= done and spare_left == count - done + frees

@@ -4,7 +4,7 @@ part matcher_proofs
 
 import ./batch { Batch, Entry, Request, bytes_add_up, other_line }
 import ./events { Event, Mark, Run, no_operation }
-import ./ledger { Ledger, Statement, lines_follow_on, owner_among, owner_may_own }
+import ./ledger { Ledger, Statement, lines_follow_on, owner_among }
 import ./live { InUse, LiveBlocks, after_events, is_of_row }
 import ./numbering { Labeling, Numbering }
 import ./past { operation_index }

@@ -1,11 +1,6 @@
 // The lemmas that the matcher's proofs use.
 part of matcher
 
-proof fn later_operations_own_nothing(open: [Int], may_own: [Bool], more: Bool) {
-  require every index in open { index < may_own.size }
-  claim owner_among(open, may_own + [more]) == owner_among(open, may_own)
-}
-
 proof fn begin_keeps_them_open(
   open: [Open],
   owner: u32,
@@ -21,12 +16,6 @@ proof fn begin_keeps_them_open(
     indexes + [may_own.size],
     may_own + [is_owner],
   )
-
-  prove every depth in 0..=indexes.size {
-    owner_among(indexes[..depth], may_own + [is_owner]) == owner_among(indexes[..depth], may_own)
-  } by {
-    later_operations_own_nothing(indexes[..depth], may_own, is_owner)
-  }
 }
 
 proof fn end_keeps_them_open(open: [Open], owner: u32, indexes: [Int], may_own: [Bool]) {
@@ -41,8 +30,6 @@ proof fn end_keeps_them_open(open: [Open], owner: u32, indexes: [Int], may_own: 
     indexes[..depth],
     may_own,
   )
-
-  owner_may_own(indexes[..depth], may_own)
 }
 
 // These are the events that `match_usual` has made for the batch's rows from `from` on.

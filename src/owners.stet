@@ -90,11 +90,5 @@ pub fn Owners.add(edit self, run: Run) {
   claim are_same_until(old @lines, old @ends, @ends, (old self).limit())
 
   @start_run(run.line_count)
-  for at, mark in run.marks {
-    invariant identical(@ends, (old @ends).after(run.marks[..at], run.lines_before))
-    invariant @limit() >= (old self).limit()
-    invariant are_same_until(old @lines, old @ends, @ends, (old self).limit())
-
-    @add_mark(mark)
-  }
+  for mark in run.marks { @add_mark(mark) }
 }

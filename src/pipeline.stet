@@ -81,8 +81,6 @@ pub fn run(path: Path?, settings: Settings, available_cores: Int, pace: Pace = P
     :stream(opened) => {
       var stream = opened, piece = Piece.new(), scanner = Scanner.new(0), batch = Batch {}
       while not stream.has_ended and (stream.bytes_read <= pace.lone_bytes or core_count == 1) {
-        invariant stages.keeps_up_with(scanner)
-
         stream.read(edit piece)
         stages.add(piece.text(), edit scanner, edit batch)
       }

@@ -1,7 +1,7 @@
 // What a trace's text says, going by the parser. The scanner is proved against this.
 import ./digits { starts_with_number }
 import ./ledger { Asked, Statement }
-import ./syntax { Address, is_hex, is_label, is_request, null }
+import ./syntax { Address, is_label, null }
 
 spec fn asked_in(request: syntax.Request) -> Asked {
   Asked { address: request.address, size: request.size, site: request.site }
@@ -37,7 +37,6 @@ pub proof fn pieces_follow_on(text: [u8], cut: Int) {
   claim statements_in(text) == statements_in(text[..cut]) + statements_in(text[cut..])
 
   if 0 < cut < text.size and text.find('\n') is some(end) {
-    prove text[..cut].find('\n') == end
     pieces_follow_on(text[end + 1..], cut - end - 1)
   }
 }
@@ -83,30 +82,6 @@ pub spec fn has_request(
     and is_label(asked.site)
 }
 
-proof fn hex_is_a_word(window: [u8], at: Int, count: Int, address: Address) {
-  require has_hex(window, at, count, address)
-  claim is_hex(window[at..at + 2 + count], address)
-
-  prove window[at + 2..at + 18][..count] == window[at..at + 2 + count][2..]
-}
-
-proof fn request_is_usual(
-  window: [u8],
-  at: Int,
-  hex_count: Int,
-  count: Int,
-  end: Int,
-  asked: Asked,
-) {
-  require has_request(window, at, hex_count, count, end, asked)
-  claim is_request(window[at..end], 2 + hex_count, 3 + hex_count + count, asked.address, asked.size)
-
-  hex_is_a_word(window, at, hex_count, asked.address)
-  first = at + 2 + hex_count
-  prove window[first + 1..first + 9][..count]
-    == window[at..end][3 + hex_count..3 + hex_count + count]
-}
-
 pub spec fn has_word(window: [u8], start: Int, word: [u8]) -> Bool {
   window.size <= 1 << 48
     and 0 <= start <= window.size - word.size
@@ -125,7 +100,6 @@ pub proof fn says_alloc(
     has_request(window, start + 6, hex_count, count, end, asked)
   claim statement_of(window[start..end]) == :alloc(asked)
 
-  request_is_usual(window, start + 6, hex_count, count, end, asked)
   syntax.alloc_is_read(
     window[start..end],
     2 + hex_count,
@@ -139,7 +113,6 @@ pub proof fn says_free(window: [u8], start: Int, count: Int, address: Address) {
   require has_word(window, start, "free "), has_hex(window, start + 5, count, address)
   claim statement_of(window[start..start + 7 + count]) == :free(address)
 
-  hex_is_a_word(window, start + 5, count, address)
   syntax.free_is_read(window[start..start + 7 + count], address)
 }
 
@@ -161,8 +134,6 @@ pub proof fn says_realloc(
 
   claim statement_of(window[start..end]) == :realloc(from, asked)
 
-  hex_is_a_word(window, start + 8, from_count, from)
-  request_is_usual(window, start + gap + 1, hex_count, count, end, asked)
   syntax.realloc_is_read(
     window[start..end],
     gap,

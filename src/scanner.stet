@@ -6,15 +6,15 @@
 part scanner_proofs
 
 import masks
-import ./batch { Batch, Entry, Request, free_line, other_line }
+import ./batch { Batch, Entry, Request, other_line }
 import ./digits
 import ./labels { Labels, key_at, key_bytes }
 import ./ledger { Asked, Statement }
 import ./numbering { Labeling }
 import ./reading { has_hex, has_request, has_word, statement_of, statements_in }
 import ./stretch {
-  At, Group, Starts, are_starts, group_lines, has_no_feed, is_end, margin, says, says_request,
-  stretch_bytes, window_bytes,
+  At, Group, Starts, are_starts, group_lines, has_no_feed, is_end, margin, says, stretch_bytes,
+  window_bytes,
 }
 import ./syntax { is_label }
 
@@ -177,7 +177,7 @@ inline fn Scanner.add_other(
   )
 }
 
-// Adds `count` lines from `first` on, or a group's worth if that's fewer.
+// Adds the stretch's lines from `first` on, up to a group's worth.
 inline fn Scanner.add_group(
   edit self,
   window: [u8],
@@ -283,33 +283,23 @@ simd fn Scanner.add_stretch(
   group_count = lines.count.ceil_div(group_lines)
   batch.make_room(group_count * group_lines)
   proof rows_are_kept(old self, old batch, self, batch, said)
-  spec (found, roomy) = (self, batch)
+  spec starts = @starts[..]
   var group = Group.new()
   for number in 0..group_count {
-    invariant @goes_on_from(found) and has_same_shape(batch, roomy)
     invariant @has_read(
       batch,
-      said + lines_in(window, found.starts[..], 0, min(number * group_lines, lines.count)),
+      said + lines_in(window, starts, 0, min(number * group_lines, lines.count)),
     )
 
     first = number * group_lines
-    spec done = lines_in(window, found.starts[..], 0, first)
+    spec done = lines_in(window, starts, 0, first)
     @add_group(window, first, lines, edit group, edit batch, proof_only(said + done))
-    spec end = min(first + group_lines, lines.count)
-    prove said + done + lines_in(window, found.starts[..], first, end)
-      == said + lines_in(window, found.starts[..], 0, end)
   }
 
-  proof lines_are_statements(window, @starts[..], lines.count, lines.count)
+  proof lines_are_statements(window, starts, lines.count, lines.count)
   spec filled = batch
   batch.line_count += lines.count
-  proof rows_are_kept(
-    self,
-    filled,
-    self,
-    batch,
-    said + lines_in(window, @starts[..], 0, lines.count),
-  )
+  proof rows_are_kept(self, filled, self, batch, said + lines_in(window, starts, 0, lines.count))
   @starts[lines.count] - margin
 }
 
@@ -328,17 +318,13 @@ fn Scanner.add_lines(
   claim @has_added(old self, batch, old batch, said + statements_in(text[at..at + result]))
 
   if text.slice(at - margin, at - margin + window_bytes) is some(window) {
-    taken = @add_stretch(window, stretch_bytes, edit batch, said)
-    prove window[margin..margin + taken] == text[at..at + taken]
-    return taken
+    return @add_stretch(window, stretch_bytes, edit batch, said)
   }
 
   near_an_end = text[at..].first_items(stretch_bytes)
   var window = [u8(0); window_bytes]
   window[margin..margin + near_an_end.size].copy_from(near_an_end)
-  taken = @add_stretch(window, near_an_end.size, edit batch, said)
-  prove window[margin..margin + taken] == text[at..at + taken]
-  taken
+  @add_stretch(window, near_an_end.size, edit batch, said)
 }
 
 // Adds a line that's longer than a stretch, or has no line feed.
@@ -374,13 +360,9 @@ pub fn Scanner.scan(edit self, text: [u8], edit batch: Batch) {
   batch.others.clear()
   batch.make_room(0)
 
-  spec started = self
   spec var said = List<Statement>()
   var at = 0
   while at < text.size {
-    invariant batch.line_count <= at and batch.scanner == @number and said.size == batch.line_count
-    invariant (@number, @earlier_sites, @earlier_names)
-      == (started.number, started.earlier_sites, started.earlier_names)
     invariant @has_read(batch, said)
       and said + statements_in(text[min(at, text.size)..]) == statements_in(text)
 

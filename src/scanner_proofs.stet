@@ -237,9 +237,6 @@ proof fn lines_are_statements(window: [u8], starts: [At], count: Int, done: Int)
 
   if done > 0 {
     lines_are_statements(window, starts, count, done - 1)
-    line = window[starts[done - 1]..starts[done]]
     reading.pieces_follow_on(window[margin..starts[done]], starts[done - 1] - margin)
-    prove line.find('\n') == line.size - 1
-    prove statements_in(line) == [line_says(window, starts, done - 1)]
   }
 }

@@ -8,6 +8,8 @@ import ./results { Finding, MaxExamples, Operation, unseen }
 import ./rules { is_right }
 import ./sites { Site, has_live_blocks, ignores_later_ends, stays_up_to_date }
 
+const past_every_number = 1 << 32
+
 // The sites whose numbers leave `share` when they're divided by the count of shares.
 pub type Share {
   pub readonly share: Int where 0 <= it < share_count,
@@ -19,7 +21,7 @@ pub type Share {
 }
   claim every site in @sites { site.is_judged() }
   claim if @is_finished {
-    every site in @sites { site.has_counted(@owners, 1 << 32) }
+    every site in @sites { site.has_counted(@owners, past_every_number) }
   } else {
     are_up_to_date(@sites, @share, @blocks, @owners)
   }
@@ -55,6 +57,7 @@ fn Share.start_run(edit self, run: Run) {
   @blocks.grow_to(run.block_limit, LiveBlock {})
   @owners.add(run)
   prove every site in @sites { site.is_up_to_date(@blocks, @owners) } by {
+    // Neither the run's marks nor the new room change what a site has found.
     ignores_later_ends(site, old @blocks, old @owners, @owners)
     stays_up_to_date(site, old @blocks, @blocks, @owners)
   }

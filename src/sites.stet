@@ -2,7 +2,7 @@
 // far. It keeps only the blocks that are live.
 import ./allocators { Meter, Pool }
 import ./arena_trial { ArenaTrial }
-import ./chains { Chain, LiveBlock, agree_on, chain_stays_whole, differ_only_in, holds, no_block }
+import ./chains { Chain, LiveBlock, agree_on, differ_only_in, holds, no_block }
 import ./events { Event, lookahead }
 import ./owners { Owners, are_same_until }
 import ./past { Past, are_over_by, block_of, is_freeable, operation_index, owner_of }
@@ -215,9 +215,9 @@ pub inline fn Site.add(
   @heap_calls += count
   var at: Size = 0
   while at < count {
-    invariant at <= count and @is_up_to_date(blocks, owners) and @chain.site == old @chain.site
+    // The site is judged as if the trace had stopped here.
+    invariant @is_up_to_date(blocks, owners)
     invariant @past == (old @past).after(events[..at], owners.lines_before)
-    invariant differ_only_in(@chain.site, old blocks, blocks)
 
     blocks.prefetch(events[at + lookahead].block)
     (event, next) = (events[at], events[at + 1])
@@ -299,8 +299,6 @@ pub inline fn Site.count_leak(
 pub proof fn stays_up_to_date(site: Site, before: [LiveBlock], after: [LiveBlock], owners: Owners) {
   require site.is_up_to_date(before, owners), agree_on(site.chain.site, before, after)
   claim site.is_up_to_date(after, owners)
-
-  chain_stays_whole(site.chain, before, after)
 }
 
 // An operation that ends later doesn't change whether a block was freed in time.

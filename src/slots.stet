@@ -78,14 +78,7 @@ inline fn search(slots: [Slot], address: Address) -> Int {
   }
 
   var at = Int(home_of(address, u32(slots.size)))
-  prove at == home_in(slots.size, address)
   while slots[at].address != address and slots[at].address != null {
-    invariant every passed, slot in slots {
-      if is_on_the_way(passed, home_in(slots.size, address), at) {
-        slot.address != address and slot.address != null
-      }
-    }
-
     at = if at + 1 < slots.size { at + 1 } else { 0 }
   }
 
@@ -107,7 +100,6 @@ pub inline fn bring_home(
   (home, at) = (Int(home_of(address, u32(slots.size))), search(slots, address))
   prove home == home_in(slots.size, address)
   if slots[at].address == null {
-    prove every slot in slots { slot.address != address }
     if at != home and not slots[home].is_live() {
       slots[home].address = address
       return home
@@ -116,8 +108,6 @@ pub inline fn bring_home(
     slots[at].address = address
     used += 1
   }
-
-  prove is_table(slots) and has_just(slots, held)
 
   // No slot between the two is empty, so a search still finds the address that's moved away.
   if at != home { slots.swap(home, at) }
@@ -151,8 +141,6 @@ pub fn rebuild(edit slots: List<Slot>, held: ProofOnly<Held>) -> Int {
   live.shrink_to_fit()
   slots = List.filled(max(min_slots, 4 * live.size), Slot {})
   for done, slot in live {
-    invariant is_table(slots)
-    invariant every placed in slots { not placed.is_live() or live.has(placed) }
     invariant every placed in live[..done] { slots.has(placed) }
 
     slots[search(slots, slot.address)] = slot

@@ -30,10 +30,7 @@ inline fn count_sites(events: [Event], edit counts: [u32], edit sites: [u32]) ->
     and lists_sites(sites[..result], counts)
 
   var site_count: Size = 0
-  for at, event in events {
-    invariant are_counts_of(counts, events[..at])
-    invariant site_count <= sites.size and lists_sites(sites[..site_count], counts)
-
+  for event in events {
     count = counts[event.site]
     counts[event.site] = count + 1
     sites[site_count] = event.site
@@ -70,8 +67,6 @@ inline fn make_groups(sites: [u32], counts: [u32], edit shares: Groups) {
     invariant every share, groups in shares {
       are_groups_of(groups, share, counts) and every group in groups { sites[..at].has(group.site) }
     }
-
-    invariant every done in sites[..at] { has_group(shares, done) }
 
     shares[site % share_count].push(Group { site, start: 0, count: counts[site] })
   }
@@ -110,9 +105,6 @@ inline fn place_groups(edit shares: Groups, edit starts: [u32]) {
   var start: u32 = 0
   spec var placed = SpecSet<Int>()
   for share in 0..share_count {
-    invariant are_apart(starts, counts, placed, start)
-      and is_placed_to(share, 0, shares, old shares, starts, placed)
-
     for at in 0..shares[share].size {
       invariant are_apart(starts, counts, placed, start)
         and is_placed_to(share, at, shares, old shares, starts, placed)
@@ -179,24 +171,17 @@ inline fn deal_out(
   claim are_filled(by_site, old ends, ends, events)
 
   for done, event in events {
+    // Each room has its site's events so far, and can't run over into the next.
     invariant are_filled(by_site, old ends, ends, events[..done])
 
     prove every site in 0..counts.size {
       of_site(events[..done], site).size + Int(site == event.site) <= counts[site]
-    } by {
-      counts_grow(events, done, site)
     }
 
     at = ends[event.site]
     by_site[at] = event
     ends[event.site] = at + 1
   }
-}
-
-proof fn counts_grow(events: [Event], done: Int, site: Int) {
-  require 0 <= done < events.size
-  claim of_site(events[..done], site).size + Int(site == events[done].site)
-    <= of_site(events, site).size
 }
 
 // A share's groups are in the order of their first events.

@@ -34,20 +34,7 @@ pub inline fn StackTrial.allocate(edit self, size: Size, number: u32, block: Pro
   claim @blocks == old @blocks + [block]
 
   if @spoilers.count == 0 { _ = @stack.allocate(size, number) }
-  proof new_block_changes_nothing(@blocks, block)
   @blocks = proof_only(@blocks + [block])
-}
-
-proof fn new_block_changes_nothing(blocks: [Block], new: Block) {
-  require new.freed_at == unseen, are_over_by(blocks, 2 * new.allocated_at)
-
-  spec after = blocks + [new]
-  claim early_frees(after) == early_frees(blocks)
-  claim every spoiler: Spoiler {
-    if is_true(spoiler, blocks) { is_true(spoiler, after) }
-  }
-
-  count_same(blocks, block => is_freed_early(block, blocks), block => is_freed_early(block, after))
 }
 
 // The block has a link to a newer live one, unless there's none.
@@ -83,6 +70,8 @@ pub inline fn StackTrial.free(
   proof free_changes_only_its_block(@blocks, index, line)
   @blocks = proof_only(with_free(@blocks, index, line))
   is_under = block.newer != no_block
+
+  // This is where the chain decides rule 1.
   prove is_under == is_freed_early(@blocks[index], @blocks)
   @spoilers.count += Int(is_under)
   if @spoilers.count == 0 {
@@ -110,7 +99,6 @@ proof fn free_changes_only_its_block(blocks: [Block], index: Int, line: Line) {
   }
 
   count_same(blocks, block => is_freed_early(block, blocks), block => is_freed_early(block, after))
-  count_with(blocks, index, after[index], block => is_freed_early(block, after))
 }
 
 fn example_of(spoiler: Spoiler) -> Example {

@@ -228,11 +228,6 @@ pub simd fn Group.read_addresses(
       edit addresses.chunk(part, 8),
       edit @digit_counts.chunk(part, 8),
     )
-    prove every k in 0..8 {
-      line = 8 * part + k
-      @digits[128 * part..128 * part + 128][16 * k..16 * k + 16]
-        == @digits[16 * line..16 * line + 16]
-    }
   }
 
   has_address = masks.bitmask_x64(k => addresses[k] != syntax.null)
@@ -304,7 +299,6 @@ inline fn read_size_and_key(
   size = i32(value)
   key.copy_from(key_at(window, space_at, end))
   spec site = window[space_at + 1..end]
-  prove is_key_of(key, site)
   proof if is_label(site) {
     says_alloc(window, start, hex_count, count, end, Asked { address, size: value, site })
   }
@@ -326,12 +320,6 @@ pub spec fn says_request(
     and size >= 0
     and site < known.size
     and says(window, start, end, :alloc(Asked { address, size: Int(size), site: known[site] }))
-}
-
-proof fn bit_is_dropped(mask: u64, line: masks.Lane64) {
-  claim every k in 0..64 {
-    has_bit(mask & ~(u64(1) << line), k) == (has_bit(mask, k) and k != line)
-  } by bits
 }
 
 // Reads the size and the site of each of `allocs`, and returns those that are usual to their end.
@@ -386,7 +374,6 @@ pub simd fn Group.read_requests(
 
     line = masks.first_set_bit(left)
     left = masks.clear_first_set_bit(left)
-    proof bit_is_dropped(usual, line)
     is_read = read_size_and_key(
       window,
       starts[line],
@@ -411,7 +398,6 @@ pub simd fn Group.read_requests(
 
     line = masks.first_set_bit(left)
     left = masks.clear_first_set_bit(left)
-    proof bit_is_dropped(usual, line)
     if known.find_short(@keys.chunk(line, key_bytes)) is some(site) {
       sites[line] = site
       prove says_request(

@@ -6,6 +6,11 @@
 // 4. Each share of the sites is judged, and replayed in the allocators that it fits.
 //
 // At the end, the plan is made from the sites' findings, and replayed from the history.
+//
+// The proofs follow the same stages. A text's lines are statements (reading.stet), which add up to
+// a ledger of blocks and operations (ledger.stet). The matcher's events tell the same story
+// (story.stet), each site is judged on its own part of that (past.stet), and rules.stet says when a
+// verdict is right.
 import parallel
 import ./batch { Batch }
 import ./events { Run, share_count }
@@ -223,7 +228,6 @@ fn of_pieces(text: [u8], settings: Settings, cuts: [u16], pace: Pace) -> Results
 
   var stages = Stages.new(settings, pace), scanner = Scanner.new(0), batch = Batch {}, at = 0
   for cut in cuts {
-    invariant 0 <= at <= text.size and (at == 0 or at == text.size or text[at - 1] == '\n')
     invariant stages.keeps_up_with(scanner)
       and identical(stages.matcher.ledger, empty.after(statements_in(text[..at])))
 
@@ -250,12 +254,9 @@ proof fn piece_follows_on(ledger: Ledger, text: [u8], from: Int, to: Int) {
   claim every line: Int {
     if before.is_first_fault(line, piece) { ledger.is_first_fault(line, statements_in(text)) }
   } by {
-    pieces_follow_on(text[..to], from)
-    pieces_follow_on(text, to)
     done = statements_in(text[..from]).size
     if before.is_first_fault(line, piece) {
       lines_follow_on(ledger, statements_in(text), done, line - ledger.lines - 1)
-      lines_follow_on(ledger, statements_in(text), done, line - ledger.lines)
     }
   }
 

@@ -97,7 +97,6 @@ pub simd fn Tallies.count_recent(edit self) {
   }
 
   for at, code in @recent {
-    invariant index.has_just(@tallies) and are_tallies_of(@tallies, @counted + @uncounted[..at])
     invariant larges == @uncounted[..at].filter(size => size >= large).size
 
     size = if code == large { @recent_large[larges] } else { code }

@@ -48,7 +48,6 @@ proof fn request_is_read(text: [u8], first: Int, second: Int, address: Address, 
 
   hex_is_read(text[..first], address)
   word_is_cut(text, first)
-  word_is_cut(text[first + 1..], second - first - 1)
 }
 
 proof fn nothing_is_trimmed(line: [u8]) {
@@ -73,7 +72,6 @@ pub proof fn free_is_read(line: [u8], address: Address) {
   hex_is_read(line[5..], address)
   nothing_is_trimmed(line)
   word_is_cut(line, 4)
-  word_is_cut(line[5..], line.size - 5)
 }
 
 // The old address ends at `gap`.
@@ -101,7 +99,6 @@ pub proof fn begin_is_read(line: [u8]) {
   require line.size > 6 and line[..6] == "begin ".bytes, is_label(line[6..])
   claim parse(line) == :begin(line[6..])
 
-  nothing_is_trimmed(line)
   word_is_cut(line, 5)
 }
 
@@ -109,6 +106,5 @@ pub proof fn end_is_read(line: [u8]) {
   require line.size > 4 and line[..4] == "end ".bytes, is_label(line[4..])
   claim parse(line) == :end(line[4..])
 
-  nothing_is_trimmed(line)
   word_is_cut(line, 3)
 }

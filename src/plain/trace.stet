@@ -1,6 +1,6 @@
 // Builds a trace from its lines, by matching each free with its allocation and each operation's
 // end with its beginning. The rest of the program can then take the trace to be consistent.
-import ../results { Error, Line, Operation, Problem, Settings, max_total_bytes, unseen }
+import ../results { Error, Line, Operation, Problem, Settings, max_total_bytes }
 import ../rules { Block }
 import ../syntax { Address, Request }
 

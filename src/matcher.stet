@@ -18,6 +18,7 @@ type Open { operation: u32, outer_owner: u32 }
 pub type Matcher {
   settings: Settings,
   pub readonly lines: Line = 0,
+  pub readonly event_count: Int = 0,
   total_bytes: Int = 0,
   live: LiveBlocks = LiveBlocks.new(),
   open: List<Open> = [],  // The outermost comes first.
@@ -361,6 +362,7 @@ pub simd fn Matcher.add(edit self, batch: Batch, edit run: Run) {
   total_after = @total_bytes + batch.total_bytes()
   is_within_total = total_after <= max_total_bytes
   first_line = u32(@lines - run.lines_before + 1)
+  events_before = run.count
   var row: Size = 0, others: Size = 0
   loop {
     invariant row <= batch.line_count and others == batch.others_before(row)
@@ -388,6 +390,7 @@ pub simd fn Matcher.add(edit self, batch: Batch, edit run: Run) {
   @sites.end_batch(batch.scanner, batch.new_sites, @batch_sites)
   @names.end_batch(batch.scanner, batch.new_names, @batch_names)
   (@lines, @total_bytes, @is_midway) = (@lines + batch.line_count, Int(total_after), false)
+  @event_count += run.count - events_before
   run.line_count += batch.line_count
   (run.site_limit, run.block_limit) = (@sites.texts.size, @live.number_limit)
 }

@@ -188,17 +188,17 @@ pub fn Stages.finish(take self) -> Results {
     panic("every share has had every run")
   }
 
+  event_count = @matcher.event_count
   var outline = (take @matcher).finish()
   findings = findings_of(take @shares, outline)
+  heap_calls = findings.sum(finding => finding.on_heap.heap_calls)
+  if heap_calls != event_count { panic("every event has been judged") }
   peaks = @recorder.history.replay(findings.map(finding => finding.proposal))
   plan = plan_for(findings, peaks.arena)
   calls_left =
     findings.sum(finding => if finding.proposal is none { finding.on_heap.heap_calls } else { 0 })
   Results {
-    before: Cost {
-      heap_calls: findings.sum(finding => finding.on_heap.heap_calls),
-      peak_bytes: @recorder.history.heap.peak_bytes,
-    },
+    before: Cost { heap_calls, peak_bytes: @recorder.history.heap.peak_bytes },
     after: Cost {
       heap_calls: calls_left + calls_per_buffer * plan.size,
       peak_bytes: peaks.heap + plan.sum(proposal => proposal.bytes),

@@ -73,12 +73,12 @@ test "a trace is refused for too many bytes, and for a site that isn't UTF-8" {
   }
 }
 
-test "a study that has lost its last run gives no results" {
+test "a study that has lost its last run, or one of its events, gives no results" {
   var stages = Stages.new(Settings {}), scanner = Scanner.new(0), batch = Batch {}
   stages.add("alloc 1 8 a", edit scanner, edit batch)
   stages.end_run()
   stages.add("alloc 2 9 a", edit scanner, edit batch)
-  stages.run = Run {}
+  if each(true, false) { stages.run = Run {} } else { stages.run.count -= 1 }
   sim.allow_panics(1)
   expect tasks.isolated(() => (copy stages).finish()) fails tasks.StopReport(_)
 }

@@ -73,35 +73,63 @@ Operations have to nest, and a block belongs to the innermost. In C, a line can 
 
 ## How far it's checked
 
-There are two versions of the study. The program runs the fast one, which judges and replays each
-site as the trace is read ([src/study.stet](src/study.stet) lists its stages). The plain one, in
-[src/plain](src/plain), holds the whole trace in memory, and is there to check the fast one.
+The program judges and replays each site as the trace is read ([src/study.stet](src/study.stet)
+lists its stages). A plain version, in [src/plain](src/plain), holds the whole trace in memory, and
+is there for tests to compare with. Two files say what the proofs mean:
+[src/ledger.stet](src/ledger.stet) turns a trace's lines into blocks and operations, and
+[src/rules.stet](src/rules.stet) says when a verdict on those is right.
 
-**The fast version's verdicts and figures are tested, not proved.** On generated traces, its results
-and its refusals are compared with the plain version's, with the trace cut at random places and the
-cores taking their turns in random orders.
-
-Proved of the plain version, for every trace once it has been read, in the terms of
-[src/rules.stet](src/rules.stet):
+### Proved, of the code that runs
 
 - A stack is proposed only if every observed free is last in, first out, a pool only if all sizes are
-  equal, and an arena only if every block is freed before its operation ends.
-- A pattern is rejected exactly when some block spoils it. Each rejection has at least one spoiler,
-  which is a block of that site and really breaks the pattern in the way that's recorded.
-- A replay's memory keeps what's written to it, and a stack puts each new block at or above its top.
+  equal, and an arena only if every block is freed before its operation ends. That covers each site's
+  finding and the plan, and those are the results that `main` gives to the report.
+- A pattern is rejected exactly when some block spoils it, and the count of spoilers is exact. Each
+  rejection has at least one example. Every example is a block of that site, is true in all that it
+  records, and cites a line that breaks the pattern.
+- Each free is matched to the live block at its address, and each block to its site and its operation.
+- A trace with a faulty line gets no results, and a refusal names the first such line.
+- The scanner reads every line as the parser does. Neither can panic, short of four billion different labels.
+- The stack, the pool and the arena keep the blocks that they hold apart, and inside their buffers.
+  A pool only grows when it's full.
 
-Proved of the fast version, and only of these steps: the choice among a site's trials never picks a
-rejected one, the plan has only what was chosen, and a stack puts each new block at or above its
-top. The parser that both versions share can't panic, but the fast one reads most lines with a
-scanner that's only tested against it.
+The first two of those are also proved of the plain version, once its trace has been read, apart from
+the count and the cited line.
 
-Checked on every run: a site's own stack, pool or arena keeps a stamp for each block, and the
-program stops if that isn't there when the block is freed. The shared arena's replay doesn't check
-again.
+### Where the proofs stop
 
-Only tested in the plain version too: reading the trace into blocks and operations, the choice among
-patterns that fit, the number of spoilers, the line that each one cites, and all counts of calls and
-bytes. Those are compared with a slow model on generated traces. The options, the refusal of faulty
-traces and the report's wording have example tests, and a script runs 4.4 million events through the
-built program. `PROGRAM=tmp/arenas slow/busy_server.sh` checks the report on the busy server's
-trace.
+- **Reading.** They start from pieces of text that end at line feeds. Cutting a file or a pipe into
+  those, and passing each one on, is only tested.
+- **The parser.** They take a line to mean what `syntax.parse` says. That it follows the format above
+  is only tested.
+- **Sharing out the work.** The stages are proved to fit together when they're called in turn, as they
+  are for a trace of up to 256 KB, or a pipe on one core. A larger trace goes through a schedule.
+  Each stage is still proved for what it's given, and the schedule only gives the matcher the piece
+  whose turn it is. That the cores hand everything on unchanged is tested, and partly checked as it
+  runs.
+- **The report.** They end at the results, and don't cover the words that are printed.
+- **Stopping.** Apart from the scanner's and the parser's, the proofs are about runs that don't
+  panic. Some rely on the checks below, and it's only tested that no trace fails one.
+
+### Checked on every run
+
+The program stops, and gives no advice, unless:
+
+- the judge gets each run of events once and in turn, each site's events in order, and as many
+  events as were matched;
+- each new block's number is free, each freed one is live, and each operation ends at most once;
+- a site's own stack, pool or arena still holds each block when that's freed;
+- the shared arena has no more live blocks when an operation ends than when it began. That's only a
+  count, as this replay doesn't know which block a free is of.
+
+### Only tested
+
+These are compared with the plain version on generated traces: all counts of calls and bytes, the
+choice among patterns that fit, which examples are listed, the usual size in a tie, and the reason
+for a refusal. That's done with the trace cut at random places (the one `tested claim`), with the
+cores taking their turns in random orders, and through the command itself, with its options. The
+plain version's figures are compared with a slow model in turn.
+
+Another test looks up each line that a report cites in its trace. The rest of the wording has
+example tests, and a script runs 4.4 million events through the built program.
+`PROGRAM=tmp/arenas slow/busy_server.sh` checks the report on the busy server's trace.

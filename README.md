@@ -89,7 +89,8 @@ is there for tests to compare with. Two files say what the proofs mean:
   records, and cites a line that breaks the pattern.
 - Each free is matched to the live block at its address, and each block to its site and its operation.
 - A trace with a faulty line gets no results, and a refusal names the first such line.
-- The scanner reads every line as the parser does. Neither can panic, short of four billion different labels.
+- The scanner reads every line as the parser does. Neither can panic, short of four billion
+  different labels.
 - The stack, the pool and the arena keep the blocks that they hold apart, and inside their buffers.
   A pool only grows when it's full.
 

@@ -26,3 +26,36 @@ test "labels that end alike are told apart, whatever their length" {
 
   check(all + all)
 }
+
+fn table_of(all: [List<u8>]) -> Labels {
+  var labels = Labels.new()
+  for label in all { _ = labels.number(label) }
+  expect labels.count() == all.size
+  labels
+}
+
+// The most slots that a search may have to pass.
+fn longest_search(labels: Labels) -> Int {
+  var longest = 0, passed = 0
+  for number in labels.slots {
+    passed = if number == empty { 0 } else { passed + 1 }
+    longest = max(longest, passed)
+  }
+
+  longest
+}
+
+test "labels in which some bytes make up for others are quick to find" {
+  all = List.filled_by(2000, number => {
+    var key = concat([" ", "@".repeat(15), "m".repeat(16)])
+    for place in 0..6 {
+      digit = u8((number >> (2 * place)) & 3)
+      key[8 + place] += 8 * digit
+      key[24 + (place + 4) % 8] -= digit
+    }
+
+    copy key[1..]
+  })
+
+  expect longest_search(table_of(all)) < 200
+}

@@ -1,3 +1,5 @@
+import random
+
 // Numbers the labels, and before each one looks for it in both ways.
 fn check(all: [List<u8>]) {
   var labels = Labels.new(), model = Map<List<u8>, u32>()
@@ -58,4 +60,19 @@ test "labels in which some bytes make up for others are quick to find" {
   })
 
   expect longest_search(table_of(all)) < 200
+}
+
+test "labels that are neighbors in one table don't crowd the next" (seed: u64) {
+  var rng = random.new(seed)
+  (before, after) = (rng.bytes(rng.below(30)), rng.bytes(rng.below(40)))
+  all = List.filled_by(4000, number => concat([before, "{number}", after]))
+  known = table_of(all)
+
+  // A smaller table goes by fewer of a hash's low bits.
+  var neighbors = List<List<u8>>()
+  for slot, number in known.slots {
+    if number != empty and slot % 4096 < 400 { neighbors.push(all[number]) }
+  }
+
+  expect longest_search(table_of(neighbors)) < 50
 }

@@ -1,3 +1,5 @@
+import random
+
 fn table_of(addresses: [Address]) -> LiveBlocks {
   var live = LiveBlocks.new()
   live.reserve(addresses.size)
@@ -23,4 +25,11 @@ test "addresses that were made by running the hash backward are quick to find" {
   })
 
   expect longest_search(table_of(addresses)) < 200
+}
+
+test "addresses that are neighbors in one table don't crowd the next" (seed: u64) {
+  var rng = random.new(seed)
+  known = table_of(List.filled_by(8000, _ => rng.next() | 1))
+  neighbors = known.slots.filter(slot => slot.is_live()).map(slot => slot.address)
+  expect longest_search(table_of(neighbors[..500])) < 200
 }

@@ -46,26 +46,25 @@ pub inline fn key_at(text: [u8], space_at: Int, end: Int) -> Key {
   key
 }
 
-inline fn mix(a: u64, b: u64) -> u64 {
-  left = a ^ 0x9e37_79b9_7f4a_7c15
-  right = b ^ 0xd1b5_4a32_d192_ed03
-  (left *% right) ^ left.mul_high(right)
-}
+// A table's hash depends on these random numbers, so that no trace can be written to crowd it.
+type Salt = [u64; 3]
 
-inline fn hash_of_key(key: [u8]) -> u64 {
+inline fn mix(left: u64, right: u64) -> u64 { (left *% right) ^ left.mul_high(right) }
+
+// No two of a label's words meet before the salt is in, or one could make up for the other.
+inline fn hash_of_key(key: [u8], salt: Salt) -> u64 {
   require key.size == key_bytes
 
-  left = key.load_le64(24) +% key.load_le64(8).rotate_left(29)
-  right = key.load_le64(16) +% key.load_le64(0).rotate_left(29)
-  mix(left, right)
+  tail = mix(key.load_le64(24) ^ salt[0], key.load_le64(16) ^ salt[1])
+  mix(key.load_le64(8) ^ tail, key.load_le64(0) ^ salt[2])
 }
 
-inline fn hash_at(text: [u8], space_at: Int, end: Int) -> u64 {
+inline fn hash_at(text: [u8], space_at: Int, end: Int, salt: Salt) -> u64 {
   require key_bytes <= end <= text.size, 0 <= space_at <= end
 
-  var hash = hash_of_key(key_at(text, space_at, end))
-  for at in space_at..end - key_bytes by 8 { hash = mix(hash, text.load_le64(at)) }
-  hash
+  var head = salt[0]
+  for at in space_at..end - key_bytes by 8 { head = mix(text.load_le64(at) ^ head, salt[1]) }
+  hash_of_key(key_at(text, space_at, end), [head, salt[1], salt[2]])
 }
 
 const empty = u32.max_value()
@@ -75,6 +74,7 @@ const empty = u32.max_value()
 const slots_per_label = 8
 
 pub type Labels {
+  salt: Salt,
   slots: List<u32> = List.filled(64, empty),
   keys: List<Key> = [],  // A long label has zeros here, so that it's never taken for a short one.
   store: List<u8> = List.filled(key_bytes, 0),  // Room for a key, and then every space and label.
@@ -94,7 +94,10 @@ pub type Labels {
 // That many would take some hundreds of gigabytes.
 pub fn too_many_labels() -> never { panic("a trace has fewer than 2^32 - 1 labels") }
 
-pub fn Labels.new() -> Labels { Labels {} }
+pub fn Labels.new() -> Labels {
+  bytes = Random.bytes(24)
+  Labels { salt: [bytes.load_le64(0), bytes.load_le64(8), bytes.load_le64(16)] }
+}
 
 pub fn Labels.count(self) -> Size { @keys.size }
 
@@ -106,7 +109,7 @@ pub inline fn Labels.find_short(self, key: [u8]) -> u32? {
       and every label: List<u8> { not is_key_of(key, label) or @all[number] == label }
   }
 
-  var slot = Int.wrap(hash_of_key(key))
+  var slot = Int.wrap(hash_of_key(key, @salt))
   loop {
     slot &= @slots.size - 1
     number = @slots[slot]
@@ -133,7 +136,7 @@ pub simd fn Labels.find(self, text: [u8], space_at: Int, end: Int) -> u32? {
     space_at < end and @all.get(number) == text[space_at + 1..end]
   }
 
-  var slot = Int.wrap(hash_at(text, space_at, end))
+  var slot = Int.wrap(hash_at(text, space_at, end, @salt))
   loop {
     slot &= @slots.size - 1
     number = @slots[slot]
@@ -172,7 +175,8 @@ pub fn Labels.number(edit self, label: [u8]) -> u32 {
 }
 
 fn Labels.place(edit self, number: u32) {
-  var slot = Int.wrap(hash_at(@store, @bounds[number], @bounds[number + 1])) & (@slots.size - 1)
+  hash = hash_at(@store, @bounds[number], @bounds[number + 1], @salt)
+  var slot = Int.wrap(hash) & (@slots.size - 1)
   while @slots[slot] != empty { slot = (slot + 1) & (@slots.size - 1) }
   @slots[slot] = number
 }

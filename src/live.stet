@@ -7,11 +7,13 @@ import ./batch { Batch, lookahead, other_line }
 import ./events { Event, Run }
 import ./results { Line }
 import ./slots {
-  Held, Slot, bring_home, has_just, home_of, is_table, min_slots, rebuild, slot_is_its_address,
+  Held, Salt, Slot, bring_home, has_just, home_of, is_table, min_slots, rebuild,
+  slot_is_its_address,
 }
 import ./syntax { Address }
 
 pub type LiveBlocks {
+  salt: Salt,
   slots: List<Slot> = List.filled(min_slots, Slot {}),
   used_slots: Int = 0,
   homes: List<u32> = [],  // For each row of the current batch.
@@ -24,7 +26,7 @@ pub type LiveBlocks {
   freed_count: Size = 0,
   pub readonly held: ProofOnly<Held> = proof_only(SpecMap()),
 }
-  claim is_table(@slots) and has_just(@slots, @held) and @slots.size <= no_home
+  claim is_table(@slots, @salt) and has_just(@slots, @held) and @slots.size <= no_home
   claim @spare_count <= @spare.size and @freed_count <= @freed.size
   claim are_dealt(@spare[..@spare_count], @freed[..@freed_count], @held, @number_limit)
 
@@ -111,7 +113,7 @@ pub spec fn is_of_row(event: Event, batch: Batch, row: Int, site_numbers: [u32])
     }
 }
 
-pub fn LiveBlocks.new() -> LiveBlocks { LiveBlocks {} }
+pub fn LiveBlocks.new() -> LiveBlocks { LiveBlocks { salt: Random.bytes(8).load_le64(0) } }
 
 // Makes sure of the numbers for this many more allocations, and of room for as many frees.
 pub fn LiveBlocks.reserve(edit self, count: Int) {
@@ -137,8 +139,8 @@ pub fn LiveBlocks.start_run(edit self) {
 inline fn LiveBlocks.find(edit self, address: Address) -> Int {
   claim 0 <= result < @slots.size and @slots[result].address == address and address != syntax.null
 
-  if 2 * @used_slots >= @slots.size { @used_slots = rebuild(edit @slots, @held) }
-  bring_home(edit @slots, address, edit @used_slots, @held)
+  if 2 * @used_slots >= @slots.size { @used_slots = rebuild(edit @slots, @salt, @held) }
+  bring_home(edit @slots, @salt, address, edit @used_slots, @held)
 }
 
 pub data InUse { allocated_at: Line }
@@ -164,11 +166,11 @@ pub inline fn LiveBlocks.add(
   }
 
   at = @find(address)
-  proof slot_is_its_address(@slots, @held, at, @slots[at])
+  proof slot_is_its_address(@slots, @salt, @held, at, @slots[at])
   if @slots[at].is_live() { fail InUse { allocated_at: @slots[at].line } }
   block = @spare[@spare_count - 1]
   slot = Slot { address, signed_size: size, site, block, line }
-  proof slot_is_its_address(@slots, @held, at, slot)
+  proof slot_is_its_address(@slots, @salt, @held, at, slot)
   @spare_count -= 1
   @slots[at] = slot
   @held = proof_only(@held.with_entry(address, slot))
@@ -185,7 +187,7 @@ pub inline fn LiveBlocks.remove(edit self, address: Address) -> Slot? {
   }
 
   at = @find(address)
-  proof slot_is_its_address(@slots, @held, at, Slot {
+  proof slot_is_its_address(@slots, @salt, @held, at, Slot {
     ..@slots[at],
     signed_size: ~@slots[at].signed_size,
   })
@@ -218,9 +220,9 @@ pub simd fn LiveBlocks.find_homes(edit self, batch: Batch) {
   addresses = batch.addresses[..batch.line_count + lookahead]
   @homes.grow_to(addresses.size, no_home)
   edit homes = @homes[..addresses.size]
-  slot_count = u32(@slots.size)
+  (slot_count, salt) = (u32(@slots.size), @salt)
   for row, address in addresses {
-    homes[row] = if address == other_line { no_home } else { home_of(address, slot_count) }
+    homes[row] = if address == other_line { no_home } else { home_of(address, slot_count, salt) }
   }
 }
 
@@ -295,7 +297,7 @@ pub simd fn LiveBlocks.match_usual(
     site = if is_free { old_site } else { new_site }
     block = if is_free { old_block } else { new_block }
     spec new = Slot { address: slot.address, signed_size, site, block, line: line_before + done }
-    proof slot_is_its_address(slots_before, held, homes[done], new)
+    proof slot_is_its_address(slots_before, @salt, held, homes[done], new)
     spec spare_now = all_spare[..@spare_count - done + frees]
     proof if is_free {
       number_is_freed(spare_now, freed_before + freed[..frees], held, @number_limit, slot)

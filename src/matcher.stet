@@ -20,7 +20,7 @@ pub type Matcher {
   pub readonly lines: Line = 0,
   pub readonly event_count: Int = 0,
   total_bytes: Int = 0,
-  live: LiveBlocks = LiveBlocks.new(),
+  live: LiveBlocks,
   open: List<Open> = [],  // The outermost comes first.
   owner: u32 = no_operation,
   pub readonly sites: Numbering = Numbering.new(),
@@ -74,7 +74,7 @@ pub spec fn Matcher.is_adding_to(self, run: Run) -> Bool {
 pub fn Matcher.new(take settings: Settings) -> Matcher {
   claim identical(result.ledger, Ledger { settings }) and result.story == Story {}
 
-  Matcher { ledger: proof_only(Ledger { settings }), settings }
+  Matcher { ledger: proof_only(Ledger { settings }), settings, live: LiveBlocks.new() }
 }
 
 // What the runs' numbers stand for. Operation 1 is the first in the list.

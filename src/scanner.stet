@@ -20,8 +20,8 @@ import ./syntax { is_label }
 
 pub type Scanner {
   pub readonly number: Size,
-  pub readonly sites: Labels = Labels.new(),
-  pub readonly names: Labels = Labels.new(),
+  pub readonly sites: Labels,
+  pub readonly names: Labels,
   starts: Box<Starts> = Box.of([margin; stretch_bytes + group_lines + 1]),
   // The labels that it had met before the current batch.
   earlier_sites: ProofOnly<Labeling> = proof_only([]),
@@ -36,7 +36,7 @@ spec fn are_labels(labels: Labels) -> Bool {
 pub fn Scanner.new(number: Size) -> Scanner {
   claim result.number == number and result.sites.all.is_empty() and result.names.all.is_empty()
 
-  Scanner { number }
+  Scanner { number, sites: Labels.new(), names: Labels.new() }
 }
 
 inline fn known_label(labels: Labels, window: [u8], space_at: Int, end: Int) -> u32? {

@@ -50,3 +50,12 @@ test "a stream's pieces have each of its lines once, however it arrives" (
     expect all == text.bytes
   }
 }
+
+test "a file that shrinks while it's read is said to have changed" {
+  Fs.files["in"] = concat(["# a comment\n".repeat(5)])
+  :parts(parts) = open("in", 0, 20) else panic("a file can be cut into parts")
+  bytes_left = each(0..60)
+  Fs.files["in"].truncate(bytes_left)
+  var piece = Piece.new()
+  expect parts.read(parts.count() - 1, edit piece) fails io.Error { reason: :changed, .. }
+}

@@ -81,7 +81,7 @@ fn Parts.read_more(self, from: Int, count: Int, edit piece: Piece) {
   end = min(piece.end + count, @size - from)
   piece.buffer.grow_to(end, 0)
   read_bytes = @file.read_at(from + piece.end, edit piece.buffer[piece.end..end])
-  if piece.end + read_bytes < end { fail @file.error(:busy) }
+  if piece.end + read_bytes < end { fail @file.error(:changed) }
   piece.end = end
 }
 

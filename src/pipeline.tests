@@ -61,6 +61,6 @@ test "a read that fails gives no results, but an earlier line's fault comes firs
   if is_faulty {
     expect share_out(schedule, 3, parts) fails Error { line: 1, .. }
   } else {
-    expect share_out(schedule, 3, parts) fails io.Error { reason: :busy, .. }
+    expect share_out(schedule, 3, parts) fails io.Error { reason: :changed, .. }
   }
 }

@@ -22,16 +22,21 @@ fn any_pace(edit rng: Rng) -> Pace {
   }
 }
 
-test "cores that take their turns in any order give the plain study's results" (seed: u64) {
-  var rng = random.new(seed)
-  (text, settings) = (any_trace(edit rng, rng.below(150)), any_settings(edit rng))
-  (core_count, pace) = (1 + rng.below(6), any_pace(edit rng))
-  path: Path? = if rng.chance(0.5) { "in" } else { none }
+// Offers the trace as a file and on standard input, and picks one of those.
+fn any_source(edit rng: Rng, text: [u8], pace: Pace) -> Path? {
   Fs.files["in"] = copy text
   for at in 0..text.size by pace.part_bytes {
     Stdin.after(1ms * (at / 1000), text[at..].first_items(pace.part_bytes))
   }
 
+  if rng.chance(0.5) { "in" } else { none }
+}
+
+test "cores that take their turns in any order give the plain study's results" (seed: u64) {
+  var rng = random.new(seed)
+  (text, settings) = (any_trace(edit rng, rng.below(150)), any_settings(edit rng))
+  (core_count, pace) = (1 + rng.below(6), any_pace(edit rng))
+  path = any_source(edit rng, text, pace)
   found = simulate(only: [], () => outcome(() => run(path, settings, core_count, pace)))
   expect found == outcome(() => summary.of_text(text, settings))
 }
@@ -63,4 +68,16 @@ test "a read that fails gives no results, but an earlier line's fault comes firs
   } else {
     expect share_out(schedule, 3, parts) fails io.Error { reason: :changed, .. }
   }
+}
+
+test "whichever reads fail, a study is of the whole trace or gives nothing" (seed: u64) {
+  var rng = random.new(seed)
+  (text, settings) = (any_trace(edit rng, rng.below(60)), any_settings(edit rng))
+  (core_count, pace) = (1 + rng.below(6), any_pace(edit rng))
+  path = any_source(edit rng, text, pace)
+  found = simulate(() => outcome(() => run(path, settings, core_count, pace))) catch io.Error(_) {
+    return
+  }
+
+  expect found == outcome(() => summary.of_text(text, settings))
 }

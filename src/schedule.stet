@@ -155,6 +155,9 @@ pub fn Schedule.finish_job(edit self, take job: Job) {
 
 // Gives the stages back, once every core has been told to stop.
 pub fn Schedule.take_stages(edit self) -> Stages {
+  // However the cores came to stop, no study is finished from just part of its input.
+  claim @piece_count == @pieces_matched and @runs_left == 0
+
   (some(matcher), some(recorder)) =
     (@matcher.take(), @recorder.take()) else panic("no job is under way")
   var shares = List<Share>()

@@ -72,6 +72,8 @@ fn Schedule.may_run(self, stage: Int, core: Int) -> Bool {
   stage % @cores == core or stage % @cores == @reading_core
 }
 
+fn Schedule.is_done(self) -> Bool { @piece_count == @pieces_matched and @runs_left == 0 }
+
 fn Schedule.matching_job(edit self) -> Job? {
   if @matcher is none { return none }
   at = try @scanned.find_where(scanned => scanned.number == @pieces_matched)
@@ -95,7 +97,7 @@ pub fn Schedule.next_job(edit self, core: Int) -> Job? {
 
   claim if result is some(:stop) { @piece_count == @pieces_matched and @runs_left == 0 }
 
-  if @piece_count == @pieces_matched and @runs_left == 0 { return :stop }
+  if @is_done() { return :stop }
   for share in reverse 0..share_count {
     if @may_run(2 + share, core)
         and not @to_judge[share].is_empty()
@@ -158,6 +160,7 @@ pub fn Schedule.take_stages(edit self) -> Stages {
   // However the cores came to stop, no study is finished from just part of its input.
   claim @piece_count == @pieces_matched and @runs_left == 0
 
+  if not @is_done() { panic("the cores stop only at the input's end") }
   (some(matcher), some(recorder)) =
     (@matcher.take(), @recorder.take()) else panic("no job is under way")
   var shares = List<Share>()

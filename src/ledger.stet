@@ -3,7 +3,7 @@
 import ./numbering { Labeling, with_label }
 import ./past { with_free }
 import ./results { Line, Operation, Pattern, Results, Settings, max_total_bytes, unseen }
-import ./rules { Block, is_right_about }
+import ./rules { Block, is_right_about, sums_up }
 import ./syntax { Address, null }
 
 pub spec data Asked { address: Address, size: Size, site: List<u8> }
@@ -170,11 +170,19 @@ pub spec fn Ledger.is_first_fault(self, line: Int, statements: [Statement]) -> B
     and not @after(statements[..=row]).is_sound
 }
 
-// The trace has no fault, the results have a finding for each of its sites, and rules 1 to 4 hold.
+// The trace has no fault, the results have its sites and its operations by their own names, and
+// rules 1 to 4 hold.
 pub spec fn Ledger.bears_out(self, results: Results) -> Bool {
   @is_sound
     and results.findings.size == @site_labels.size
     and (every site, finding in results.findings { finding.label.bytes == @site_labels[site] })
+    and results.operation_names.size == @names.size
+    and (every number, name in results.operation_names { name.bytes == @names[number] })
+    and results.operations == @operations.size
+    and results.skipped_frees == @skipped_frees
+    and (every site: u32 {
+      if results.findings.get(site) is some(finding) { sums_up(finding, @account(site).blocks) }
+    })
     and every site: u32 {
       every pattern: Pattern {
         is_right_about(results, site, pattern, @account(site).blocks, @operations)

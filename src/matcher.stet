@@ -91,6 +91,9 @@ pub fn Matcher.finish(take self) -> Outline {
   claim result.operations == old @operations and result.operations == ledger.operations
   claim result.site_labels.size == ledger.site_labels.size
     and every site, label in result.site_labels { label.bytes == ledger.site_labels[site] }
+  claim result.operation_names.size == ledger.names.size
+    and every number, name in result.operation_names { name.bytes == ledger.names[number] }
+  claim result.skipped_frees == ledger.skipped_frees
 
   Outline {
     site_labels: (take @sites).into_texts(),

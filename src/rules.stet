@@ -1,7 +1,7 @@
 // What it means for a site's blocks to suit a pattern, and for a verdict to be right. Both versions
 // of the study are proved against these definitions, which only claims use, and which share no code
 // with what they judge.
-import ./results { Example, Line, Operation, Pattern, Results, Trial, unseen }
+import ./results { Example, Finding, Line, Operation, Pattern, Results, Trial, unseen }
 
 // A block's whole life.
 pub data Block {
@@ -121,6 +121,18 @@ pub spec fn is_right(
         and every example in examples { is_genuine(example, pattern, blocks, operations) }
     }
   }
+}
+
+// What a finding says beside its verdicts is true: how many blocks there are, and the size to make
+// a pool's. And it only goes without a proposal if no pattern that fits would save work.
+pub spec fn sums_up(finding: Finding, blocks: [Block]) -> Bool {
+  finding.blocks == blocks.size
+    and (if finding.trials[Int(Pattern.pool)] is :fits(_) {
+      every block in blocks { block.size == finding.first_size }
+    })
+    and (finding.proposal is not none) == any trial in finding.trials {
+      trial is :fits(cost) and cost.heap_calls < finding.on_heap.heap_calls
+    }
 }
 
 // The results tell the user to use this pattern at this site, in its finding or in the plan.

@@ -5,7 +5,7 @@ import ./matcher { Outline }
 import ./owners { Owners }
 import ./past { Ends, Past }
 import ./results { Finding, MaxExamples, Operation, unseen }
-import ./rules { is_right }
+import ./rules { is_right, sums_up }
 import ./sites { Site, has_live_blocks, ignores_later_ends, stays_up_to_date }
 
 const past_every_number = 1 << 32
@@ -153,6 +153,7 @@ pub spec fn Share.vouches_for(self, finding: Finding, site: Int, operations: [Op
   blocks = @past(site).blocks
   site % share_count == @share
     and (finding.proposal is none or finding.trials[Int(finding.proposal else :stack)] is :fits(_))
+    and sums_up(finding, blocks)
     and is_right(finding.trials[0], :stack, blocks, operations)
     and is_right(finding.trials[1], :pool, blocks, operations)
     and if @ends().agree_with(operations, blocks) {

@@ -7,7 +7,7 @@ import ./events { Event, lookahead }
 import ./owners { Owners, are_same_until }
 import ./past { Past, are_over_by, block_of, is_freeable, operation_index, owner_of }
 import ./results { Cost, Finding, Line, MaxExamples, Operation, Pattern, Trial, fits_in, unseen }
-import ./rules { is_right }
+import ./rules { is_right, sums_up }
 import ./sizes { Sizes }
 import ./stack_trial { StackTrial, knows_newer }
 
@@ -250,7 +250,7 @@ pub spec fn Site.is_settled(self, operations: [Operation]) -> Bool { @arena.is_s
 
 pub fn Site.finding(self, label: Str, operations: [Operation]) -> Finding {
   proved require @is_judged()
-  claim result.label == label
+  claim result.label == label and sums_up(result, @past.blocks)
   claim if result.proposal is some(pattern) { result.trials[Int(pattern)] is :fits(_) }
   claim is_right(result.trials[0], :stack, @past.blocks, operations)
   claim is_right(result.trials[1], :pool, @past.blocks, operations)

@@ -5,13 +5,16 @@ import ./events { no_operation }
 import ./owners { Owners }
 import ./past { owner_of, with_free }
 import ./results { Example, Line, MaxExamples, Offense, Operation, Trial, fits_in, unseen }
-import ./rules { Block, dies_within_operation, is_right }
+import ./rules { Block, are_owner_names, dies_within_operation, is_right }
 import ./spoilers { Spoiler, Spoilers }
 
 // Names in the order that they came. The mask has a bit for each of them that's below 64.
 type Names { mask: u64 = 0, all: Set<u32> = Set() }
+  claim every name in 0..64 { not has_bit(@mask, name) or @all.has(u32(name)) }
 
 inline fn Names.add(edit self, name: u32) {
+  claim every other: u32 { @all.has(other) == (other == name or (old @all).has(other)) }
+
   bit = if name < 64 { u64(1) << name } else { 0 }
   if @mask & bit != 0 { return }
   @mask |= bit
@@ -27,6 +30,8 @@ inline fn Replay.allocate(
   block: LiveBlock,
   owners: Owners,
 ) -> u32 {
+  if @arena.operation() != block.operation { @released_by.add(owners.name(block.operation)) }
+
   // An operation's blocks are released when the site next needs the arena, as no one can tell.
   while @arena.operation() != block.operation {
     if owners.is_open(@arena.operation(), block.allocated_at) {
@@ -35,11 +40,7 @@ inline fn Replay.allocate(
       @arena.start_over(block.operation)
     } else {
       @arena.release()
-      continue
     }
-
-    @released_by.add(owners.name(block.operation))
-    break
   }
 
   @arena.allocate(size, number)
@@ -65,7 +66,25 @@ spec fn describes(spoiler: Spoiler, block: Block) -> Bool {
 
 pub fn ArenaTrial.new() -> ArenaTrial { ArenaTrial {} }
 
-pub fn ArenaTrial.released_by(self) -> List<u32> { @replay.released_by.all.keys() }
+// Until a block spoils the arena, it has the names of just its blocks' operations.
+pub spec fn ArenaTrial.has_names(self, owners: Owners) -> Bool {
+  current = @replay.arena.operation()
+  if @spoilers.count == 0 {
+    (every block in @blocks { owner_of(block) < owners.limit() })
+      and (current == no_operation or any block in @blocks { owner_of(block) == current })
+      and every name: u32 {
+        @replay.released_by.all.has(name) == any block in @blocks {
+          owner_of(block) != no_operation and owners.ends.name_of(owner_of(block)) == name
+        }
+      }
+  }
+}
+
+pub fn ArenaTrial.released_by(self) -> List<u32> {
+  claim every name: u32 { result.has(name) == @replay.released_by.all.has(name) }
+
+  @replay.released_by.all.keys()
+}
 
 // Returns the block's place in the arena.
 pub inline fn ArenaTrial.allocate(
@@ -76,6 +95,8 @@ pub inline fn ArenaTrial.allocate(
   owners: Owners,
   life: ProofOnly<Block>,
 ) -> u32 {
+  proved require @has_names(owners) and owner_of(life) == block.operation
+  claim @has_names(owners)
   claim @blocks == old @blocks + [life] and @is_spoiler == old @is_spoiler + [false]
 
   (@blocks, @is_spoiler) = (proof_only(@blocks + [life]), proof_only(@is_spoiler + [false]))
@@ -129,7 +150,8 @@ pub inline fn ArenaTrial.free(
   max_examples: MaxExamples,
   index: ProofOnly<Int>,
 ) {
-  proved require @awaits(block, index) and line >= owners.lines_before
+  proved require @awaits(block, index) and line >= owners.lines_before and @has_names(owners)
+  claim @has_names(owners)
   claim @blocks == with_free(old @blocks, index, line) and block.operation < owners.limit()
   claim @is_spoiler
     == (old @is_spoiler).with_item_at(index, line >= owners.ends.of(block.operation))

@@ -3,7 +3,7 @@
 import ./numbering { Labeling, with_label }
 import ./past { with_free }
 import ./results { Line, Operation, Pattern, Results, Settings, max_total_bytes, unseen }
-import ./rules { Block, is_right_about, sums_up }
+import ./rules { Block, is_right_about, names_its_owners, sums_up }
 import ./syntax { Address, null }
 
 pub spec data Asked { address: Address, size: Size, site: List<u8> }
@@ -181,7 +181,10 @@ pub spec fn Ledger.bears_out(self, results: Results) -> Bool {
     and results.operations == @operations.size
     and results.skipped_frees == @skipped_frees
     and (every site: u32 {
-      if results.findings.get(site) is some(finding) { sums_up(finding, @account(site).blocks) }
+      if results.findings.get(site) is some(finding) {
+        blocks = @account(site).blocks
+        sums_up(finding, blocks) and names_its_owners(finding, blocks, @operations)
+      }
     })
     and every site: u32 {
       every pattern: Pattern {

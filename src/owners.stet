@@ -22,8 +22,8 @@ spec fn are_as_told(recent: [Owner], first: u32, ends: Ends, lines: Size) -> Boo
   (every owner in recent { owner.ended_at == unseen or owner.ended_at <= lines })
     and every operation: Int {
       if operation >= first {
-        ends.of(operation)
-          == if operation - first < recent.size { recent[operation - first].ended_at } else { 0 }
+        owner = recent.get(operation - first) else Owner {}
+        ends.of(operation) == owner.ended_at and ends.name_of(operation) == owner.name
       }
     }
 }
@@ -40,14 +40,19 @@ pub inline fn Owners.is_open(self, operation: u32, line: Line) -> Bool {
   operation >= @first and line < @recent[operation - @first].ended_at
 }
 
-pub inline fn Owners.name(self, operation: u32) -> u32 { @recent[Int(operation) - @first].name }
+pub inline fn Owners.name(self, operation: u32) -> u32 {
+  claim operation < @limit() and result == @ends.name_of(operation)
 
-// An operation that was known has the same end, unless it was open and ends after `line`.
+  @recent[Int(operation) - @first].name
+}
+
+// An operation that was known keeps its name, and its end unless it was open and ends after `line`.
 pub spec fn are_same_until(line: Int, before: Ends, after: Ends, limit: Int) -> Bool {
   every operation: Int {
     if operation < limit {
-      after.of(operation) == before.of(operation)
-        or (before.of(operation) == unseen and after.of(operation) > line)
+      after.name_of(operation) == before.name_of(operation)
+        and (after.of(operation) == before.of(operation)
+          or (before.of(operation) == unseen and after.of(operation) > line))
     }
   }
 }

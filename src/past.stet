@@ -70,11 +70,13 @@ pub spec fn is_freeable(blocks: [Block], index: Int, line: Line) -> Bool {
     and are_over_by(blocks, 2 * line - 1)
 }
 
-// What the marks say of the operations that may own blocks: where each ends, by its number.
-pub spec data Ends { lines: SpecMap<Int, Line> = SpecMap() }
+// What the marks say of the operations that may own blocks: each one's end and name, by its number.
+pub spec data Ends { lines: SpecMap<Int, Line> = SpecMap(), names: SpecMap<Int, u32> = SpecMap() }
 
 // A number that no such operation has looks long ended.
 pub spec fn Ends.of(self, operation: Int) -> Line { @lines.get(operation) else 0 }
+
+pub spec fn Ends.name_of(self, operation: Int) -> u32 { @names.get(operation) else 0 }
 
 pub spec fn owner_of(block: Block) -> Int {
   if block.operation is some(index) { Int(index) + 1 } else { no_operation }
@@ -82,7 +84,10 @@ pub spec fn owner_of(block: Block) -> Int {
 
 pub spec fn Ends.with_mark(self, mark: Mark, lines_before: Size) -> Ends {
   line = if mark.is_end { lines_before + mark.line } else { unseen }
-  Ends { lines: @lines.with_entry(mark.operation, line) }
+  Ends {
+    lines: @lines.with_entry(mark.operation, line),
+    names: if mark.is_end { @names } else { @names.with_entry(mark.operation, mark.name) },
+  }
 }
 
 pub spec fn Ends.after(self, marks: [Mark], lines_before: Size) -> Ends {
@@ -90,11 +95,13 @@ pub spec fn Ends.after(self, marks: [Mark], lines_before: Size) -> Ends {
   @after(marks[..marks.size - 1], lines_before).with_mark(last, lines_before)
 }
 
-// The operations of these blocks end where the list says that they do.
+// The operations of these blocks have the ends and the names that the list gives them.
 pub spec fn Ends.agree_with(self, operations: [Operation], blocks: [Block]) -> Bool {
   every block in blocks {
     if block.operation is some(index) {
-      index < operations.size and operations[index].ended_at == @of(owner_of(block))
+      index < operations.size
+        and operations[index].ended_at == @of(owner_of(block))
+        and operations[index].name == @name_of(owner_of(block))
     }
   }
 }

@@ -135,6 +135,21 @@ pub spec fn sums_up(finding: Finding, blocks: [Block]) -> Bool {
     }
 }
 
+pub spec fn are_owner_names(names: [u32], blocks: [Block], operations: [Operation]) -> Bool {
+  every name: u32 {
+    names.has(name) == any block in blocks {
+      block.operation is some(index) and operations.get(index)?.name == name
+    }
+  }
+}
+
+// If an arena fits, the operations that are said to release it are just those of its blocks.
+pub spec fn names_its_owners(finding: Finding, blocks: [Block], operations: [Operation]) -> Bool {
+  if finding.trials[Int(Pattern.arena)] is :fits(_) {
+    are_owner_names(finding.released_by, blocks, operations)
+  }
+}
+
 // The results tell the user to use this pattern at this site, in its finding or in the plan.
 pub spec fn advises(results: Results, site: Int, pattern: Pattern) -> Bool {
   (results.findings.get(site) is some(finding) and finding.proposal == pattern)

@@ -5,7 +5,7 @@ import ./matcher { Outline }
 import ./owners { Owners }
 import ./past { Ends, Past }
 import ./results { Finding, MaxExamples, Operation, unseen }
-import ./rules { is_right, sums_up }
+import ./rules { is_right, names_its_owners, sums_up }
 import ./sites { Site, has_live_blocks, ignores_later_ends, stays_up_to_date }
 
 const past_every_number = 1 << 32
@@ -158,6 +158,7 @@ pub spec fn Share.vouches_for(self, finding: Finding, site: Int, operations: [Op
     and is_right(finding.trials[1], :pool, blocks, operations)
     and if @ends().agree_with(operations, blocks) {
       is_right(finding.trials[2], :arena, blocks, operations)
+        and names_its_owners(finding, blocks, operations)
     }
 }
 

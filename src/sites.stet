@@ -66,16 +66,18 @@ pub spec fn Site.is_judged(self) -> Bool {
 }
 
 // The arena's spoilers are the blocks that were freed too late, and those of the live ones whose
-// numbers are below `counted`.
+// numbers are below `counted`. Until it has one, it knows which operations release it.
 pub spec fn Site.has_counted(self, owners: Owners, counted: Int) -> Bool {
-  @arena.is_spoiler.size == @past.blocks.size and every index, block in @past.blocks {
-    if block.freed_at == unseen {
-      @arena.is_spoiler[index] == (@past.numbers[index] < counted)
-    } else {
-      owner_of(block) < owners.limit()
-        and @arena.is_spoiler[index] == (block.freed_at >= owners.ends.of(owner_of(block)))
+  @arena.has_names(owners)
+    and @arena.is_spoiler.size == @past.blocks.size
+    and every index, block in @past.blocks {
+      if block.freed_at == unseen {
+        @arena.is_spoiler[index] == (@past.numbers[index] < counted)
+      } else {
+        owner_of(block) < owners.limit()
+          and @arena.is_spoiler[index] == (block.freed_at >= owners.ends.of(owner_of(block)))
+      }
     }
-  }
 }
 
 pub spec fn Site.is_up_to_date(self, blocks: [LiveBlock], owners: Owners) -> Bool {

@@ -64,12 +64,14 @@ pub spec fn has_blocks_of(events: [DatedEvent], held: Held, ledger: Ledger) -> B
     }
 }
 
-// The marks give the end of each operation that may own blocks, and no other has any.
+// The marks give the end and the name of each operation that may own blocks, and no other has any.
 pub spec fn has_ends_of(marks: [DatedMark], ledger: Ledger) -> Bool {
   opaque
   ledger.may_own.size == ledger.operations.size
     and (every index, operation in ledger.operations {
-      not ledger.may_own[index] or ends_in(marks).of(index + 1) == operation.ended_at
+      not ledger.may_own[index]
+        or (ends_in(marks).of(index + 1) == operation.ended_at
+          and ends_in(marks).name_of(index + 1) == operation.name)
     })
     and every account in ledger.accounts {
       every block in account.blocks {

@@ -23,6 +23,20 @@ pub type Stream {
   unfinished_line: List<u8> = [],
   pub readonly bytes_read: Int = 0,
   pub readonly has_ended: Bool = false,
+  // The bytes that have been read after any byte-order mark, and those given out in pieces.
+  received: ProofOnly<List<u8>> = proof_only([]),
+  pub readonly given: ProofOnly<List<u8>> = proof_only([]),
+}
+
+// No byte has been lost, repeated or changed, and no line has been cut in two.
+pub spec fn Stream.is_intact(self) -> Bool {
+  @received == @given + @unfinished_line
+    and @received.size <= @bytes_read
+    and if @has_ended {
+      @unfinished_line.is_empty()
+    } else {
+      @given.is_empty() or @given.last() == '\n'
+    }
 }
 
 // Waits for some bytes, and returns how many it put in `room`, which is 0 at the end.
@@ -49,16 +63,26 @@ fn Stream.read_some(edit self, edit room: [u8]) -> Int {
 // Reads the lines that have arrived. It doesn't wait for more, so that a fault in them is reported
 // even if the writer has stalled.
 pub fn Stream.read(edit self, edit piece: Piece) {
+  spec was_intact = (old self).is_intact() and not old @has_ended
+  claim if succeeds {
+    @given == old @given + piece.text() and (not was_intact or @is_intact())
+  }
+
   is_first = @bytes_read == 0
   var filled = @unfinished_line.size
   piece.buffer.grow_to(filled, 0)
   piece.buffer[..filled].copy_from(@unfinished_line)
   loop {
+    invariant if was_intact {
+      @received == @given + piece.buffer[..filled] and @received.size <= @bytes_read
+    }
+
     // The room starts small, in case the input is.
     room = min(@read_limit, 4096 + @bytes_read)
     piece.buffer.grow_to(filled + room, 0)
     from = filled
     filled += @read_some(edit piece.buffer[from..from + room])
+    @received = proof_only(@received + piece.buffer[from..filled])
     @bytes_read += filled - from
     @has_ended = filled == from
     last_feed = piece.buffer[from..filled].find_last('\n')
@@ -68,6 +92,8 @@ pub fn Stream.read(edit self, edit piece: Piece) {
 
   @unfinished_line = copy piece.buffer[piece.end..filled]
   if is_first { piece.skip_byte_order_mark() }
+  (@received, @given) =
+    (proof_only(@received[min(piece.start, @received.size)..]), proof_only(@given + piece.text()))
 }
 
 // A file is cut into parts that can be read in any order. Each has the lines that start in it.

@@ -3,10 +3,12 @@ import cores
 import tasks
 import ./batch { Batch }
 import ./input { Input, Parts, Piece, Stream }
-import ./results { Results, Settings }
+import ./ledger { Ledger }
+import ./reading { statements_in }
+import ./results { Error, Results, Settings }
 import ./scanner { Scanner }
 import ./schedule { Job, Scanned, Schedule }
-import ./study { Pace, Stages }
+import ./study { Pace, Stages, piece_follows_on }
 
 // With more than this, the others would only wait for the matcher.
 const max_cores = 8
@@ -58,6 +60,38 @@ fn share_out(take schedule: Schedule, core_count: Int, parts: read Parts?) -> St
   }
 }
 
+// Studies a stream on this core, until it ends or has given more than `max_bytes`.
+fn study_alone(edit stream: Stream, settings: Settings, pace: Pace, max_bytes: Int) -> Stages {
+  spec empty = Ledger { settings }
+  proved require stream.is_intact() and stream.given.is_empty()
+
+  // The stages have had just the lines that were read, or else one of those is at fault.
+  claim if succeeds {
+    stream.is_intact()
+      and result.is_in_step()
+      and identical(result.matcher.ledger, empty.after(statements_in(stream.given)))
+  }
+
+  claim if fails Error(error) {
+    empty.is_first_fault(error.line, statements_in(stream.given))
+  }
+
+  var stages = Stages.new(settings, pace)
+  var piece = Piece.new(), scanner = Scanner.new(0), batch = Batch {}
+  while not stream.has_ended and stream.bytes_read <= max_bytes {
+    invariant stream.is_intact()
+      and stages.keeps_up_with(scanner)
+      and identical(stages.matcher.ledger, empty.after(statements_in(stream.given)))
+
+    spec from = stream.given.size
+    stream.read(edit piece)
+    proof piece_follows_on(empty, stream.given, from, stream.given.size)
+    stages.add(piece.text(), edit scanner, edit batch)
+  }
+
+  stages
+}
+
 // Studies the file, or standard input if there's no path.
 pub fn run(path: Path?, settings: Settings, available_cores: Int, pace: Pace = Pace {}) -> Results {
   claim if succeeds {
@@ -72,22 +106,25 @@ pub fn run(path: Path?, settings: Settings, available_cores: Int, pace: Pace = P
       or any Stages.finish(stages) returned _ { stages.matcher.ledger.bears_out(result) }
   }
 
+  // Unless the work was shared out, those are the lines that `study_alone` read.
+  claim if succeeds and share_out never called {
+    any study_alone returned stages { stages.matcher.ledger.bears_out(result) }
+  }
+
+  claim before Stages.new(used, _) { used == settings }
+
   core_count = min(available_cores, max_cores)
-  var stages = Stages.new(settings, pace)
-  match take input.open(path, pace.lone_bytes, pace.part_bytes) {
+  stages = match take input.open(path, pace.lone_bytes, pace.part_bytes) {
     :parts(parts) => {
-      stages = share_out(Schedule.new(core_count, stages, parts.count(), none), core_count, parts)
+      schedule = Schedule.new(core_count, Stages.new(settings, pace), parts.count(), none)
+      share_out(schedule, core_count, parts)
     }
     :stream(opened) => {
-      var stream = opened, piece = Piece.new(), scanner = Scanner.new(0), batch = Batch {}
-      while not stream.has_ended and (stream.bytes_read <= pace.lone_bytes or core_count == 1) {
-        stream.read(edit piece)
-        stages.add(piece.text(), edit scanner, edit batch)
-      }
-
-      if not stream.has_ended {
-        stages = share_out(Schedule.new(core_count, stages, none, stream), core_count, none)
-      }
+      var stream = opened
+      lone_bytes = if core_count == 1 { Int.max_value() } else { pace.lone_bytes }
+      begun = study_alone(edit stream, settings, pace, lone_bytes)
+      if stream.has_ended { return begun.finish() }
+      share_out(Schedule.new(core_count, begun, none, stream), core_count, none)
     }
   }
 

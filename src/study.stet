@@ -243,7 +243,7 @@ fn of_pieces(text: [u8], settings: Settings, cuts: [u16], pace: Pace) -> Results
   stages.finish()
 }
 
-proof fn piece_follows_on(ledger: Ledger, text: [u8], from: Int, to: Int) {
+pub proof fn piece_follows_on(ledger: Ledger, text: [u8], from: Int, to: Int) {
   require 0 <= from <= to <= text.size
   require from == 0 or from == text.size or text[from - 1] == '\n'
   require to == 0 or to == text.size or text[to - 1] == '\n'

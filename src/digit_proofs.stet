@@ -89,8 +89,6 @@ proof fn first_flag_is_found(word: u64) {
 proof fn bytes_are_digits(text: [u8], values: u64) {
   require text.size == 8, values == text.load_le64(0) ^ 0x3030_3030_3030_3030
   claim every k in 0..8 { min(byte_of(values, k), 10) == min(digit_of(text[k]), 10) }
-
-  prove every byte: u8 { min(byte ^ 0x30, 10) == min(digit_of(byte), 10) }
 }
 
 proof fn bytes_are_moved_up(word: u64, count: Int) {

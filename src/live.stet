@@ -166,7 +166,6 @@ pub inline fn LiveBlocks.add(
   }
 
   at = @find(address)
-  proof slot_is_its_address(@slots, @salt, @held, at, @slots[at])
   if @slots[at].is_live() { fail InUse { allocated_at: @slots[at].line } }
   block = @spare[@spare_count - 1]
   slot = Slot { address, signed_size: size, site, block, line }

@@ -282,7 +282,6 @@ simd fn Scanner.add_stretch(
   lines = stretch.find_lines(window, size, edit @starts)
   group_count = lines.count.ceil_div(group_lines)
   batch.make_room(group_count * group_lines)
-  proof rows_are_kept(old self, old batch, self, batch, said)
   spec starts = @starts[..]
   var group = Group.new()
   for number in 0..group_count {

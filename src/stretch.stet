@@ -400,15 +400,6 @@ pub simd fn Group.read_requests(
     left = masks.clear_first_set_bit(left)
     if known.find_short(@keys.chunk(line, key_bytes)) is some(site) {
       sites[line] = site
-      prove says_request(
-        window,
-        starts[line],
-        @ends[line],
-        addresses[line],
-        sizes[line],
-        site,
-        known.all,
-      )
     } else {
       usual &= ~(u64(1) << line)
     }

@@ -10,6 +10,17 @@
   own. We don't look for sites that could share one.
 - **Does a site that frees nothing fit a stack?** Yes, as no observed free is out of order. The
   report says how many of a site's blocks were never freed.
+- **Should a realloc at another site spoil a pattern?** Here it doesn't, as it counts as a free. So
+  a site can get a pool of 16-byte blocks though another site grows them, and that realloc has to be
+  rewritten as an allocation, a copy and a free. The report could reject that, or warn of it.
+- **Should `--mid-run` accept a trace that starts inside an operation?** We refuse its `end`. If
+  that were skipped, the blocks before it would have no operation, and spoil their sites' arenas.
+- **Is a last line with no line feed whole?** We take it to be. If the traced program was killed in
+  the middle of a label, that makes a site of its own. The line could be refused or dropped instead.
+- **Should nested operations each have an arena?** We plan one for all of them, which goes back to
+  where it was when an operation began. The report names three that release it, and counts the rest.
+- **Is there a limit to the extra memory that's worth it?** We propose a pattern however much it
+  takes, and show the amount.
 
 ## Rules that must always hold
 1. I'm never told to use a stack where a block was freed while a newer one from its site was live.
@@ -30,7 +41,6 @@
   as nothing shows that it dies in time.
 - A pool's spoilers are the blocks that differ from the commonest size, which in a tie is the first.
 - Spoilers are listed oldest block first, and sites are listed with the most heap calls first.
-- A pattern is proposed however much extra memory it takes. The report shows the amount.
 - A size may be up to 2^56 bytes, and a trace's sizes may add up to 2^62, so that no total overflows.
 - Labels have to be UTF-8, and the report replaces their control characters.
 - `--operation` with a name that the trace doesn't have is an error.

@@ -13,6 +13,10 @@ memory, and the blocks that spoil each pattern.
 It proposes the first of those that fits and saves work. A trace only shows one run, so read the
 code before you change it.
 
+Where operations nest, releasing an arena frees only the blocks of the operation that's ending. So
+note the arena's top when an operation begins, and go back to that at its end. Emptying the whole
+arena at the end of an inner operation would free the outer one's live blocks.
+
 ## Running it
 
     stet build -o tmp/arenas
@@ -41,10 +45,12 @@ cores, or fewer if `STET_CORES` says so. On one, that trace takes about 1.7 seco
 - `--operation NAME` gives blocks only to operations of that name. Use it to ask whether blocks that
   outlive an inner operation, such as `parse`, would fit an arena for `request`.
 - `--mid-run` is for a trace that began after the program did. It skips and counts the frees of
-  unknown blocks, which are otherwise errors. The verdicts can't cover those blocks.
+  unknown blocks, which are otherwise errors. The verdicts can't cover those blocks. An `end`
+  without its `begin` is still an error, so start the trace at an outermost `begin`.
 - `--spoilers N` lists up to N blocks for each rejected pattern, in place of 3.
 
 It exits with 1 for a faulty trace, 2 for a bad option or an unreadable file, and 3 for lost output.
+If the output's reader goes away, as with `| head`, it exits quietly with 141.
 
 ## The trace
 
@@ -87,6 +93,10 @@ is there for tests to compare with. Two files say what the proofs mean:
 - A pattern is rejected exactly when some block spoils it, and the count of spoilers is exact. Each
   rejection has at least one example. Every example is a block of that site, is true in all that it
   records, and cites a line that breaks the pattern.
+- A site gets a proposal just when some pattern fits and, going by the counts of calls, saves work.
+  A pool's block size is that of all the site's blocks, and the operations that release an arena are
+  just those of its blocks.
+- The results have the trace's own names, and its counts of blocks, operations and skipped frees.
 - Each free is matched to the live block at its address, and each block to its site and its operation.
 - A trace with a faulty line gets no results, and a refusal names the first such line.
 - The scanner reads every line as the parser does. Neither can panic, short of four billion
@@ -99,8 +109,10 @@ the count and the cited line.
 
 ### Where the proofs stop
 
-- **Reading.** They start from pieces of text that end at line feeds. Cutting a file or a pipe into
-  those, and passing each one on, is only tested.
+- **Reading.** A pipe or a file of up to 256 KB is proved to be cut at line feeds, with none of the
+  bytes that were read lost or repeated. The reads themselves, finding the end, skipping a
+  byte-order mark and cutting a larger file into parts are only tested.
+- **The options.** They start from the settings that `main` makes of them, which is only tested.
 - **The parser.** They take a line to mean what `syntax.parse` says. That it follows the format above
   is only tested.
 - **Sharing out the work.** The stages are proved to fit together when they're called in turn, as they
@@ -111,11 +123,14 @@ the count and the cited line.
 - **The report.** They end at the results, and don't cover the words that are printed.
 - **Stopping.** Apart from the scanner's and the parser's, the proofs are about runs that don't
   panic. Some rely on the checks below, and it's only tested that no trace fails one.
+- **Time.** They don't say how long a run takes. The tables of addresses and labels have randomly
+  salted hashes, and it's only tested that a trace can't be written to crowd them.
 
 ### Checked on every run
 
 The program stops, and gives no advice, unless:
 
+- every piece of the input has been matched when the cores stop;
 - the judge gets each run of events once and in turn, each site's events in order, and as many
   events as were matched;
 - each new block's number is free, each freed one is live, and each operation ends at most once;
@@ -125,11 +140,12 @@ The program stops, and gives no advice, unless:
 
 ### Only tested
 
-These are compared with the plain version on generated traces: all counts of calls and bytes, the
-choice among patterns that fit, which examples are listed, the usual size in a tie, and the reason
-for a refusal. That's done with the trace cut at random places (the one `tested claim`), with the
-cores taking their turns in random orders, and through the command itself, with its options. The
-plain version's figures are compared with a slow model in turn.
+These are compared with the plain version on generated traces: all counts of calls, bytes and blocks
+never freed, the choice among patterns that fit, which examples are listed, the usual size in a tie,
+and the reason for a refusal. That's done with the trace cut at random places (the one `tested
+claim`), with the cores taking their turns in random orders, with reads that fail, and through the
+command itself, with its options. The plain version's figures are compared with a slow model in
+turn.
 
 Another test looks up each line that a report cites in its trace. The rest of the wording has
 example tests, and a script runs 4.4 million events through the built program.

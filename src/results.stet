@@ -71,6 +71,12 @@ pub data Finding {
 // An allocator to set up, and the sites that it serves. Only an arena may serve several.
 pub data Proposal { pattern: Pattern, sites: List<Int>, bytes: Int }
 
+// The site of a realloc's old block, and that of its new one.
+pub data Route { from: u32, to: u32 }
+
+// The reallocs along a route whose sites have different allocators under the plan.
+pub data Crossing { route: Route, count: Int, first_at: Line }
+
 pub data Results {
   findings: List<Finding>,  // One for each site, in the order of their first blocks.
   operations: Int,

@@ -1,7 +1,7 @@
 // What it means for a site's blocks to suit a pattern, and for a verdict to be right. Both versions
 // of the study are proved against these definitions, which only claims use, and which share no code
 // with what they judge.
-import ./results { Example, Finding, Line, Operation, Pattern, Results, Trial, unseen }
+import ./results { Example, Finding, Line, Operation, Pattern, Results, Route, Trial, unseen }
 
 // A block's whole life.
 pub data Block {
@@ -10,6 +10,9 @@ pub data Block {
   freed_at: Line = unseen,
   operation: u32? = none,  // The innermost open one, of those that may own blocks.
 }
+
+// A realloc that has an old block.
+pub data Realloc { route: Route, line: Line }
 
 pub spec fn is_live(block: Block, line: Int) -> Bool { block.allocated_at < line < block.freed_at }
 

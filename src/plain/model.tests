@@ -106,6 +106,23 @@ fn Model.cost(self, blocks: [Allocation], pattern: Pattern?) -> Cost {
   Cost { heap_calls: if pattern is none { calls } else { 2 }, peak_bytes: @peak(blocks, pattern) }
 }
 
+data Warning { from: Text, to: Text, count: Int, first_at: Int }
+
+// A realloc is a line where one block dies and another is born.
+fn Model.warnings(self, allocators: Map<Text, Text>) -> List<Warning> {
+  crossing = @blocks.filter_map(new => {
+    (from, to) =
+      ((try @blocks.first_where(block => block.died == new.born)).site.name, new.site.name)
+    if allocators[from] == allocators[to] { return none }
+    Warning { from, to, count: 1, first_at: new.born }
+  })
+
+  crossing.filter_map(one => {
+    alike = crossing.filter(other => other.from == one.from and other.to == one.to)
+    if alike[0] == one { Warning { ..one, count: alike.size } } else { none }
+  })
+}
+
 // Returns the patterns that were proposed.
 fn compare(steps: [Step]) -> List<Pattern> {
   var model = Model {}
@@ -116,8 +133,10 @@ fn compare(steps: [Step]) -> List<Pattern> {
   expect actual.findings.size == Set.of(model.blocks.map(block => block.site)).size
 
   var parts = List<Cost>(), on_heap = List<Allocation>(), in_arena = List<Allocation>()
+  var allocators = Map<Text, Text>()
   for finding in actual.findings {
-    blocks = model.blocks.filter(block => block.site.name == trace.sites[finding.site].label)
+    label = trace.sites[finding.site].label
+    blocks = model.blocks.filter(block => block.site.name == label)
     expect finding.on_heap == model.cost(blocks, none)
     var proposal: Pattern? = none
     for pattern in Pattern.all {
@@ -137,12 +156,25 @@ fn compare(steps: [Step]) -> List<Pattern> {
       some(:arena) => in_arena.extend(blocks)
       some(pattern) => parts.push(model.cost(blocks, pattern))
     }
+
+    allocators[label] = match proposal {
+      none => "the heap"
+      some(:arena) => "the arena"
+      some(pattern) => "{label}'s {pattern.name}"
+    }
   }
 
   parts.push(model.cost(on_heap, none))
   if not in_arena.is_empty() { parts.push(model.cost(in_arena, :arena)) }
   expect actual.after.total.heap_calls == parts.sum(part => part.heap_calls)
   expect actual.after.total.peak_bytes == parts.sum(part => part.peak_bytes)
+  expect model.warnings(allocators) == actual.crossings.map(crossing => Warning {
+    from: trace.sites[crossing.route.from].label,
+    to: trace.sites[crossing.route.to].label,
+    count: crossing.count,
+    first_at: crossing.first_at,
+  })
+
   actual.findings.filter_map(finding => finding.proposal)
 }
 

@@ -1,6 +1,6 @@
 // Studies a whole trace: judges each site, tries each pattern that fits, and replays the plan.
 import parallel
-import ../results { Cost, MaxExamples, Pattern }
+import ../results { Cost, Crossing, MaxExamples, Pattern }
 import ./patterns { Verdict }
 import ./replay { Assignment, Outcome }
 import ../rules { suits }
@@ -23,6 +23,7 @@ pub data Study {
   before: Cost,
   plan: List<Assignment>,
   after: Outcome,
+  crossings: List<Crossing>,
 }
 
 spec fn Trial.is_right(self, pattern: Pattern, site: Int, trace: Trace) -> Bool {
@@ -104,6 +105,26 @@ fn plan_for(findings: [Finding]) -> List<Assignment> {
   plan
 }
 
+// The site's place in the plan, or none if it stays on the heap.
+fn allocator_of(site: Int, plan: [Assignment]) -> Int? {
+  plan.find_where(assignment => assignment.sites.has(site))
+}
+
+fn crossings_in(trace: Trace, plan: [Assignment]) -> List<Crossing> {
+  var crossings = List<Crossing>()
+  for realloc in trace.reallocs {
+    route = realloc.route
+    if allocator_of(route.from, plan) == allocator_of(route.to, plan) { continue }
+    if crossings.find_where(crossing => crossing.route == route) is some(at) {
+      crossings[at].count += 1
+    } else {
+      crossings.push(Crossing { route, count: 1, first_at: realloc.line })
+    }
+  }
+
+  crossings
+}
+
 pub fn run(trace: Trace, max_examples: MaxExamples) -> Study {
   claim result.findings.size == trace.sites.size
   claim every site, finding in result.findings { finding.site == site and finding.is_right(trace) }
@@ -123,5 +144,5 @@ pub fn run(trace: Trace, max_examples: MaxExamples) -> Study {
 
   plan = plan_for(findings)
   after = replay.run(trace, plan)
-  Study { findings, before: baseline.total, plan, after }
+  Study { findings, before: baseline.total, plan, after, crossings: crossings_in(trace, plan) }
 }

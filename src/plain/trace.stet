@@ -1,7 +1,7 @@
 // Builds a trace from its lines, by matching each free with its allocation and each operation's
 // end with its beginning. The rest of the program can then take the trace to be consistent.
-import ../results { Error, Line, Operation, Problem, Settings, max_total_bytes }
-import ../rules { Block }
+import ../results { Error, Line, Operation, Problem, Route, Settings, max_total_bytes }
+import ../rules { Block, Realloc }
 import ../syntax { Address, Request }
 
 pub type Site { pub readonly label: Text, pub readonly blocks: List<Block> = [] }
@@ -24,6 +24,7 @@ pub type Trace {
   pub readonly operations: List<Operation> = [],
   pub readonly operation_names: List<Text> = [],
   pub readonly events: List<Event> = [],
+  pub readonly reallocs: List<Realloc> = [],
   pub readonly skipped_frees: Int = 0,
 }
 
@@ -52,11 +53,14 @@ pub fn Builder.add_line(edit self, text: [u8]) {
     :blank => {}
     :begin(name) => @begin(name)
     :end(name) => @end(name)
-    :alloc(request) => @allocate(request)
-    :free(address) => @free(address)
+    :alloc(request) => _ = @allocate(request)
+    :free(address) => _ = @free(address)
     :realloc(from, request) => {
-      @free(from)
-      @allocate(request)
+      freed = @free(from)
+      new = @allocate(request)
+      if freed is some(id) {
+        @trace.reallocs.push(Realloc { route: Route { from: id.site, to: new.site }, line: @line })
+      }
     }
   }
 }
@@ -83,7 +87,7 @@ fn Builder.name_number(edit self, name: [u8]) -> u32 {
   number
 }
 
-fn Builder.allocate(edit self, request: Request) {
+fn Builder.allocate(edit self, request: Request) -> BlockId {
   if request.size > max_total_bytes - @total_bytes { fail @error(:too_many_bytes) }
   @total_bytes += request.size
 
@@ -96,18 +100,20 @@ fn Builder.allocate(edit self, request: Request) {
   block = Block { size: request.size, allocated_at: @line, operation: @owners.last() }
   @trace.sites[site].add(block)
   @trace.events.push(:allocate(id))
+  id
 }
 
-fn Builder.free(edit self, address: Address) {
-  if address == syntax.null { return }
+fn Builder.free(edit self, address: Address) -> BlockId? {
+  if address == syntax.null { return none }
   id = @live.swap_remove(address) else {
     if not @settings.skips_unknown_frees { fail @error(:unknown_free) }
     @trace.skipped_frees += 1
-    return
+    return none
   }
 
   @trace.sites[id.site].blocks[id.index].freed_at = @line
   @trace.events.push(:free(id))
+  id
 }
 
 fn Builder.may_own_blocks(self, name: [u8]) -> Bool {

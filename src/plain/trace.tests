@@ -30,6 +30,14 @@ test "a realloc is a free and then an allocation" {
   expect trace.block(first).freed_at == 2 and trace.block(second).allocated_at == 2
 }
 
+test "a realloc is only recorded if it has an old block" {
+  lines = "realloc 0 1 8 a; realloc 1 2 8 b; realloc 1 3 8 b; realloc 3 3 8 b"
+  expect trace_of(lines, Settings { skips_unknown_frees: true }).reallocs == [
+    Realloc { route: Route { from: 0, to: 1 }, line: 2 },
+    Realloc { route: Route { from: 1, to: 1 }, line: 4 },
+  ]
+}
+
 test "a trace that contradicts itself is refused at the faulty line" {
   expect trace_of("alloc 1 8 a; alloc 1 8 b") fails Error { line: 2, problem: :address_in_use(1) }
   expect trace_of("alloc 1 8 a; free 1; free 1") fails Error { line: 3, problem: :unknown_free }

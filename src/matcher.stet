@@ -6,9 +6,10 @@ import ./batch { Batch, Entry, Request, bytes_add_up, other_line }
 import ./events { Event, Mark, Run, no_operation }
 import ./ledger { Ledger, Statement, lines_follow_on, owner_among }
 import ./live { InUse, LiveBlocks, after_events, is_of_row }
+import ./moves { Moves }
 import ./numbering { Labeling, Numbering }
 import ./past { operation_index }
-import ./results { Error, Line, Operation, Problem, Settings, max_total_bytes }
+import ./results { Error, Line, Operation, Problem, Route, Settings, max_total_bytes }
 import ./slots { Slot }
 import ./story { Story, alloc_keeps_it_true, free_keeps_it_true }
 import ./syntax { Address }
@@ -27,6 +28,7 @@ pub type Matcher {
   pub readonly names: Numbering = Numbering.new(),
   pub readonly operations: List<Operation> = [],
   skipped_frees: Int = 0,
+  moves: Moves = Map(),
   is_midway: Bool = false,  // It's in a batch, or it stopped at a fault in one.
   // What the lines so far mean, what it has told the later stages of them, and how much of that
   // came before the current run.
@@ -83,6 +85,7 @@ pub data Outline {
   operation_names: List<Text>,
   operations: List<Operation>,
   skipped_frees: Int,
+  moves: Moves,
 }
 
 pub fn Matcher.finish(take self) -> Outline {
@@ -100,6 +103,7 @@ pub fn Matcher.finish(take self) -> Outline {
     operation_names: (take @names).into_texts(),
     operations: take @operations,
     skipped_frees: @skipped_frees,
+    moves: take @moves,
   }
 }
 
@@ -127,7 +131,14 @@ spec fn Matcher.goes_on_from(
     and (not before.is_adding_to(run_before) or @is_adding_to(run))
 }
 
-inline fn Matcher.allocate(edit self, request: Request, batch: Batch, line: u32, edit run: Run) {
+// Returns the new block's site.
+inline fn Matcher.allocate(
+  edit self,
+  request: Request,
+  batch: Batch,
+  line: u32,
+  edit run: Run,
+) -> u32 {
   spec asked = request.asked(old @batch_sites)
   spec next = (old @ledger).with_alloc(asked)
   proved require @is_reading(batch) and run.lines_before + line == @ledger.lines
@@ -153,15 +164,17 @@ inline fn Matcher.allocate(edit self, request: Request, batch: Batch, line: u32,
   proof alloc_keeps_it_true(@story, @ledger, held, asked, event, run.lines_before)
   run.add(event)
   (@ledger, @story) = (proof_only(next), proof_only(@story.with_event(event, run.lines_before)))
+  site
 }
 
+// Returns the freed block's site, or none if there's no block.
 inline fn Matcher.free(
   edit self,
   address: Address,
   batch: ProofOnly<Batch>,
   line: u32,
   edit run: Run,
-) {
+) -> u32? {
   spec next = (old @ledger).with_free(address)
   proved require @is_reading(batch) and run.lines_before + line == @ledger.lines
   claim @is_midway and succeeds == next.is_sound
@@ -171,13 +184,13 @@ inline fn Matcher.free(
       and @total_bytes == old @total_bytes
   }
 
-  if address == syntax.null { return }
+  if address == syntax.null { return none }
   spec held = @live.held
   freed = @live.remove(address) else {
     if not @settings.skips_unknown_frees { fail Problem.unknown_free }
     @skipped_frees += 1
     @ledger = proof_only(next)
-    return
+    return none
   }
 
   Slot { signed_size, site, block, .. } = freed
@@ -185,6 +198,7 @@ inline fn Matcher.free(
   proof free_keeps_it_true(@story, @ledger, held, address, event, run.lines_before)
   run.add(event)
   (@ledger, @story) = (proof_only(next), proof_only(@story.with_event(event, run.lines_before)))
+  site
 }
 
 fn Matcher.may_own_blocks(self, name: u32) -> Bool {
@@ -268,11 +282,14 @@ inline fn Matcher.add_entry(edit self, entry: Entry, batch: Batch, line: u32, ed
     :blank => {}
     :begin(name) => @begin(name, batch, line, edit run)
     :end(name) => @end(name, batch, line, edit run)
-    :alloc(request) => @allocate(request, batch, line, edit run)
-    :free(address) => @free(address, proof_only(batch), line, edit run)
+    :alloc(request) => _ = @allocate(request, batch, line, edit run)
+    :free(address) => _ = @free(address, proof_only(batch), line, edit run)
     :realloc(from, request) => {
-      @free(from, proof_only(batch), line, edit run)
-      @allocate(request, batch, line, edit run)
+      old_site = @free(from, proof_only(batch), line, edit run)
+      new_site = @allocate(request, batch, line, edit run)
+      if old_site is some(site) {
+        moves.add(edit @moves, Route { from: site, to: new_site }, run.lines_before + line)
+      }
     }
     :malformed(error) => fail Problem.malformed(error)
   }

@@ -2,6 +2,7 @@ import random { Rng }
 import sim
 import tasks
 import ./helpers { any_pieces, any_settings, any_trace }
+import ./moves { Tally }
 import ./plain/trace { Builder, Trace }
 import ./scanner { Scanner }
 
@@ -9,6 +10,13 @@ import ./scanner { Scanner }
 data Seen { line: Int, site: u32, signed_size: Int, allocated_at: Int }
 
 type Outcome = matched(List<Seen>, Outline) | refused(Error)
+
+fn moves_in(trace: Trace) -> Moves {
+  between_sites = trace.reallocs.filter(realloc => realloc.route.from != realloc.route.to)
+  Map.of_pairs(between_sites.group_by(realloc => realloc.route).map((route, reallocs) => {
+    (route, Tally { count: reallocs.size, first_at: reallocs[0].line })
+  }))
+}
 
 fn plain_outcome(text: [u8], settings: Settings) -> Outcome {
   var builder = Builder.new(settings)
@@ -35,6 +43,7 @@ fn plain_outcome(text: [u8], settings: Settings) -> Outcome {
     operation_names: trace.operation_names,
     operations: trace.operations,
     skipped_frees: trace.skipped_frees,
+    moves: moves_in(trace),
   })
 }
 

@@ -84,7 +84,8 @@ pub data Results {
   skipped_frees: Int,
   before: Cost,
   plan: List<Proposal>,
-  after: Cost,  // Every buffer is taken to be held for the whole run.
+  after: Cost,                // Every buffer is taken to be held for the whole run.
+  crossings: List<Crossing>,  // In the order of their first lines.
 }
 
 // Why a trace is refused.

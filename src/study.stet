@@ -5,7 +5,8 @@
 // 3. Each run is added to the history, and sorted by site.
 // 4. Each share of the sites is judged, and replayed in the allocators that it fits.
 //
-// At the end, the plan is made from the sites' findings, and replayed from the history.
+// At the end, the plan is made from the sites' findings, and replayed from the history. It also
+// settles which of the reallocs that the matcher has counted cross allocators.
 //
 // The proofs follow the same stages. A text's lines are statements (reading.stet), which add up to
 // a ledger of blocks and operations (ledger.stet). The matcher's events tell the same story
@@ -17,6 +18,7 @@ import ./events { Run, share_count }
 import ./history { History }
 import ./ledger { Ledger, lines_follow_on }
 import ./matcher { Matcher, Outline }
+import ./moves
 import ./past { Ends, Past }
 import ./plain/summary
 import ./reading { pieces_follow_on, statements_in }
@@ -193,7 +195,8 @@ pub fn Stages.finish(take self) -> Results {
   findings = findings_of(take @shares, outline)
   heap_calls = findings.sum(finding => finding.on_heap.heap_calls)
   if heap_calls != event_count { panic("every event has been judged") }
-  peaks = @recorder.history.replay(findings.map(finding => finding.proposal))
+  proposals = findings.map(finding => finding.proposal)
+  peaks = @recorder.history.replay(proposals)
   plan = plan_for(findings, peaks.arena)
   calls_left =
     findings.sum(finding => if finding.proposal is none { finding.on_heap.heap_calls } else { 0 })
@@ -205,6 +208,7 @@ pub fn Stages.finish(take self) -> Results {
     },
     findings,
     plan,
+    crossings: moves.crossings(outline.moves, proposals),
     operations: outline.operations.size,
     operation_names: take outline.operation_names,
     skipped_frees: outline.skipped_frees,

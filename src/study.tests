@@ -37,6 +37,20 @@ test "such traces have every proposal, and sites with none" {
   expect proposed.size == 4
 }
 
+test "their reallocs cross between all kinds of allocator, but not within the heap or the arena" {
+  var rng = random.new(1), kinds = Set<(Pattern?, Pattern?)>()
+  for _ in 0..100 {
+    text = any_lines(edit rng, 500).join("\n")
+    found = compare(edit rng, text, Settings {})
+    for crossing in found.crossings {
+      route = crossing.route
+      kinds.add((found.findings[route.from].proposal, found.findings[route.to].proposal))
+    }
+  }
+
+  expect kinds.size == 14 and not kinds.has((none, none)) and not kinds.has((:arena, :arena))
+}
+
 test "sizes on each side of the largest that the history's codes hold" {
   var rng = random.new(each(1, 2, 3, 4)), text = ""
   for bits in [12, 13, 20, 21, 28, 29, 36, 37, 44, 45, 52, 53] {

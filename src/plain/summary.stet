@@ -66,6 +66,7 @@ pub fn of_trace(trace: Trace, max_examples: MaxExamples) -> Results {
       bytes: found.after.buffers[number].peak_bytes,
     }),
     after: found.after.total,
+    crossings: found.crossings,
   }
 }
 

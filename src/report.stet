@@ -122,6 +122,23 @@ fn plan_table(study: Results) -> Text {
   unicode.format_table(rows, [:left, :right, :left])
 }
 
+fn label_and_allocator(finding: Finding) -> Text {
+  "{label(finding)} ({finding.proposal?.name else "heap"})"
+}
+
+fn add_crossings(edit out: Text, study: Results) {
+  if study.crossings.is_empty() { return }
+  out.add(
+    "\nThese reallocs cross allocators, so each must become an allocation, a copy and a free:\n"
+  )
+  for crossing in study.crossings {
+    from = label_and_allocator(study.findings[crossing.route.from])
+    to = label_and_allocator(study.findings[crossing.route.to])
+    blocks = crossing.count.with_noun("block")
+    out.add("  {from} to {to}: {blocks}, first at line {crossing.first_at}\n")
+  }
+}
+
 // Returns the report in parts, to be printed one after another.
 pub fn write(study: Results) -> List<Text> {
   blocks = study.findings.sum(finding => finding.blocks)
@@ -133,6 +150,7 @@ pub fn write(study: Results) -> List<Text> {
 
   out.add("\n{totals_table(study.before, study.after)}")
   out.add("\n{plan_table(study)}")
+  add_crossings(edit out, study)
   order = study.findings.sorted_indexes((a, b) => a.on_heap.heap_calls > b.on_heap.heap_calls)
   var parts = parallel.map(order.chunks(findings_per_part).list(), sites => {
     var part = ""

@@ -125,3 +125,46 @@ test "such reports have every kind of spoiler" {
   for seed in 0..60 { kinds.add_all(check_report(u64(seed))) }
   expect kinds.size == 5
 }
+
+// Each site's allocator, going by the report's plan: the row where it begins, and its kind.
+fn allocators_in(report: Str) -> Map<Text, (Int, Text)> {
+  var allocators = Map<Text, (Int, Text)>(), current: (Int, Text) = (0, "")
+  plan = report.cut_text("\n\nproposed ").1 else return allocators
+  for at, row in plan.cut_text("\n\n").0.lines()[1..] {
+    words = row.words().list()
+    if words.size > 1 { current = (at, words[0]) }
+    allocators[words[words.size - 1]] = current
+  }
+
+  allocators
+}
+
+test "the warnings are just the trace's reallocs that cross between the plan's allocators" (
+  seed: u64,
+) {
+  var rng = random.new(seed)
+  trace = any_lines(edit rng, 400)
+  lines = Lines { words: trace.map(line => line.words().map(word => copy word)) }
+  report = write(study.of_text(trace.join("\n"), Settings {}, [], Pace {})).join("")
+  allocators = allocators_in(report)
+
+  var crossing = List<(Int, Text)>()
+  for line in 1..=trace.size {
+    if lines.at(line).first() is not some("alloc" | "realloc") { continue }
+    end = lines.free_of(line) else continue
+    if lines.at(end)[0] != "realloc" { continue }
+    (from, to) = (lines.request(line)[2], lines.request(end)[2])
+    source = allocators.get(from) else (-1, "heap")
+    target = allocators.get(to) else (-1, "heap")
+    if source != target {
+      crossing.push((end, "{from} ({source.1}) to {to} ({target.1})"))
+    }
+  }
+
+  expected = crossing.sorted().group_by(((_, sites)) => sites).map((sites, reallocs) => {
+    "  {sites}: {reallocs.size.with_noun("block")}, first at line {reallocs[0].0}"
+  })
+
+  listed = report.cut_text("a copy and a free:\n").1.map(rest => rest.cut_text("\n\n").0)
+  expect (listed is none) == expected.is_empty() and (listed else "") == expected.join("\n")
+}

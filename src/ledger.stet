@@ -2,8 +2,8 @@
 // fault. The program doesn't keep a ledger, but the matcher is proved against one.
 import ./numbering { Labeling, with_label }
 import ./past { with_free }
-import ./results { Line, Operation, Pattern, Results, Settings, max_total_bytes, unseen }
-import ./rules { Block, is_right_about, names_its_owners, sums_up }
+import ./results { Line, Operation, Pattern, Results, Route, Settings, max_total_bytes, unseen }
+import ./rules { Block, Realloc, is_plan_for, is_right_about, names_its_owners, sums_up, warns_of }
 import ./syntax { Address, null }
 
 pub spec data Asked { address: Address, size: Size, site: List<u8> }
@@ -38,6 +38,7 @@ pub spec data Ledger {
   site_labels: Labeling = [],
   accounts: List<Account> = [],             // For each of those sites.
   live: SpecMap<Address, u32> = SpecMap(),  // The site of the live block at each address.
+  reallocs: List<Realloc> = [],
   names: Labeling = [],
   operations: List<Operation> = [],
   may_own: List<Bool> = [],  // For each of those operations.
@@ -103,6 +104,13 @@ pub spec fn Ledger.with_free(self, address: Address) -> Ledger {
   Ledger { ..@with_account(site, freed), live: @live.without(address) }
 }
 
+pub spec fn Ledger.with_realloc(self, address: Address, asked: Asked) -> Ledger {
+  after = @with_free(address).with_alloc(asked)
+  if address == null { return after }
+  (some(from), some(to)) = (@live.get(address), after.live.get(asked.address)) else return after
+  Ledger { ..after, reallocs: @reallocs + [Realloc { route: Route { from, to }, line: @line() }] }
+}
+
 pub spec fn Ledger.with_begin(self, name: [u8]) -> Ledger {
   names = with_label(@names, name)
   number = u32.of(names.find(name) else 0) else 0
@@ -138,7 +146,7 @@ pub spec fn Ledger.with_line(self, statement: Statement) -> Ledger {
     :end(name) => next.with_end(name)
     :alloc(asked) => next.with_alloc(asked)
     :free(address) => next.with_free(address)
-    :realloc(from, asked) => next.with_free(from).with_alloc(asked)
+    :realloc(from, asked) => next.with_realloc(from, asked)
     :malformed => next.at_fault()
   }
 }
@@ -171,7 +179,7 @@ pub spec fn Ledger.is_first_fault(self, line: Int, statements: [Statement]) -> B
 }
 
 // The trace has no fault, the results have its sites and its operations by their own names, and
-// rules 1 to 4 hold.
+// rules 1 to 4, 7 and 8 hold.
 pub spec fn Ledger.bears_out(self, results: Results) -> Bool {
   @is_sound
     and results.findings.size == @site_labels.size
@@ -180,6 +188,8 @@ pub spec fn Ledger.bears_out(self, results: Results) -> Bool {
     and (every number, name in results.operation_names { name.bytes == @names[number] })
     and results.operations == @operations.size
     and results.skipped_frees == @skipped_frees
+    and is_plan_for(results.plan, results.findings)
+    and warns_of(results.crossings, @reallocs, results.plan)
     and (every site: u32 {
       if results.findings.get(site) is some(finding) {
         blocks = @account(site).blocks

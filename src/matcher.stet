@@ -6,10 +6,11 @@ import ./batch { Batch, Entry, Request, bytes_add_up, other_line }
 import ./events { Event, Mark, Run, no_operation }
 import ./ledger { Ledger, Statement, lines_follow_on, owner_among }
 import ./live { InUse, LiveBlocks, after_events, is_of_row }
-import ./moves { Moves }
+import ./moves { Moves, are_moves_of }
 import ./numbering { Labeling, Numbering }
 import ./past { operation_index }
 import ./results { Error, Line, Operation, Problem, Route, Settings, max_total_bytes }
+import ./rules { Realloc }
 import ./slots { Slot }
 import ./story { Story, alloc_keeps_it_true, free_keeps_it_true }
 import ./syntax { Address }
@@ -49,6 +50,8 @@ spec fn Matcher.keeps_ledger(self) -> Bool {
     and @story.is_true_to(@ledger, @live.held)
     and @settings == @ledger.settings
     and @skipped_frees == @ledger.skipped_frees
+    and are_moves_of(@moves, @ledger.reallocs)
+    and (every realloc in @ledger.reallocs { realloc.line <= @ledger.lines })
     and @sites.labels == @ledger.site_labels
     and @names.labels == @ledger.names
     and @operations == @ledger.operations
@@ -97,6 +100,7 @@ pub fn Matcher.finish(take self) -> Outline {
   claim result.operation_names.size == ledger.names.size
     and every number, name in result.operation_names { name.bytes == ledger.names[number] }
   claim result.skipped_frees == ledger.skipped_frees
+  claim are_moves_of(result.moves, ledger.reallocs)
 
   Outline {
     site_labels: (take @sites).into_texts(),
@@ -149,6 +153,7 @@ inline fn Matcher.allocate(
     identical(@ledger, next)
       and @goes_on_from(old self, batch, run, old run)
       and @total_bytes == old @total_bytes + request.size
+      and next.live.get(request.address) == result
   }
 
   if request.size > max_total_bytes - @total_bytes { fail Problem.too_many_bytes }
@@ -182,6 +187,7 @@ inline fn Matcher.free(
     identical(@ledger, next)
       and @goes_on_from(old self, batch, run, old run)
       and @total_bytes == old @total_bytes
+      and result == if address == syntax.null { none } else { (old @ledger).live.get(address) }
   }
 
   if address == syntax.null { return none }
@@ -199,6 +205,34 @@ inline fn Matcher.free(
   run.add(event)
   (@ledger, @story) = (proof_only(next), proof_only(@story.with_event(event, run.lines_before)))
   site
+}
+
+inline fn Matcher.reallocate(
+  edit self,
+  address: Address,
+  request: Request,
+  batch: Batch,
+  line: u32,
+  edit run: Run,
+) {
+  spec next = (old @ledger).with_realloc(address, request.asked(old @batch_sites))
+  proved require @is_reading(batch) and run.lines_before + line == @ledger.lines
+  proved require @total_bytes == @ledger.total_bytes
+    or (@total_bytes <= @ledger.total_bytes and next.total_bytes <= max_total_bytes)
+  proved require every realloc in @ledger.reallocs { realloc.line < @ledger.lines }
+  claim @is_midway and succeeds == next.is_sound
+  claim if succeeds {
+    identical(@ledger, next)
+      and @goes_on_from(old self, batch, run, old run)
+      and @total_bytes == old @total_bytes + request.size
+  }
+
+  old_site = @free(address, proof_only(batch), line, edit run)
+  to = @allocate(request, batch, line, edit run)
+  from = old_site else return
+  realloc = Realloc { route: Route { from, to }, line: run.lines_before + line }
+  moves.add(edit @moves, realloc, proof_only(@ledger.reallocs))
+  @ledger = proof_only(next)
 }
 
 fn Matcher.may_own_blocks(self, name: u32) -> Bool {
@@ -284,13 +318,7 @@ inline fn Matcher.add_entry(edit self, entry: Entry, batch: Batch, line: u32, ed
     :end(name) => @end(name, batch, line, edit run)
     :alloc(request) => _ = @allocate(request, batch, line, edit run)
     :free(address) => _ = @free(address, proof_only(batch), line, edit run)
-    :realloc(from, request) => {
-      old_site = @free(from, proof_only(batch), line, edit run)
-      new_site = @allocate(request, batch, line, edit run)
-      if old_site is some(site) {
-        moves.add(edit @moves, Route { from: site, to: new_site }, run.lines_before + line)
-      }
-    }
+    :realloc(from, request) => @reallocate(from, request, batch, line, edit run)
     :malformed(error) => fail Problem.malformed(error)
   }
 }

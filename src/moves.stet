@@ -1,13 +1,32 @@
 // Counts the reallocs that move a block from one site to another. Which of those cross allocators
 // isn't known until the plan is made, so every route that's taken has a tally.
-import ./results { Crossing, Line, Pattern, Route }
+import ./results { Crossing, Finding, Line, Pattern, Proposal, Route }
+import ./rules { Realloc, crosses, is_plan_for, is_tally, warns_of }
 
 pub data Tally { count: Int, first_at: Line }
 
 // The routes are in the order of their first reallocs.
 pub type Moves = Map<Route, Tally>
 
-pub inline fn add(edit moves: Moves, route: Route, line: Line) {
+pub spec fn are_moves_of(moves: Moves, reallocs: [Realloc]) -> Bool {
+  opaque
+  entries = moves.entry_list()
+  (every realloc in reallocs {
+    realloc.route.from == realloc.route.to or moves.has(realloc.route)
+  })
+    and every at, entry in entries {
+      entry.key.from != entry.key.to
+        and is_tally(entry.key, entry.value.count, entry.value.first_at, reallocs)
+        and every earlier in 0..at { entries[earlier].value.first_at < entry.value.first_at }
+    }
+}
+
+pub inline fn add(edit moves: Moves, realloc: Realloc, earlier: ProofOnly<List<Realloc>>) {
+  proved require are_moves_of(moves, earlier)
+  proved require every other in earlier { other.line < realloc.line }
+  claim are_moves_of(moves, earlier + [realloc])
+
+  Realloc { route, line } = realloc
   if route.from == route.to { return }
   moves.get_or_insert(route, Tally { count: 0, first_at: line }).count += 1
 }
@@ -17,9 +36,45 @@ fn are_together(one: Pattern?, other: Pattern?) -> Bool {
   one == other and (one is none or one == :arena)
 }
 
-pub fn crossings(moves: Moves, proposals: [Pattern?]) -> List<Crossing> {
-  moves.filter_map((route, tally) => {
-    if are_together(proposals[route.from], proposals[route.to]) { return none }
-    Crossing { route, count: tally.count, first_at: tally.first_at }
-  })
+proof fn crosses_unless_together(route: Route, findings: [Finding], plan: [Proposal]) {
+  require is_plan_for(plan, findings), route.from != route.to
+  require route.from < findings.size, route.to < findings.size
+  claim crosses(route, plan)
+    != are_together(findings[route.from].proposal, findings[route.to].proposal)
+}
+
+pub fn crossings(
+  moves: Moves,
+  findings: [Finding],
+  plan: ProofOnly<List<Proposal>>,
+  reallocs: ProofOnly<List<Realloc>>,
+) -> List<Crossing> {
+  proved require are_moves_of(moves, reallocs) and is_plan_for(plan, findings)
+  claim warns_of(result, reallocs, plan)
+
+  spec entries = moves.entry_list()
+  var found = List<Crossing>()
+  for at in 0..moves.size {
+    invariant every entry in entries[..at] {
+      if crosses(entry.key, plan) {
+        any crossing in found { crossing.route == entry.key }
+      }
+    }
+
+    invariant every row, crossing in found {
+      crosses(crossing.route, plan)
+        and is_tally(crossing.route, crossing.count, crossing.first_at, reallocs)
+        and (every earlier in 0..row { found[earlier].first_at < crossing.first_at })
+        and every later in at..entries.size { crossing.first_at < entries[later].value.first_at }
+    }
+
+    (route, tally) = (moves.key_at(at), moves.value_at(at))
+    (from, to) = (findings[route.from].proposal, findings[route.to].proposal)
+    proof crosses_unless_together(route, findings, plan)
+    if not are_together(from, to) {
+      found.push(Crossing { route, count: tally.count, first_at: tally.first_at })
+    }
+  }
+
+  found
 }

@@ -1,7 +1,9 @@
 // What it means for a site's blocks to suit a pattern, and for a verdict to be right. Both versions
 // of the study are proved against these definitions, which only claims use, and which share no code
 // with what they judge.
-import ./results { Example, Finding, Line, Operation, Pattern, Results, Route, Trial, unseen }
+import ./results {
+  Crossing, Example, Finding, Line, Operation, Pattern, Proposal, Results, Route, Trial, unseen,
+}
 
 // A block's whole life.
 pub data Block {
@@ -207,4 +209,50 @@ pub proof fn cited_line_breaks_it(
 ) {
   require is_genuine(example, pattern, blocks, operations)
   claim is_broken_at(example.line(), pattern, blocks, operations)
+}
+
+// The plan has just the findings' proposals. No stack or pool is shared, and there's one arena.
+pub spec fn is_plan_for(plan: [Proposal], findings: [Finding]) -> Bool {
+  opaque
+  (every proposal in plan {
+    (proposal.pattern == :arena or proposal.sites.size == 1) and every site in proposal.sites {
+      0 <= site < findings.size and findings[site].proposal == proposal.pattern
+    }
+  })
+    and every site, finding in findings {
+      (finding.proposal is none or any proposal in plan { proposal.sites.has(site) })
+        and every proposal in plan {
+          if proposal.pattern == :arena and finding.proposal == :arena { proposal.sites.has(site) }
+        }
+    }
+}
+
+// One of the plan's allocators would lose a block to a realloc on this route, or be handed one.
+pub spec fn crosses(route: Route, plan: [Proposal]) -> Bool {
+  any proposal in plan {
+    proposal.sites.has(route.from) != proposal.sites.has(route.to)
+  }
+}
+
+// This many reallocs take the route, and the earliest of them is on this line.
+pub spec fn is_tally(route: Route, count: Int, first_at: Int, reallocs: [Realloc]) -> Bool {
+  count == reallocs.count(realloc => realloc.route == route)
+    and (any realloc in reallocs { realloc.route == route and realloc.line == first_at })
+    and every realloc in reallocs { realloc.route != route or realloc.line >= first_at }
+}
+
+// Every realloc that crosses has a warning, and every warning is true. They're in the order of
+// their lines, so no route has two.
+pub spec fn warns_of(crossings: [Crossing], reallocs: [Realloc], plan: [Proposal]) -> Bool {
+  opaque
+  (every realloc in reallocs {
+    if crosses(realloc.route, plan) {
+      any crossing in crossings { crossing.route == realloc.route }
+    }
+  })
+    and every at, crossing in crossings {
+      crosses(crossing.route, plan)
+        and is_tally(crossing.route, crossing.count, crossing.first_at, reallocs)
+        and every earlier in 0..at { crossings[earlier].first_at < crossing.first_at }
+    }
 }

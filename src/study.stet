@@ -23,7 +23,7 @@ import ./past { Ends, Past }
 import ./plain/summary
 import ./reading { pieces_follow_on, statements_in }
 import ./results { Cost, Error, Finding, Pattern, Proposal, Results, Settings, calls_per_buffer }
-import ./rules { is_right_about }
+import ./rules { is_plan_for, is_right_about }
 import ./scanner { Scanner }
 import ./shares { Share }
 import ./sorter { Sorter }
@@ -141,14 +141,29 @@ fn Stages.end_run(edit self) {
 // Each stack and pool serves one site, so its trial was its replay. The other proposals share an
 // arena, as they would in a real program.
 fn plan_for(findings: [Finding], arena_bytes: Int) -> List<Proposal> {
-  claim every proposal in result {
-    every site in proposal.sites {
-      0 <= site < findings.size and findings[site].proposal == proposal.pattern
-    }
-  }
+  claim is_plan_for(result, findings)
 
   var plan = List<Proposal>(), arena_sites = List<Int>()
   for site, finding in findings {
+    invariant every proposal in plan {
+      proposal.pattern != :arena
+        and proposal.sites.size == 1
+        and 0 <= proposal.sites[0] < site
+        and findings[proposal.sites[0]].proposal == proposal.pattern
+    }
+
+    invariant every other in arena_sites {
+      0 <= other < site and findings[other].proposal == :arena
+    }
+
+    invariant every done in 0..site {
+      match findings[done].proposal {
+        none => true
+        some(:arena) => arena_sites.has(done)
+        some(_) => any proposal in plan { proposal.sites.has(done) }
+      }
+    }
+
     pattern = finding.proposal else continue
     :fits(cost) = finding.trials[Int(pattern)] else panic("a proposed pattern fits")
     match pattern {
@@ -191,13 +206,14 @@ pub fn Stages.finish(take self) -> Results {
   }
 
   event_count = @matcher.event_count
+  spec reallocs = @matcher.ledger.reallocs
   var outline = (take @matcher).finish()
   findings = findings_of(take @shares, outline)
   heap_calls = findings.sum(finding => finding.on_heap.heap_calls)
   if heap_calls != event_count { panic("every event has been judged") }
-  proposals = findings.map(finding => finding.proposal)
-  peaks = @recorder.history.replay(proposals)
+  peaks = @recorder.history.replay(findings.map(finding => finding.proposal))
   plan = plan_for(findings, peaks.arena)
+  crossings = moves.crossings(outline.moves, findings, proof_only(plan), proof_only(reallocs))
   calls_left =
     findings.sum(finding => if finding.proposal is none { finding.on_heap.heap_calls } else { 0 })
   Results {
@@ -208,7 +224,7 @@ pub fn Stages.finish(take self) -> Results {
     },
     findings,
     plan,
-    crossings: moves.crossings(outline.moves, proposals),
+    crossings,
     operations: outline.operations.size,
     operation_names: take outline.operation_names,
     skipped_frees: outline.skipped_frees,

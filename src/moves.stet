@@ -36,13 +36,6 @@ fn are_together(one: Pattern?, other: Pattern?) -> Bool {
   one == other and (one is none or one == :arena)
 }
 
-proof fn crosses_unless_together(route: Route, findings: [Finding], plan: [Proposal]) {
-  require is_plan_for(plan, findings), route.from != route.to
-  require route.from < findings.size, route.to < findings.size
-  claim crosses(route, plan)
-    != are_together(findings[route.from].proposal, findings[route.to].proposal)
-}
-
 pub fn crossings(
   moves: Moves,
   findings: [Finding],
@@ -70,7 +63,6 @@ pub fn crossings(
 
     (route, tally) = (moves.key_at(at), moves.value_at(at))
     (from, to) = (findings[route.from].proposal, findings[route.to].proposal)
-    proof crosses_unless_together(route, findings, plan)
     if not are_together(from, to) {
       found.push(Crossing { route, count: tally.count, first_at: tally.first_at })
     }

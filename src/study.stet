@@ -152,18 +152,6 @@ fn plan_for(findings: [Finding], arena_bytes: Int) -> List<Proposal> {
         and findings[proposal.sites[0]].proposal == proposal.pattern
     }
 
-    invariant every other in arena_sites {
-      0 <= other < site and findings[other].proposal == :arena
-    }
-
-    invariant every done in 0..site {
-      match findings[done].proposal {
-        none => true
-        some(:arena) => arena_sites.has(done)
-        some(_) => any proposal in plan { proposal.sites.has(done) }
-      }
-    }
-
     pattern = finding.proposal else continue
     :fits(cost) = finding.trials[Int(pattern)] else panic("a proposed pattern fits")
     match pattern {

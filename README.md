@@ -17,6 +17,16 @@ Where operations nest, releasing an arena frees only the blocks of the operation
 note the arena's top when an operation begins, and go back to that at its end. Emptying the whole
 arena at the end of an inner operation would free the outer one's live blocks.
 
+A realloc at another site spoils no pattern, but following the plan could hand one allocator's block
+to another's realloc. The report lists all such reallocs after the plan, with a row for each old site
+and new site:
+
+    These reallocs cross allocators, so each must become an allocation, a copy and a free:
+      new_buffer (pool) to grow (heap): 2 blocks, first at line 2
+
+Each stack and pool is one site's own, so a realloc crosses from one site's stack to another's. It
+doesn't cross within a site, between two sites on the heap, or between two in the arena.
+
 ## Running it
 
     stet build -o tmp/arenas
@@ -40,13 +50,14 @@ That prints [examples/server.report](examples/server.report), which includes:
 
 With no file, it reads standard input. On four cores, a busy server's trace of 20 million events
 (640 MB) takes about 0.5 seconds from a file or 0.7 through a pipe, and 155 MB. It uses up to eight
-cores, or fewer if `STET_CORES` says so. On one, that trace takes about 1.7 seconds.
+cores, or fewer if `STET_CORES` says so. On one, that trace takes about 1.7 seconds. Each pair of
+sites that a realloc moves a block between takes about 40 more bytes, whether or not it crosses.
 
 - `--operation NAME` gives blocks only to operations of that name. Use it to ask whether blocks that
   outlive an inner operation, such as `parse`, would fit an arena for `request`.
 - `--mid-run` is for a trace that began after the program did. It skips and counts the frees of
-  unknown blocks, which are otherwise errors. The verdicts can't cover those blocks. An `end`
-  without its `begin` is still an error, so start the trace at an outermost `begin`.
+  unknown blocks, which are otherwise errors. The verdicts and warnings can't cover those blocks. An
+  `end` without its `begin` is still an error, so start the trace at an outermost `begin`.
 - `--spoilers N` lists up to N blocks for each rejected pattern, in place of 3.
 
 It exits with 1 for a faulty trace, 2 for a bad option or an unreadable file, and 3 for lost output.
@@ -82,8 +93,8 @@ Operations have to nest, and a block belongs to the innermost. In C, a line can 
 The program judges and replays each site as the trace is read ([src/study.stet](src/study.stet)
 lists its stages). A plain version, in [src/plain](src/plain), holds the whole trace in memory, and
 is there for tests to compare with. Two files say what the proofs mean:
-[src/ledger.stet](src/ledger.stet) turns a trace's lines into blocks and operations, and
-[src/rules.stet](src/rules.stet) says when a verdict on those is right.
+[src/ledger.stet](src/ledger.stet) turns a trace's lines into blocks, reallocs and operations, and
+[src/rules.stet](src/rules.stet) says when a verdict or a warning on those is right.
 
 ### Proved, of the code that runs
 
@@ -96,6 +107,11 @@ is there for tests to compare with. Two files say what the proofs mean:
 - A site gets a proposal just when some pattern fits and, going by the counts of calls, saves work.
   A pool's block size is that of all the site's blocks, and the operations that release an arena are
   just those of its blocks.
+- The plan has just the sites' proposals. No two sites share a stack or a pool, and all those with an
+  arena share it.
+- Every realloc that would move a block into or out of one of the plan's allocators has a warning
+  with both its sites, and there are no other warnings. Each has the exact count of reallocs between
+  those sites in that direction, and the line of the first. They're in the order of those lines.
 - The results have the trace's own names, and its counts of blocks, operations and skipped frees.
 - Each free is matched to the live block at its address, and each block to its site and its operation.
 - A trace with a faulty line gets no results, and a refusal names the first such line.
@@ -147,6 +163,7 @@ claim`), with the cores taking their turns in random orders, with reads that fai
 command itself, with its options. The plain version's figures are compared with a slow model in
 turn.
 
-Another test looks up each line that a report cites in its trace. The rest of the wording has
-example tests, and a script runs 4.4 million events through the built program.
+Another test looks up each line that a report cites in its trace, and one works out the warnings'
+rows from the trace and the printed plan. The rest of the wording has example tests. Scripts run 4.4
+million events, and a million reallocs among 500 sites, through the built program.
 `PROGRAM=tmp/arenas slow/busy_server.sh` checks the report on the busy server's trace.

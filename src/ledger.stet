@@ -1,5 +1,5 @@
-// What a trace means: the blocks and the operations that its lines describe, and whether it has a
-// fault. The program doesn't keep a ledger, but the matcher is proved against one.
+// What a trace means: the blocks, reallocs and operations that its lines describe, and whether it
+// has a fault. The program doesn't keep a ledger, but the matcher is proved against one.
 import ./numbering { Labeling, with_label }
 import ./past { with_free }
 import ./results { Line, Operation, Pattern, Results, Route, Settings, max_total_bytes, unseen }

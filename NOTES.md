@@ -6,16 +6,19 @@ None.
 ## Rules that must always hold
 1. I'm never told to use a stack where a block was freed while a newer one from its site was live.
 2. I'm never told to use an arena where a block outlives its operation, or has none.
-3. I'm never told to use a pool where the blocks differ in size.
+3. I'm never told to use a pool for blocks that differ in size.
 4. Every rejected pattern points me to a line of my trace that really breaks it, and a pattern that
    nothing breaks is never rejected.
 5. Every byte total is measured by replaying my trace, in allocators that never give the same memory
    to two live blocks.
 6. A trace that's malformed or contradicts itself is refused at the faulty line, and gets no advice.
 7. If following the plan would have a realloc in my trace move a block from one allocator to
-   another, the report names both sites.
+   another, the report names both sites and both allocators. That includes `--split`'s pools.
 8. Every such warning is true: its count is exact, and its line is the first realloc that moves a
-   block between those sites in that direction.
+   block from that site and allocator to the other.
+9. Each block of my trace has exactly one allocator under the plan, and a split's pool holds only its
+   own site's blocks of its one size.
+10. No candidate that `--split` leaves out would save more than one that it chooses.
 
 ## Other rules
 - A block belongs to the innermost operation that's open when it's allocated, or with `--operation`,
@@ -30,11 +33,17 @@ None.
   is an error.
 - A realloc frees the old block first, so only a stack's top block can be reallocated. The new block
   belongs to the realloc's site and operation. That it's at another site spoils no pattern.
-- Under the plan, a site has its own stack, its own pool, the shared arena or the heap. A realloc
-  crosses when the old block's site and its own have different ones. One from address 0, or whose
-  free `--mid-run` skips, has no old block, and doesn't cross.
-- Reallocs that cross are listed after the plan, with one row for each old site and new site, in the
-  order of their first lines. All are listed, whatever `--spoilers` says.
+- `--split N` takes its candidates from the sites with no proposal: one for each exact size,
+  including 0. A candidate saves its blocks' heap calls less two, and has to save at least one. In a
+  tie, the one whose first block comes earlier wins.
+- A split's pools come first in the plan, best first, and are in the same order under their site. The
+  site keeps its three verdicts and their figures. If nothing is split, the option changes nothing.
+- Under the plan, a block is in its site's own stack or pool, a split's pool, the shared arena or the
+  heap. A realloc crosses when its old block and its new one have different ones, even within a
+  site. One from address 0, or whose free `--mid-run` skips, has no old block, and doesn't cross.
+- Reallocs that cross are listed after the plan, with one row for each old site and allocator and new
+  site and allocator, in the order of their first lines. All the sizes that a split site leaves on
+  the heap count together. All rows are listed, whatever `--spoilers` says.
 - A trace may stop inside an operation. A block of that operation that's still live spoils an arena,
   as nothing shows that it dies in time.
 - A pool's spoilers are the blocks that differ from the commonest size, which in a tie is the first.

@@ -71,6 +71,10 @@ pub data Finding {
 // An allocator to set up, and the sites that it serves. Only an arena may serve several.
 pub data Proposal { pattern: Pattern, sites: List<Int>, bytes: Int }
 
+// A pool for all the blocks of one size at a site that has no proposal. `on_heap` is what they cost
+// without it, and `bytes` is its buffer's size.
+pub data Split { site: u32, size: Size, blocks: Int, first_at: Line, on_heap: Cost, bytes: Int }
+
 // The site of a realloc's old block, and that of its new one.
 pub data Route { from: u32, to: u32 }
 

@@ -106,6 +106,21 @@ fn Model.cost(self, blocks: [Allocation], pattern: Pattern?) -> Cost {
   Cost { heap_calls: if pattern is none { calls } else { 2 }, peak_bytes: @peak(blocks, pattern) }
 }
 
+// The blocks of each pool that `--split` adds, best first, given those that would be on the heap.
+fn Model.splits(self, on_heap: [Allocation], max_splits: Int) -> List<List<Allocation>> {
+  var left =
+    on_heap.map(one => on_heap.filter(other => (other.site, other.size) == (one.site, one.size)))
+  var chosen = List<List<Allocation>>()
+  while chosen.size < max_splits {
+    best = copy (left.max_by(pool => (@cost(pool, none).heap_calls, -pool[0].born)) else break)
+    if @cost(best, none).heap_calls - 2 < 1 { break }
+    left.retain(pool => pool != best)
+    chosen.push(best)
+  }
+
+  chosen
+}
+
 data Warning { from: Text, to: Text, count: Int, first_at: Int }
 
 // A realloc is a line where one block dies and another is born.
@@ -124,11 +139,11 @@ fn Model.warnings(self, allocators: Map<Text, Text>) -> List<Warning> {
 }
 
 // Returns the patterns that were proposed.
-fn compare(steps: [Step]) -> List<Pattern> {
+fn compare(steps: [Step], max_splits: Int = 0) -> List<Pattern> {
   var model = Model {}
   for step in steps { model.take_step(step) }
   trace = trace_of(model.lines.join(";"))
-  actual = study.run(trace, Int.max_value())
+  actual = study.run(trace, Int.max_value(), max_splits)
   expect actual.before == model.cost(model.blocks, none)
   expect actual.findings.size == Set.of(model.blocks.map(block => block.site)).size
 
@@ -164,6 +179,17 @@ fn compare(steps: [Step]) -> List<Pattern> {
     }
   }
 
+  splits = model.splits(on_heap, max_splits)
+  expect actual.splits.size == splits.size
+  for number, blocks in splits {
+    split = actual.splits[number]
+    expect trace.sites[split.site].label == blocks[0].site.name and split.size == blocks[0].size
+    expect split.blocks == blocks.size and split.first_at == blocks[0].born
+    expect split.on_heap == model.cost(blocks, none) and split.bytes == model.peak(blocks, :pool)
+    parts.push(model.cost(blocks, :pool))
+    on_heap.retain(block => not blocks.has(block))
+  }
+
   parts.push(model.cost(on_heap, none))
   if not in_arena.is_empty() { parts.push(model.cost(in_arena, :arena)) }
   expect actual.after.total.heap_calls == parts.sum(part => part.heap_calls)
@@ -179,6 +205,22 @@ fn compare(steps: [Step]) -> List<Pattern> {
 }
 
 test "a study agrees with the model" (steps: List<Step>) { _ = compare(steps) }
+
+// With no operations, most sites get no proposal.
+fn any_step(edit rng: random.Rng) -> Step {
+  (pick, site, size) = (rng.below(3), SiteName.all[rng.below(2)], [0, 16, 17][rng.below(3)])
+  match rng.below(4) {
+    0 => :free(pick)
+    1 => :realloc(pick, site, size)
+    else => :alloc(site, size)
+  }
+}
+
+test "a study that splits sites agrees with the model" (seed: u64) {
+  var rng = random.new(seed)
+  steps = List.filled_by(rng.below(40), _ => any_step(edit rng))
+  _ = compare(steps, 1 + rng.below(7))
+}
 
 // Operations that free all that they allocate, which generated steps seldom make.
 fn tidy_operation(edit rng: random.Rng, depth: Int) -> List<Step> {

@@ -9,13 +9,15 @@ import ./buffer { Buffer, word_bytes }
 import ../rules { Block }
 import ./trace { BlockId, Site, Trace }
 
-// An allocator to set up, and the sites that it serves. Only an arena may serve several.
-pub data Assignment { pattern: Pattern, sites: List<Int> }
+// An allocator to set up, and the sites that it serves. Only an arena may serve several, and a pool
+// may serve just the blocks of one size.
+pub data Assignment { pattern: Pattern, sites: List<Int>, size: Size? = none }
 
 pub data Outcome {
-  total: Cost,          // Every buffer is taken to be held for the whole run.
-  on_heap: List<Cost>,  // For each site, what it still asked of the heap.
-  buffers: List<Cost>,  // For each assignment.
+  total: Cost,           // Every buffer is taken to be held for the whole run.
+  on_heap: List<Cost>,   // For each site, what it still asked of the heap.
+  buffers: List<Cost>,   // For each assignment.
+  replaced: List<Cost>,  // For each assignment, what its blocks would have asked of the heap.
 }
 
 // Stands for the general-purpose heap. It's charged only the bytes that were asked for, as a trace
@@ -34,12 +36,12 @@ fn Meter.free(edit self, size: Size) {
 }
 
 type Policy = stack(Stack) | pool(Pool) | arena(Arena)
-type Allocator { policy: Policy, memory: Buffer = Buffer.new() }
+type Allocator { policy: Policy, memory: Buffer = Buffer.new(), replaced: Meter = Meter {} }
 
 fn Allocator.new(assignment: Assignment, sites: [Site]) -> Allocator {
   policy: Policy = match assignment.pattern {
     :stack => :stack(Stack.new())
-    :pool => :pool(Pool.new(sites[assignment.sites[0]].blocks[0].size))
+    :pool => :pool(Pool.new(assignment.size else sites[assignment.sites[0]].blocks[0].size))
     :arena => :arena(Arena.new())
   }
 
@@ -61,7 +63,15 @@ fn stamp(block: Block) -> u64 { u64(block.allocated_at) }
 
 fn last_word(block: Block, address: Offset) -> Int { address + footprint(block.size) - word_bytes }
 
-type SiteState { allocator: Int? = none, addresses: List<Offset> = [], heap: Meter = Meter {} }
+type SiteState {
+  allocators: Map<Size?, Int> = Map(),  // By their assignments' sizes.
+  addresses: List<Offset>,
+  heap: Meter = Meter {},
+}
+
+fn SiteState.allocator_for(self, block: Block) -> Int? {
+  @allocators.get(block.size) else @allocators.get(none)
+}
 
 // Says that an arena has blocks to release when an operation ends.
 type Lease { operation: u32, allocator: Int }
@@ -75,7 +85,7 @@ type Replay {
 
 fn Replay.allocate(edit self, id: BlockId, block: Block) {
   edit site = @sites[id.site]
-  number = site.allocator else {
+  number = site.allocator_for(block) else {
     site.heap.allocate(block.size)
     @heap.allocate(block.size)
     return
@@ -94,12 +104,13 @@ fn Replay.allocate(edit self, id: BlockId, block: Block) {
 
   allocator.memory.store(address, stamp(block))
   allocator.memory.store(last_word(block, address), stamp(block))
-  site.addresses.push(address)
+  allocator.replaced.allocate(block.size)
+  site.addresses[id.index] = address
 }
 
 fn Replay.free(edit self, id: BlockId, block: Block) {
   edit site = @sites[id.site]
-  number = site.allocator else {
+  number = site.allocator_for(block) else {
     site.heap.free(block.size)
     @heap.free(block.size)
     return
@@ -112,6 +123,7 @@ fn Replay.free(edit self, id: BlockId, block: Block) {
     panic("a live block was overwritten")
   }
 
+  allocator.replaced.free(block.size)
   match edit allocator.policy {
     :stack(stack) => stack.free(address, block.size)
     :pool(pool) => pool.free(edit allocator.memory, address)
@@ -126,15 +138,16 @@ fn Replay.end(edit self, operation: u32) {
   }
 }
 
-// Each site has to fit the pattern that it's assigned. One with no assignment stays on the heap.
+// Each site has to fit the pattern that it's assigned. A block with no assignment stays on the
+// heap.
 pub fn run(trace: Trace, assignments: [Assignment]) -> Outcome {
   var replay = Replay {
-    sites: trace.sites.map(_ => SiteState {}),
+    sites: trace.sites.map(site => SiteState { addresses: List.filled(site.blocks.size, 0) }),
     allocators: assignments.map(assignment => Allocator.new(assignment, trace.sites)),
   }
 
   for number, assignment in assignments {
-    for site in assignment.sites { replay.sites[site].allocator = number }
+    for site in assignment.sites { replay.sites[site].allocators[assignment.size] = number }
   }
 
   for event in trace.events {
@@ -151,5 +164,6 @@ pub fn run(trace: Trace, assignments: [Assignment]) -> Outcome {
     peak_bytes: replay.heap.cost.peak_bytes + buffers.sum(cost => cost.peak_bytes),
   }
 
-  Outcome { total, on_heap: replay.sites.map(site => site.heap.cost), buffers }
+  replaced = replay.allocators.map(allocator => allocator.replaced.cost)
+  Outcome { total, on_heap: replay.sites.map(site => site.heap.cost), buffers, replaced }
 }

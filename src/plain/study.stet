@@ -1,9 +1,9 @@
 // Studies a whole trace: judges each site, tries each pattern that fits, and replays the plan.
 import parallel
-import ../results { Cost, Crossing, MaxExamples, Pattern }
+import ../results { Cost, Crossing, MaxExamples, Pattern, Split }
 import ./patterns { Verdict }
 import ./replay { Assignment, Outcome }
-import ../rules { suits }
+import ../rules { Block, suits }
 import ./trace { Trace }
 
 // What became of one pattern at one site. `cost` is none if the pattern was rejected.
@@ -22,6 +22,7 @@ pub data Study {
   findings: List<Finding>,  // One for each site, in order.
   before: Cost,
   plan: List<Assignment>,
+  splits: List<Split>,
   after: Outcome,
   crossings: List<Crossing>,
 }
@@ -105,6 +106,41 @@ fn plan_for(findings: [Finding]) -> List<Assignment> {
   plan
 }
 
+fn pool_for(site: Int, size: Size) -> Assignment {
+  Assignment { pattern: :pool, sites: [site], size }
+}
+
+// Gives a pool to each size at each site that has no proposal, and keeps the best of them.
+fn splits_for(trace: Trace, findings: [Finding], max_splits: Int) -> List<Split> {
+  var pools = List<Assignment>(), groups = List<List<Block>>()
+  for finding in findings {
+    if finding.proposal is not none { continue }
+    for size, blocks in trace.sites[finding.site].blocks.group_by(block => block.size) {
+      pools.push(pool_for(finding.site, size))
+      groups.push(blocks)
+    }
+  }
+
+  outcome = replay.run(trace, pools)
+  var splits = List<Split>()
+  for number, blocks in groups {
+    (on_heap, buffer) = (outcome.replaced[number], outcome.buffers[number])
+    if buffer.heap_calls >= on_heap.heap_calls { continue }
+    splits.push(Split {
+      site: u32(pools[number].sites[0]),
+      size: blocks[0].size,
+      blocks: blocks.size,
+      first_at: blocks[0].allocated_at,
+      on_heap,
+      bytes: buffer.peak_bytes,
+    })
+  }
+
+  splits.sort_by(split => (-split.on_heap.heap_calls, split.first_at))
+  splits.truncate(max_splits)
+  splits
+}
+
 // The site's place in the plan, or none if it stays on the heap.
 fn allocator_of(site: Int, plan: [Assignment]) -> Int? {
   plan.find_where(assignment => assignment.sites.has(site))
@@ -125,7 +161,7 @@ fn crossings_in(trace: Trace, plan: [Assignment]) -> List<Crossing> {
   crossings
 }
 
-pub fn run(trace: Trace, max_examples: MaxExamples) -> Study {
+pub fn run(trace: Trace, max_examples: MaxExamples, max_splits: Int = 0) -> Study {
   claim result.findings.size == trace.sites.size
   claim every site, finding in result.findings { finding.site == site and finding.is_right(trace) }
   claim every assignment in result.plan {
@@ -143,6 +179,14 @@ pub fn run(trace: Trace, max_examples: MaxExamples) -> Study {
   }
 
   plan = plan_for(findings)
-  after = replay.run(trace, plan)
-  Study { findings, before: baseline.total, plan, after, crossings: crossings_in(trace, plan) }
+  splits = splits_for(trace, findings, max_splits)
+  after = replay.run(trace, plan + splits.map(split => pool_for(split.site, split.size)))
+  Study {
+    findings,
+    before: baseline.total,
+    plan,
+    splits,
+    after,
+    crossings: crossings_in(trace, plan),
+  }
 }

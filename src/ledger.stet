@@ -104,11 +104,19 @@ pub spec fn Ledger.with_free(self, address: Address) -> Ledger {
   Ledger { ..@with_account(site, freed), live: @live.without(address) }
 }
 
+// The size of the live block at this address.
+pub spec fn Ledger.size_at(self, address: Address) -> Size? {
+  account = @account(try @live.get(address))
+  account.blocks.get(try account.latest_at(address))?.size
+}
+
 pub spec fn Ledger.with_realloc(self, address: Address, asked: Asked) -> Ledger {
   after = @with_free(address).with_alloc(asked)
   if address == null { return after }
   (some(from), some(to)) = (@live.get(address), after.live.get(asked.address)) else return after
-  Ledger { ..after, reallocs: @reallocs + [Realloc { route: Route { from, to }, line: @line() }] }
+  old_size = @size_at(address) else return after
+  realloc = Realloc { route: Route { from, to }, old_size, new_size: asked.size, line: @line() }
+  Ledger { ..after, reallocs: @reallocs + [realloc] }
 }
 
 pub spec fn Ledger.with_begin(self, name: [u8]) -> Ledger {

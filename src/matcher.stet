@@ -172,14 +172,14 @@ inline fn Matcher.allocate(
   site
 }
 
-// Returns the freed block's site, or none if there's no block.
+// Returns the freed block's site and size, or none if there's no block.
 inline fn Matcher.free(
   edit self,
   address: Address,
   batch: ProofOnly<Batch>,
   line: u32,
   edit run: Run,
-) -> u32? {
+) -> (u32, Size)? {
   spec next = (old @ledger).with_free(address)
   proved require @is_reading(batch) and run.lines_before + line == @ledger.lines
   claim @is_midway and succeeds == next.is_sound
@@ -187,7 +187,13 @@ inline fn Matcher.free(
     identical(@ledger, next)
       and @goes_on_from(old self, batch, run, old run)
       and @total_bytes == old @total_bytes
-      and result == if address == syntax.null { none } else { (old @ledger).live.get(address) }
+      and if result is some((site, size)) {
+        address != syntax.null
+          and (old @ledger).live.get(address) == site
+          and (old @ledger).size_at(address) == size
+      } else {
+        address == syntax.null or not (old @ledger).live.has(address)
+      }
   }
 
   if address == syntax.null { return none }
@@ -204,7 +210,7 @@ inline fn Matcher.free(
   proof free_keeps_it_true(@story, @ledger, held, address, event, run.lines_before)
   run.add(event)
   (@ledger, @story) = (proof_only(next), proof_only(@story.with_event(event, run.lines_before)))
-  site
+  (site, ~signed_size)
 }
 
 inline fn Matcher.reallocate(
@@ -227,10 +233,16 @@ inline fn Matcher.reallocate(
       and @total_bytes == old @total_bytes + request.size
   }
 
-  old_site = @free(address, proof_only(batch), line, edit run)
+  freed = @free(address, proof_only(batch), line, edit run)
   to = @allocate(request, batch, line, edit run)
-  from = old_site else return
-  realloc = Realloc { route: Route { from, to }, line: run.lines_before + line }
+  (from, old_size) = freed else return
+  realloc = Realloc {
+    route: Route { from, to },
+    old_size,
+    new_size: request.size,
+    line: run.lines_before + line,
+  }
+
   moves.add(edit @moves, realloc, proof_only(@ledger.reallocs))
   @ledger = proof_only(next)
 }

@@ -26,7 +26,7 @@ pub inline fn add(edit moves: Moves, realloc: Realloc, earlier: ProofOnly<List<R
   proved require every other in earlier { other.line < realloc.line }
   claim are_moves_of(moves, earlier + [realloc])
 
-  Realloc { route, line } = realloc
+  Realloc { route, line, .. } = realloc
   if route.from == route.to { return }
   moves.get_or_insert(route, Tally { count: 0, first_at: line }).count += 1
 }

@@ -75,10 +75,14 @@ pub data Proposal { pattern: Pattern, sites: List<Int>, bytes: Int }
 // without it, and `bytes` is its buffer's size.
 pub data Split { site: u32, size: Size, blocks: Int, first_at: Line, on_heap: Cost, bytes: Int }
 
-// The site of a realloc's old block, and that of its new one.
-pub data Route { from: u32, to: u32 }
+// Where a block comes from. The first numbers are the sites', and stand for those of their blocks
+// that aren't in a split's pool. The splits follow, in order.
+pub type Source = u32
 
-// The reallocs along a route whose sites have different allocators under the plan.
+// The source of a realloc's old block, and that of its new one.
+pub data Route { from: Source, to: Source }
+
+// The reallocs along a route whose sources have different allocators under the plan.
 pub data Crossing { route: Route, count: Int, first_at: Line }
 
 pub data Results {

@@ -13,8 +13,8 @@ pub data Block {
   operation: u32? = none,  // The innermost open one, of those that may own blocks.
 }
 
-// A realloc that has an old block.
-pub data Realloc { route: Route, line: Line }
+// A realloc that has an old block. Until the plan is made, its route is between two sites.
+pub data Realloc { route: Route, old_size: Size, new_size: Size, line: Line }
 
 pub spec fn is_live(block: Block, line: Int) -> Bool { block.allocated_at < line < block.freed_at }
 

@@ -56,6 +56,7 @@ pub spec fn has_blocks_of(events: [DatedEvent], held: Held, ledger: Ledger) -> B
       if held.get(address) is some(slot) {
         index = ledger.account(slot.site).latest_at(address)
         ledger.live.get(address) == slot.site
+          and ledger.size_at(address) == slot.signed_size
           and index is not none
           and index == past_in(events, slot.site).index_of(slot.block)
       } else {

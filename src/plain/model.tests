@@ -123,11 +123,19 @@ fn Model.splits(self, on_heap: [Allocation], max_splits: Int) -> List<List<Alloc
 
 data Warning { from: Text, to: Text, count: Int, first_at: Int }
 
+fn pool_name(site: Str, size: Int) -> Text { "{site}'s pool for {size}" }
+
+// A block goes by the name of its split's pool if it has one, or else by its site's.
+fn name_for(block: Allocation, allocators: Map<Text, Text>) -> Text {
+  pool = pool_name(block.site.name, block.size)
+  if allocators.has(pool) { pool } else { block.site.name }
+}
+
 // A realloc is a line where one block dies and another is born.
 fn Model.warnings(self, allocators: Map<Text, Text>) -> List<Warning> {
   crossing = @blocks.filter_map(new => {
-    (from, to) =
-      ((try @blocks.first_where(block => block.died == new.born)).site.name, new.site.name)
+    freed = try @blocks.first_where(block => block.died == new.born)
+    (from, to) = (name_for(freed, allocators), name_for(new, allocators))
     if allocators[from] == allocators[to] { return none }
     Warning { from, to, count: 1, first_at: new.born }
   })
@@ -181,6 +189,7 @@ fn compare(steps: [Step], max_splits: Int = 0) -> List<Pattern> {
 
   splits = model.splits(on_heap, max_splits)
   expect actual.splits.size == splits.size
+  var sources = trace.sites.map(site => site.label)
   for number, blocks in splits {
     split = actual.splits[number]
     expect trace.sites[split.site].label == blocks[0].site.name and split.size == blocks[0].size
@@ -188,6 +197,9 @@ fn compare(steps: [Step], max_splits: Int = 0) -> List<Pattern> {
     expect split.on_heap == model.cost(blocks, none) and split.bytes == model.peak(blocks, :pool)
     parts.push(model.cost(blocks, :pool))
     on_heap.retain(block => not blocks.has(block))
+    name = pool_name(blocks[0].site.name, blocks[0].size)
+    allocators[name] = name
+    sources.push(name)
   }
 
   parts.push(model.cost(on_heap, none))
@@ -195,8 +207,8 @@ fn compare(steps: [Step], max_splits: Int = 0) -> List<Pattern> {
   expect actual.after.total.heap_calls == parts.sum(part => part.heap_calls)
   expect actual.after.total.peak_bytes == parts.sum(part => part.peak_bytes)
   expect model.warnings(allocators) == actual.crossings.map(crossing => Warning {
-    from: trace.sites[crossing.route.from].label,
-    to: trace.sites[crossing.route.to].label,
+    from: sources[crossing.route.from],
+    to: sources[crossing.route.to],
     count: crossing.count,
     first_at: crossing.first_at,
   })

@@ -1,9 +1,9 @@
 // Studies a whole trace: judges each site, tries each pattern that fits, and replays the plan.
 import parallel
-import ../results { Cost, Crossing, MaxExamples, Pattern, Split }
+import ../results { Cost, Crossing, MaxExamples, Pattern, Route, Source, Split }
 import ./patterns { Verdict }
 import ./replay { Assignment, Outcome }
-import ../rules { Block, suits }
+import ../rules { Block, Realloc, suits }
 import ./trace { Trace }
 
 // What became of one pattern at one site. `cost` is none if the pattern was rejected.
@@ -141,16 +141,30 @@ fn splits_for(trace: Trace, findings: [Finding], max_splits: Int) -> List<Split>
   splits
 }
 
-// The site's place in the plan, or none if it stays on the heap.
-fn allocator_of(site: Int, plan: [Assignment]) -> Int? {
-  plan.find_where(assignment => assignment.sites.has(site))
+// The place of a block's allocator among the assignments, or none if it stays on the heap.
+fn allocator_of(site: Int, size: Size, assignments: [Assignment]) -> Int? {
+  assignments.find_where(one => one.sites.has(site) and (one.size is none or one.size == size))
 }
 
-fn crossings_in(trace: Trace, plan: [Assignment]) -> List<Crossing> {
+fn source_of(site: u32, size: Size, trace: Trace, splits: [Split]) -> Source {
+  at = splits.find_where(split => split.site == site and split.size == size) else return site
+  u32(trace.sites.size + at)
+}
+
+fn crossings_in(trace: Trace, assignments: [Assignment], splits: [Split]) -> List<Crossing> {
   var crossings = List<Crossing>()
   for realloc in trace.reallocs {
-    route = realloc.route
-    if allocator_of(route.from, plan) == allocator_of(route.to, plan) { continue }
+    Realloc { route: sites, old_size, new_size, .. } = realloc
+    if allocator_of(sites.from, old_size, assignments)
+        == allocator_of(sites.to, new_size, assignments) {
+      continue
+    }
+
+    route = Route {
+      from: source_of(sites.from, old_size, trace, splits),
+      to: source_of(sites.to, new_size, trace, splits),
+    }
+
     if crossings.find_where(crossing => crossing.route == route) is some(at) {
       crossings[at].count += 1
     } else {
@@ -180,13 +194,14 @@ pub fn run(trace: Trace, max_examples: MaxExamples, max_splits: Int = 0) -> Stud
 
   plan = plan_for(findings)
   splits = splits_for(trace, findings, max_splits)
-  after = replay.run(trace, plan + splits.map(split => pool_for(split.site, split.size)))
+  assignments = plan + splits.map(split => pool_for(split.site, split.size))
+  after = replay.run(trace, assignments)
   Study {
     findings,
     before: baseline.total,
     plan,
     splits,
     after,
-    crossings: crossings_in(trace, plan),
+    crossings: crossings_in(trace, assignments, splits),
   }
 }

@@ -59,7 +59,12 @@ pub fn Builder.add_line(edit self, text: [u8]) {
       freed = @free(from)
       new = @allocate(request)
       if freed is some(id) {
-        @trace.reallocs.push(Realloc { route: Route { from: id.site, to: new.site }, line: @line })
+        @trace.reallocs.push(Realloc {
+          route: Route { from: id.site, to: new.site },
+          old_size: @trace.block(id).size,
+          new_size: request.size,
+          line: @line,
+        })
       }
     }
   }

@@ -31,10 +31,10 @@ test "a realloc is a free and then an allocation" {
 }
 
 test "a realloc is only recorded if it has an old block" {
-  lines = "realloc 0 1 8 a; realloc 1 2 8 b; realloc 1 3 8 b; realloc 3 3 8 b"
+  lines = "realloc 0 1 8 a; realloc 1 2 9 b; realloc 1 3 7 b; realloc 3 3 8 b"
   expect trace_of(lines, Settings { skips_unknown_frees: true }).reallocs == [
-    Realloc { route: Route { from: 0, to: 1 }, line: 2 },
-    Realloc { route: Route { from: 1, to: 1 }, line: 4 },
+    Realloc { route: Route { from: 0, to: 1 }, old_size: 8, new_size: 9, line: 2 },
+    Realloc { route: Route { from: 1, to: 1 }, old_size: 7, new_size: 8, line: 4 },
   ]
 }
 

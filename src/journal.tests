@@ -1,0 +1,28 @@
+import random
+import ./batch { Batch }
+import ./helpers { any_lines, any_pieces }
+import ./matcher { Matcher }
+import ./plain/helpers as plain
+import ./results { Settings }
+import ./scanner { Scanner }
+
+test "a journal has the plain trace's blocks, though their numbers are used again" (seed: u64) {
+  var rng = random.new(seed), journal = Journal.new()
+  var scanner = Scanner.new(0), matcher = Matcher.new(Settings {}), batch = Batch {}, run = Run {}
+  lines = any_lines(edit rng, rng.below(600))
+  text = lines.join("\n")
+  for piece in any_pieces(edit rng, text) {
+    scanner.scan(piece, edit batch)
+    run.line_count = 0
+    matcher.add(batch, edit run)
+    journal.add(run)
+  }
+
+  expect journal.sites == plain.trace_of(lines.join(";")).sites.map(site => {
+    site.blocks.map(block => Life {
+      size: block.size,
+      allocated_at: block.allocated_at,
+      freed_at: block.freed_at,
+    })
+  })
+}

@@ -136,6 +136,7 @@ pub fn any_settings(edit rng: Rng) -> Settings {
     owner_name: if rng.chance(0.2) { "op0" } else { none },
     skips_unknown_frees: rng.chance(0.3),
     max_examples: one_of(edit rng, [1, 2, 3, 10, Int.max_value()]),
+    max_splits: if rng.chance(0.5) { one_of(edit rng, [1, 2, 5, Int.max_value()]) } else { none },
   }
 }
 

@@ -5,7 +5,7 @@
 import parallel
 import ./allocators { Arena, Meter }
 import ./events { Event, Mark, Run }
-import ./results { Pattern }
+import ./results { Pattern, Split }
 
 // The codes of one record all have the same number of bytes. A code has one more than its site's
 // number in its low bits, and its signed size in the rest.
@@ -153,8 +153,12 @@ pub simd fn History.add(edit self, run: Run) {
   @end_record(record)
 }
 
-// Where a code goes in a replay. A stack or a pool has been replayed already, in its trial.
-type Destination = nowhere | heap | arena | marks
+// Where a code goes in a replay. A stack or a pool has been replayed already, in its trial. At a
+// split site, it depends on the size.
+type Destination = nowhere | heap | arena | marks | by_size
+
+// The site and the size of each split.
+type Pooled = Set<(u32, Size)>
 
 // Returns the destination for each value of a code's low bits.
 fn destinations_for(proposals: [Pattern?]) -> List<Destination> {
@@ -179,6 +183,7 @@ fn destinations_for(proposals: [Pattern?]) -> List<Destination> {
 type Replay {
   heap: Meter = Meter.new(),
   arena: Arena = Arena.new(),
+  pooled_calls: Int = 0,             // Those that were left to the splits' pools.
   arena_blocks: Int = 0,             // How many are live,
   blocks_at_begins: List<Int> = [],  // and how many were when each open operation began.
   // A record's events are narrowed down in these lists, which saves guessing where each one goes.
@@ -214,6 +219,7 @@ inline fn Replay.add_to_heap(
   count: Int,
   record: Record,
   destinations: [Destination],
+  pooled: Pooled,
 ) -> Int {
   format = record.format
   @arena_steps.grow_to(count, 0)
@@ -226,7 +232,13 @@ inline fn Replay.add_to_heap(
       (site_part, signed_size, wides) = (Int(event.site) + 1, event.signed_size, wides + 1)
     }
 
-    destination = destinations[site_part]
+    var destination = destinations[site_part]
+    if destination == :by_size {
+      is_pooled = pooled.has((u32(site_part - 1), bytes_added(signed_size).abs()))
+      destination = if is_pooled { :nowhere } else { :heap }
+      @pooled_calls += Int(is_pooled)
+    }
+
     heap.change(bytes_added(signed_size) & -Int(destination == :heap))
     arena_blocks += ((signed_size >> 63) | 1) & -Int(destination == :arena)
     steps[step_count] = if destination == :marks {
@@ -255,8 +267,14 @@ inline fn Replay.add_mark(edit self, mark: Int, live_blocks: Int) {
   }
 }
 
-simd fn Replay.add(edit self, record: Record, page: [u8], destinations: [Destination]) {
-  count = @add_to_heap(@pick_codes(record, page, destinations), record, destinations)
+simd fn Replay.add(
+  edit self,
+  record: Record,
+  page: [u8],
+  destinations: [Destination],
+  pooled: Pooled,
+) {
+  count = @add_to_heap(@pick_codes(record, page, destinations), record, destinations, pooled)
   for at in 0..count {
     step = @arena_steps[at]
     if step >= 0 { _ = @arena.allocate(step, 0) } else { @add_mark(~step & 1, ~step >> 1) }
@@ -265,18 +283,28 @@ simd fn Replay.add(edit self, record: Record, page: [u8], destinations: [Destina
 
 pub data Peaks { heap: Int, arena: Int }
 
-// Replays the sites that have no proposal on the heap, and those that have an arena in one.
-pub fn History.replay(self, proposals: [Pattern?]) -> Peaks {
-  destinations = destinations_for(proposals)
+// Replays the sites that have no proposal on the heap, without the splits' blocks, and those that
+// have an arena in one.
+pub fn History.replay(self, proposals: [Pattern?], splits: [Split] = []) -> Peaks {
+  var destinations = destinations_for(proposals)
+  for split in splits { destinations[split.site + 1] = :by_size }
+  pooled = Set.of(splits.map(split => (split.site, split.size)))
   parts = parallel.map(@sections, section => {
     var replay = Replay {}
-    for record in section { replay.add(record, @pages[record.page], destinations) }
+    for record in section {
+      replay.add(record, @pages[record.page], destinations, pooled)
+    }
+
     if replay.arena_blocks != 0 { panic("every block in the arena is freed") }
-    (replay.heap, replay.arena.reserved)
+    (replay.heap, replay.arena.reserved, replay.pooled_calls)
   })
 
+  if parts.sum(part => part.2) != splits.sum(split => split.on_heap.heap_calls) {
+    panic("the heap is spared just the calls of the splits' blocks")
+  }
+
   var heap = Meter.new(), arena = 0
-  for (heap_part, reserved) in parts {
+  for (heap_part, reserved, _) in parts {
     heap.follow_with(heap_part)
     arena = max(arena, reserved)
   }

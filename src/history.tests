@@ -2,17 +2,21 @@ import sim
 import tasks
 import ./batch { Batch }
 import ./matcher { Matcher }
-import ./results { Settings }
+import ./results { Cost, Settings }
 import ./scanner { Scanner }
 
-// Replays a trace with both of its sites in the arena, whether or not they suit one.
-fn arena_bytes(lines: Str) -> Int {
+fn history_of(lines: Str) -> History {
   var scanner = Scanner.new(0), matcher = Matcher.new(Settings {}), history = History.new(1)
   var batch = Batch {}, run = Run {}
   scanner.scan(lines.replace(";", "\n"), edit batch)
   matcher.add(batch, edit run)
   history.add(run)
-  history.replay([Pattern.arena, :arena].map(pattern => some(pattern))).arena
+  history
+}
+
+// Replays a trace with both of its sites in the arena, whether or not they suit one.
+fn arena_bytes(lines: Str) -> Int {
+  history_of(lines).replay([Pattern.arena, :arena].map(pattern => some(pattern))).arena
 }
 
 test "sites share the arena, and a block may be freed inside an inner operation" {
@@ -30,4 +34,23 @@ test "a shared arena that doesn't suit its sites gives no figures" {
   )
 
   expect tasks.isolated(() => arena_bytes(lines)) fails tasks.StopReport(_)
+}
+
+test "the heap is replayed without a split's blocks, whose calls have to add up" {
+  history = history_of("alloc 1 8 a; alloc 2 9 a; alloc 3 8 b; free 1; alloc 4 8 a")
+  split = Split {
+    site: 0,
+    size: 8,
+    blocks: 2,
+    first_at: 1,
+    on_heap: Cost { heap_calls: 3 },
+    bytes: 16,
+  }
+
+  on_heap: List<Pattern?> = [none, none]
+  expect history.replay(on_heap, [split]).heap == 17
+  sim.allow_panics(1)
+  expect tasks.isolated(() => history.replay(on_heap, [
+    Split { ..split, size: 9 },
+  ])) fails tasks.StopReport(_)
 }

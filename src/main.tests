@@ -510,7 +510,7 @@ test "the command reports or refuses as the plain study does, with any options" 
     with scenarios {
   var rng = random.new(seed)
   (text, settings) = (any_trace(edit rng, rng.below(300)), any_settings(edit rng))
-  with_tool(() => compare_with_plain(text, settings))
+  with_tool(() => compare_with_plain(text, Settings { ..settings, max_splits: none }))
 }
 
 test "and on a trace that's long enough for several parts and runs" with scenarios {

@@ -18,7 +18,7 @@ import ./syntax { Address }
 type Open { operation: u32, outer_owner: u32 }
 
 pub type Matcher {
-  settings: Settings,
+  pub readonly settings: Settings,
   pub readonly lines: Line = 0,
   pub readonly event_count: Int = 0,
   total_bytes: Int = 0,
@@ -29,7 +29,9 @@ pub type Matcher {
   pub readonly names: Numbering = Numbering.new(),
   pub readonly operations: List<Operation> = [],
   skipped_frees: Int = 0,
+  // If sites may be split, reallocs are kept whole, as their routes depend on the plan.
   moves: Moves = Map(),
+  reallocs: List<Realloc> = [],
   is_midway: Bool = false,  // It's in a batch, or it stopped at a fault in one.
   // What the lines so far mean, what it has told the later stages of them, and how much of that
   // came before the current run.
@@ -89,6 +91,7 @@ pub data Outline {
   operations: List<Operation>,
   skipped_frees: Int,
   moves: Moves,
+  reallocs: List<Realloc>,
 }
 
 pub fn Matcher.finish(take self) -> Outline {
@@ -108,6 +111,7 @@ pub fn Matcher.finish(take self) -> Outline {
     operations: take @operations,
     skipped_frees: @skipped_frees,
     moves: take @moves,
+    reallocs: take @reallocs,
   }
 }
 
@@ -243,7 +247,12 @@ inline fn Matcher.reallocate(
     line: run.lines_before + line,
   }
 
-  moves.add(edit @moves, realloc, proof_only(@ledger.reallocs))
+  if @settings.max_splits is none {
+    moves.add(edit @moves, realloc, proof_only(@ledger.reallocs))
+  } else {
+    @reallocs.push(realloc)
+  }
+
   @ledger = proof_only(next)
 }
 

@@ -43,7 +43,8 @@ fn plain_outcome(text: [u8], settings: Settings) -> Outcome {
     operation_names: trace.operation_names,
     operations: trace.operations,
     skipped_frees: trace.skipped_frees,
-    moves: moves_in(trace),
+    moves: if settings.max_splits is none { moves_in(trace) } else { Map() },
+    reallocs: if settings.max_splits is none { [] } else { trace.reallocs },
   })
 }
 

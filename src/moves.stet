@@ -1,6 +1,6 @@
-// Counts the reallocs that move a block from one site to another. Which of those cross allocators
+// Counts the reallocs that move a block from one source to another. Which of those cross allocators
 // isn't known until the plan is made, so every route that's taken has a tally.
-import ./results { Crossing, Finding, Line, Pattern, Proposal, Route }
+import ./results { Crossing, Finding, Line, Pattern, Proposal, Route, Source, Split }
 import ./rules { Realloc, crosses, is_plan_for, is_tally, warns_of }
 
 pub data Tally { count: Int, first_at: Line }
@@ -31,7 +31,29 @@ pub inline fn add(edit moves: Moves, realloc: Realloc, earlier: ProofOnly<List<R
   moves.get_or_insert(route, Tally { count: 0, first_at: line }).count += 1
 }
 
-// Whether two different sites with these proposals have the same allocator.
+// Counts reallocs that were kept whole, now that the splits are known.
+pub fn of_reallocs(reallocs: [Realloc], site_count: Size, splits: [Split]) -> Moves {
+  var sources = Map<(u32, Size), Source>(), moves: Moves = Map()
+  for at, split in splits { sources[(split.site, split.size)] = u32(site_count + at) }
+  for realloc in reallocs {
+    Route { from, to } = realloc.route
+    route = Route {
+      from: sources.get((from, realloc.old_size)) else from,
+      to: sources.get((to, realloc.new_size)) else to,
+    }
+
+    add(edit moves, Realloc { ..realloc, route }, proof_only([]))
+  }
+
+  moves
+}
+
+// The kind of allocator that a source's blocks have, or none for the heap.
+fn pattern_of(source: Source, findings: [Finding]) -> Pattern? {
+  if source < findings.size { findings[source].proposal } else { :pool }
+}
+
+// Whether two different sources with these patterns have the same allocator.
 fn are_together(one: Pattern?, other: Pattern?) -> Bool {
   one == other and (one is none or one == :arena)
 }
@@ -62,7 +84,7 @@ pub fn crossings(
     }
 
     (route, tally) = (moves.key_at(at), moves.value_at(at))
-    (from, to) = (findings[route.from].proposal, findings[route.to].proposal)
+    (from, to) = (pattern_of(route.from, findings), pattern_of(route.to, findings))
     if not are_together(from, to) {
       found.push(Crossing { route, count: tally.count, first_at: tally.first_at })
     }

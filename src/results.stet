@@ -12,11 +12,13 @@ pub const unseen: Line = Int.max_value()
 pub const max_total_bytes = 1 << 62
 
 pub type MaxExamples = Int where it >= 1, "must be at least 1"
+pub type MaxSplits = Int where it >= 1, "must be at least 1"
 
 pub data Settings {
   owner_name: Text? = none,  // If it's given, only operations of this name own blocks.
   skips_unknown_frees: Bool = false,
   max_examples: MaxExamples = 3,
+  max_splits: MaxSplits? = none,
 }
 
 pub type Pattern = stack | pool | arena
@@ -92,6 +94,7 @@ pub data Results {
   skipped_frees: Int,
   before: Cost,
   plan: List<Proposal>,
+  splits: List<Split>,        // The rest of the plan, best first.
   after: Cost,                // Every buffer is taken to be held for the whole run.
   crossings: List<Crossing>,  // In the order of their first lines.
 }

@@ -2,7 +2,7 @@
 import parallel
 import ./allocators { Meter, Pool }
 import ./journal { Life }
-import ./results { Cost, Finding, Line, Split, calls_per_buffer, unseen }
+import ./results { Cost, Finding, Line, MaxSplits, Split, calls_per_buffer, unseen }
 
 // What a site's blocks of one size come to.
 data Tally { blocks: Int = 0, heap_calls: Int = 0, first_at: Line }
@@ -27,7 +27,7 @@ fn candidates_at(site: u32, lives: [Life]) -> List<Split> {
   })
 }
 
-fn choose(sites: [List<Life>], findings: [Finding], max_splits: Size) -> List<Split> {
+fn choose(sites: [List<Life>], findings: [Finding], max_splits: MaxSplits) -> List<Split> {
   var candidates = parallel
     .filled_by(findings.size, site => {
       if findings[site].proposal is none { candidates_at(u32(site), sites[site]) } else { [] }
@@ -79,7 +79,7 @@ fn replay(lives: [Life], splits: [Split]) -> Map<Size, PoolTrial> {
 }
 
 // Returns the splits that save most, best first. `sites` has each site's blocks.
-pub fn best(sites: [List<Life>], findings: [Finding], max_splits: Size) -> List<Split> {
+pub fn best(sites: [List<Life>], findings: [Finding], max_splits: MaxSplits) -> List<Split> {
   chosen = choose(sites, findings, max_splits)
   by_site = chosen.group_by(split => split.site)
   trials = parallel.filled_by(sites.size, site => {

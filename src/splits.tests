@@ -3,15 +3,16 @@ import ./helpers { any_lines }
 import ./plain/helpers as plain
 import ./plain/study
 import ./plain/summary
+import ./results { Settings }
 
 // Returns the splits for a trace, which have to be the plain study's.
-fn splits_of(lines: Str, max_splits: Size) -> List<Split> {
+fn splits_of(lines: Str, max_splits: MaxSplits) -> List<Split> {
   trace = plain.trace_of(lines)
   sites = trace.sites.map(site => site.blocks.map(block => {
     Life { size: block.size, allocated_at: block.allocated_at, freed_at: block.freed_at }
   }))
 
-  splits = best(sites, summary.of_trace(trace, 1).findings, max_splits)
+  splits = best(sites, summary.of_trace(trace, Settings {}).findings, max_splits)
   expect splits == study.run(trace, 1, max_splits).splits
   splits
 }

@@ -6,7 +6,8 @@
 // 4. Each share of the sites is judged, and replayed in the allocators that it fits.
 //
 // At the end, the plan is made from the sites' findings, and replayed from the history. It also
-// settles which of the reallocs that the matcher has counted cross allocators.
+// settles which of the reallocs that the matcher has counted cross allocators. With `--split`,
+// stage 3 also keeps a journal of the blocks, from which the splits are chosen and replayed.
 //
 // The proofs follow the same stages. A text's lines are statements (reading.stet), which add up to
 // a ledger of blocks and operations (ledger.stet). The matcher's events tell the same story
@@ -16,17 +17,21 @@ import parallel
 import ./batch { Batch }
 import ./events { Run, share_count }
 import ./history { History }
+import ./journal { Journal }
 import ./ledger { Ledger, lines_follow_on }
 import ./matcher { Matcher, Outline }
 import ./moves
 import ./past { Ends, Past }
 import ./plain/summary
 import ./reading { pieces_follow_on, statements_in }
-import ./results { Cost, Error, Finding, Pattern, Proposal, Results, Settings, calls_per_buffer }
+import ./results {
+  Cost, Error, Finding, Pattern, Proposal, Results, Settings, Split, calls_per_buffer,
+}
 import ./rules { is_plan_for, is_right_about }
 import ./scanner { Scanner }
 import ./shares { Share }
 import ./sorter { Sorter }
+import ./splits
 import ./story { ends_in, past_in, run_follows_on }
 
 // How much is handled at a time. This changes only the speed, and tests make it small.
@@ -37,12 +42,13 @@ pub data Pace {
   section_events: Size = 100_000,
 }
 
-pub data Recorder { history: History, sorter: Sorter = Sorter.new() }
+pub data Recorder { history: History, journal: Journal?, sorter: Sorter = Sorter.new() }
 
 pub fn Recorder.add(edit self, edit run: Run) {
   claim run.is_sorted() and run == Run { ..old run, by_site: run.by_site, groups: run.groups }
 
   @history.add(run)
+  if edit @journal is some(journal) { journal.add(run) }
   @sorter.sort(edit run)
 }
 
@@ -105,7 +111,10 @@ pub fn Stages.new(settings: Settings, pace: Pace = Pace {}) -> Stages {
   Stages {
     pace,
     matcher: Matcher.new(settings),
-    recorder: Recorder { history: History.new(pace.section_events) },
+    recorder: Recorder {
+      history: History.new(pace.section_events),
+      journal: settings.max_splits.map(_ => Journal.new()),
+    },
     shares: List.filled_by(share_count, share => Share.new(share, settings.max_examples)),
   }
 }
@@ -193,25 +202,40 @@ pub fn Stages.finish(take self) -> Results {
     panic("every share has had every run")
   }
 
-  event_count = @matcher.event_count
+  (event_count, max_splits) = (@matcher.event_count, @matcher.settings.max_splits)
+  journal = @recorder.journal.take()
   spec reallocs = @matcher.ledger.reallocs
   var outline = (take @matcher).finish()
   findings = findings_of(take @shares, outline)
   heap_calls = findings.sum(finding => finding.on_heap.heap_calls)
   if heap_calls != event_count { panic("every event has been judged") }
-  peaks = @recorder.history.replay(findings.map(finding => finding.proposal))
+  var chosen = List<Split>()
+  if max_splits is some(limit) {
+    kept = (take journal) else panic("a study that splits has a journal")
+    chosen = splits.best(kept.sites, findings, limit)
+    outline.moves = moves.of_reallocs(outline.reallocs.take(), findings.size, chosen)
+  }
+
+  peaks = @recorder.history.replay(findings.map(finding => finding.proposal), chosen)
   plan = plan_for(findings, peaks.arena)
   crossings = moves.crossings(outline.moves, findings, proof_only(plan), proof_only(reallocs))
-  calls_left =
-    findings.sum(finding => if finding.proposal is none { finding.on_heap.heap_calls } else { 0 })
+  calls_left = findings.sum(finding => if finding.proposal is none {
+    finding.on_heap.heap_calls
+  } else {
+    0
+  }) - chosen.sum(split => split.on_heap.heap_calls)
+
   Results {
     before: Cost { heap_calls, peak_bytes: @recorder.history.heap.peak_bytes },
     after: Cost {
-      heap_calls: calls_left + calls_per_buffer * plan.size,
-      peak_bytes: peaks.heap + plan.sum(proposal => proposal.bytes),
+      heap_calls: calls_left + calls_per_buffer * (plan.size + chosen.size),
+      peak_bytes: peaks.heap
+        + plan.sum(proposal => proposal.bytes)
+        + chosen.sum(split => split.bytes),
     },
     findings,
     plan,
+    splits: chosen,
     crossings,
     operations: outline.operations.size,
     operation_names: take outline.operation_names,

@@ -51,6 +51,24 @@ test "their reallocs cross between all kinds of allocator, but not within the he
   expect kinds.size == 14 and not kinds.has((none, none)) and not kinds.has((:arena, :arena))
 }
 
+fn kind_of(source: Int, found: Results) -> Text {
+  finding = found.findings.get(source) else return "split"
+  finding.proposal?.name else "heap"
+}
+
+test "with splits, they also cross between a split's pool and every kind of allocator" {
+  var rng = random.new(1), kinds = Set<(Text, Text)>()
+  for _ in 0..100 {
+    text = any_lines(edit rng, 500).join("\n")
+    found = compare(edit rng, text, Settings { max_splits: 5 })
+    for crossing in found.crossings {
+      kinds.add((kind_of(crossing.route.from, found), kind_of(crossing.route.to, found)))
+    }
+  }
+
+  expect kinds.count(((from, to)) => from == "split" or to == "split") == 9
+}
+
 test "sizes on each side of the largest that the history's codes hold" {
   var rng = random.new(each(1, 2, 3, 4)), text = ""
   for bits in [12, 13, 20, 21, 28, 29, 36, 37, 44, 45, 52, 53] {
@@ -63,6 +81,7 @@ test "sizes on each side of the largest that the history's codes hold" {
   }
 
   _ = compare(edit rng, each(text, "{text}alloc 1 {1 << 56} s1\nalloc 2 8 s3\n"), Settings {})
+  expect compare(edit rng, text.repeat(2), Settings { max_splits: 50 }).splits.size == 50
 }
 
 test "an arena that more than 64 names release, with more sizes than are counted at once" {

@@ -1,8 +1,6 @@
 // The plain way to study a trace: hold all of it in memory, and go over it once for each question.
 // The program doesn't run this. It's what the fast study is checked against.
-import ../results {
-  Example, Finding, MaxExamples, Offense, Pattern, Proposal, Results, Settings, Trial, unseen,
-}
+import ../results { Example, Finding, Offense, Pattern, Proposal, Results, Settings, Trial, unseen }
 import ./patterns { Spoiler }
 import ./study
 import ./trace { Builder, Site, Trace }
@@ -52,8 +50,8 @@ fn finding_of(trace: Trace, finding: study.Finding) -> Finding {
   }
 }
 
-pub fn of_trace(trace: Trace, max_examples: MaxExamples) -> Results {
-  found = study.run(trace, max_examples)
+pub fn of_trace(trace: Trace, settings: Settings) -> Results {
+  found = study.run(trace, settings.max_examples, settings.max_splits else 0)
   Results {
     findings: found.findings.map(finding => finding_of(trace, finding)),
     operations: trace.operations.size,
@@ -65,6 +63,7 @@ pub fn of_trace(trace: Trace, max_examples: MaxExamples) -> Results {
       sites: found.plan[number].sites,
       bytes: found.after.buffers[number].peak_bytes,
     }),
+    splits: found.splits,
     after: found.after.total,
     crossings: found.crossings,
   }
@@ -73,5 +72,5 @@ pub fn of_trace(trace: Trace, max_examples: MaxExamples) -> Results {
 pub fn of_text(text: [u8], settings: Settings) -> Results {
   var builder = Builder.new(settings)
   for line in text.lines() { builder.add_line(line) }
-  of_trace(builder.finish(), settings.max_examples)
+  of_trace(builder.finish(), settings)
 }

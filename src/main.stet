@@ -7,7 +7,7 @@ import io
 import system
 import ./pipeline
 import ./report
-import ./results { MaxExamples, Results, Settings }
+import ./results { MaxExamples, MaxSplits, Results, Settings }
 
 // The only results that are reported are those that the study's claims are about.
 claim before report.write(results) {
@@ -20,10 +20,14 @@ data Options {
   operation: Text?,  // give blocks only to operations of this name, and ignore those inside them
   mid_run: Bool,  // tracing began late, so skip frees of blocks that aren't in the trace
   spoilers: MaxExamples = 3,  // how many blocks to list for each rejected pattern
+  split: MaxSplits?,  // add up to N pools, each for one size at a site that has no proposal
 }
 
 Options is cli.Cli {
-  file as "TRACE", operation as "--operation NAME", spoilers as "-n --spoilers N"
+  file as "TRACE",
+  operation as "--operation NAME",
+  spoilers as "-n --spoilers N",
+  split as "--split N"
 }
 
 fn study_trace(options: Options) -> Results {
@@ -31,6 +35,7 @@ fn study_trace(options: Options) -> Results {
     owner_name: options.operation,
     skips_unknown_frees: options.mid_run,
     max_examples: options.spoilers,
+    max_splits: options.split,
   }
 
   pipeline.run(options.file?.path(), settings, cores.count())

@@ -2,7 +2,9 @@
 import parallel
 import printf
 import unicode
-import ./results { Cost, Example, Finding, Operation, Pattern, Results, unseen }
+import ./results {
+  Cost, Example, Finding, Operation, Pattern, Results, Source, Split, calls_per_buffer, unseen,
+}
 
 // How many of the operations that release a site's arena are named.
 const max_named_operations = 3
@@ -92,6 +94,20 @@ fn add_finding(edit out: Text, names: [Text], finding: Finding) {
   }
 }
 
+fn add_splits(edit out: Text, finding: Finding, splits: [Split]) {
+  saved = splits.sum(split => split.on_heap.heap_calls - calls_per_buffer)
+  left = finding.blocks - splits.sum(split => split.blocks)
+  out.add("  split  PROPOSED: saves {saved.with_noun("heap call")}")
+  out.add(", and leaves {left.with_noun("block")} on the heap\n")
+  for split in splits {
+    gain =
+      describe_gain(split.on_heap, Cost { heap_calls: calls_per_buffer, peak_bytes: split.bytes })
+    out.add(
+      "           a pool for {split.blocks.with_noun("block")} of {bytes(split.size)} {gain}\n"
+    )
+  }
+}
+
 fn totals_table(before: Cost, after: Cost) -> Text {
   rows: List<List<Text>> = [
     ["", "heap calls", "peak bytes"],
@@ -108,11 +124,16 @@ fn totals_table(before: Cost, after: Cost) -> Text {
 }
 
 fn plan_table(study: Results) -> Text {
-  if study.plan.is_empty() {
+  if study.plan.is_empty() and study.splits.is_empty() {
     return "No site would gain from a stack, a pool or an arena.\n"
   }
 
   var rows: List<List<Text>> = [["proposed", "bytes", "for"]]
+  for split in study.splits {
+    served = "{label(study.findings[split.site])}, blocks of {bytes(split.size)}"
+    rows.push([Pattern.pool.name, split.bytes.with_commas(), served])
+  }
+
   for proposal in study.plan {
     labels = proposal.sites.map(site => label(study.findings[site]))
     rows.push([proposal.pattern.name, proposal.bytes.with_commas(), labels[0]])
@@ -122,8 +143,13 @@ fn plan_table(study: Results) -> Text {
   unicode.format_table(rows, [:left, :right, :left])
 }
 
-fn label_and_allocator(finding: Finding) -> Text {
-  "{label(finding)} ({finding.proposal?.name else "heap"})"
+fn label_and_allocator(study: Results, source: Source) -> Text {
+  if study.findings.get(source) is some(finding) {
+    return "{label(finding)} ({finding.proposal?.name else "heap"})"
+  }
+
+  split = study.splits[source - study.findings.size]
+  "{label(study.findings[split.site])} (pool for {bytes(split.size)})"
 }
 
 fn add_crossings(edit out: Text, study: Results) {
@@ -132,8 +158,8 @@ fn add_crossings(edit out: Text, study: Results) {
     "\nThese reallocs cross allocators, so each must become an allocation, a copy and a free:\n"
   )
   for crossing in study.crossings {
-    from = label_and_allocator(study.findings[crossing.route.from])
-    to = label_and_allocator(study.findings[crossing.route.to])
+    from = label_and_allocator(study, crossing.route.from)
+    to = label_and_allocator(study, crossing.route.to)
     blocks = crossing.count.with_noun("block")
     out.add("  {from} to {to}: {blocks}, first at line {crossing.first_at}\n")
   }
@@ -152,10 +178,14 @@ pub fn write(study: Results) -> List<Text> {
   out.add("\n{plan_table(study)}")
   add_crossings(edit out, study)
   order = study.findings.sorted_indexes((a, b) => a.on_heap.heap_calls > b.on_heap.heap_calls)
+  splits_by_site = study.splits.group_by(split => Int(split.site))
   var parts = parallel.map(order.chunks(findings_per_part).list(), sites => {
     var part = ""
     for site in sites {
       add_finding(edit part, study.operation_names, study.findings[site])
+      if splits_by_site.get(site) is some(splits) {
+        add_splits(edit part, study.findings[site], splits)
+      }
     }
 
     part

@@ -126,17 +126,28 @@ test "such reports have every kind of spoiler" {
   expect kinds.size == 5
 }
 
-// Each site's allocator, going by the report's plan: the row where it begins, and its kind.
+// Each site's allocator, going by the report's plan: the row where it begins, and its kind. A
+// split's goes by its site and its size.
 fn allocators_in(report: Str) -> Map<Text, (Int, Text)> {
   var allocators = Map<Text, (Int, Text)>(), current: (Int, Text) = (0, "")
   plan = report.cut_text("\n\nproposed ").1 else return allocators
   for at, row in plan.cut_text("\n\n").0.lines()[1..] {
     words = row.words().list()
+    if words is [_, _, site, "blocks", "of", size, unit] {
+      allocators["{site}{size.replace(",", "")}"] = (at, "pool for {size} {unit}")
+      continue
+    }
+
     if words.size > 1 { current = (at, words[0]) }
     allocators[words[words.size - 1]] = current
   }
 
   allocators
+}
+
+fn allocator_for(request: [Text], allocators: Map<Text, (Int, Text)>) -> (Int, Text) {
+  [_, size, site] = request else panic("a request has three words")
+  allocators.get("{site},{size}") else allocators.get(site) else (-1, "heap")
 }
 
 test "the warnings are just the trace's reallocs that cross between the plan's allocators" (
@@ -145,7 +156,8 @@ test "the warnings are just the trace's reallocs that cross between the plan's a
   var rng = random.new(seed)
   trace = any_lines(edit rng, 400)
   lines = Lines { words: trace.map(line => line.words().map(word => copy word)) }
-  report = write(study.of_text(trace.join("\n"), Settings {}, [], Pace {})).join("")
+  settings = Settings { max_splits: if each(false, true) { 1 + rng.below(20) } else { none } }
+  report = write(study.of_text(trace.join("\n"), settings, [], Pace {})).join("")
   allocators = allocators_in(report)
 
   var crossing = List<(Int, Text)>()
@@ -154,8 +166,8 @@ test "the warnings are just the trace's reallocs that cross between the plan's a
     end = lines.free_of(line) else continue
     if lines.at(end)[0] != "realloc" { continue }
     (from, to) = (lines.request(line)[2], lines.request(end)[2])
-    source = allocators.get(from) else (-1, "heap")
-    target = allocators.get(to) else (-1, "heap")
+    source = allocator_for(lines.request(line), allocators)
+    target = allocator_for(lines.request(end), allocators)
     if source != target {
       crossing.push((end, "{from} ({source.1}) to {to} ({target.1})"))
     }

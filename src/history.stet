@@ -5,6 +5,7 @@
 import parallel
 import ./allocators { Arena, Meter }
 import ./events { Event, Mark, Run }
+import ./pooled { Pooled }
 import ./results { Pattern, Split }
 
 // The codes of one record all have the same number of bytes. A code has one more than its site's
@@ -157,9 +158,6 @@ pub simd fn History.add(edit self, run: Run) {
 // split site, it depends on the size.
 type Destination = nowhere | heap | arena | marks | by_size
 
-// The site and the size of each split.
-type Pooled = Set<(u32, Size)>
-
 // Returns the destination for each value of a code's low bits.
 fn destinations_for(proposals: [Pattern?]) -> List<Destination> {
   claim result.size == proposals.size + 1 and result[0] == :marks
@@ -234,7 +232,7 @@ inline fn Replay.add_to_heap(
 
     var destination = destinations[site_part]
     if destination == :by_size {
-      is_pooled = pooled.has((u32(site_part - 1), bytes_added(signed_size).abs()))
+      is_pooled = pooled.has(u32(site_part - 1), bytes_added(signed_size).abs())
       destination = if is_pooled { :nowhere } else { :heap }
       @pooled_calls += Int(is_pooled)
     }
@@ -288,7 +286,7 @@ pub data Peaks { heap: Int, arena: Int }
 pub fn History.replay(self, proposals: [Pattern?], splits: [Split] = []) -> Peaks {
   var destinations = destinations_for(proposals)
   for split in splits { destinations[split.site + 1] = :by_size }
-  pooled = Set.of(splits.map(split => (split.site, split.size)))
+  pooled = Pooled.of(splits)
   parts = parallel.map(@sections, section => {
     var replay = Replay {}
     for record in section {

@@ -123,17 +123,17 @@ fn totals_table(before: Cost, after: Cost) -> Text {
   unicode.format_table(rows, [:left, :right, :right])
 }
 
+fn split_row(finding: Finding, split: Split) -> List<Text> {
+  [Pattern.pool.name, split.bytes.with_commas(), "{label(finding)}, blocks of {bytes(split.size)}"]
+}
+
 fn plan_table(study: Results) -> Text {
   if study.plan.is_empty() and study.splits.is_empty() {
     return "No site would gain from a stack, a pool or an arena.\n"
   }
 
   var rows: List<List<Text>> = [["proposed", "bytes", "for"]]
-  for split in study.splits {
-    served = "{label(study.findings[split.site])}, blocks of {bytes(split.size)}"
-    rows.push([Pattern.pool.name, split.bytes.with_commas(), served])
-  }
-
+  rows.append(parallel.map(study.splits, split => split_row(study.findings[split.site], split)))
   for proposal in study.plan {
     labels = proposal.sites.map(site => label(study.findings[site]))
     rows.push([proposal.pattern.name, proposal.bytes.with_commas(), labels[0]])

@@ -1,4 +1,6 @@
 import random
+import sim
+import tasks
 import ./batch { Batch }
 import ./helpers { any_lines, any_pieces }
 import ./matcher { Matcher }
@@ -25,4 +27,19 @@ test "a journal has the plain trace's blocks, though their numbers are used agai
       freed_at: block.freed_at,
     })
   })
+}
+
+test "a free at the wrong site isn't kept" {
+  events: List<Event> = [
+    Event { signed_size: 8, site: 0, block: 1, line: 1 },
+    Event { signed_size: 8, site: 1, block: 2, line: 2 },
+    Event { signed_size: ~8, site: 1, block: 1, line: 3 },
+  ]
+
+  run = Run { events, count: 3, site_limit: 2, block_limit: 3 }
+  sim.allow_panics(1)
+  expect tasks.isolated(() => {
+    var journal = Journal.new()
+    journal.add(run)
+  }) fails tasks.StopReport(_)
 }

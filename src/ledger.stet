@@ -3,7 +3,9 @@
 import ./numbering { Labeling, with_label }
 import ./past { with_free }
 import ./results { Line, Operation, Pattern, Results, Route, Settings, max_total_bytes, unseen }
-import ./rules { Block, Realloc, is_plan_for, is_right_about, names_its_owners, sums_up, warns_of }
+import ./rules {
+  Block, Realloc, are_best_splits, is_plan_for, is_right_about, names_its_owners, sums_up, warns_of,
+}
 import ./syntax { Address, null }
 
 pub spec data Asked { address: Address, size: Size, site: List<u8> }
@@ -46,6 +48,10 @@ pub spec data Ledger {
 }
 
 pub spec fn Ledger.account(self, site: Int) -> Account { @accounts.get(site) else Account {} }
+
+pub spec fn Ledger.blocks_by_site(self) -> [List<Block>] {
+  @accounts.map(account => account.blocks)
+}
 
 spec fn Ledger.line(self) -> Line { max(0, min(@lines, unseen)) }
 
@@ -187,7 +193,7 @@ pub spec fn Ledger.is_first_fault(self, line: Int, statements: [Statement]) -> B
 }
 
 // The trace has no fault, the results have its sites and its operations by their own names, and
-// rules 1 to 4, 7 and 8 hold.
+// rules 1 to 4 and 7 to 10 hold.
 pub spec fn Ledger.bears_out(self, results: Results) -> Bool {
   @is_sound
     and results.findings.size == @site_labels.size
@@ -197,7 +203,13 @@ pub spec fn Ledger.bears_out(self, results: Results) -> Bool {
     and results.operations == @operations.size
     and results.skipped_frees == @skipped_frees
     and is_plan_for(results.plan, results.findings)
-    and warns_of(results.crossings, @reallocs, results.plan)
+    and are_best_splits(
+      results.splits,
+      @settings.max_splits else 0,
+      results.findings,
+      @blocks_by_site(),
+    )
+    and warns_of(results.crossings, @reallocs, results.findings.size, results.plan, results.splits)
     and (every site: u32 {
       if results.findings.get(site) is some(finding) {
         blocks = @account(site).blocks

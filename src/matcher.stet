@@ -6,7 +6,7 @@ import ./batch { Batch, Entry, Request, bytes_add_up, other_line }
 import ./events { Event, Mark, Run, no_operation }
 import ./ledger { Ledger, Statement, lines_follow_on, owner_among }
 import ./live { InUse, LiveBlocks, after_events, is_of_row }
-import ./moves { Moves, are_moves_of }
+import ./moves { Moves, are_between_sites, keeps_reallocs }
 import ./numbering { Labeling, Numbering }
 import ./past { operation_index }
 import ./results { Error, Line, Operation, Problem, Route, Settings, max_total_bytes }
@@ -52,7 +52,8 @@ spec fn Matcher.keeps_ledger(self) -> Bool {
     and @story.is_true_to(@ledger, @live.held)
     and @settings == @ledger.settings
     and @skipped_frees == @ledger.skipped_frees
-    and are_moves_of(@moves, @ledger.reallocs)
+    and keeps_reallocs(@moves, @reallocs, @ledger.reallocs, @settings)
+    and are_between_sites(@ledger.reallocs, @ledger.site_labels.size)
     and (every realloc in @ledger.reallocs { realloc.line <= @ledger.lines })
     and @sites.labels == @ledger.site_labels
     and @names.labels == @ledger.names
@@ -103,7 +104,7 @@ pub fn Matcher.finish(take self) -> Outline {
   claim result.operation_names.size == ledger.names.size
     and every number, name in result.operation_names { name.bytes == ledger.names[number] }
   claim result.skipped_frees == ledger.skipped_frees
-  claim are_moves_of(result.moves, ledger.reallocs)
+  claim keeps_reallocs(result.moves, result.reallocs, ledger.reallocs, ledger.settings)
 
   Outline {
     site_labels: (take @sites).into_texts(),

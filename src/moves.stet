@@ -1,7 +1,10 @@
 // Counts the reallocs that move a block from one source to another. Which of those cross allocators
 // isn't known until the plan is made, so every route that's taken has a tally.
-import ./results { Crossing, Finding, Line, Pattern, Proposal, Route, Source, Split }
-import ./rules { Realloc, crosses, is_plan_for, is_tally, warns_of }
+import ./results { Crossing, Finding, Line, Pattern, Proposal, Route, Settings, Source, Split }
+import ./rules {
+  Realloc, are_separate, crosses, have_sources, holds, is_plan_for, is_tally, rerouted, source_of,
+  warns_of,
+}
 
 pub data Tally { count: Int, first_at: Line }
 
@@ -21,6 +24,33 @@ pub spec fn are_moves_of(moves: Moves, reallocs: [Realloc]) -> Bool {
     }
 }
 
+spec fn are_in_order(reallocs: [Realloc]) -> Bool {
+  every at, realloc in reallocs {
+    every earlier in 0..at { reallocs[earlier].line < realloc.line }
+  }
+}
+
+// The trace's reallocs have all been counted, or if sites may be split, kept whole.
+pub spec fn keeps_reallocs(
+  moves: Moves,
+  kept: [Realloc],
+  reallocs: [Realloc],
+  settings: Settings,
+) -> Bool {
+  opaque
+  if settings.max_splits is none {
+    are_moves_of(moves, reallocs)
+  } else {
+    kept == reallocs and are_in_order(reallocs)
+  }
+}
+
+pub spec fn are_between_sites(reallocs: [Realloc], site_count: Int) -> Bool {
+  every realloc in reallocs {
+    realloc.route.from < site_count and realloc.route.to < site_count
+  }
+}
+
 pub inline fn add(edit moves: Moves, realloc: Realloc, earlier: ProofOnly<List<Realloc>>) {
   proved require are_moves_of(moves, earlier)
   proved require every other in earlier { other.line < realloc.line }
@@ -31,18 +61,52 @@ pub inline fn add(edit moves: Moves, realloc: Realloc, earlier: ProofOnly<List<R
   moves.get_or_insert(route, Tally { count: 0, first_at: line }).count += 1
 }
 
+// Returns each split's source, by its site and its size.
+fn sources_of(splits: [Split], site_count: Size) -> Map<(u32, Size), Source> {
+  claim have_sources(splits, site_count)
+  claim every site: u32 {
+    every size: Size {
+      (result.get((site, size)) else site) == source_of(site, size, site_count, splits)
+    }
+  }
+
+  var sources = Map<(u32, Size), Source>()
+  for at, split in splits {
+    invariant have_sources(splits[..at], site_count)
+    invariant every site: u32 {
+      every size: Size {
+        if splits[..at].find_where(one => holds(one, site, size)) is some(found) {
+          sources.get((site, size)) == site_count + found
+        } else {
+          not sources.has((site, size))
+        }
+      }
+    }
+
+    _ = sources.get_or_insert((split.site, split.size), u32(site_count + at))
+  }
+
+  sources
+}
+
 // Counts reallocs that were kept whole, now that the splits are known.
 pub fn of_reallocs(reallocs: [Realloc], site_count: Size, splits: [Split]) -> Moves {
-  var sources = Map<(u32, Size), Source>(), moves: Moves = Map()
-  for at, split in splits { sources[(split.site, split.size)] = u32(site_count + at) }
-  for realloc in reallocs {
+  spec routed = reallocs.map(realloc => rerouted(realloc, site_count, splits))
+  proved require are_in_order(reallocs)
+  claim have_sources(splits, site_count) and are_moves_of(result, routed)
+
+  sources = sources_of(splits, site_count)
+  var moves: Moves = Map()
+  for at, realloc in reallocs {
+    invariant are_moves_of(moves, routed[..at])
+
     Route { from, to } = realloc.route
     route = Route {
       from: sources.get((from, realloc.old_size)) else from,
       to: sources.get((to, realloc.new_size)) else to,
     }
 
-    add(edit moves, Realloc { ..realloc, route }, proof_only([]))
+    add(edit moves, Realloc { ..realloc, route }, proof_only(routed[..at]))
   }
 
   moves
@@ -58,27 +122,59 @@ fn are_together(one: Pattern?, other: Pattern?) -> Bool {
   one == other and (one is none or one == :arena)
 }
 
+spec fn is_apart(route: Route, findings: [Finding]) -> Bool {
+  opaque
+  (from, to) = (findings.get(route.from), findings.get(route.to))
+  route.from != route.to
+    and not (from is some(one) and to is some(other) and are_together(one.proposal, other.proposal))
+}
+
+proof fn crosses_if_its_sources_are_apart(
+  realloc: Realloc,
+  findings: [Finding],
+  plan: [Proposal],
+  splits: [Split],
+) {
+  require is_plan_for(plan, findings),
+    are_separate(splits, findings),
+    have_sources(splits, findings.size)
+  require realloc.route.from < findings.size, realloc.route.to < findings.size
+  claim crosses(realloc, plan, splits)
+    == is_apart(rerouted(realloc, findings.size, splits).route, findings)
+}
+
 pub fn crossings(
   moves: Moves,
   findings: [Finding],
   plan: ProofOnly<List<Proposal>>,
+  splits: ProofOnly<List<Split>>,
   reallocs: ProofOnly<List<Realloc>>,
 ) -> List<Crossing> {
-  proved require are_moves_of(moves, reallocs) and is_plan_for(plan, findings)
-  claim warns_of(result, reallocs, plan)
+  spec routed = reallocs.map(realloc => rerouted(realloc, findings.size, splits))
+  proved require are_moves_of(moves, routed) and are_between_sites(reallocs, findings.size)
+  proved require is_plan_for(plan, findings)
+    and are_separate(splits, findings)
+    and have_sources(splits, findings.size)
+  claim warns_of(result, reallocs, findings.size, plan, splits)
+
+  prove every at, realloc in reallocs {
+    crosses(realloc, plan, splits) == is_apart(routed[at].route, findings)
+  } by {
+    crosses_if_its_sources_are_apart(realloc, findings, plan, splits)
+  }
 
   spec entries = moves.entry_list()
   var found = List<Crossing>()
   for at in 0..moves.size {
     invariant every entry in entries[..at] {
-      if crosses(entry.key, plan) {
+      if is_apart(entry.key, findings) {
         any crossing in found { crossing.route == entry.key }
       }
     }
 
     invariant every row, crossing in found {
-      crosses(crossing.route, plan)
-        and is_tally(crossing.route, crossing.count, crossing.first_at, reallocs)
+      is_apart(crossing.route, findings)
+        and is_tally(crossing.route, crossing.count, crossing.first_at, routed)
         and (every earlier in 0..row { found[earlier].first_at < crossing.first_at })
         and every later in at..entries.size { crossing.first_at < entries[later].value.first_at }
     }

@@ -2,7 +2,8 @@
 // of the study are proved against these definitions, which only claims use, and which share no code
 // with what they judge.
 import ./results {
-  Crossing, Example, Finding, Line, Operation, Pattern, Proposal, Results, Route, Trial, unseen,
+  Crossing, Example, Finding, Line, Operation, Pattern, Proposal, Results, Route, Source, Split,
+  Trial, unseen,
 }
 
 // A block's whole life.
@@ -211,12 +212,15 @@ pub proof fn cited_line_breaks_it(
   claim is_broken_at(example.line(), pattern, blocks, operations)
 }
 
-// The plan has just the findings' proposals. No stack or pool is shared, and there's one arena.
+// The plan has just the findings' proposals, each once. No stack or pool is shared, and there's one
+// arena.
 pub spec fn is_plan_for(plan: [Proposal], findings: [Finding]) -> Bool {
   opaque
-  (every proposal in plan {
+  (every at, proposal in plan {
     (proposal.pattern == :arena or proposal.sites.size == 1) and every site in proposal.sites {
-      0 <= site < findings.size and findings[site].proposal == proposal.pattern
+      0 <= site < findings.size
+        and findings[site].proposal == proposal.pattern
+        and every earlier in 0..at { not plan[earlier].sites.has(site) }
     }
   })
     and every site, finding in findings {
@@ -227,11 +231,103 @@ pub spec fn is_plan_for(plan: [Proposal], findings: [Finding]) -> Bool {
     }
 }
 
-// One of the plan's allocators would lose a block to a realloc on this route, or be handed one.
-pub spec fn crosses(route: Route, plan: [Proposal]) -> Bool {
-  any proposal in plan {
-    proposal.sites.has(route.from) != proposal.sites.has(route.to)
+pub spec fn holds(split: Split, site: Int, size: Int) -> Bool {
+  split.site == site and split.size == size
+}
+
+pub spec fn calls_of_size(blocks: [Block], size: Int) -> Int {
+  count_of_size(blocks, size)
+    + blocks.count(block => block.size == size and block.freed_at != unseen)
+}
+
+pub spec fn first_line_of_size(blocks: [Block], size: Int) -> Int? {
+  blocks.first_where(block => block.size == size)?.allocated_at
+}
+
+// The split has all of its site's blocks of its size, and saves more than its buffer's two calls.
+pub spec fn is_candidate(split: Split, blocks: [Block]) -> Bool {
+  split.blocks == count_of_size(blocks, split.size)
+    and split.on_heap.heap_calls == calls_of_size(blocks, split.size)
+    and split.on_heap.heap_calls > 2
+    and first_line_of_size(blocks, split.size) == split.first_at
+}
+
+// The split saves more than a pool for blocks with this many calls, or as much and begins no later.
+pub spec fn is_as_good(split: Split, heap_calls: Int, first_at: Int) -> Bool {
+  split.on_heap.heap_calls > heap_calls
+    or (split.on_heap.heap_calls == heap_calls and split.first_at <= first_at)
+}
+
+// Each split is at a site with no proposal, and no two are for the same blocks.
+pub spec fn are_separate(splits: [Split], findings: [Finding]) -> Bool {
+  every at, split in splits {
+    split.site < findings.size
+      and findings[split.site].proposal is none
+      and every earlier in 0..at { not holds(splits[earlier], split.site, split.size) }
   }
+}
+
+// The splits are candidates, best first. One that would save work is only left out if there are as
+// many splits as were asked for, and each is as good. `sites` has each site's blocks.
+pub spec fn are_best_splits(
+  splits: [Split],
+  limit: Int,
+  findings: [Finding],
+  sites: [List<Block>],
+) -> Bool {
+  opaque
+  splits.size <= limit
+    and sites.size == findings.size
+    and are_separate(splits, findings)
+    and (every at, split in splits {
+      is_candidate(split, sites[split.site]) and every earlier in 0..at {
+        is_as_good(splits[earlier], split.on_heap.heap_calls, split.first_at)
+      }
+    })
+    and every site, blocks in sites {
+      every block in blocks {
+        calls = calls_of_size(blocks, block.size)
+        first_at = first_line_of_size(blocks, block.size) else unseen
+        findings[site].proposal is not none
+          or calls <= 2
+          or (any split in splits { holds(split, site, block.size) })
+          or (splits.size == limit and every split in splits { is_as_good(split, calls, first_at) })
+      }
+    }
+}
+
+// No two of the plan's allocators would take the same block. One that none takes is the heap's.
+pub proof fn no_block_has_two_allocators(results: Results, site: Int, size: Int) {
+  require is_plan_for(results.plan, results.findings),
+    are_separate(results.splits, results.findings)
+  claim results.plan.count(proposal => proposal.sites.has(site))
+      + results.splits.count(split => holds(split, site, size))
+    <= 1
+}
+
+// One of the plan's allocators would lose a block to this realloc, or be handed one.
+pub spec fn crosses(realloc: Realloc, plan: [Proposal], splits: [Split]) -> Bool {
+  Route { from, to } = realloc.route
+  (any proposal in plan { proposal.sites.has(from) != proposal.sites.has(to) })
+    or any split in splits {
+      holds(split, from, realloc.old_size) != holds(split, to, realloc.new_size)
+    }
+}
+
+pub spec fn have_sources(splits: [Split], site_count: Int) -> Bool {
+  splits.is_empty() or site_count + splits.size - 1 <= u32.max_value()
+}
+
+pub spec fn source_of(site: u32, size: Size, site_count: Int, splits: [Split]) -> Source {
+  at = splits.find_where(split => holds(split, site, size)) else return site
+  u32.of(site_count + at) else site
+}
+
+// The same realloc, with its route between its blocks' sources.
+pub spec fn rerouted(realloc: Realloc, site_count: Int, splits: [Split]) -> Realloc {
+  from = source_of(realloc.route.from, realloc.old_size, site_count, splits)
+  to = source_of(realloc.route.to, realloc.new_size, site_count, splits)
+  Realloc { ..realloc, route: Route { from, to } }
 }
 
 // This many reallocs take the route, and the earliest of them is on this line.
@@ -243,16 +339,22 @@ pub spec fn is_tally(route: Route, count: Int, first_at: Int, reallocs: [Realloc
 
 // Every realloc that crosses has a warning, and every warning is true. They're in the order of
 // their lines, so no route has two.
-pub spec fn warns_of(crossings: [Crossing], reallocs: [Realloc], plan: [Proposal]) -> Bool {
+pub spec fn warns_of(
+  crossings: [Crossing],
+  reallocs: [Realloc],
+  site_count: Int,
+  plan: [Proposal],
+  splits: [Split],
+) -> Bool {
   opaque
-  (every realloc in reallocs {
-    if crosses(realloc.route, plan) {
-      any crossing in crossings { crossing.route == realloc.route }
-    }
-  })
+  routed = reallocs.map(realloc => rerouted(realloc, site_count, splits))
+  have_sources(splits, site_count)
+    and (every at, realloc in reallocs {
+      crosses(realloc, plan, splits)
+        == any crossing in crossings { crossing.route == routed[at].route }
+    })
     and every at, crossing in crossings {
-      crosses(crossing.route, plan)
-        and is_tally(crossing.route, crossing.count, crossing.first_at, reallocs)
+      is_tally(crossing.route, crossing.count, crossing.first_at, routed)
         and every earlier in 0..at { crossings[earlier].first_at < crossing.first_at }
     }
 }

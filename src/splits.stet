@@ -1,15 +1,36 @@
 // Chooses the pools that `--split` adds, and replays each one's blocks in it.
 import parallel
 import ./allocators { Meter, Pool }
-import ./journal { Life }
+import ./journal { Life, are_lives_of }
 import ./results { Cost, Finding, Line, MaxSplits, Split, calls_per_buffer, unseen }
+import ./rules {
+  Block, are_best_splits, are_separate, calls_of_size, count_of_size, first_line_of_size, holds,
+  is_candidate,
+}
 
 // What a site's blocks of one size come to.
 data Tally { blocks: Int = 0, heap_calls: Int = 0, first_at: Line }
 
-fn tally_sizes(lives: [Life]) -> Map<Size, Tally> {
+spec fn are_tallies_of(tallies: Map<Size, Tally>, blocks: [Block]) -> Bool {
+  every size: Size {
+    if tallies.get(size) is some(tally) {
+      tally.blocks == count_of_size(blocks, size)
+        and tally.heap_calls == calls_of_size(blocks, size)
+        and first_line_of_size(blocks, size) == tally.first_at
+    } else {
+      every block in blocks { block.size != size }
+    }
+  }
+}
+
+fn tally_sizes(lives: [Life], blocks: ProofOnly<List<Block>>) -> Map<Size, Tally> {
+  proved require are_lives_of(lives, blocks)
+  claim are_tallies_of(result, blocks)
+
   var tallies = Map<Size, Tally>()
-  for life in lives {
+  for at, life in lives {
+    invariant are_tallies_of(tallies, blocks[..at])
+
     edit tally = tallies.get_or_insert(life.size, Tally { first_at: life.allocated_at })
     tally.blocks += 1
     tally.heap_calls += 1 + Int(life.freed_at != unseen)
@@ -18,22 +39,89 @@ fn tally_sizes(lives: [Life]) -> Map<Size, Tally> {
   tallies
 }
 
-// Returns a site's candidates that would save work. They have no bytes until they're replayed.
-fn candidates_at(site: u32, lives: [Life]) -> List<Split> {
-  tally_sizes(lives).filter_map((size, tally) => {
+// The list has each of the site's candidates that would save work, once.
+spec fn are_candidates_at(splits: [Split], site: Int, blocks: [Block]) -> Bool {
+  (every at, split in splits {
+    split.site == site
+      and is_candidate(split, blocks)
+      and every earlier in 0..at { splits[earlier].size != split.size }
+  })
+    and every block in blocks {
+      calls_of_size(blocks, block.size) <= 2 or any split in splits { split.size == block.size }
+    }
+}
+
+// Candidates have no bytes until they're replayed.
+fn candidates_at(site: u32, lives: [Life], all: ProofOnly<List<List<Block>>>) -> List<Split> {
+  proved require site < all.size and are_lives_of(lives, all[site])
+  claim are_candidates_at(result, site, all[site])
+
+  tallies = tally_sizes(lives, proof_only(all[site]))
+  tallies.filter_map((size, tally) => {
     Tally { blocks, heap_calls, first_at } = tally
     if heap_calls <= calls_per_buffer { return none }
     Split { site, size, blocks, first_at, on_heap: Cost { heap_calls }, bytes: 0 }
   })
 }
 
-fn choose(sites: [List<Life>], findings: [Finding], max_splits: MaxSplits) -> List<Split> {
-  var candidates = parallel
-    .filled_by(findings.size, site => {
-      if findings[site].proposal is none { candidates_at(u32(site), sites[site]) } else { [] }
-    })
-    .flatten()
+pub spec fn have_blocks(sites: [List<Life>], blocks: [List<Block>]) -> Bool {
+  every site, own in blocks { are_lives_of(sites.get(site) else [], own) }
+}
 
+// The list has each candidate that would save work at the first `count` sites, once.
+spec fn are_candidates(
+  splits: [Split],
+  findings: [Finding],
+  blocks: [List<Block>],
+  count: Int,
+) -> Bool {
+  count <= findings.size
+    and findings.size == blocks.size
+    and are_separate(splits, findings)
+    and (every split in splits {
+      split.site < count and is_candidate(split, blocks[split.site])
+    })
+    and every site in 0..count {
+      every block in blocks[site] {
+        findings[site].proposal is not none
+          or calls_of_size(blocks[site], block.size) <= 2
+          or any split in splits { holds(split, site, block.size) }
+      }
+    }
+}
+
+fn all_candidates(
+  sites: [List<Life>],
+  findings: [Finding],
+  blocks: ProofOnly<List<List<Block>>>,
+) -> List<Split> {
+  proved require have_blocks(sites, blocks) and blocks.size == findings.size
+  claim are_candidates(result, findings, blocks, findings.size)
+
+  by_site = parallel.filled_by(findings.size, site => {
+    if findings[site].proposal is none { candidates_at(u32(site), sites[site], blocks) } else { [] }
+  })
+
+  var candidates = List<Split>()
+  for site, own in by_site {
+    invariant are_candidates(candidates, findings, blocks, site)
+
+    candidates.extend(own)
+  }
+
+  candidates
+}
+
+fn choose(
+  sites: [List<Life>],
+  findings: [Finding],
+  max_splits: MaxSplits,
+  blocks: ProofOnly<List<List<Block>>>,
+) -> List<Split> {
+  proved require have_blocks(sites, blocks) and blocks.size == findings.size
+  claim are_best_splits(result, max_splits, findings, blocks)
+
+  var candidates = all_candidates(sites, findings, blocks)
   parallel.sort_by(edit candidates, split => (-split.on_heap.heap_calls, split.first_at))
   candidates.truncate(max_splits)
   candidates
@@ -79,8 +167,16 @@ fn replay(lives: [Life], splits: [Split]) -> Map<Size, PoolTrial> {
 }
 
 // Returns the splits that save most, best first. `sites` has each site's blocks.
-pub fn best(sites: [List<Life>], findings: [Finding], max_splits: MaxSplits) -> List<Split> {
-  chosen = choose(sites, findings, max_splits)
+pub fn best(
+  sites: [List<Life>],
+  findings: [Finding],
+  max_splits: MaxSplits,
+  blocks: ProofOnly<List<List<Block>>>,
+) -> List<Split> {
+  proved require have_blocks(sites, blocks) and blocks.size == findings.size
+  claim are_best_splits(result, max_splits, findings, blocks)
+
+  chosen = choose(sites, findings, max_splits, blocks)
   by_site = chosen.group_by(split => split.site)
   trials = parallel.filled_by(sites.size, site => {
     if by_site.get(u32(site)) is some(splits) { replay(sites[site], splits) } else { Map() }

@@ -12,7 +12,12 @@ fn splits_of(lines: Str, max_splits: MaxSplits) -> List<Split> {
     Life { size: block.size, allocated_at: block.allocated_at, freed_at: block.freed_at }
   }))
 
-  splits = best(sites, summary.of_trace(trace, Settings {}).findings, max_splits)
+  splits = best(
+    sites,
+    summary.of_trace(trace, Settings {}).findings,
+    max_splits,
+    proof_only(trace.sites.map(site => site.blocks)),
+  )
   expect splits == study.run(trace, 1, max_splits).splits
   splits
 }

@@ -32,7 +32,7 @@ import ./scanner { Scanner }
 import ./shares { Share }
 import ./sorter { Sorter }
 import ./splits
-import ./story { ends_in, past_in, run_follows_on }
+import ./story { Story, ends_in, past_in, run_follows_on }
 
 // How much is handled at a time. This changes only the speed, and tests make it small.
 pub data Pace {
@@ -44,8 +44,15 @@ pub data Pace {
 
 pub data Recorder { history: History, journal: Journal?, sorter: Sorter = Sorter.new() }
 
+spec fn Recorder.has_had(self, told: Story) -> Bool {
+  if @journal is some(journal) { journal.events == told.events }
+}
+
 pub fn Recorder.add(edit self, edit run: Run) {
   claim run.is_sorted() and run == Run { ..old run, by_site: run.by_site, groups: run.groups }
+  claim every told: Story {
+    if (old self).has_had(told) { @has_had(told.with_run(run)) }
+  }
 
   @history.add(run)
   if edit @journal is some(journal) { journal.add(run) }
@@ -87,10 +94,12 @@ pub spec fn Stages.vouches_for(self, results: Results) -> Bool {
   }
 }
 
-// Each share has had just the runs that the matcher has ended, and `run` is the one that it's on.
+// The journal and each share have had just the runs that the matcher has ended, and `run` is the
+// one that it's on.
 pub spec fn Stages.is_in_step(self) -> Bool {
   told = if @run.line_count == 0 { @matcher.story } else { @matcher.earlier }
   (@run.line_count == 0 or @matcher.is_adding_to(@run))
+    and @recorder.has_had(told)
     and (every share in @shares { identical(share.ends(), ends_in(told.marks)) })
     and every site: u32 {
       @shares[site % share_count].past(site) == past_in(told.events, site)
@@ -212,23 +221,27 @@ pub fn Stages.finish(take self) -> Results {
   var chosen = List<Split>()
   if max_splits is some(limit) {
     kept = (take journal) else panic("a study that splits has a journal")
-    chosen = splits.best(kept.sites, findings, limit)
+    chosen =
+      splits.best(kept.sites, findings, limit, proof_only(kept.blocks_by_site(findings.size)))
     outline.moves = moves.of_reallocs(outline.reallocs.take(), findings.size, chosen)
   }
 
   peaks = @recorder.history.replay(findings.map(finding => finding.proposal), chosen)
   plan = plan_for(findings, peaks.arena)
-  crossings = moves.crossings(outline.moves, findings, proof_only(plan), proof_only(reallocs))
-  calls_left = findings.sum(finding => if finding.proposal is none {
-    finding.on_heap.heap_calls
-  } else {
-    0
-  }) - chosen.sum(split => split.on_heap.heap_calls)
-
+  crossings = moves.crossings(
+    outline.moves,
+    findings,
+    proof_only(plan),
+    proof_only(chosen),
+    proof_only(reallocs),
+  )
+  calls_left =
+    findings.sum(finding => if finding.proposal is none { finding.on_heap.heap_calls } else { 0 })
+  calls_saved = chosen.sum(split => split.on_heap.heap_calls - calls_per_buffer)
   Results {
     before: Cost { heap_calls, peak_bytes: @recorder.history.heap.peak_bytes },
     after: Cost {
-      heap_calls: calls_left + calls_per_buffer * (plan.size + chosen.size),
+      heap_calls: calls_left + calls_per_buffer * plan.size - calls_saved,
       peak_bytes: peaks.heap
         + plan.sum(proposal => proposal.bytes)
         + chosen.sum(split => split.bytes),

@@ -72,7 +72,6 @@ fn sources_of(splits: [Split], site_count: Size) -> Map<(u32, Size), Source> {
 
   var sources = Map<(u32, Size), Source>()
   for at, split in splits {
-    invariant have_sources(splits[..at], site_count)
     invariant every site: u32 {
       every size: Size {
         if splits[..at].find_where(one => holds(one, site, size)) is some(found) {
@@ -129,20 +128,6 @@ spec fn is_apart(route: Route, findings: [Finding]) -> Bool {
     and not (from is some(one) and to is some(other) and are_together(one.proposal, other.proposal))
 }
 
-proof fn crosses_if_its_sources_are_apart(
-  realloc: Realloc,
-  findings: [Finding],
-  plan: [Proposal],
-  splits: [Split],
-) {
-  require is_plan_for(plan, findings),
-    are_separate(splits, findings),
-    have_sources(splits, findings.size)
-  require realloc.route.from < findings.size, realloc.route.to < findings.size
-  claim crosses(realloc, plan, splits)
-    == is_apart(rerouted(realloc, findings.size, splits).route, findings)
-}
-
 pub fn crossings(
   moves: Moves,
   findings: [Finding],
@@ -159,8 +144,6 @@ pub fn crossings(
 
   prove every at, realloc in reallocs {
     crosses(realloc, plan, splits) == is_apart(routed[at].route, findings)
-  } by {
-    crosses_if_its_sources_are_apart(realloc, findings, plan, splits)
   }
 
   spec entries = moves.entry_list()

@@ -16,8 +16,8 @@ None.
    another, the report names both sites and both allocators. That includes `--split`'s pools.
 8. Every such warning is true: its count is exact, and its line is the first realloc that moves a
    block from that site and allocator to the other.
-9. Each block of my trace has exactly one allocator under the plan, and a split's pool holds only its
-   own site's blocks of its one size.
+9. Each block of my trace has exactly one allocator under the plan, and a split's pool holds only
+   its own site's blocks of its one size.
 10. No candidate that `--split` leaves out would save more than one that it chooses.
 
 ## Other rules
@@ -36,14 +36,16 @@ None.
 - `--split N` takes its candidates from the sites with no proposal: one for each exact size,
   including 0. A candidate saves its blocks' heap calls less two, and has to save at least one. In a
   tie, the one whose first block comes earlier wins.
-- A split's pools come first in the plan, best first, and are in the same order under their site. The
-  site keeps its three verdicts and their figures. If nothing is split, the option changes nothing.
-- Under the plan, a block is in its site's own stack or pool, a split's pool, the shared arena or the
-  heap. A realloc crosses when its old block and its new one have different ones, even within a
+- `--split` refuses a number of 2^63 or more as out of range, as `--spoilers` does.
+- A split's pools come first in the plan, best first, and are in the same order under their site.
+  The site keeps its three verdicts and their figures. If nothing is split, the option changes
+  nothing.
+- Under the plan, a block is in its site's own stack or pool, a split's pool, the shared arena or
+  the heap. A realloc crosses when its old block and its new one have different ones, even within a
   site. One from address 0, or whose free `--mid-run` skips, has no old block, and doesn't cross.
-- Reallocs that cross are listed after the plan, with one row for each old site and allocator and new
-  site and allocator, in the order of their first lines. All the sizes that a split site leaves on
-  the heap count together. All rows are listed, whatever `--spoilers` says.
+- Reallocs that cross are listed after the plan, with one row for each old site and allocator and
+  new site and allocator, in the order of their first lines. All the sizes that a split site leaves
+  on the heap count together. All rows are listed, whatever `--spoilers` says.
 - A trace may stop inside an operation. A block of that operation that's still live spoils an arena,
   as nothing shows that it dies in time.
 - A pool's spoilers are the blocks that differ from the commonest size, which in a tie is the first.

@@ -19,13 +19,14 @@ arena at the end of an inner operation would free the outer one's live blocks.
 
 A realloc at another site spoils no pattern, but following the plan could hand one allocator's block
 to another's realloc. The report lists all such reallocs after the plan, with a row for each old site
-and new site:
+and allocator and each new one:
 
     These reallocs cross allocators, so each must become an allocation, a copy and a free:
       new_buffer (pool) to grow (heap): 2 blocks, first at line 2
 
 Each stack and pool is one site's own, so a realloc crosses from one site's stack to another's. It
-doesn't cross within a site, between two sites on the heap, or between two in the arena.
+doesn't cross between two sites on the heap, between two in the arena, or within a site that isn't
+split.
 
 ## Running it
 
@@ -59,9 +60,51 @@ sites that a realloc moves a block between takes about 40 more bytes, whether or
   unknown blocks, which are otherwise errors. The verdicts and warnings can't cover those blocks. An
   `end` without its `begin` is still an error, so start the trace at an outermost `begin`.
 - `--spoilers N` lists up to N blocks for each rejected pattern, in place of 3.
+- `--split N` adds up to N pools to the plan, each for [one size at one site](#splitting-a-site).
 
 It exits with 1 for a faulty trace, 2 for a bad option or an unreadable file, and 3 for lost output.
 If the output's reader goes away, as with `| head`, it exits quietly with 141.
+
+## Splitting a site
+
+One odd size spoils a pool. With `--split N`, each exact size at a site with no proposal is a
+candidate for a pool of its own, and the N that save most are added to the plan. In a tie, the one
+whose first block comes earlier wins. The site keeps its three verdicts, and gets a fourth:
+
+      split  PROPOSED: saves 6 heap calls, and leaves 1 block on the heap
+               a pool for 3 blocks of 24 bytes saves 4 heap calls, takes 64 bytes (16 extra)
+               a pool for 2 blocks of 100 bytes saves 2 heap calls, takes 112 bytes (12 extra)
+
+To follow that:
+
+1. Give each pool one buffer, of the bytes that it takes.
+2. When that site allocates, test the size. If it's exactly a pool's, use that pool, or else the
+   heap. Another run may need more blocks than the trace did, so use the heap if the pool is full.
+3. Wherever one of the site's blocks may be freed, test the address. If it's inside a pool's buffer,
+   give the block back to that pool, or else to the heap.
+4. Test the address before a realloc too, as the heap's realloc must never get a pool's block. If
+   the block stays in its pool, its size is the same, so keep it. If it enters or leaves a pool,
+   allocate, copy and free.
+
+Each pool is an allocator of its own, so a realloc can cross within a site, or between two sites'
+pools for the same size. All the sizes that a site leaves on the heap count together:
+
+      grow (pool for 32 bytes) to grow (pool for 64 bytes): 2 blocks, first at line 3
+      grow (pool for 64 bytes) to grow (heap): 2 blocks, first at line 6
+
+The splits aren't known until the trace ends, so the option keeps about 30 bytes for each block and
+32 for each realloc. Choosing takes about 150 more for each candidate that would save work. These
+traces each have 20 million lines, and were read from a file on four cores. A pipe adds about 0.15
+seconds.
+
+| Trace | Without | `--split 10` | With every candidate |
+|-|-|-|-|
+| The busy server | 0.6 s, 155 MB | 0.9 s, 450 MB | 1.1 s, 455 MB |
+| 2,000 sites with 5,000 sizes each | 1.1 s, 180 MB | 1.8 s, 900 MB | 6 s, 1.3 GB |
+| 20 such sites, and nearly all reallocs | 1.8 s, 155 MB | 2.9 s, 1.3 GB | 18 s, 2.2 GB |
+
+Those last two reports are slow because they're long. One has 2.7 million pools (420 MB), and the
+other has a row for nearly every realloc (1.8 GB).
 
 ## The trace
 
@@ -82,9 +125,10 @@ Operations have to nest, and a block belongs to the innermost. In C, a line can 
 - A heap call is an allocation or a free, and a realloc is one of each. A stack, pool or arena costs
   two calls, for its one buffer.
 - What an allocator "takes" is the buffer that it needed in the replay, with blocks aligned to 16
-  bytes. "Extra" compares that with the site's peak of requested bytes. The heap's own overhead isn't
-  in the trace, so the real difference is likely to be smaller.
-- Each site's figures are for an allocator of its own. For the totals, the sites that stay on the
+  bytes. "Extra" compares that with the site's peak of requested bytes, or for a split's pool, with
+  its own blocks' peak. The heap's own overhead isn't in the trace, so the real difference is likely
+  to be smaller.
+- Each site's figures are for an allocator of its own. For the totals, the blocks that stay on the
   heap are replayed again together, and so are the arena's sites, which share it. Every buffer is
   held for the whole run.
 
@@ -94,7 +138,7 @@ The program judges and replays each site as the trace is read ([src/study.stet](
 lists its stages). A plain version, in [src/plain](src/plain), holds the whole trace in memory, and
 is there for tests to compare with. Two files say what the proofs mean:
 [src/ledger.stet](src/ledger.stet) turns a trace's lines into blocks, reallocs and operations, and
-[src/rules.stet](src/rules.stet) says when a verdict or a warning on those is right.
+[src/rules.stet](src/rules.stet) says when a verdict, a split or a warning on those is right.
 
 ### Proved, of the code that runs
 
@@ -107,11 +151,17 @@ is there for tests to compare with. Two files say what the proofs mean:
 - A site gets a proposal just when some pattern fits and, going by the counts of calls, saves work.
   A pool's block size is that of all the site's blocks, and the operations that release an arena are
   just those of its blocks.
-- The plan has just the sites' proposals. No two sites share a stack or a pool, and all those with an
-  arena share it.
-- Every realloc that would move a block into or out of one of the plan's allocators has a warning
-  with both its sites, and there are no other warnings. Each has the exact count of reallocs between
-  those sites in that direction, and the line of the first. They're in the order of those lines.
+- Apart from the splits, the plan has just the sites' proposals. No two sites share a stack or a
+  pool, and all those with an arena share it.
+- There are at most N splits, and none without `--split`. Each is at a site with no proposal, saves
+  work, and has the exact count of that site's blocks of its size, and of their heap calls. No block
+  is given to two of the plan's allocators.
+- The splits are listed best first. A candidate that would save work is only left out if there are N
+  splits, and each saves more, or as much with a first block that's no later.
+- Every realloc that would move a block into or out of one of the plan's allocators, including a
+  split's pool, has a warning with both its sites and allocators, and there are no other warnings.
+  Each has the exact count of reallocs between those in that direction, and the line of the first.
+  They're in the order of those lines.
 - The results have the trace's own names, and its counts of blocks, operations and skipped frees.
 - Each free is matched to the live block at its address, and each block to its site and its operation.
 - A trace with a faulty line gets no results, and a refusal names the first such line.
@@ -151,19 +201,23 @@ The program stops, and gives no advice, unless:
   events as were matched;
 - each new block's number is free, each freed one is live, and each operation ends at most once;
 - a site's own stack, pool or arena still holds each block when that's freed;
+- a split's pool only gets blocks of its size, and still holds each one that's freed before its last
+  is allocated;
+- the heap's replay leaves out as many calls as the splits' blocks have;
 - the shared arena has no more live blocks when an operation ends than when it began. That's only a
   count, as this replay doesn't know which block a free is of.
 
 ### Only tested
 
-These are compared with the plain version on generated traces: all counts of calls, bytes and blocks
-never freed, the choice among patterns that fit, which examples are listed, the usual size in a tie,
-and the reason for a refusal. That's done with the trace cut at random places (the one `tested
-claim`), with the cores taking their turns in random orders, with reads that fail, and through the
-command itself, with its options. The plain version's figures are compared with a slow model in
-turn.
+These are compared with the plain version on generated traces: all counts of bytes and of blocks
+never freed, those of calls apart from a split's, the choice among patterns that fit, which examples
+are listed, the usual size in a tie, and the reason for a refusal. That's done with the trace cut at
+random places (the one `tested claim`), with the cores taking their turns in random orders, with
+reads that fail, and through the command itself, with its options. The plain version's figures are
+compared with a slow model in turn.
 
 Another test looks up each line that a report cites in its trace, and one works out the warnings'
 rows from the trace and the printed plan. The rest of the wording has example tests. Scripts run 4.4
-million events, and a million reallocs among 500 sites, through the built program.
+million events, a million reallocs among 500 sites, and a plan of 80,000 splits through the built
+program.
 `PROGRAM=tmp/arenas slow/busy_server.sh` checks the report on the busy server's trace.

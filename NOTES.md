@@ -1,7 +1,10 @@
 # Notes
 
 ## Open questions
-None.
+- Should a realloc's warning name an ignored site? `--ignore` leaves sites out of the report, but rule
+  7 says that the report names both sites. Rule 7 wins for now, as a library that reallocs a pool's
+  block would corrupt the heap. So the row stays, with the ignored site on the heap. The plan still
+  has the other site's allocator, even though that realloc may be in code that can't be edited.
 
 ## Rules that must always hold
 1. I'm never told to use a stack where a block was freed while a newer one from its site was live.
@@ -13,12 +16,16 @@ None.
    to two live blocks.
 6. A trace that's malformed or contradicts itself is refused at the faulty line, and gets no advice.
 7. If following the plan would have a realloc in my trace move a block from one allocator to
-   another, the report names both sites and both allocators. That includes `--split`'s pools.
+   another, the report names both sites and both allocators. That includes `--split`'s pools, and
+   the sites that `--ignore` leaves out.
 8. Every such warning is true: its count is exact, and its line is the first realloc that moves a
    block from that site and allocator to the other.
 9. Each block of my trace has exactly one allocator under the plan, and a split's pool holds only
    its own site's blocks of its one size.
 10. No candidate that `--split` leaves out would save more than one that it chooses.
+11. The plan never puts an ignored site's block in a stack, a pool or the arena.
+12. Ignoring a site changes neither the totals as traced, nor any other site's three verdicts and
+    their figures.
 
 ## Other rules
 - A block belongs to the innermost operation that's open when it's allocated, or with `--operation`,
@@ -33,9 +40,9 @@ None.
   is an error.
 - A realloc frees the old block first, so only a stack's top block can be reallocated. The new block
   belongs to the realloc's site and operation. That it's at another site spoils no pattern.
-- `--split N` takes its candidates from the sites with no proposal: one for each exact size,
-  including 0. A candidate saves its blocks' heap calls less two, and has to save at least one. In a
-  tie, the one whose first block comes earlier wins.
+- `--split N` takes its candidates from the sites that have no proposal and aren't ignored: one for
+  each exact size, including 0. A candidate saves its blocks' heap calls less two, and has to save at
+  least one. In a tie, the one whose first block comes earlier wins.
 - `--split` refuses a number of 2^63 or more as out of range, as `--spoilers` does.
 - A split's pools come first in the plan, best first, and are in the same order under their site.
   The site keeps its three verdicts and their figures. If nothing is split, the option changes
@@ -46,6 +53,11 @@ None.
 - Reallocs that cross are listed after the plan, with one row for each old site and allocator and
   new site and allocator, in the order of their first lines. All the sizes that a split site leaves
   on the heap count together. All rows are listed, whatever `--spoilers` says.
+- `--ignore` compares a prefix with the label's bytes in the trace, before the report replaces any
+  control characters. A prefix may end inside a character. An empty one is a bad option.
+- The "Ignored" line follows the first line, or the "Skipped" line if there is one. It counts each
+  site once, and is left out if no site is ignored.
+- An ignored site's lines are checked like any others, so a fault in one refuses the trace.
 - A trace may stop inside an operation. A block of that operation that's still live spoils an arena,
   as nothing shows that it dies in time.
 - A pool's spoilers are the blocks that differ from the commonest size, which in a tie is the first.

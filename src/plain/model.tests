@@ -147,11 +147,11 @@ fn Model.warnings(self, allocators: Map<Text, Text>) -> List<Warning> {
 }
 
 // Returns the patterns that were proposed.
-fn compare(steps: [Step], max_splits: Int = 0) -> List<Pattern> {
+fn compare(steps: [Step], max_splits: Int = 0, ignored: [SiteName] = []) -> List<Pattern> {
   var model = Model {}
   for step in steps { model.take_step(step) }
   trace = trace_of(model.lines.join(";"))
-  actual = study.run(trace, Int.max_value(), max_splits)
+  actual = study.run(trace, Int.max_value(), max_splits, ignored.map(site => copy site.name.bytes))
   expect actual.before == model.cost(model.blocks, none)
   expect actual.findings.size == Set.of(model.blocks.map(block => block.site)).size
 
@@ -173,6 +173,8 @@ fn compare(steps: [Step], max_splits: Int = 0) -> List<Pattern> {
       }
     }
 
+    expect finding.is_ignored == ignored.has(blocks[0].site)
+    if ignored.has(blocks[0].site) { proposal = none }
     expect finding.proposal == proposal
     match proposal {
       none => on_heap.extend(blocks)
@@ -187,7 +189,7 @@ fn compare(steps: [Step], max_splits: Int = 0) -> List<Pattern> {
     }
   }
 
-  splits = model.splits(on_heap, max_splits)
+  splits = model.splits(on_heap.filter(block => not ignored.has(block.site)), max_splits)
   expect actual.splits.size == splits.size
   var sources = trace.sites.map(site => site.label)
   for number, blocks in splits {
@@ -255,4 +257,11 @@ test "a study of nested, tidy operations agrees with the model" {
   }
 
   expect proposed.size == 3
+}
+
+test "a study that ignores sites agrees with the model" (seed: u64) {
+  var rng = random.new(seed)
+  ignored = SiteName.all.filter(_ => rng.chance(0.5))
+  _ = compare(List.filled_by(rng.below(40), _ => any_step(edit rng)), rng.below(4), ignored)
+  _ = compare(tidy_operation(edit rng, 2) + tidy_operation(edit rng, 1), rng.below(4), ignored)
 }

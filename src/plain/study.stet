@@ -13,6 +13,7 @@ pub data Finding {
   site: Int,
   on_heap: Cost,
   trials: List<Trial>,  // One for each pattern, in order.
+  is_ignored: Bool,
   proposal: Pattern?,
 }
 
@@ -110,11 +111,12 @@ fn pool_for(site: Int, size: Size) -> Assignment {
   Assignment { pattern: :pool, sites: [site], size }
 }
 
-// Gives a pool to each size at each site that has no proposal, and keeps the best of them.
+// Gives a pool to each size at each site that has no proposal and isn't ignored, and keeps the best
+// of them.
 fn splits_for(trace: Trace, findings: [Finding], max_splits: Int) -> List<Split> {
   var pools = List<Assignment>(), groups = List<List<Block>>()
   for finding in findings {
-    if finding.proposal is not none { continue }
+    if finding.is_ignored or finding.proposal is not none { continue }
     for size, blocks in trace.sites[finding.site].blocks.group_by(block => block.size) {
       pools.push(pool_for(finding.site, size))
       groups.push(blocks)
@@ -175,7 +177,12 @@ fn crossings_in(trace: Trace, assignments: [Assignment], splits: [Split]) -> Lis
   crossings
 }
 
-pub fn run(trace: Trace, max_examples: MaxExamples, max_splits: Int = 0) -> Study {
+pub fn run(
+  trace: Trace,
+  max_examples: MaxExamples,
+  max_splits: Int = 0,
+  ignored_prefixes: [List<u8>] = [],
+) -> Study {
   claim result.findings.size == trace.sites.size
   claim every site, finding in result.findings { finding.site == site and finding.is_right(trace) }
   claim every assignment in result.plan {
@@ -188,8 +195,9 @@ pub fn run(trace: Trace, max_examples: MaxExamples, max_splits: Int = 0) -> Stud
   for site in 0..trace.sites.size {
     on_heap = baseline.on_heap[site]
     trials = by_pattern.map(of_pattern => of_pattern[site])
-    proposal = choose(trials, on_heap)
-    findings.push(Finding { site, on_heap, trials, proposal })
+    is_ignored = ignored_prefixes.any(prefix => trace.sites[site].label.bytes.starts_with(prefix))
+    proposal = if is_ignored { none } else { choose(trials, on_heap) }
+    findings.push(Finding { site, on_heap, trials, is_ignored, proposal })
   }
 
   plan = plan_for(findings)

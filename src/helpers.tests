@@ -131,6 +131,12 @@ pub fn any_trace(edit rng: Rng, steps: Int) -> List<u8> {
   lines.flatten()
 }
 
+// These may match all of a generated trace's sites, some of them, or none.
+pub fn any_prefixes(edit rng: Rng) -> List<List<u8>> {
+  choices = ["s", "t", "src/db/t.c:0", "src/db/t.c:1", "src/db/s", "T", "db"]
+  List.filled_by(rng.between(1, 3), _ => copy one_of(edit rng, choices).bytes)
+}
+
 pub fn any_settings(edit rng: Rng) -> Settings {
   Settings {
     owner_name: if rng.chance(0.2) { "op0" } else { none },

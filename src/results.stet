@@ -19,6 +19,7 @@ pub data Settings {
   skips_unknown_frees: Bool = false,
   max_examples: MaxExamples = 3,
   max_splits: MaxSplits? = none,
+  ignored_prefixes: List<List<u8>> = [],  // Of sites' labels.
 }
 
 pub type Pattern = stack | pool | arena
@@ -68,6 +69,7 @@ pub data Finding {
   trials: [Trial; 3],      // One for each pattern, in order.
   released_by: List<u32>,  // If an arena fits, the names of the blocks' operations, as they came.
   proposal: Pattern?,
+  is_ignored: Bool = false,  // If so, it's judged all the same, but its blocks stay on the heap.
 }
 
 // An allocator to set up, and the sites that it serves. Only an arena may serve several.

@@ -99,7 +99,8 @@ fn all_candidates(
   claim are_candidates(result, findings, blocks, findings.size)
 
   by_site = parallel.filled_by(findings.size, site => {
-    if findings[site].proposal is none { candidates_at(u32(site), sites[site], blocks) } else { [] }
+    if findings[site].is_ignored or findings[site].proposal is not none { return [] }
+    candidates_at(u32(site), sites[site], blocks)
   })
 
   var candidates = List<Split>()

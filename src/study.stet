@@ -5,9 +5,10 @@
 // 3. Each run is added to the history, and sorted by site.
 // 4. Each share of the sites is judged, and replayed in the allocators that it fits.
 //
-// At the end, the plan is made from the sites' findings, and replayed from the history. It also
-// settles which of the reallocs that the matcher has counted cross allocators. With `--split`,
-// stage 3 also keeps a journal of the blocks, from which the splits are chosen and replayed.
+// At the end, any ignored sites lose their proposals. The plan is made from the sites' findings,
+// and replayed from the history. It also settles which of the reallocs that the matcher has counted
+// cross allocators. With `--split`, stage 3 also keeps a journal of the blocks, from which the
+// splits are chosen and replayed.
 //
 // The proofs follow the same stages. A text's lines are statements (reading.stet), which add up to
 // a ledger of blocks and operations (ledger.stet). The matcher's events tell the same story
@@ -17,6 +18,7 @@ import parallel
 import ./batch { Batch }
 import ./events { Run, share_count }
 import ./history { History }
+import ./ignoring
 import ./journal { Journal }
 import ./ledger { Ledger, lines_follow_on }
 import ./matcher { Matcher, Outline }
@@ -212,10 +214,12 @@ pub fn Stages.finish(take self) -> Results {
   }
 
   (event_count, max_splits) = (@matcher.event_count, @matcher.settings.max_splits)
+  ignored_prefixes = copy @matcher.settings.ignored_prefixes
   journal = @recorder.journal.take()
   spec reallocs = @matcher.ledger.reallocs
   var outline = (take @matcher).finish()
-  findings = findings_of(take @shares, outline)
+  var findings = findings_of(take @shares, outline)
+  ignoring.mark_sites(edit findings, ignored_prefixes)
   heap_calls = findings.sum(finding => finding.on_heap.heap_calls)
   if heap_calls != event_count { panic("every event has been judged") }
   var chosen = List<Split>()

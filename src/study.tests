@@ -1,7 +1,7 @@
 import random { Rng }
 import sim
 import tasks
-import ./helpers { any_lines, any_settings, any_trace }
+import ./helpers { any_lines, any_prefixes, any_settings, any_trace }
 import ./results { Error, Pattern }
 
 // Studies a trace in small pieces, runs and sections, so that many of their ends are crossed.
@@ -67,6 +67,43 @@ test "with splits, they also cross between a split's pool and every kind of allo
   }
 
   expect kinds.count(((from, to)) => from == "split" or to == "split") == 9
+}
+
+// Returns the kinds of allocator that the ignored sites would have had.
+fn check_ignoring(seed: u64) -> Set<Text> {
+  var rng = random.new(seed)
+  text = any_lines(edit rng, 300).join("\n")
+  settings = Settings { max_splits: if rng.chance(0.5) { 1 + rng.below(5) } else { none } }
+  usual = study_in_pieces(edit rng, text, settings)
+  found = compare(edit rng, text, Settings { ..settings, ignored_prefixes: any_prefixes(edit rng) })
+  expect found.before == usual.before and found.findings.size == usual.findings.size
+
+  var kinds = Set<Text>()
+  for site, finding in found.findings {
+    if not finding.is_ignored {
+      expect finding == usual.findings[site]
+      continue
+    }
+
+    expect not found.plan.any(proposal => proposal.sites.has(site))
+    expect not found.splits.any(split => split.site == site)
+    kinds.add(
+      if usual.splits.any(split => split.site == site) { "split" } else { kind_of(site, usual) }
+    )
+  }
+
+  if kinds.is_empty() { expect found == usual }
+  kinds
+}
+
+test "an ignored site isn't in the plan, and changes no other site's finding" (seed: u64) {
+  _ = check_ignoring(seed)
+}
+
+test "such sites would have had every kind of allocator" {
+  var kinds = Set<Text>()
+  for seed in 0..40 { kinds.add_all(check_ignoring(u64(seed))) }
+  expect kinds.size == 5
 }
 
 test "sizes on each side of the largest that the history's codes hold" {

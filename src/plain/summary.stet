@@ -47,11 +47,13 @@ fn finding_of(trace: Trace, finding: study.Finding) -> Finding {
     ],
     released_by: if finding.trial(:arena).verdict.fits() { owner_names(trace, site) } else { [] },
     proposal: finding.proposal,
+    is_ignored: finding.is_ignored,
   }
 }
 
 pub fn of_trace(trace: Trace, settings: Settings) -> Results {
-  found = study.run(trace, settings.max_examples, settings.max_splits else 0)
+  found =
+    study.run(trace, settings.max_examples, settings.max_splits else 0, settings.ignored_prefixes)
   Results {
     findings: found.findings.map(finding => finding_of(trace, finding)),
     operations: trace.operations.size,

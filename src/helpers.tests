@@ -143,6 +143,7 @@ pub fn any_settings(edit rng: Rng) -> Settings {
     skips_unknown_frees: rng.chance(0.3),
     max_examples: one_of(edit rng, [1, 2, 3, 10, Int.max_value()]),
     max_splits: if rng.chance(0.5) { one_of(edit rng, [1, 2, 5, Int.max_value()]) } else { none },
+    ignored_prefixes: if rng.chance(0.3) { any_prefixes(edit rng) } else { [] },
   }
 }
 

@@ -14,6 +14,8 @@ claim before report.write(results) {
   any pipeline.run returned found { identical(found, results) }
 }
 
+type Prefix = Text where not it.is_empty(), "can't be empty"
+
 // Finds the call sites in an allocation trace that could use a stack, a fixed pool or an arena.
 data Options {
   file: cli.FileOrDash?,  // the trace, or else standard input
@@ -21,13 +23,15 @@ data Options {
   mid_run: Bool,  // tracing began late, so skip frees of blocks that aren't in the trace
   spoilers: MaxExamples = 3,  // how many blocks to list for each rejected pattern
   split: MaxSplits?,  // add up to N pools, each for one size at a site that has no proposal
+  ignore: List<Prefix>,  // give no advice for the sites whose labels begin with PREFIX
 }
 
 Options is cli.Cli {
   file as "TRACE",
   operation as "--operation NAME",
   spoilers as "-n --spoilers N",
-  split as "--split N"
+  split as "--split N",
+  ignore as "--ignore PREFIX"
 }
 
 fn study_trace(options: Options) -> Results {
@@ -36,6 +40,7 @@ fn study_trace(options: Options) -> Results {
     skips_unknown_frees: options.mid_run,
     max_examples: options.spoilers,
     max_splits: options.split,
+    ignored_prefixes: options.ignore.map(prefix => system.raw_name_bytes(prefix)),
   }
 
   pipeline.run(options.file?.path(), settings, cores.count())

@@ -165,6 +165,13 @@ fn add_crossings(edit out: Text, study: Results) {
   }
 }
 
+fn add_ignored(edit out: Text, findings: [Finding]) {
+  sites = findings.count(finding => finding.is_ignored)
+  if sites == 0 { return }
+  blocks = findings.sum(finding => if finding.is_ignored { finding.blocks } else { 0 })
+  out.add("Ignored {sites.with_noun("site")}, with {blocks.with_noun("block")}\n")
+}
+
 // Returns the report in parts, to be printed one after another.
 pub fn write(study: Results) -> List<Text> {
   blocks = study.findings.sum(finding => finding.blocks)
@@ -174,10 +181,12 @@ pub fn write(study: Results) -> List<Text> {
     out.add("Skipped {study.skipped_frees.with_noun("free")} of blocks that aren't in the trace\n")
   }
 
+  add_ignored(edit out, study.findings)
   out.add("\n{totals_table(study.before, study.after)}")
   out.add("\n{plan_table(study)}")
   add_crossings(edit out, study)
-  order = study.findings.sorted_indexes((a, b) => a.on_heap.heap_calls > b.on_heap.heap_calls)
+  var order = study.findings.sorted_indexes((a, b) => a.on_heap.heap_calls > b.on_heap.heap_calls)
+  order.retain(site => not study.findings[site].is_ignored)
   splits_by_site = study.splits.group_by(split => Int(split.site))
   var parts = parallel.map(order.chunks(findings_per_part).list(), sites => {
     var part = ""

@@ -1,6 +1,6 @@
 // Reads reports as a user would, and looks up each line that they cite in the trace.
 import random
-import ./helpers { any_lines }
+import ./helpers { any_lines, any_prefixes }
 import ./results { Settings }
 import ./study { Pace }
 
@@ -156,7 +156,11 @@ test "the warnings are just the trace's reallocs that cross between the plan's a
   var rng = random.new(seed)
   trace = any_lines(edit rng, 400)
   lines = Lines { words: trace.map(line => line.words().map(word => copy word)) }
-  settings = Settings { max_splits: if each(false, true) { 1 + rng.below(20) } else { none } }
+  settings = Settings {
+    max_splits: if each(false, true) { 1 + rng.below(20) } else { none },
+    ignored_prefixes: if each(false, true) { any_prefixes(edit rng) } else { [] },
+  }
+
   report = write(study.of_text(trace.join("\n"), settings, [], Pace {})).join("")
   allocators = allocators_in(report)
 

@@ -24,3 +24,8 @@ grep -q 'line 1: no block is live' err
 
 expect_exit 2 missing
 grep -q 'no such file or folder' err
+
+# A prefix is bytes, so it may end inside a character. The first two labels share their first byte.
+printf 'alloc 1 8 \303\251\nalloc 2 8 \303\250\nalloc 3 8 e\n' > accents
+expect_exit 0 --ignore "$(printf '\303')" accents
+grep -qx 'Ignored 2 sites, with 2 blocks' out

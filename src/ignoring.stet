@@ -4,8 +4,11 @@ import ./results { Finding }
 
 // Marks each site whose label begins with one of the prefixes, and withdraws its proposal.
 pub fn mark_sites(edit findings: [Finding], prefixes: [List<u8>]) {
+  // A script may give thousands of prefixes, so a label is only looked up once for each length.
+  known = Set.of(prefixes)
+  lengths = Set.of(prefixes.map(prefix => prefix.size))
   for edit finding in findings {
-    if prefixes.any(prefix => finding.label.bytes.starts_with(prefix)) {
+    if lengths.any(length => known.has(finding.label.bytes.first_items(length))) {
       (finding.is_ignored, finding.proposal) = (true, none)
     }
   }

@@ -4,7 +4,8 @@ import ./numbering { Labeling, with_label }
 import ./past { with_free }
 import ./results { Line, Operation, Pattern, Results, Route, Settings, max_total_bytes, unseen }
 import ./rules {
-  Block, Realloc, are_best_splits, is_plan_for, is_right_about, names_its_owners, sums_up, warns_of,
+  Block, Realloc, are_best_splits, begins_with_any, is_plan_for, is_right_about, names_its_owners,
+  stays_on_heap, sums_up, warns_of,
 }
 import ./syntax { Address, null }
 
@@ -193,11 +194,16 @@ pub spec fn Ledger.is_first_fault(self, line: Int, statements: [Statement]) -> B
 }
 
 // The trace has no fault, the results have its sites and its operations by their own names, and
-// rules 1 to 4 and 7 to 10 hold.
+// rules 1 to 4 and 7 to 11 hold.
 pub spec fn Ledger.bears_out(self, results: Results) -> Bool {
   @is_sound
     and results.findings.size == @site_labels.size
     and (every site, finding in results.findings { finding.label.bytes == @site_labels[site] })
+    and (every site, label in @site_labels {
+      is_ignored = begins_with_any(label, @settings.ignored_prefixes)
+      results.findings[site].is_ignored == is_ignored
+        and if is_ignored { stays_on_heap(results, site) }
+    })
     and results.operation_names.size == @names.size
     and (every number, name in results.operation_names { name.bytes == @names[number] })
     and results.operations == @operations.size

@@ -130,15 +130,17 @@ pub spec fn is_right(
 }
 
 // What a finding says beside its verdicts is true: how many blocks there are, and the size to make
-// a pool's. And it only goes without a proposal if no pattern that fits would save work.
+// a pool's. And it only goes without a proposal if it's ignored, or no pattern that fits would save
+// work.
 pub spec fn sums_up(finding: Finding, blocks: [Block]) -> Bool {
   finding.blocks == blocks.size
     and (if finding.trials[Int(Pattern.pool)] is :fits(_) {
       every block in blocks { block.size == finding.first_size }
     })
-    and (finding.proposal is not none) == any trial in finding.trials {
-      trial is :fits(cost) and cost.heap_calls < finding.on_heap.heap_calls
-    }
+    and (finding.proposal is not none)
+      == (not finding.is_ignored and any trial in finding.trials {
+        trial is :fits(cost) and cost.heap_calls < finding.on_heap.heap_calls
+      })
 }
 
 pub spec fn are_owner_names(names: [u32], blocks: [Block], operations: [Operation]) -> Bool {
@@ -258,11 +260,13 @@ pub spec fn is_as_good(split: Split, heap_calls: Int, first_at: Int) -> Bool {
     or (split.on_heap.heap_calls == heap_calls and split.first_at <= first_at)
 }
 
-// Each split is at a site with no proposal, and no two are for the same blocks.
+// Each split is at a site that has no proposal and isn't ignored, and no two are for the same
+// blocks.
 pub spec fn are_separate(splits: [Split], findings: [Finding]) -> Bool {
   every at, split in splits {
     split.site < findings.size
       and findings[split.site].proposal is none
+      and not findings[split.site].is_ignored
       and every earlier in 0..at { not holds(splits[earlier], split.site, split.size) }
   }
 }
@@ -289,6 +293,7 @@ pub spec fn are_best_splits(
         calls = calls_of_size(blocks, block.size)
         first_at = first_line_of_size(blocks, block.size) else unseen
         findings[site].proposal is not none
+          or findings[site].is_ignored
           or calls <= 2
           or (any split in splits { holds(split, site, block.size) })
           or (splits.size == limit and every split in splits { is_as_good(split, calls, first_at) })
@@ -303,6 +308,16 @@ pub proof fn no_block_has_two_allocators(results: Results, site: Int, size: Int)
   claim results.plan.count(proposal => proposal.sites.has(site))
       + results.splits.count(split => holds(split, site, size))
     <= 1
+}
+
+pub spec fn begins_with_any(label: [u8], prefixes: [List<u8>]) -> Bool {
+  any prefix in prefixes { prefix.size <= label.size and label[..prefix.size] == prefix }
+}
+
+// No stack, pool or arena would take any of the site's blocks.
+pub spec fn stays_on_heap(results: Results, site: Int) -> Bool {
+  (every pattern: Pattern { not advises(results, site, pattern) })
+    and every split in results.splits { split.site != site }
 }
 
 // One of the plan's allocators would lose a block to this realloc, or be handed one.

@@ -165,6 +165,7 @@ pub spec fn Share.vouches_for(self, finding: Finding, site: Int, operations: [Op
 pub fn Share.finding(self, site: Int, outline: Outline) -> Finding {
   require site % share_count == @share and @is_finished
   claim @vouches_for(result, site, outline.operations) and result.label == outline.site_labels[site]
+  claim not result.is_ignored
 
   @sites[site / share_count].finding(outline.site_labels[site], outline.operations)
 }

@@ -252,7 +252,7 @@ pub spec fn Site.is_settled(self, operations: [Operation]) -> Bool { @arena.is_s
 
 pub fn Site.finding(self, label: Str, operations: [Operation]) -> Finding {
   proved require @is_judged()
-  claim result.label == label and sums_up(result, @past.blocks)
+  claim result.label == label and not result.is_ignored and sums_up(result, @past.blocks)
   claim if result.proposal is some(pattern) { result.trials[Int(pattern)] is :fits(_) }
   claim is_right(result.trials[0], :stack, @past.blocks, operations)
   claim is_right(result.trials[1], :pool, @past.blocks, operations)

@@ -84,6 +84,7 @@ spec fn are_candidates(
     and every site in 0..count {
       every block in blocks[site] {
         findings[site].proposal is not none
+          or findings[site].is_ignored
           or calls_of_size(blocks[site], block.size) <= 2
           or any split in splits { holds(split, site, block.size) }
       }

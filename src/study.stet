@@ -193,6 +193,7 @@ fn findings_of(take shares: List<Share>, outline: Outline) -> List<Finding> {
   claim every site: u32 {
     if result.get(site) is some(finding) {
       finding.label == outline.site_labels[site]
+        and not finding.is_ignored
         and (old shares)[site % share_count].vouches_for(finding, site, outline.operations)
     }
   }

@@ -61,6 +61,7 @@ sites that a realloc moves a block between takes about 40 more bytes, whether or
   `end` without its `begin` is still an error, so start the trace at an outermost `begin`.
 - `--spoilers N` lists up to N blocks for each rejected pattern, in place of 3.
 - `--split N` adds up to N pools to the plan, each for [one size at one site](#splitting-a-site).
+- `--ignore PREFIX` [leaves out the sites](#ignoring-sites) whose labels begin with PREFIX.
 
 It exits with 1 for a faulty trace, 2 for a bad option or an unreadable file, and 3 for lost output.
 If the output's reader goes away, as with `| head`, it exits quietly with 141.
@@ -106,6 +107,32 @@ seconds.
 Those last two reports are slow because they're long. One has 2.7 million pools (420 MB), and the
 other has a row for nearly every realloc (1.8 GB).
 
+## Ignoring sites
+
+`--ignore PREFIX` is for sites that you can't edit, such as a library's. Give it once for each prefix:
+
+    tmp/arenas --ignore libc.so --ignore ld-linux app.trace
+
+A site is ignored if its label in the trace begins with any of them, byte for byte, so case matters
+and there are no wildcards. A prefix may match no site, but can't be empty. Write one that begins
+with a dash as `--ignore=-x`.
+
+An ignored site has no section and no proposal, and is no candidate for `--split`. Its blocks stay
+on the heap, and still count in the report's first line and in both rows of totals. The other sites'
+verdicts don't change. One line stands for all the ignored sites:
+
+    Ignored 2 sites, with 5 blocks
+
+The report only names an ignored site where a realloc crosses between it and one of the plan's
+allocators:
+
+      new_buffer (pool) to libc.so+10 (heap): 2 blocks, first at line 2
+
+The heap's realloc must never get that pool's block, and the totals assume that you can change the
+realloc. If you can't, leave the other site on the heap. Ignore it too to see the plan without it.
+
+Ignored sites are still read and judged, so a run takes about the same time and memory.
+
 ## The trace
 
 Each line is one event. Blank lines, and lines that begin with `#`, are skipped.
@@ -148,9 +175,12 @@ is there for tests to compare with. Two files say what the proofs mean:
 - A pattern is rejected exactly when some block spoils it, and the count of spoilers is exact. Each
   rejection has at least one example. Every example is a block of that site, is true in all that it
   records, and cites a line that breaks the pattern.
-- A site gets a proposal just when some pattern fits and, going by the counts of calls, saves work.
-  A pool's block size is that of all the site's blocks, and the operations that release an arena are
-  just those of its blocks.
+- A site gets a proposal just when it isn't ignored, and some pattern fits and, going by the counts
+  of calls, saves work. A pool's block size is that of all the site's blocks, and the operations that
+  release an arena are just those of its blocks.
+- A site is ignored just when its label begins with one of the prefixes, and then no stack, pool or
+  arena in the plan takes its blocks, including a split's pool. The step that marks those sites
+  changes no verdict or figure of any site.
 - Apart from the splits, the plan has just the sites' proposals. No two sites share a stack or a
   pool, and all those with an arena share it.
 - There are at most N splits, and none without `--split`. Each is at a site with no proposal, saves
@@ -159,9 +189,9 @@ is there for tests to compare with. Two files say what the proofs mean:
 - The splits are listed best first. A candidate that would save work is only left out if there are N
   splits, and each saves more, or as much with a first block that's no later.
 - Every realloc that would move a block into or out of one of the plan's allocators, including a
-  split's pool, has a warning with both its sites and allocators, and there are no other warnings.
-  Each has the exact count of reallocs between those in that direction, and the line of the first.
-  They're in the order of those lines.
+  split's pool, has a warning with both its sites and allocators, even if one site is ignored. There
+  are no other warnings. Each has the exact count of reallocs between those in that direction, and
+  the line of the first. They're in the order of those lines.
 - The results have the trace's own names, and its counts of blocks, operations and skipped frees.
 - Each free is matched to the live block at its address, and each block to its site and its operation.
 - A trace with a faulty line gets no results, and a refusal names the first such line.
@@ -217,7 +247,8 @@ reads that fail, and through the command itself, with its options. The plain ver
 compared with a slow model in turn.
 
 Another test looks up each line that a report cites in its trace, and one works out the warnings'
-rows from the trace and the printed plan. The rest of the wording has example tests. Scripts run 4.4
-million events, a million reallocs among 500 sites, and a plan of 80,000 splits through the built
-program.
+rows from the trace and the printed plan. A third studies each trace with and without `--ignore`, and
+checks that the totals as traced and the other sites' findings are the same. The rest of the wording
+has example tests. Scripts run 4.4 million events, a million reallocs among 500 sites, a plan of
+80,000 splits, and 100,000 sites with 9,000 prefixes through the built program.
 `PROGRAM=tmp/arenas slow/busy_server.sh` checks the report on the busy server's trace.

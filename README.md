@@ -169,58 +169,68 @@ is there for tests to compare with. Two files say what the proofs mean:
 
 ### Proved, of the code that runs
 
-- A stack is proposed only if every observed free is last in, first out, a pool only if all sizes are
-  equal, and an arena only if every block is freed before its operation ends. That covers each site's
-  finding and the plan, and those are the results that `main` gives to the report.
+These rules are proved of the results that the report is written from. For a trace of over 256 KB,
+as most real ones are, they rely on some steps that are [only tested](#where-the-proofs-stop).
+
+- A stack is proposed only if every observed free at its site is last in, first out, a pool only if
+  all sizes are equal, and an arena only if every block is freed before its operation ends. That
+  holds in each site's section and in the plan.
 - A pattern is rejected exactly when some block spoils it, and the count of spoilers is exact. Each
   rejection has at least one example. Every example is a block of that site, is true in all that it
   records, and cites a line that breaks the pattern.
-- A site gets a proposal just when it isn't ignored, and some pattern fits and, going by the counts
-  of calls, saves work. A pool's block size is that of all the site's blocks, and the operations that
-  release an arena are just those of its blocks.
+- A site gets a proposal just when it isn't ignored, and some pattern fits and has fewer heap calls
+  than the site has now. Counting those calls is only tested.
+- A pool's block size is that of all the site's blocks. The operations that are said to release an
+  arena are just those that own the site's blocks.
 - A site is ignored just when its label begins with one of the prefixes, and then no stack, pool or
-  arena in the plan takes its blocks, including a split's pool. The step that marks those sites
-  changes no verdict or figure of any site.
+  arena in the plan takes its blocks, including a split's pool.
+- Marking a site as ignored changes no site's three verdicts or their figures. That a whole run
+  gives the same figures with and without `--ignore` is only tested.
 - Apart from the splits, the plan has just the sites' proposals. No two sites share a stack or a
-  pool, and all those with an arena share it.
+  pool, and all those with an arena share it. No block is given to two of the plan's allocators.
 - There are at most N splits, and none without `--split`. Each is at a site with no proposal, saves
-  work, and has the exact count of that site's blocks of its size, and of their heap calls. No block
-  is given to two of the plan's allocators.
+  work, and has the exact count of that site's blocks of its size, and of their heap calls.
 - The splits are listed best first. A candidate that would save work is only left out if there are N
   splits, and each saves more, or as much with a first block that's no later.
 - Every realloc that would move a block into or out of one of the plan's allocators, including a
-  split's pool, has a warning with both its sites and allocators, even if one site is ignored. There
-  are no other warnings. Each has the exact count of reallocs between those in that direction, and
-  the line of the first. They're in the order of those lines.
-- The results have the trace's own names, and its counts of blocks, operations and skipped frees.
+  split's pool, has a warning with both its sites, even if one is ignored. There are no other
+  warnings. Each has the exact count of its reallocs and the line of the first, and they're in the
+  order of those lines.
+- The names of sites and operations are the trace's own, and the counts of blocks, operations and
+  skipped frees are exact.
 - Each free is matched to the live block at its address, and each block to its site and its operation.
-- A trace with a faulty line gets no results, and a refusal names the first such line.
-- The scanner reads every line as the parser does. Neither can panic, short of four billion
-  different labels.
-- The stack, the pool and the arena keep the blocks that they hold apart, and inside their buffers.
-  A pool only grows when it's full.
+- A trace with a faulty line gets no advice, and a refusal names the first such line.
+- The fast line reader (the scanner) reads every line as the simple one (the parser) does. Neither
+  can crash, short of four billion different labels.
+- The stack, the pool and the arena that are used for replays keep the blocks that they hold apart,
+  and inside their buffers. A pool only grows when it's full.
 
 The first two of those are also proved of the plain version, once its trace has been read, apart from
 the count and the cited line.
 
 ### Where the proofs stop
 
-- **Reading.** A pipe or a file of up to 256 KB is proved to be cut at line feeds, with none of the
-  bytes that were read lost or repeated. The reads themselves, finding the end, skipping a
+- **Bytes.** No peak, total or buffer size in the report is proved. The allocators are, but that
+  they're given the right blocks at the right times is partly checked as it runs, and otherwise
+  tested.
+- **Skipped frees.** When `--mid-run` skips a free, no rule covers that block. So it spoils no
+  pattern, and a realloc of it gets no warning.
+- **Reading.** Any pipe, or a file of up to 256 KB, is proved to be cut at line feeds, with none of
+  the bytes that were read lost or repeated. The reads themselves, finding the end, skipping a
   byte-order mark and cutting a larger file into parts are only tested.
-- **The options.** They start from the settings that `main` makes of them, which is only tested.
-- **The parser.** They take a line to mean what `syntax.parse` says. That it follows the format above
-  is only tested.
-- **Sharing out the work.** The stages are proved to fit together when they're called in turn, as they
-  are for a trace of up to 256 KB, or a pipe on one core. A larger trace goes through a schedule.
-  Each stage is still proved for what it's given, and the schedule only gives the matcher the piece
-  whose turn it is. That the cores hand everything on unchanged is tested, and partly checked as it
-  runs.
-- **The report.** They end at the results, and don't cover the words that are printed.
-- **Stopping.** Apart from the scanner's and the parser's, the proofs are about runs that don't
-  panic. Some rely on the checks below, and it's only tested that no trace fails one.
-- **Time.** They don't say how long a run takes. The tables of addresses and labels have randomly
-  salted hashes, and it's only tested that a trace can't be written to crowd them.
+- **Sharing out the work.** A trace of over 256 KB is dealt out to the cores in pieces, unless it
+  comes through a pipe to one core. Each stage is proved for what it's given, and the pieces are
+  proved to be matched in order. That the cores hand everything on unchanged is tested, and partly
+  checked as it runs.
+- **The options.** That the command line is turned into the right settings is only tested.
+- **The format.** The proofs take a line to mean what the parser says. That it follows the format
+  above is only tested.
+- **The report.** The words that are printed are only tested. That includes the allocators' names in
+  a realloc's warning.
+- **Crashes.** Apart from the scanner's and the parser's, the proofs are about runs that don't
+  crash. Some rely on the checks below, and it's only tested that no trace fails one.
+- **Time.** The proofs don't say how long a run takes. The tables of addresses and labels have
+  randomly salted hashes, and it's only tested that a trace can't be written to crowd them.
 
 ### Checked on every run
 

@@ -26,10 +26,12 @@
 11. The plan never puts an ignored site's block in a stack, a pool or the arena.
 12. Ignoring a site changes neither the totals as traced, nor any other site's three verdicts and
     their figures.
+13. If an operation that can own blocks begins inside one of its name, the report says so.
 
 ## Other rules
 - A block belongs to the innermost operation that's open when it's allocated, or with `--operation`,
-  the innermost of that name. Operations have to nest, and a trace where they overlap is refused.
+  the innermost of that name. Operations have to nest, and a trace where two of different names
+  overlap is refused. Those of one name are always read as nested.
 - Each site has a stack of its own, and a site that frees nothing fits one.
 - Nested operations share one arena, which goes back to where it was when an operation began. The
   report names three that release it, and counts the rest.

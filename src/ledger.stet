@@ -5,7 +5,7 @@ import ./past { with_free }
 import ./results { Line, Operation, Pattern, Results, Route, Settings, max_total_bytes, unseen }
 import ./rules {
   Block, Realloc, are_best_splits, begins_with_any, is_plan_for, is_right_about, names_its_owners,
-  stays_on_heap, sums_up, warns_of,
+  reentry_lines, stays_on_heap, sums_up, warns_of, warns_of_reentries,
 }
 import ./syntax { Address, null }
 
@@ -194,7 +194,7 @@ pub spec fn Ledger.is_first_fault(self, line: Int, statements: [Statement]) -> B
 }
 
 // The trace has no fault, the results have its sites and its operations by their own names, and
-// rules 1 to 4 and 7 to 11 hold.
+// rules 1 to 4, 7 to 11 and 13 hold.
 pub spec fn Ledger.bears_out(self, results: Results) -> Bool {
   @is_sound
     and results.findings.size == @site_labels.size
@@ -208,6 +208,10 @@ pub spec fn Ledger.bears_out(self, results: Results) -> Bool {
     and (every number, name in results.operation_names { name.bytes == @names[number] })
     and results.operations == @operations.size
     and results.skipped_frees == @skipped_frees
+    and warns_of_reentries(
+      results.reentries,
+      reentry_lines(@operations, results.operation_names, @settings.owner_name),
+    )
     and is_plan_for(results.plan, results.findings)
     and are_best_splits(
       results.splits,

@@ -184,3 +184,27 @@ test "the warnings are just the trace's reallocs that cross between the plan's a
   listed = report.cut_text("a copy and a free:\n").1.map(rest => rest.cut_text("\n\n").0)
   expect (listed is none) == expected.is_empty() and (listed else "") == expected.join("\n")
 }
+
+test "the report counts just the operations that begin while one of their name is open" (
+  seed: u64,
+) {
+  var rng = random.new(seed)
+  trace = any_lines(edit rng, 400)
+  lines = Lines { words: trace.map(line => line.words().map(word => copy word)) }
+  settings = Settings { owner_name: if each(false, true) { "op0" } else { none } }
+
+  var inner = List<Int>()
+  for line in 1..=trace.size {
+    ["begin", name] = lines.at(line) else continue
+    if settings.owner_name is some(owner) and owner != name { continue }
+    if lines.open_after(line - 1).any(outer => lines.at(outer)[1] == name) { inner.push(line) }
+  }
+
+  expected = inner.first_items(1).map(first => {
+    "Found {inner.size.with_noun("operation")} inside another of the same name, first at line "
+      + "{first}: use no arena unless they really nest"
+  })
+
+  report = write(study.of_text(trace.join("\n"), settings, [], Pace {})).join("")
+  expect report.lines().filter(row => row.starts_with("Found ")).join("") == expected.join("")
+}

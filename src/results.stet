@@ -89,11 +89,16 @@ pub data Route { from: Source, to: Source }
 // The reallocs along a route whose sources have different allocators under the plan.
 pub data Crossing { route: Route, count: Int, first_at: Line }
 
+// The operations that may own blocks, and began while one of their name was open. They're read as
+// nested in it, though they may have run beside it.
+pub data Reentries { count: Int, first_at: Line }
+
 pub data Results {
   findings: List<Finding>,  // One for each site, in the order of their first blocks.
   operations: Int,
   operation_names: List<Text>,
   skipped_frees: Int,
+  reentries: Reentries? = none,
   before: Cost,
   plan: List<Proposal>,
   splits: List<Split>,        // The rest of the plan, best first.

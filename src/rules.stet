@@ -2,8 +2,8 @@
 // of the study are proved against these definitions, which only claims use, and which share no code
 // with what they judge.
 import ./results {
-  Crossing, Example, Finding, Line, Operation, Pattern, Proposal, Results, Route, Source, Split,
-  Trial, unseen,
+  Crossing, Example, Finding, Line, Operation, Pattern, Proposal, Reentries, Results, Route, Source,
+  Split, Trial, unseen,
 }
 
 // A block's whole life.
@@ -372,4 +372,25 @@ pub spec fn warns_of(
       is_tally(crossing.route, crossing.count, crossing.first_at, routed)
         and every earlier in 0..at { crossings[earlier].first_at < crossing.first_at }
     }
+}
+
+// One of the earlier operations has this one's name, and hadn't ended when this one began.
+pub spec fn is_reentry(operation: Operation, earlier: [Operation]) -> Bool {
+  any other in earlier {
+    other.name == operation.name and operation.began_at < other.ended_at
+  }
+}
+
+// The lines where such operations began. With an owner's name, only those of that name count.
+pub spec fn reentry_lines(operations: [Operation], names: [Text], owner_name: Text?) -> [Line] {
+  last = operations.last() else return []
+  earlier = operations[..operations.size - 1]
+  lines = reentry_lines(earlier, names, owner_name)
+  may_own = owner_name is none or names.get(last.name) == owner_name
+  if may_own and is_reentry(last, earlier) { lines + [last.began_at] } else { lines }
+}
+
+// There's a warning just if there are such lines, and it has their count and the first.
+pub spec fn warns_of_reentries(reentries: Reentries?, lines: [Line]) -> Bool {
+  reentries?.first_at == lines.first() and (reentries?.count else 0) == lines.size
 }

@@ -17,6 +17,13 @@ Where operations nest, releasing an arena frees only the blocks of the operation
 note the arena's top when an operation begins, and go back to that at its end. Emptying the whole
 arena at the end of an inner operation would free the outer one's live blocks.
 
+Operations of one name that run side by side, as an event loop's requests do, look nested in a trace.
+The verdicts take them to be, though a block may then outlive its real operation. So the report
+counts each operation that begins while one of its name is open, or with `--operation`, each of that
+name, and cites the first:
+
+    Found 1 operation inside another of the same name, first at line 5: use no arena unless they really nest
+
 A realloc at another site spoils no pattern, but following the plan could hand one allocator's block
 to another's realloc. The report lists all such reallocs after the plan, with a row for each old site
 and allocator and each new one:
@@ -196,6 +203,8 @@ as most real ones are, they rely on some steps that are [only tested](#where-the
   split's pool, has a warning with both its sites, even if one is ignored. There are no other
   warnings. Each has the exact count of its reallocs and the line of the first, and they're in the
   order of those lines.
+- There's a warning just when an operation that may own blocks begins while one of its name is open.
+  It has the exact count of those, and the line of the first.
 - The names of sites and operations are the trace's own, and the counts of blocks, operations and
   skipped frees are exact.
 - Each free is matched to the live block at its address, and each block to its site and its operation.

@@ -182,6 +182,11 @@ pub fn write(study: Results) -> List<Text> {
   }
 
   add_ignored(edit out, study.findings)
+  if study.reentries is some(found) {
+    out.add("Found {found.count.with_noun("operation")} inside another of the same name, ")
+    out.add("first at line {found.first_at}: use no arena unless they really nest\n")
+  }
+
   out.add("\n{totals_table(study.before, study.after)}")
   out.add("\n{plan_table(study)}")
   add_crossings(edit out, study)

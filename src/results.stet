@@ -98,7 +98,7 @@ pub data Results {
   operations: Int,
   operation_names: List<Text>,
   skipped_frees: Int,
-  reentries: Reentries? = none,
+  reentries: Reentries?,
   before: Cost,
   plan: List<Proposal>,
   splits: List<Split>,        // The rest of the plan, best first.

@@ -26,6 +26,7 @@ import ./moves
 import ./past { Ends, Past }
 import ./plain/summary
 import ./reading { pieces_follow_on, statements_in }
+import ./reentries
 import ./results {
   Cost, Error, Finding, Pattern, Proposal, Results, Settings, Split, calls_per_buffer,
 }
@@ -206,8 +207,9 @@ fn findings_of(take shares: List<Share>, outline: Outline) -> List<Finding> {
 }
 
 pub fn Stages.finish(take self) -> Results {
+  spec was_in_step = (old self).is_in_step()
   claim (old self).vouches_for(result)
-  claim if (old self).is_in_step() { (old @matcher.ledger).bears_out(result) }
+  claim if was_in_step { (old @matcher.ledger).bears_out(result) }
 
   @end_run()
   if @shares.any(share => share.lines() != @matcher.lines) {
@@ -216,9 +218,18 @@ pub fn Stages.finish(take self) -> Results {
 
   (event_count, max_splits) = (@matcher.event_count, @matcher.settings.max_splits)
   ignored_prefixes = copy @matcher.settings.ignored_prefixes
+  owner_name = copy @matcher.settings.owner_name
   journal = @recorder.journal.take()
-  spec reallocs = @matcher.ledger.reallocs
+  spec (ledger, shares) = (@matcher.ledger, @shares)
   var outline = (take @matcher).finish()
+  prove if was_in_step {
+    every site: u32 {
+      blocks = ledger.account(site).blocks
+      shares[site % share_count].past(site).blocks == blocks
+        and shares[site % share_count].ends().agree_with(ledger.operations, blocks)
+    }
+  }
+
   var findings = findings_of(take @shares, outline)
   ignoring.mark_sites(edit findings, ignored_prefixes)
   heap_calls = findings.sum(finding => finding.on_heap.heap_calls)
@@ -226,6 +237,10 @@ pub fn Stages.finish(take self) -> Results {
   var chosen = List<Split>()
   if max_splits is some(limit) {
     kept = (take journal) else panic("a study that splits has a journal")
+    prove if was_in_step {
+      kept.blocks_by_site(findings.size) == ledger.blocks_by_site()
+    }
+
     chosen =
       splits.best(kept.sites, findings, limit, proof_only(kept.blocks_by_site(findings.size)))
     outline.moves = moves.of_reallocs(outline.reallocs.take(), findings.size, chosen)
@@ -238,7 +253,7 @@ pub fn Stages.finish(take self) -> Results {
     findings,
     proof_only(plan),
     proof_only(chosen),
-    proof_only(reallocs),
+    proof_only(ledger.reallocs),
   )
   calls_left =
     findings.sum(finding => if finding.proposal is none { finding.on_heap.heap_calls } else { 0 })
@@ -256,6 +271,7 @@ pub fn Stages.finish(take self) -> Results {
     splits: chosen,
     crossings,
     operations: outline.operations.size,
+    reentries: reentries.find(outline.operations, outline.operation_names, owner_name),
     operation_names: take outline.operation_names,
     skipped_frees: outline.skipped_frees,
   }

@@ -1,6 +1,8 @@
 // The plain way to study a trace: hold all of it in memory, and go over it once for each question.
 // The program doesn't run this. It's what the fast study is checked against.
-import ../results { Example, Finding, Offense, Pattern, Proposal, Results, Settings, Trial, unseen }
+import ../results {
+  Example, Finding, Offense, Pattern, Proposal, Reentries, Results, Settings, Trial, unseen,
+}
 import ./patterns { Spoiler }
 import ./study
 import ./trace { Builder, Site, Trace }
@@ -59,6 +61,8 @@ pub fn of_trace(trace: Trace, settings: Settings) -> Results {
     operations: trace.operations.size,
     operation_names: trace.operation_names,
     skipped_frees: trace.skipped_frees,
+    reentries: trace.reentries.first()
+      .map(first_at => Reentries { count: trace.reentries.size, first_at }),
     before: found.before,
     plan: List.filled_by(found.plan.size, number => Proposal {
       pattern: found.plan[number].pattern,

@@ -26,6 +26,7 @@ pub type Trace {
   pub readonly events: List<Event> = [],
   pub readonly reallocs: List<Realloc> = [],
   pub readonly skipped_frees: Int = 0,
+  pub readonly reentries: List<Line> = [],  // Where an owner began inside one of its name.
 }
 
 pub fn Trace.block(self, id: BlockId) -> Block { @sites[id.site].blocks[id.index] }
@@ -130,7 +131,12 @@ fn Builder.begin(edit self, name: [u8]) {
   number = u32(@trace.operations.size)
   @trace.operations.push(operation)
   @open.push(number)
-  if @may_own_blocks(name) { @owners.push(number) }
+  if not @may_own_blocks(name) { return }
+  if @owners.any(outer => @trace.operations[outer].name == operation.name) {
+    @trace.reentries.push(@line)
+  }
+
+  @owners.push(number)
 }
 
 fn Builder.end(edit self, name: [u8]) {

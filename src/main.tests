@@ -330,7 +330,7 @@ test "no realloc crosses between two sites on the heap, or two in the arena" wit
   expect_report(trace, "", expected)
 }
 
-test "a realloc with no old block doesn't cross" with scenarios {
+test "a realloc from address 0 doesn't cross, but one from an unknown block does" with scenarios {
   trace = """
     alloc 1 8 name
     free 1
@@ -356,6 +356,7 @@ test "a realloc with no old block doesn't cross" with scenarios {
     stack        64  grow
 
     These reallocs cross allocators, so each must become an allocation, a copy and a free:
+      from before the trace to grow (stack): 1 block, first at line 5
       name (stack) to grow (stack): 1 block, first at line 8
 
     grow
@@ -780,6 +781,9 @@ test "blocks of 0 bytes and of 1 byte get pools, under --mid-run" with scenarios
     pool         16  flag, blocks of 0 bytes
     pool         32  flag, blocks of 1 byte
 
+    These reallocs cross allocators, so each must become an allocation, a copy and a free:
+      from before the trace to flag (pool for 0 bytes): 1 block, first at line 2
+
     flag
       4 blocks (1 never freed), 7 heap calls, peak of 2 bytes
       stack  rejected: spoiled by 3 blocks
@@ -1164,6 +1168,65 @@ test "their count has commas, and their line has none" with scenarios {
     expect report_on(";".repeat(1199) + "begin x;".repeat(1201))
       .contains("\nFound 1,200 operations inside another of the same name, first at line 1201: ")
   })
+}
+
+test "a block from before the trace crosses to any allocator but the heap" with scenarios {
+  trace = """
+    realloc 9 1 32 grow
+    realloc 1 1 64 grow
+    realloc 1 2 24 token
+    realloc 8 3 24 token
+    realloc 7 4 5 token
+    realloc (nil) 5 10 grow
+    free 5
+    realloc 6 6 16 grow
+    free 6
+    free 2
+    free 3
+    free 4
+    """
+  expected = """
+    7 blocks from 2 sites, and 0 operations
+    Skipped 4 frees of blocks that aren't in the trace
+
+                 heap calls  peak bytes
+    as traced            14          69
+    as proposed           6         133
+    change               -8         +64
+
+    proposed  bytes  for
+    pool         64  token, blocks of 24 bytes
+    stack        64  grow
+
+    These reallocs cross allocators, so each must become an allocation, a copy and a free:
+      from before the trace to grow (stack): 2 blocks, first at line 1
+      grow (stack) to token (pool for 24 bytes): 1 block, first at line 3
+      from before the trace to token (pool for 24 bytes): 1 block, first at line 4
+
+    grow
+      4 blocks, 8 heap calls, peak of 64 bytes
+      stack  PROPOSED: saves 6 heap calls, takes 64 bytes (0 extra)
+      pool   rejected: spoiled by 3 blocks
+               line 2 allocates 64 bytes, where the usual size is 32 bytes
+               and 2 more
+      arena  rejected: spoiled by 4 blocks
+               line 1 allocates a block that no operation owns
+               and 3 more
+
+    token
+      3 blocks, 6 heap calls, peak of 53 bytes
+      stack  rejected: spoiled by 2 blocks
+               line 10 frees the block from line 3 while the one from line 4 is live
+               and 1 more
+      pool   rejected: spoiled by 1 block
+               line 5 allocates 5 bytes, where the usual size is 24 bytes
+      arena  rejected: spoiled by 3 blocks
+               line 3 allocates a block that no operation owns
+               and 2 more
+      split  PROPOSED: saves 2 heap calls, and leaves 1 block on the heap
+               a pool for 2 blocks of 24 bytes saves 2 heap calls, takes 64 bytes (16 extra)
+    """
+  expect_report(trace, "--mid-run --split 1 --spoilers 1", expected)
 }
 
 // What the command should do, going by the plain study.

@@ -27,6 +27,7 @@
 12. Ignoring a site changes neither the totals as traced, nor any other site's three verdicts and
     their figures.
 13. If an operation that can own blocks begins inside one of its name, the report says so.
+14. Every realloc that brings an unknown block into one of the plan's allocators is listed.
 
 ## Other rules
 - A block belongs to the innermost operation that's open when it's allocated, or with `--operation`,
@@ -51,7 +52,8 @@
   nothing.
 - Under the plan, a block is in its site's own stack or pool, a split's pool, the shared arena or
   the heap. A realloc crosses when its old block and its new one have different ones, even within a
-  site. One from address 0, or whose free `--mid-run` skips, has no old block, and doesn't cross.
+  site. One from address 0 has no old block, and doesn't cross. One whose free `--mid-run` skips
+  crosses unless its new block is on the heap.
 - Reallocs that cross are listed after the plan, with one row for each old site and allocator and
   new site and allocator, in the order of their first lines. All the sizes that a split site leaves
   on the heap count together. All rows are listed, whatever `--spoilers` says.

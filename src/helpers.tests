@@ -116,6 +116,13 @@ pub fn any_lines(edit rng: Rng, steps: Int) -> List<Text> {
   take writer.lines
 }
 
+// The lines of a trace for `--mid-run`, which frees and reallocs some blocks that it doesn't have.
+pub fn any_mid_run_lines(edit rng: Rng, steps: Int) -> List<Text> {
+  var lines = any_lines(edit rng, steps)
+  lines.retain(line => not line.trim().starts_with("alloc") or rng.chance(0.7))
+  lines
+}
+
 // A trace in which a line may have been dropped, repeated or damaged.
 pub fn any_trace(edit rng: Rng, steps: Int) -> List<u8> {
   var lines = any_lines(edit rng, steps).map(line => concat([line, "\n"]))

@@ -2,7 +2,9 @@
 // has a fault. The program doesn't keep a ledger, but the matcher is proved against one.
 import ./numbering { Labeling, with_label }
 import ./past { with_free }
-import ./results { Line, Operation, Pattern, Results, Route, Settings, max_total_bytes, unseen }
+import ./results {
+  Line, Operation, Pattern, Results, Route, Settings, before_trace, max_total_bytes, unseen,
+}
 import ./rules {
   Block, Realloc, are_best_splits, begins_with_any, is_plan_for, is_right_about, names_its_owners,
   reentry_lines, stays_on_heap, sums_up, warns_of, warns_of_reentries,
@@ -120,8 +122,8 @@ pub spec fn Ledger.size_at(self, address: Address) -> Size? {
 pub spec fn Ledger.with_realloc(self, address: Address, asked: Asked) -> Ledger {
   after = @with_free(address).with_alloc(asked)
   if address == null { return after }
-  (some(from), some(to)) = (@live.get(address), after.live.get(asked.address)) else return after
-  old_size = @size_at(address) else return after
+  to = after.live.get(asked.address) else return after
+  (from, old_size) = (@live.get(address) else before_trace, @size_at(address) else 0)
   realloc = Realloc { route: Route { from, to }, old_size, new_size: asked.size, line: @line() }
   Ledger { ..after, reallocs: @reallocs + [realloc] }
 }
@@ -194,7 +196,7 @@ pub spec fn Ledger.is_first_fault(self, line: Int, statements: [Statement]) -> B
 }
 
 // The trace has no fault, the results have its sites and its operations by their own names, and
-// rules 1 to 4, 7 to 11 and 13 hold.
+// rules 1 to 4, 7 to 11, 13 and 14 hold.
 pub spec fn Ledger.bears_out(self, results: Results) -> Bool {
   @is_sound
     and results.findings.size == @site_labels.size

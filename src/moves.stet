@@ -1,6 +1,8 @@
 // Counts the reallocs that move a block from one source to another. Which of those cross allocators
 // isn't known until the plan is made, so every route that's taken has a tally.
-import ./results { Crossing, Finding, Line, Pattern, Proposal, Route, Settings, Source, Split }
+import ./results {
+  Crossing, Finding, Line, Pattern, Proposal, Route, Settings, Source, Split, before_trace,
+}
 import ./rules {
   Realloc, are_separate, crosses, have_sources, holds, is_plan_for, is_tally, rerouted, source_of,
   warns_of,
@@ -63,7 +65,7 @@ pub inline fn add(edit moves: Moves, realloc: Realloc, earlier: ProofOnly<List<R
 
 // Returns each split's source, by its site and its size.
 fn sources_of(splits: [Split], site_count: Size) -> Map<(u32, Size), Source> {
-  claim have_sources(splits, site_count)
+  require site_count + splits.size <= before_trace
   claim every site: u32 {
     every size: Size {
       (result.get((site, size)) else site) == source_of(site, size, site_count, splits)
@@ -136,10 +138,11 @@ pub fn crossings(
   reallocs: ProofOnly<List<Realloc>>,
 ) -> List<Crossing> {
   spec routed = reallocs.map(realloc => rerouted(realloc, findings.size, splits))
+  require findings.size <= before_trace
   proved require are_moves_of(moves, routed) and are_between_sites(reallocs, findings.size)
   proved require is_plan_for(plan, findings)
     and are_separate(splits, findings)
-    and have_sources(splits, findings.size)
+    and (splits.is_empty() or have_sources(splits, findings.size))
   claim warns_of(result, reallocs, findings.size, plan, splits)
 
   prove every at, realloc in reallocs {

@@ -1,6 +1,6 @@
 // Reads reports as a user would, and looks up each line that they cite in the trace.
 import random
-import ./helpers { any_lines, any_prefixes }
+import ./helpers { any_lines, any_mid_run_lines, any_prefixes }
 import ./results { Settings }
 import ./study { Pace }
 
@@ -154,9 +154,11 @@ test "the warnings are just the trace's reallocs that cross between the plan's a
   seed: u64,
 ) {
   var rng = random.new(seed)
-  trace = any_lines(edit rng, 400)
+  is_mid_run = each(false, true)
+  trace = if is_mid_run { any_mid_run_lines(edit rng, 400) } else { any_lines(edit rng, 400) }
   lines = Lines { words: trace.map(line => line.words().map(word => copy word)) }
   settings = Settings {
+    skips_unknown_frees: is_mid_run,
     max_splits: if each(false, true) { 1 + rng.below(20) } else { none },
     ignored_prefixes: if each(false, true) { any_prefixes(edit rng) } else { [] },
   }
@@ -164,20 +166,24 @@ test "the warnings are just the trace's reallocs that cross between the plan's a
   report = write(study.of_text(trace.join("\n"), settings, [], Pace {})).join("")
   allocators = allocators_in(report)
 
-  var crossing = List<(Int, Text)>()
+  var crossing = List<(Int, Text)>(), allocated_at = Map<Int, Int>()  // By the line of the free.
   for line in 1..=trace.size {
     if lines.at(line).first() is not some("alloc" | "realloc") { continue }
-    end = lines.free_of(line) else continue
-    if lines.at(end)[0] != "realloc" { continue }
-    (from, to) = (lines.request(line)[2], lines.request(end)[2])
-    source = allocator_for(lines.request(line), allocators)
-    target = allocator_for(lines.request(end), allocators)
-    if source != target {
-      crossing.push((end, "{from} ({source.1}) to {to} ({target.1})"))
+    if lines.free_of(line) is some(end) { allocated_at[end] = line }
+    if lines.at(line)[0] != "realloc" or address_in(lines.at(line)[1]) == 0 { continue }
+    target = allocator_for(lines.request(line), allocators)
+    to = "{lines.request(line)[2]} ({target.1})"
+    if allocated_at.get(line) is some(start) {
+      source = allocator_for(lines.request(start), allocators)
+      if source != target {
+        crossing.push((line, "{lines.request(start)[2]} ({source.1}) to {to}"))
+      }
+    } else if target.1 != "heap" {
+      crossing.push((line, "from before the trace to {to}"))
     }
   }
 
-  expected = crossing.sorted().group_by(((_, sites)) => sites).map((sites, reallocs) => {
+  expected = crossing.group_by(((_, sites)) => sites).map((sites, reallocs) => {
     "  {sites}: {reallocs.size.with_noun("block")}, first at line {reallocs[0].0}"
   })
 

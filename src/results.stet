@@ -83,6 +83,9 @@ pub data Split { site: u32, size: Size, blocks: Int, first_at: Line, on_heap: Co
 // that aren't in a split's pool. The splits follow, in order.
 pub type Source = u32
 
+// The source of a block whose free `--mid-run` skips. It's in none of the plan's allocators.
+pub const before_trace: Source = u32.max_value()
+
 // The source of a realloc's old block, and that of its new one.
 pub data Route { from: Source, to: Source }
 

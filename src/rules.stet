@@ -3,7 +3,7 @@
 // with what they judge.
 import ./results {
   Crossing, Example, Finding, Line, Operation, Pattern, Proposal, Reentries, Results, Route, Source,
-  Split, Trial, unseen,
+  Split, Trial, before_trace, unseen,
 }
 
 // A block's whole life.
@@ -14,7 +14,8 @@ pub data Block {
   operation: u32? = none,  // The innermost open one, of those that may own blocks.
 }
 
-// A realloc that has an old block. Until the plan is made, its route is between two sites.
+// A realloc from any address but 0. Until the plan is made, its route is between two sites, or from
+// `before_trace` to one, and then `old_size` is 0.
 pub data Realloc { route: Route, old_size: Size, new_size: Size, line: Line }
 
 pub spec fn is_live(block: Block, line: Int) -> Bool { block.allocated_at < line < block.freed_at }
@@ -329,8 +330,9 @@ pub spec fn crosses(realloc: Realloc, plan: [Proposal], splits: [Split]) -> Bool
     }
 }
 
+// Each site and each split has a source, and none of those is `before_trace`.
 pub spec fn have_sources(splits: [Split], site_count: Int) -> Bool {
-  splits.is_empty() or site_count + splits.size - 1 <= u32.max_value()
+  site_count + splits.size <= before_trace
 }
 
 pub spec fn source_of(site: u32, size: Size, site_count: Int, splits: [Split]) -> Source {
@@ -372,6 +374,20 @@ pub spec fn warns_of(
       is_tally(crossing.route, crossing.count, crossing.first_at, routed)
         and every earlier in 0..at { crossings[earlier].first_at < crossing.first_at }
     }
+}
+
+// An unknown block is listed just if its realloc brings it into one of the plan's allocators.
+pub proof fn unknown_blocks_are_listed(results: Results, reallocs: [Realloc], at: Int) {
+  require 0 <= at < reallocs.size and reallocs[at].route.from == before_trace
+  require is_plan_for(results.plan, results.findings),
+    are_separate(results.splits, results.findings)
+  require warns_of(results.crossings, reallocs, results.findings.size, results.plan, results.splits)
+
+  spec (site, size) = (reallocs[at].route.to, reallocs[at].new_size)
+  spec to = source_of(site, size, results.findings.size, results.splits)
+  claim (any crossing in results.crossings { crossing.route == Route { from: before_trace, to } })
+    == ((any proposal in results.plan { proposal.sites.has(site) })
+      or any split in results.splits { holds(split, site, size) })
 }
 
 // One of the earlier operations has this one's name, and hadn't ended when this one began.

@@ -33,7 +33,9 @@ and allocator and each new one:
 
 Each stack and pool is one site's own, so a realloc crosses from one site's stack to another's. It
 doesn't cross between two sites on the heap, between two in the arena, or within a site that isn't
-split.
+split. With `--mid-run`, a realloc of an unknown block crosses unless its new block is on the heap:
+
+      from before the trace to grow (stack): 1 block, first at line 1
 
 ## Running it
 
@@ -64,7 +66,7 @@ sites that a realloc moves a block between takes about 40 more bytes, whether or
 - `--operation NAME` gives blocks only to operations of that name. Use it to ask whether blocks that
   outlive an inner operation, such as `parse`, would fit an arena for `request`.
 - `--mid-run` is for a trace that began after the program did. It skips and counts the frees of
-  unknown blocks, which are otherwise errors. The verdicts and warnings can't cover those blocks. An
+  unknown blocks, which are otherwise errors. The verdicts can't cover those blocks. An
   `end` without its `begin` is still an error, so start the trace at an outermost `begin`.
 - `--spoilers N` lists up to N blocks for each rejected pattern, in place of 3.
 - `--split N` adds up to N pools to the plan, each for [one size at one site](#splitting-a-site).
@@ -200,9 +202,10 @@ as most real ones are, they rely on some steps that are [only tested](#where-the
 - The splits are listed best first. A candidate that would save work is only left out if there are N
   splits, and each saves more, or as much with a first block that's no later.
 - Every realloc that would move a block into or out of one of the plan's allocators, including a
-  split's pool, has a warning with both its sites, even if one is ignored. There are no other
-  warnings. Each has the exact count of its reallocs and the line of the first, and they're in the
-  order of those lines.
+  split's pool, has a warning with both its sites, even if one is ignored. So has every one that
+  brings an unknown block into one, with its new site. No other realloc is warned of. Each warning
+  has the exact count of its reallocs and the line of the first, and they're in the order of those
+  lines.
 - There's a warning just when an operation that may own blocks begins while one of its name is open.
   It has the exact count of those, and the line of the first.
 - The names of sites and operations are the trace's own, and the counts of blocks, operations and
@@ -222,8 +225,8 @@ the count and the cited line.
 - **Bytes.** No peak, total or buffer size in the report is proved. The allocators are, but that
   they're given the right blocks at the right times is partly checked as it runs, and otherwise
   tested.
-- **Skipped frees.** When `--mid-run` skips a free, no rule covers that block. So it spoils no
-  pattern, and a realloc of it gets no warning.
+- **Skipped frees.** When `--mid-run` skips a free, nothing is known of that block. So it spoils no
+  pattern, and it's taken to be in none of the plan's allocators.
 - **Reading.** Any pipe, or a file of up to 256 KB, is proved to be cut at line feeds, with none of
   the bytes that were read lost or repeated. The reads themselves, finding the end, skipping a
   byte-order mark and cutting a larger file into parts are only tested.

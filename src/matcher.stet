@@ -6,10 +6,10 @@ import ./batch { Batch, Entry, Request, bytes_add_up, other_line }
 import ./events { Event, Mark, Run, no_operation }
 import ./ledger { Ledger, Statement, lines_follow_on, owner_among }
 import ./live { InUse, LiveBlocks, after_events, is_of_row }
-import ./moves { Moves, are_between_sites, keeps_reallocs }
+import ./moves { Moves, have_known_sites, keeps_reallocs }
 import ./numbering { Labeling, Numbering }
 import ./past { operation_index }
-import ./results { Error, Line, Operation, Problem, Route, Settings, max_total_bytes }
+import ./results { Error, Line, Operation, Problem, Route, Settings, before_trace, max_total_bytes }
 import ./rules { Realloc }
 import ./slots { Slot }
 import ./story { Story, alloc_keeps_it_true, free_keeps_it_true }
@@ -53,7 +53,7 @@ spec fn Matcher.keeps_ledger(self) -> Bool {
     and @settings == @ledger.settings
     and @skipped_frees == @ledger.skipped_frees
     and keeps_reallocs(@moves, @reallocs, @ledger.reallocs, @settings)
-    and are_between_sites(@ledger.reallocs, @ledger.site_labels.size)
+    and have_known_sites(@ledger.reallocs, @ledger.site_labels.size)
     and (every realloc in @ledger.reallocs { realloc.line <= @ledger.lines })
     and @sites.labels == @ledger.site_labels
     and @names.labels == @ledger.names
@@ -240,7 +240,8 @@ inline fn Matcher.reallocate(
 
   freed = @free(address, proof_only(batch), line, edit run)
   to = @allocate(request, batch, line, edit run)
-  (from, old_size) = freed else return
+  if address == syntax.null { return }
+  (from, old_size) = freed else (before_trace, 0)
   realloc = Realloc {
     route: Route { from, to },
     old_size,

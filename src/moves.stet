@@ -47,9 +47,10 @@ pub spec fn keeps_reallocs(
   }
 }
 
-pub spec fn are_between_sites(reallocs: [Realloc], site_count: Int) -> Bool {
+pub spec fn have_known_sites(reallocs: [Realloc], site_count: Int) -> Bool {
   every realloc in reallocs {
-    realloc.route.from < site_count and realloc.route.to < site_count
+    (realloc.route.from < site_count or realloc.route.from == before_trace)
+      and realloc.route.to < site_count
   }
 }
 
@@ -113,8 +114,9 @@ pub fn of_reallocs(reallocs: [Realloc], site_count: Size, splits: [Split]) -> Mo
   moves
 }
 
-// The kind of allocator that a source's blocks have, or none for the heap.
+// The kind of allocator that a source's blocks have, or none if it's the heap or unknown.
 fn pattern_of(source: Source, findings: [Finding]) -> Pattern? {
+  if source == before_trace { return none }
   if source < findings.size { findings[source].proposal } else { :pool }
 }
 
@@ -126,6 +128,7 @@ fn are_together(one: Pattern?, other: Pattern?) -> Bool {
 spec fn is_apart(route: Route, findings: [Finding]) -> Bool {
   opaque
   (from, to) = (findings.get(route.from), findings.get(route.to))
+  if route.from == before_trace { return to is none or to?.proposal is not none }
   route.from != route.to
     and not (from is some(one) and to is some(other) and are_together(one.proposal, other.proposal))
 }
@@ -139,7 +142,7 @@ pub fn crossings(
 ) -> List<Crossing> {
   spec routed = reallocs.map(realloc => rerouted(realloc, findings.size, splits))
   require findings.size <= before_trace
-  proved require are_moves_of(moves, routed) and are_between_sites(reallocs, findings.size)
+  proved require are_moves_of(moves, routed) and have_known_sites(reallocs, findings.size)
   proved require is_plan_for(plan, findings)
     and are_separate(splits, findings)
     and (splits.is_empty() or have_sources(splits, findings.size))

@@ -3,7 +3,8 @@ import parallel
 import printf
 import unicode
 import ./results {
-  Cost, Example, Finding, Operation, Pattern, Results, Source, Split, calls_per_buffer, unseen,
+  Cost, Example, Finding, Operation, Pattern, Results, Source, Split, before_trace,
+  calls_per_buffer, unseen,
 }
 
 // How many of the operations that release a site's arena are named.
@@ -144,6 +145,7 @@ fn plan_table(study: Results) -> Text {
 }
 
 fn label_and_allocator(study: Results, source: Source) -> Text {
+  if source == before_trace { return "from before the trace" }
   if study.findings.get(source) is some(finding) {
     return "{label(finding)} ({finding.proposal?.name else "heap"})"
   }

@@ -1,8 +1,8 @@
 import random { Rng }
 import sim
 import tasks
-import ./helpers { any_lines, any_prefixes, any_settings, any_trace }
-import ./results { Error, Pattern }
+import ./helpers { any_lines, any_mid_run_lines, any_prefixes, any_settings, any_trace }
+import ./results { Error, Pattern, before_trace }
 
 // Studies a trace in small pieces, runs and sections, so that many of their ends are crossed.
 fn study_in_pieces(edit rng: Rng, text: [u8], settings: Settings) -> Results {
@@ -67,6 +67,20 @@ test "with splits, they also cross between a split's pool and every kind of allo
   }
 
   expect kinds.count(((from, to)) => from == "split" or to == "split") == 9
+}
+
+test "blocks from before the trace cross to every kind of allocator but the heap" {
+  var rng = random.new(1), kinds = Set<Text>()
+  for _ in 0..100 {
+    text = any_mid_run_lines(edit rng, 500).join("\n")
+    settings = Settings { ..any_settings(edit rng), skips_unknown_frees: true }
+    found = compare(edit rng, text, settings)
+    for crossing in found.crossings {
+      if crossing.route.from == before_trace { kinds.add(kind_of(crossing.route.to, found)) }
+    }
+  }
+
+  expect kinds.keys().sorted() == ["arena", "pool", "split", "stack"]
 }
 
 // Returns the kinds of allocator that the ignored sites would have had.

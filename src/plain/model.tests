@@ -1,14 +1,21 @@
 // Compares whole studies with a slow model. The model is written from the spec's words, and looks
 // at one moment of the trace at a time. It calls none of the program's code.
 import random
-import ../results { Cost, Pattern }
+import ../results { Cost, Pattern, Settings, before_trace }
 import ./helpers { trace_of }
 import ./study
 
 type SiteName = a | b
 type Bytes = Int where it is 0 | 16 | 17
 type Pick = Int where 0 <= it <= 2  // Which live block to free, counting back from the newest.
-type Step = alloc(SiteName, Bytes) | free(Pick) | realloc(Pick, SiteName, Bytes) | begin | end
+
+type Step =
+  | alloc(SiteName, Bytes)
+  | free(Pick)
+  | realloc(Pick, SiteName, Bytes)
+  | realloc_unknown(SiteName, Bytes)
+  | begin
+  | end
 
 // `operation` is the line where the block's operation began.
 data Allocation { site: SiteName, size: Int, born: Int, died: Int? = none, operation: Int? }
@@ -19,6 +26,7 @@ type Model {
   blocks: List<Allocation> = [],
   open: List<Int> = [],
   ends: Map<Int, Int> = Map(),
+  unknown_reallocs: List<Int> = [],
 }
 
 fn Model.now(self) -> Int { @lines.size + 1 }
@@ -45,6 +53,10 @@ fn Model.take_step(edit self, step: Step) {
     :alloc(site, size) => "alloc {@allocate(site, size)}"
     :free(pick) => "free {@free(pick)}"
     :realloc(pick, site, size) => "realloc {@free(pick)} {@allocate(site, size)}"
+    :realloc_unknown(site, size) => {
+      @unknown_reallocs.push(@now())
+      "realloc {@now()} {@allocate(site, size)}"
+    }
     :begin => {
       @open.push(@now())
       "begin x"
@@ -131,11 +143,15 @@ fn name_for(block: Allocation, allocators: Map<Text, Text>) -> Text {
   if allocators.has(pool) { pool } else { block.site.name }
 }
 
-// A realloc is a line where one block dies and another is born.
+// A realloc is a line where one block dies, or an unknown one does, and another is born.
 fn Model.warnings(self, allocators: Map<Text, Text>) -> List<Warning> {
   crossing = @blocks.filter_map(new => {
-    freed = try @blocks.first_where(block => block.died == new.born)
-    (from, to) = (name_for(freed, allocators), name_for(new, allocators))
+    to = name_for(new, allocators)
+    if @unknown_reallocs.has(new.born) and allocators[to] != "the heap" {
+      return Warning { from: "unknown", to, count: 1, first_at: new.born }
+    }
+
+    from = name_for(try @blocks.first_where(block => block.died == new.born), allocators)
     if allocators[from] == allocators[to] { return none }
     Warning { from, to, count: 1, first_at: new.born }
   })
@@ -150,7 +166,10 @@ fn Model.warnings(self, allocators: Map<Text, Text>) -> List<Warning> {
 fn compare(steps: [Step], max_splits: Int = 0, ignored: [SiteName] = []) -> List<Pattern> {
   var model = Model {}
   for step in steps { model.take_step(step) }
-  trace = trace_of(model.lines.join(";"))
+  trace = trace_of(model.lines.join(";"), Settings {
+    skips_unknown_frees: not model.unknown_reallocs.is_empty(),
+  })
+
   actual = study.run(trace, Int.max_value(), max_splits, ignored.map(site => copy site.name.bytes))
   expect actual.before == model.cost(model.blocks, none)
   expect actual.findings.size == Set.of(model.blocks.map(block => block.site)).size
@@ -209,7 +228,11 @@ fn compare(steps: [Step], max_splits: Int = 0, ignored: [SiteName] = []) -> List
   expect actual.after.total.heap_calls == parts.sum(part => part.heap_calls)
   expect actual.after.total.peak_bytes == parts.sum(part => part.peak_bytes)
   expect model.warnings(allocators) == actual.crossings.map(crossing => Warning {
-    from: sources[crossing.route.from],
+    from: if crossing.route.from == before_trace {
+      "unknown"
+    } else {
+      sources[crossing.route.from]
+    },
     to: sources[crossing.route.to],
     count: crossing.count,
     first_at: crossing.first_at,
@@ -226,6 +249,7 @@ fn any_step(edit rng: random.Rng) -> Step {
   match rng.below(4) {
     0 => :free(pick)
     1 => :realloc(pick, site, size)
+    2 if rng.chance(0.2) => :realloc_unknown(site, size)
     else => :alloc(site, size)
   }
 }

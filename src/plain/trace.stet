@@ -1,6 +1,8 @@
 // Builds a trace from its lines, by matching each free with its allocation and each operation's
 // end with its beginning. The rest of the program can then take the trace to be consistent.
-import ../results { Error, Line, Operation, Problem, Route, Settings, max_total_bytes }
+import ../results {
+  Error, Line, Operation, Problem, Route, Settings, before_trace, max_total_bytes,
+}
 import ../rules { Block, Realloc }
 import ../syntax { Address, Request }
 
@@ -59,10 +61,10 @@ pub fn Builder.add_line(edit self, text: [u8]) {
     :realloc(from, request) => {
       freed = @free(from)
       new = @allocate(request)
-      if freed is some(id) {
+      if from != syntax.null {
         @trace.reallocs.push(Realloc {
-          route: Route { from: id.site, to: new.site },
-          old_size: @trace.block(id).size,
+          route: Route { from: freed?.site else before_trace, to: new.site },
+          old_size: if freed is some(id) { @trace.block(id).size } else { 0 },
           new_size: request.size,
           line: @line,
         })

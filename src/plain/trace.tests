@@ -30,10 +30,11 @@ test "a realloc is a free and then an allocation" {
   expect trace.block(first).freed_at == 2 and trace.block(second).allocated_at == 2
 }
 
-test "a realloc is only recorded if it has an old block" {
+test "a realloc is recorded unless it's from address 0" {
   lines = "realloc 0 1 8 a; realloc 1 2 9 b; realloc 1 3 7 b; realloc 3 3 8 b"
   expect trace_of(lines, Settings { skips_unknown_frees: true }).reallocs == [
     Realloc { route: Route { from: 0, to: 1 }, old_size: 8, new_size: 9, line: 2 },
+    Realloc { route: Route { from: before_trace, to: 1 }, old_size: 0, new_size: 7, line: 3 },
     Realloc { route: Route { from: 1, to: 1 }, old_size: 7, new_size: 8, line: 4 },
   ]
 }

@@ -18,6 +18,8 @@ fn report_on(lines: Str, arguments: Str = "") -> Text {
   result.stdout
 }
 
+const cut_off = "; this line has no line feed, so it may be cut off: if it is, delete it"
+
 fn refusal(message: Str) -> CommandResult {
   CommandResult { exit_code: 1, stderr: "arenas: {message}\n" }
 }
@@ -35,7 +37,7 @@ test "a byte-order mark is skipped, but only at the start" with scenarios {
   with_tool(() => {
     expect report_on("\u{feff}alloc 1 8 a") == report_on("alloc 1 8 a")
     expect run_command("", input: "\n\u{feff}alloc 1 8 a")
-      == refusal("line 2: expected alloc, free, realloc, begin or end")
+      == refusal("line 2: expected alloc, free, realloc, begin or end{cut_off}")
   })
 }
 
@@ -70,7 +72,7 @@ test "--operation tries an arena for an outer operation" with scenarios {
 
 test "--mid-run skips the frees of unknown blocks, and says so" with scenarios {
   with_tool(() => {
-    expect run_command("", input: "free 7")
+    expect run_command("", input: "free 7\n")
       == refusal("line 1: no block is live at this address (if tracing began late, pass --mid-run)")
     expect report_on("free 7; realloc 8 9 8 a", "--mid-run")
       .starts_with("1 block from 1 site, and 0 operations\nSkipped 2 frees of blocks that aren't")
@@ -105,7 +107,7 @@ test "a faulty trace gets no advice" with scenarios {
     expect run_command("", input: "begin x\nbegin y\nend x\n")
       == refusal("line 3: operations have to nest, and 'y' from line 2 is open")
     expect run_command("", input: "\nalloc 1 8")
-      == refusal("line 2: expected a label at the end of the line")
+      == refusal("line 2: expected a label at the end of the line{cut_off}")
     expect run_command("x")
       == CommandResult { exit_code: 2, stderr: "arenas: \"x\": no such file or folder\n" }
   })
@@ -121,6 +123,11 @@ test "a reader that goes away ends the tool with 141" with scenarios {
 
 fn expect_report(trace: Str, arguments: Str, expected: Str) {
   with_tool(() => { expect report_on("{trace}\n", arguments) == "{expected}\n" })
+}
+
+// The same, for a trace whose last line has no line feed.
+fn expect_unfinished_report(trace: Str, arguments: Str, expected: Str) {
+  with_tool(() => { expect report_on(trace, arguments) == "{expected}\n" })
 }
 
 test "a realloc from a pool to the heap is warned of" with scenarios {
@@ -1227,6 +1234,65 @@ test "a block from before the trace crosses to any allocator but the heap" with 
                a pool for 2 blocks of 24 bytes saves 2 heap calls, takes 64 bytes (16 extra)
     """
   expect_report(trace, "--mid-run --split 1 --spoilers 1", expected)
+}
+
+test "a last line with no line feed is read, and warned of" with scenarios {
+  trace = """
+    alloc 1 8 app.c:12
+    alloc 2 8 app.c:12
+    free 1
+    alloc 3 99 app.c:1
+    """
+  expected = """
+    3 blocks from 2 sites, and 0 operations
+    Line 4 has no line feed, so it may be cut off: if it is, delete it
+
+                 heap calls  peak bytes
+    as traced             4         107
+    as proposed           3         131
+    change               -1         +24
+
+    proposed  bytes  for
+    pool         32  app.c:12
+
+    app.c:12
+      2 blocks (1 never freed), 3 heap calls, peak of 16 bytes
+      stack  rejected: spoiled by 1 block
+               line 3 frees the block from line 1 while the one from line 2 is live
+      pool   PROPOSED: saves 1 heap call, takes 32 bytes (16 extra), for blocks of 8 bytes
+      arena  rejected: spoiled by 2 blocks
+               line 1 allocates a block that no operation owns
+               and 1 more
+
+    app.c:1
+      1 block (1 never freed), 1 heap call, peak of 99 bytes
+      stack  fits: saves nothing, takes 112 bytes (13 extra)
+      pool   fits: saves nothing, takes 112 bytes (13 extra), for blocks of 99 bytes
+      arena  rejected: spoiled by 1 block
+               line 4 allocates a block that no operation owns
+    """
+  expect_unfinished_report(trace, "--spoilers 1", expected)
+}
+
+test "unless it's blank or a comment" with scenarios {
+  with_tool(() => {
+    for last in [" \t", "\r", "# the en", " #"] {
+      expect report_on("alloc 1 8 a;{last}") == report_on("alloc 1 8 a;")
+    }
+
+    expect report_on("\u{feff}") == report_on("")
+    expect report_on(";".repeat(1199) + "free 0\r").contains("\nLine 1200 has no line feed, ")
+  })
+}
+
+test "a refusal says that it may be cut off only of that line" with scenarios {
+  with_tool(() => {
+    unknown = "no block is live at this address (if tracing began late, pass --mid-run)"
+    expect run_command("", input: "alloc 0x1230 8 a\nfree 0x12")
+      == refusal("line 2: {unknown}{cut_off}")
+    expect run_command("", input: "alloc 0x1230 8 a\nfree 0x12\n") == refusal("line 2: {unknown}")
+    expect run_command("", input: "free 0x12\nfree 0x1") == refusal("line 1: {unknown}")
+  })
 }
 
 // What the command should do, going by the plain study.

@@ -100,7 +100,7 @@ test "a line with two faults is refused for the same one as ever" {
 test "a matcher that has refused a line can't be finished" {
   var scanner = Scanner.new(0), matcher = Matcher.new(Settings {}), batch = Batch {}, run = Run {}
   scanner.scan("free 1", edit batch)
-  expect matcher.add(batch, edit run) fails Error { line: 1, problem: :unknown_free }
+  expect matcher.add(batch, edit run) fails Error { line: 1, problem: :unknown_free, .. }
   sim.allow_panics(1)
   expect tasks.isolated(() => (copy matcher).finish()) fails tasks.StopReport(_)
 }

@@ -30,6 +30,12 @@ pub spec fn statements_in(text: [u8]) -> [Statement] {
   [statement_of(text[..end])] + statements_in(text[end + 1..])
 }
 
+// The last line's number, if it has no line feed and isn't blank or a comment.
+pub spec fn cut_line_in(text: [u8]) -> Int? {
+  if text.is_empty() or text.last() == '\n' { return none }
+  if statements_in(text).last() == :blank { none } else { statements_in(text).size }
+}
+
 // A text can be read in pieces of whole lines.
 pub proof fn pieces_follow_on(text: [u8], cut: Int) {
   require 0 <= cut <= text.size, cut == 0 or cut == text.size or text[cut - 1] == '\n'

@@ -214,3 +214,27 @@ test "the report counts just the operations that begin while one of their name i
   report = write(study.of_text(trace.join("\n"), settings, [], Pace {})).join("")
   expect report.lines().filter(row => row.starts_with("Found ")).join("") == expected.join("")
 }
+
+// The report on a text, or its refusal.
+fn answer_to(text: Str) -> Text {
+  write(study.of_text(text, Settings {}, [], Pace {}) catch e { return e.message() }).join("")
+}
+
+test "wherever a trace is cut, the answer is that of its whole lines, or says which may be cut off" (
+  seed: u64,
+) {
+  var rng = random.new(seed)
+  var trace = any_lines(edit rng, rng.below(40))
+  line = trace.pop() else return
+  whole = trace.map(one => "{one}\n").join("")
+  for size in 0..=line.size {
+    answer = answer_to(whole + line[..size])
+    if line[..size].is_blank() or line[..size].trim().starts_with("#") {
+      expect answer == answer_to(whole) and not answer.contains("cut off")
+    } else {
+      hint = "has no line feed, so it may be cut off"
+      expect answer.contains("\nLine {trace.size + 1} {hint}")
+        or (answer.starts_with("line {trace.size + 1}: ") and answer.contains(hint))
+    }
+  }
+}

@@ -102,6 +102,7 @@ pub data Results {
   operation_names: List<Text>,
   skipped_frees: Int,
   reentries: Reentries?,
+  cut_line: Line? = none,  // The last line, if it has no line feed and isn't blank or a comment.
   before: Cost,
   plan: List<Proposal>,
   splits: List<Split>,        // The rest of the plan, best first.
@@ -119,7 +120,7 @@ pub type Problem =
   | nothing_to_end
   | not_innermost(name: Text, began_at: Line)
 
-pub data Error { line: Line, problem: Problem }
+pub data Error { line: Line, problem: Problem, may_be_cut_off: Bool = false }
 
 pub fn Error.message(self) -> Text {
   reason = match @problem {

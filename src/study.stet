@@ -25,7 +25,7 @@ import ./matcher { Matcher, Outline }
 import ./moves
 import ./past { Ends, Past }
 import ./plain/summary
-import ./reading { pieces_follow_on, statements_in }
+import ./reading { cut_line_in, pieces_follow_on, statements_in }
 import ./reentries
 import ./results {
   Cost, Error, Finding, Pattern, Proposal, Results, Settings, Split, calls_per_buffer,
@@ -291,6 +291,10 @@ fn of_pieces(text: [u8], settings: Settings, cuts: [u16], pace: Pace) -> Results
   // A trace gets results that are right for it, or else is refused at its first faulty line.
   claim if succeeds { empty.after(statements_in(text)).bears_out(result) }
   claim if fails Error(error) { empty.is_first_fault(error.line, statements_in(text)) }
+
+  // A line that may be cut off is said to be, unless an earlier one is refused.
+  claim if succeeds { result.cut_line == cut_line_in(text) }
+  claim if fails Error(error) { error.may_be_cut_off == (cut_line_in(text) == error.line) }
 
   var stages = Stages.new(settings, pace), scanner = Scanner.new(0), batch = Batch {}, at = 0
   for cut in cuts {

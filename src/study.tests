@@ -21,9 +21,7 @@ test "the results or the fault are those of the plain study" (seed: u64) {
   var rng = random.new(seed)
   (text, settings) = (any_trace(edit rng, rng.below(1000)), any_settings(edit rng))
   _ = compare(edit rng, text, settings) catch e {
-    expect summary.of_text(text, settings) fails Error { line, problem }
-      and line == e.line
-      and problem == e.problem
+    expect summary.of_text(text, settings) fails Error(plain) and plain == e
   }
 }
 
@@ -150,10 +148,16 @@ test "an arena that more than 64 names release, with more sizes than are counted
 test "a trace is refused for too many bytes, and for a site that isn't UTF-8" {
   var rng = random.new(1)
   huge = "alloc 1 {1 << 56} a\nfree 1\n".repeat(65)
-  expect compare(edit rng, huge, Settings {}) fails Error { line: 129, problem: :too_many_bytes }
+  expect compare(edit rng, huge, Settings {}) fails Error {
+    line: 129,
+    problem: :too_many_bytes,
+    ..,
+  }
+
   expect compare(edit rng, concat(["alloc 1 8 ", [u8(0xff)]]), Settings {}) fails Error {
     line: 1,
     problem: :label_not_utf8,
+    ..,
   }
 }
 

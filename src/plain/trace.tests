@@ -40,26 +40,32 @@ test "a realloc is recorded unless it's from address 0" {
 }
 
 test "a trace that contradicts itself is refused at the faulty line" {
-  expect trace_of("alloc 1 8 a; alloc 1 8 b") fails Error { line: 2, problem: :address_in_use(1) }
-  expect trace_of("alloc 1 8 a; free 1; free 1") fails Error { line: 3, problem: :unknown_free }
-  expect trace_of("realloc 1 2 8 a") fails Error { line: 1, problem: :unknown_free }
-  expect trace_of("begin x; end x; end x") fails Error { line: 3, problem: :nothing_to_end }
+  expect trace_of("alloc 1 8 a; alloc 1 8 b") fails Error {
+    line: 2,
+    problem: :address_in_use(1),
+    ..,
+  }
+
+  expect trace_of("alloc 1 8 a; free 1; free 1") fails Error { line: 3, problem: :unknown_free, .. }
+  expect trace_of("realloc 1 2 8 a") fails Error { line: 1, problem: :unknown_free, .. }
+  expect trace_of("begin x; end x; end x") fails Error { line: 3, problem: :nothing_to_end, .. }
   expect trace_of("begin x; begin y; end x") fails Error {
     line: 3,
     problem: :not_innermost("y", 2),
+    ..,
   }
 
-  expect trace_of("; free") fails Error { line: 2, problem: :malformed(:bad_address) }
+  expect trace_of("; free") fails Error { line: 2, problem: :malformed(:bad_address), .. }
 }
 
 test "a label has to be UTF-8" {
   var builder = Builder.new()
   line = concat([each("begin ", "alloc 1 8 "), [u8(0xff)]])
-  expect builder.add_line(line) fails Error { line: 1, problem: :label_not_utf8 }
+  expect builder.add_line(line) fails Error { line: 1, problem: :label_not_utf8, .. }
 }
 
 test "sizes that would overflow a replay are refused" {
   largest = "alloc 1 {1 << 56} a; free 1;".repeat(64)
   expect trace_of(largest).sites[0].blocks.size == 64
-  expect trace_of("{largest} alloc 1 1 a") fails Error { line: 129, problem: :too_many_bytes }
+  expect trace_of("{largest} alloc 1 1 a") fails Error { line: 129, problem: :too_many_bytes, .. }
 }

@@ -38,7 +38,7 @@
   report names three that release it, and counts the rest.
 - A pattern is proposed however much memory it takes.
 - `--mid-run` refuses an `end` without its `begin`.
-- A last line with no line feed is whole.
+- A last line with no line feed is warned of even if it ends in a carriage return.
 - Freeing address 0 or `(nil)` does nothing, and a realloc from it is an allocation. Allocating at it
   is an error.
 - A realloc frees the old block first, so only a stack's top block can be reallocated. The new block
@@ -59,8 +59,8 @@
   on the heap count together. All rows are listed, whatever `--spoilers` says.
 - `--ignore` compares a prefix with the label's bytes in the trace, before the report replaces any
   control characters. A prefix may end inside a character. An empty one is a bad option.
-- The "Ignored" line follows the first line, or the "Skipped" line if there is one. It counts each
-  site once, and is left out if no site is ignored.
+- The report's opening lines go in this order: the first, "Skipped", "Ignored", "Found", "Line".
+- The "Ignored" line counts each site once, and is left out if no site is ignored.
 - An ignored site's lines are checked like any others, so a fault in one refuses the trace.
 - A trace may stop inside an operation. A block of that operation that's still live spoils an arena,
   as nothing shows that it dies in time.

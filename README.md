@@ -156,6 +156,11 @@ A size is decimal, and an address is decimal or hex with `0x`. A label runs to t
 Operations have to nest, and a block belongs to the innermost. In C, a line can come from
 `fprintf(trace, "alloc %p %zu %s:%d\n", p, size, __FILE__, __LINE__)`.
 
+A killed program may leave its last line unfinished. A last line with no line feed is still read, but
+unless it's blank or a comment, the report warns of it. So does a refusal of that line.
+
+    Line 4 has no line feed, so it may be cut off: if it is, delete it
+
 ## The figures
 
 - A heap call is an allocation or a free, and a realloc is one of each. A stack, pool or arena costs
@@ -212,6 +217,8 @@ as most real ones are, they rely on some steps that are [only tested](#where-the
   skipped frees are exact.
 - Each free is matched to the live block at its address, and each block to its site and its operation.
 - A trace with a faulty line gets no advice, and a refusal names the first such line.
+- A line is said to be possibly cut off just when it's the last, has no line feed, and isn't blank or
+  a comment. A refusal says so just when it's of that line.
 - The fast line reader (the scanner) reads every line as the simple one (the parser) does. Neither
   can crash, short of four billion different labels.
 - The stack, the pool and the arena that are used for replays keep the blocks that they hold apart,

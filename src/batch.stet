@@ -26,6 +26,7 @@ pub const free_line: i32 = -1
 pub data Batch {
   scanner: Size = 0,
   line_count: Size = 0,
+  may_be_cut_off: Bool = false,  // Its last line has no line feed, and isn't blank or a comment.
   addresses: List<Address> = [],
   sizes: List<i32> = [],
   sites: List<u32> = [],
@@ -104,6 +105,11 @@ pub inline fn Batch.entry(self, row: Size, edit others: Size) -> Entry {
 
   if @sizes[row] == free_line { return :free(address) }
   :alloc(Request { address, size: Int(@sizes[row]), site: @sites[row] })
+}
+
+// It has a last line, which isn't blank or a comment.
+pub fn Batch.ends_with_event(self) -> Bool {
+  @line_count > 0 and (@addresses[@line_count - 1] != other_line or @others.last() != :blank)
 }
 
 spec fn Entry.bytes(self) -> Int {

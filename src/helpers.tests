@@ -123,7 +123,7 @@ pub fn any_mid_run_lines(edit rng: Rng, steps: Int) -> List<Text> {
   lines
 }
 
-// A trace in which a line may have been dropped, repeated or damaged.
+// A trace in which a line may have been dropped, repeated or damaged, and the last cut off.
 pub fn any_trace(edit rng: Rng, steps: Int) -> List<u8> {
   var lines = any_lines(edit rng, steps).map(line => concat([line, "\n"]))
   if not lines.is_empty() and rng.chance(0.3) {
@@ -135,6 +135,7 @@ pub fn any_trace(edit rng: Rng, steps: Int) -> List<u8> {
     }
   }
 
+  if rng.chance(0.3) and edit lines.last() is some(last) { last.truncate(rng.below(last.size)) }
   lines.flatten()
 }
 

@@ -29,6 +29,7 @@ pub type Matcher {
   pub readonly names: Numbering = Numbering.new(),
   pub readonly operations: List<Operation> = [],
   skipped_frees: Int = 0,
+  pub readonly cut_line: Line? = none,
   // If sites may be split, reallocs are kept whole, as their routes depend on the plan.
   moves: Moves = Map(),
   reallocs: List<Realloc> = [],
@@ -81,6 +82,7 @@ pub spec fn Matcher.is_adding_to(self, run: Run) -> Bool {
 
 pub fn Matcher.new(take settings: Settings) -> Matcher {
   claim identical(result.ledger, Ledger { settings }) and result.story == Story {}
+  claim result.cut_line is none
 
   Matcher { ledger: proof_only(Ledger { settings }), settings, live: LiveBlocks.new() }
 }
@@ -91,6 +93,7 @@ pub data Outline {
   operation_names: List<Text>,
   operations: List<Operation>,
   skipped_frees: Int,
+  cut_line: Line?,
   moves: Moves,
   reallocs: List<Realloc>,
 }
@@ -103,7 +106,7 @@ pub fn Matcher.finish(take self) -> Outline {
     and every site, label in result.site_labels { label.bytes == ledger.site_labels[site] }
   claim result.operation_names.size == ledger.names.size
     and every number, name in result.operation_names { name.bytes == ledger.names[number] }
-  claim result.skipped_frees == ledger.skipped_frees
+  claim result.skipped_frees == ledger.skipped_frees and result.cut_line == old @cut_line
   claim keeps_reallocs(result.moves, result.reallocs, ledger.reallocs, ledger.settings)
 
   Outline {
@@ -111,6 +114,7 @@ pub fn Matcher.finish(take self) -> Outline {
     operation_names: (take @names).into_texts(),
     operations: take @operations,
     skipped_frees: @skipped_frees,
+    cut_line: @cut_line,
     moves: take @moves,
     reallocs: take @reallocs,
   }
@@ -417,6 +421,14 @@ pub simd fn Matcher.add(edit self, batch: Batch, edit run: Run) {
   }
 
   claim if fails Error(error) { ledger.is_first_fault(error.line, statements) }
+  claim if succeeds {
+    @cut_line == if batch.may_be_cut_off { @ledger.lines } else { old @cut_line }
+  }
+
+  claim if fails Error(error) {
+    error.may_be_cut_off == (batch.may_be_cut_off and error.line == ledger.lines + batch.line_count)
+  }
+
   claim if succeeds { @has_learned(batch, old self) }
   claim if succeeds {
     run.line_count == old run.line_count + batch.line_count
@@ -451,7 +463,8 @@ pub simd fn Matcher.add(edit self, batch: Batch, edit run: Run) {
     if row == batch.line_count { break }
     line = first_line + u32(row)
     @add_entry(batch.entry(row, edit others), batch, line, edit run) catch problem {
-      fail Error { line: run.lines_before + line, problem }
+      may_be_cut_off = batch.may_be_cut_off and row == batch.line_count - 1
+      fail Error { line: run.lines_before + line, problem, may_be_cut_off }
     }
 
     row += 1
@@ -461,6 +474,7 @@ pub simd fn Matcher.add(edit self, batch: Batch, edit run: Run) {
   @sites.end_batch(batch.scanner, batch.new_sites, @batch_sites)
   @names.end_batch(batch.scanner, batch.new_names, @batch_names)
   (@lines, @total_bytes, @is_midway) = (@lines + batch.line_count, Int(total_after), false)
+  if batch.may_be_cut_off { @cut_line = @lines }
   @event_count += run.count - events_before
   run.line_count += batch.line_count
   (run.site_limit, run.block_limit) = (@sites.texts.size, @live.number_limit)

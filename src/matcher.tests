@@ -3,7 +3,7 @@ import sim
 import tasks
 import ./helpers { any_pieces, any_settings, any_trace }
 import ./moves { Tally }
-import ./plain/trace { Builder, Trace }
+import ./plain/trace as traces { Trace }
 import ./scanner { Scanner }
 
 // An event, with its block known by the line that allocated it.
@@ -19,12 +19,7 @@ fn moves_in(trace: Trace) -> Moves {
 }
 
 fn plain_outcome(text: [u8], settings: Settings) -> Outcome {
-  var builder = Builder.new(settings)
-  for line in text.lines() {
-    builder.add_line(line) catch e { return :refused(e) }
-  }
-
-  trace = builder.finish()
+  trace = traces.of_text(text, settings) catch e { return :refused(e) }
   var seen = List<Seen>()
   for event in trace.events {
     :allocate(id) | :free(id) = event else continue
@@ -43,6 +38,7 @@ fn plain_outcome(text: [u8], settings: Settings) -> Outcome {
     operation_names: trace.operation_names,
     operations: trace.operations,
     skipped_frees: trace.skipped_frees,
+    cut_line: trace.cut_line,
     moves: if settings.max_splits is none { moves_in(trace) } else { Map() },
     reallocs: if settings.max_splits is none { [] } else { trace.reallocs },
   })

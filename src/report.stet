@@ -4,7 +4,7 @@ import printf
 import unicode
 import ./results {
   Cost, Example, Finding, Operation, Pattern, Results, Source, Split, before_trace,
-  calls_per_buffer, unseen,
+  calls_per_buffer, cut_off_warning, unseen,
 }
 
 // How many of the operations that release a site's arena are named.
@@ -189,6 +189,7 @@ pub fn write(study: Results) -> List<Text> {
     out.add("first at line {found.first_at}: use no arena unless they really nest\n")
   }
 
+  if study.cut_line is some(line) { out.add("Line {line} {cut_off_warning}\n") }
   out.add("\n{totals_table(study.before, study.after)}")
   out.add("\n{plan_table(study)}")
   add_crossings(edit out, study)

@@ -102,7 +102,7 @@ pub data Results {
   operation_names: List<Text>,
   skipped_frees: Int,
   reentries: Reentries?,
-  cut_line: Line? = none,  // The last line, if it has no line feed and isn't blank or a comment.
+  cut_line: Line?,  // The last line, if it has no line feed and isn't blank or a comment.
   before: Cost,
   plan: List<Proposal>,
   splits: List<Split>,        // The rest of the plan, best first.
@@ -122,6 +122,8 @@ pub type Problem =
 
 pub data Error { line: Line, problem: Problem, may_be_cut_off: Bool = false }
 
+pub const cut_off_warning = "has no line feed, so it may be cut off: if it is, delete it"
+
 pub fn Error.message(self) -> Text {
   reason = match @problem {
     :malformed(error) => "{error.message}"
@@ -133,5 +135,6 @@ pub fn Error.message(self) -> Text {
     :not_innermost(name, line) => "operations have to nest, and '{name}' from line {line} is open"
   }
 
-  "line {@line}: {reason}"
+  hint = if @may_be_cut_off { "; this line {cut_off_warning}" } else { "" }
+  "line {@line}: {reason}{hint}"
 }

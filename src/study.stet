@@ -119,6 +119,7 @@ pub spec fn Stages.keeps_up_with(self, scanner: Scanner) -> Bool {
 pub fn Stages.new(settings: Settings, pace: Pace = Pace {}) -> Stages {
   claim result.matcher.sites.by_scanner.is_empty() and result.matcher.names.by_scanner.is_empty()
   claim result.is_in_step() and identical(result.matcher.ledger, Ledger { settings })
+  claim result.matcher.cut_line is none
 
   Stages {
     pace,
@@ -140,6 +141,14 @@ pub fn Stages.add(edit self, text: [u8], edit scanner: Scanner, edit batch: Batc
   }
 
   claim if fails Error(error) { ledger.is_first_fault(error.line, statements_in(text)) }
+  claim if succeeds {
+    @matcher.cut_line
+      == if cut_line_in(text) is some(line) { ledger.lines + line } else { old @matcher.cut_line }
+  }
+
+  claim if fails Error(error) {
+    error.may_be_cut_off == (cut_line_in(text) == error.line - ledger.lines)
+  }
 
   scanner.scan(text, edit batch)
   @matcher.add(batch, edit @run)
@@ -208,7 +217,7 @@ fn findings_of(take shares: List<Share>, outline: Outline) -> List<Finding> {
 
 pub fn Stages.finish(take self) -> Results {
   spec was_in_step = (old self).is_in_step()
-  claim (old self).vouches_for(result)
+  claim (old self).vouches_for(result) and result.cut_line == old @matcher.cut_line
   claim if was_in_step { (old @matcher.ledger).bears_out(result) }
 
   @end_run()
@@ -274,6 +283,7 @@ pub fn Stages.finish(take self) -> Results {
     reentries: reentries.find(outline.operations, outline.operation_names, owner_name),
     operation_names: take outline.operation_names,
     skipped_frees: outline.skipped_frees,
+    cut_line: outline.cut_line,
   }
 }
 
@@ -300,6 +310,7 @@ fn of_pieces(text: [u8], settings: Settings, cuts: [u16], pace: Pace) -> Results
   for cut in cuts {
     invariant stages.keeps_up_with(scanner)
       and identical(stages.matcher.ledger, empty.after(statements_in(text[..at])))
+      and stages.matcher.cut_line == cut_line_in(text[..at])
 
     near = min(at + cut, text.size)
     end = min(near + text[near..].find_or_end('\n') + 1, text.size)
@@ -321,6 +332,13 @@ pub proof fn piece_follows_on(ledger: Ledger, text: [u8], from: Int, to: Int) {
   spec before = ledger.after(statements_in(text[..from]))
   spec piece = statements_in(text[from..to])
   claim identical(before.after(piece), ledger.after(statements_in(text[..to])))
+  claim cut_line_in(text[..to])
+    == if cut_line_in(text[from..to]) is some(line) {
+      statements_in(text[..from]).size + line
+    } else {
+      cut_line_in(text[..from])
+    }
+
   claim every line: Int {
     if before.is_first_fault(line, piece) { ledger.is_first_fault(line, statements_in(text)) }
   } by {

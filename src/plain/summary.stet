@@ -5,7 +5,7 @@ import ../results {
 }
 import ./patterns { Spoiler }
 import ./study
-import ./trace { Builder, Site, Trace }
+import ./trace as traces { Site, Trace }
 
 fn example_of(spoiler: Spoiler) -> Example {
   block = spoiler.block
@@ -63,6 +63,7 @@ pub fn of_trace(trace: Trace, settings: Settings) -> Results {
     skipped_frees: trace.skipped_frees,
     reentries: trace.reentries.first()
       .map(first_at => Reentries { count: trace.reentries.size, first_at }),
+    cut_line: trace.cut_line,
     before: found.before,
     plan: List.filled_by(found.plan.size, number => Proposal {
       pattern: found.plan[number].pattern,
@@ -76,7 +77,5 @@ pub fn of_trace(trace: Trace, settings: Settings) -> Results {
 }
 
 pub fn of_text(text: [u8], settings: Settings) -> Results {
-  var builder = Builder.new(settings)
-  for line in text.lines() { builder.add_line(line) }
-  of_trace(builder.finish(), settings)
+  of_trace(traces.of_text(text, settings), settings)
 }

@@ -29,6 +29,7 @@ pub type Trace {
   pub readonly reallocs: List<Realloc> = [],
   pub readonly skipped_frees: Int = 0,
   pub readonly reentries: List<Line> = [],  // Where an owner began inside one of its name.
+  pub readonly cut_line: Line? = none,
 }
 
 pub fn Trace.block(self, id: BlockId) -> Block { @sites[id.site].blocks[id.index] }
@@ -75,7 +76,22 @@ pub fn Builder.add_line(edit self, text: [u8]) {
 
 pub fn Builder.finish(take self) -> Trace { take @trace }
 
-fn Builder.error(self, take problem: Problem) -> Error { Error { line: @line, problem } }
+pub fn of_text(text: [u8], settings: Settings) -> Trace {
+  var builder = Builder.new(settings)
+  lines = text.lines()
+  if lines.last() is some(last) and not text.ends_with("\n") {
+    if not last.trim().is_empty() and not last.trim().starts_with("#") {
+      builder.trace.cut_line = lines.size
+    }
+  }
+
+  for line in lines { builder.add_line(line) }
+  builder.finish()
+}
+
+fn Builder.error(self, take problem: Problem) -> Error {
+  Error { line: @line, problem, may_be_cut_off: @trace.cut_line == @line }
+}
 
 fn Builder.label_text(self, label: [u8]) -> Text { label.utf8() else fail @error(:label_not_utf8) }
 

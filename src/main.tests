@@ -1295,6 +1295,90 @@ test "a refusal says that it may be cut off only of that line" with scenarios {
   })
 }
 
+test "a realloc to size 0 that returns null is a free" with scenarios {
+  trace = """
+    alloc 0x10 8 a
+    realloc 0x10 (nil) 0 shrink
+    realloc (nil) 0 0 shrink
+    alloc 0x10 8 a
+    free 0x10
+    # the en
+    """
+  expected = """
+    2 blocks from 1 site, and 0 operations
+
+                 heap calls  peak bytes
+    as traced             4           8
+    as proposed           2          16
+    change               -2          +8
+
+    proposed  bytes  for
+    stack        16  a
+
+    a
+      2 blocks, 4 heap calls, peak of 8 bytes
+      stack  PROPOSED: saves 2 heap calls, takes 16 bytes (8 extra)
+      pool   fits: saves 2 heap calls, takes 16 bytes (8 extra), for blocks of 8 bytes
+      arena  rejected: spoiled by 2 blocks
+               line 1 allocates a block that no operation owns
+               and 1 more
+    """
+  expect_unfinished_report(trace, "--spoilers 1", expected)
+}
+
+test "it needs a label, and any other block at address 0 is refused" with scenarios {
+  with_tool(() => {
+    expect run_command("", input: "alloc 0x10 8 a\nrealloc 0x10 (nil) 0\n")
+      == refusal("line 2: expected a label at the end of the line")
+    for line in ["realloc 0x10 (nil) 64 grow", "alloc (nil) 0 a"] {
+      expect run_command("", input: "alloc 0x10 8 a\n{line}\nfree 0x10\n")
+        == refusal("line 2: a block can't be at address 0, so leave failed allocations out")
+    }
+  })
+}
+
+test "the report's opening lines are in order" with scenarios {
+  trace = """
+    realloc 9 0x0 0 a
+    realloc 8 3 40 libc.so+10
+    begin job
+    begin job
+    realloc 7 1 8 a
+    alloc 2 9 a
+    free 1
+    free 2
+    end job
+    end job
+    """
+  expected = """
+    3 blocks from 2 sites, and 2 operations
+    Skipped 3 frees of blocks that aren't in the trace
+    Ignored 1 site, with 1 block
+    Found 1 operation inside another of the same name, first at line 4: use no arena unless they really nest
+    Line 10 has no line feed, so it may be cut off: if it is, delete it
+
+                 heap calls  peak bytes
+    as traced             5          57
+    as proposed           3          72
+    change               -2         +15
+
+    proposed  bytes  for
+    arena        32  a
+
+    These reallocs cross allocators, so each must become an allocation, a copy and a free:
+      from before the trace to a (arena): 1 block, first at line 5
+
+    a
+      2 blocks, 4 heap calls, peak of 17 bytes
+      stack  rejected: spoiled by 1 block
+               line 7 frees the block from line 5 while the one from line 6 is live
+      pool   rejected: spoiled by 1 block
+               line 6 allocates 9 bytes, where the usual size is 8 bytes
+      arena  PROPOSED: saves 2 heap calls, takes 32 bytes (15 extra), released at the end of 'job'
+    """
+  expect_unfinished_report(trace, "--mid-run --ignore libc --spoilers 1", expected)
+}
+
 // What the command should do, going by the plain study.
 fn plain_result(text: [u8], settings: Settings) -> CommandResult {
   found = summary.of_text(text, settings) catch e { return refusal(e.message()) }

@@ -81,6 +81,30 @@ test "blocks from before the trace cross to every kind of allocator but the heap
   expect kinds.keys().sorted() == ["arena", "pool", "split", "stack"]
 }
 
+// Writes some frees as reallocs to size 0, at a new site or at one that the trace may have.
+fn with_reallocs_to_nothing(edit rng: Rng, lines: [Text]) -> List<Text> {
+  lines.map(line => {
+    ["free", address] = line.words().list() else return line
+    if rng.chance(0.5) { return line }
+    to = ["0", "0x0", "(nil)", "0x0000000000000000"][rng.below(4)]
+    "realloc {address} {to} 0 {["shrink", "src/db/t.c:0"][rng.below(2)]}"
+  })
+}
+
+test "a trace means the same if its frees are written as reallocs to size 0" (seed: u64) {
+  var rng = random.new(seed)
+  (steps, settings) = (rng.below(300), any_settings(edit rng))
+  lines = if settings.skips_unknown_frees {
+    any_mid_run_lines(edit rng, steps)
+  } else {
+    any_lines(edit rng, steps)
+  }
+
+  rewritten = with_reallocs_to_nothing(edit rng, lines)
+  expect compare(edit rng, rewritten.join("\n"), settings)
+    == summary.of_text(lines.join("\n"), settings)
+}
+
 // Returns the kinds of allocator that the ignored sites would have had.
 fn check_ignoring(seed: u64) -> Set<Text> {
   var rng = random.new(seed)

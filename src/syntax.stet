@@ -65,7 +65,7 @@ pub fn parse(line: [u8]) -> Entry {
   claim if succeeds {
     match result {
       :begin(name) | :end(name) => is_label(name)
-      :alloc(request) | :realloc(_, request) => is_label(request.site)
+      :alloc(request) | :realloc(_, request) => is_label(request.site) and request.address != null
       :blank | :free(_) => true
     }
   }

@@ -40,7 +40,7 @@
 - `--mid-run` refuses an `end` without its `begin`.
 - A last line with no line feed is warned of even if it ends in a carriage return.
 - Freeing address 0 or `(nil)` does nothing, and a realloc from it is an allocation. Allocating at it
-  is an error.
+  is an error. A realloc to address 0 and size 0 is just a free, but its label has to be UTF-8 too.
 - A realloc frees the old block first, so only a stack's top block can be reallocated. The new block
   belongs to the realloc's site and operation. That it's at another site spoils no pattern.
 - `--split N` takes its candidates from the sites that have no proposal and aren't ignored: one for

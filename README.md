@@ -156,6 +156,10 @@ A size is decimal, and an address is decimal or hex with `0x`. A label runs to t
 Operations have to nest, and a block belongs to the innermost. In C, a line can come from
 `fprintf(trace, "alloc %p %zu %s:%d\n", p, size, __FILE__, __LINE__)`.
 
+In C, a realloc to size 0 may free its block and return null. So a realloc whose new address and size
+are both 0 means just `free OLD_ADDRESS`, though it needs a label. Any other block at address 0 is
+refused, so leave failed allocations out.
+
 A killed program may leave its last line unfinished. A last line with no line feed is still read, but
 unless it's blank or a comment, the report warns of it. So does a refusal of that line.
 

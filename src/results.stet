@@ -127,7 +127,7 @@ pub const cut_off_warning = "has no line feed, so it may be cut off: if it is, d
 pub fn Error.message(self) -> Text {
   reason = match @problem {
     :malformed(error) => "{error.message}"
-    :label_not_utf8 => "the label isn't UTF-8"
+    :label_not_utf8 => "{syntax.Error.not_utf8.message}"
     :too_many_bytes => "the sizes add up to more than 2^62 bytes"
     :address_in_use(line) => "the block from line {line} is still live at this address"
     :unknown_free => "no block is live at this address (if tracing began late, pass --mid-run)"

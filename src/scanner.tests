@@ -50,6 +50,7 @@ const samples: List<Text> = [
   "alloc 0xFFFFffffFFFFffff 99999999 a",
   "alloc 0x1 0 a label of just 31 bytes, or so",
   "realloc 0x10 0x7f3a062050a0 4096 a",
+  "realloc 0x10 0x0 0 a",
   "free 0x7f3a062050a0",
   "free 0xffffffffffffffff",
   "free 0x1",

@@ -24,6 +24,7 @@ pub table Error | message: Str {
   null_block    | "a block can't be at address 0, so leave failed allocations out"
   bad_size      | "expected a size in decimal, of at most 2^56 bytes"
   no_label      | "expected a label at the end of the line"
+  not_utf8      | "the label isn't UTF-8"
   extra_text    | "expected nothing after the address"
 }
 
@@ -49,13 +50,14 @@ fn parse_label(text: [u8]) -> [u8] {
   text
 }
 
-fn parse_request(text: [u8]) -> Request {
+// Only a realloc to size 0 may have returned null.
+fn parse_request(text: [u8], is_realloc: Bool) -> Request {
   (address_word, after_address) = cut_word(text)
   address = parse_address(address_word)
-  if address == null { fail Error.null_block }
   (size_word, label) = cut_word(after_address)
-  number = size_word.parse_digits(10) else fail Error.bad_size
-  size = Size.of(number) else fail Error.bad_size
+  number = size_word.parse_digits(10)
+  if address == null and not (is_realloc and number == 0) { fail Error.null_block }
+  size = Size.of(number else fail Error.bad_size) else fail Error.bad_size
   Request { address, size, site: parse_label(label) }
 }
 
@@ -71,7 +73,7 @@ pub fn parse(line: [u8]) -> Entry {
   }
 
   (keyword, rest) = cut_word(line.trim())
-  if keyword == "alloc" { return :alloc(parse_request(rest)) }
+  if keyword == "alloc" { return :alloc(parse_request(rest, is_realloc: false)) }
   if keyword == "free" {
     (word, extra) = cut_word(rest)
     address = parse_address(word)
@@ -80,8 +82,13 @@ pub fn parse(line: [u8]) -> Entry {
   }
 
   if keyword == "realloc" {
-    (word, request) = cut_word(rest)
-    return :realloc(parse_address(word), parse_request(request))
+    (word, after_word) = cut_word(rest)
+    (from, request) = (parse_address(word), parse_request(after_word, is_realloc: true))
+    if request.address != null { return :realloc(from, request) }
+
+    // It only freed the old block. The label makes no site, so no later stage will check it.
+    if request.site.utf8() is none { fail Error.not_utf8 }
+    return :free(from)
   }
 
   if keyword == "begin" { return :begin(parse_label(rest)) }

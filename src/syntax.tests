@@ -23,6 +23,18 @@ test "a null pointer may be freed, but not allocated" {
   expect parse("realloc 1 {word} 8 a") fails :null_block
 }
 
+test "a realloc to size 0 that returns null is a free, if it has a label" {
+  word = each("0", "0x0", "(nil)")
+  expect parse("realloc 7 {word} {each("0", "00")} a") == :free(7)
+  expect parse("realloc {word} {word} 0 a") == :free(null)
+  expect parse("realloc 7 {word} 0") fails :no_label
+  expect parse(concat(["realloc 7 {word} 0 ", [u8(0xff)]])) fails :not_utf8
+  expect parse("realloc x {word} 0 a") fails :bad_address
+  expect parse(
+    each("alloc {word} 0 a", "realloc 7 {word}", "realloc 7 {word} -0 a")
+  ) fails :null_block
+}
+
 test "any address and size read back" (address: Address, size: Size) {
   if address == null { return }
   expect parse("alloc {address} {size} a") == :alloc(request(address, size, "a"))

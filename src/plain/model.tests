@@ -14,6 +14,7 @@ type Step =
   | free(Pick)
   | realloc(Pick, SiteName, Bytes)
   | realloc_unknown(SiteName, Bytes)
+  | realloc_to_nothing(Pick, SiteName)
   | begin
   | end
 
@@ -57,6 +58,7 @@ fn Model.take_step(edit self, step: Step) {
       @unknown_reallocs.push(@now())
       "realloc {@now()} {@allocate(site, size)}"
     }
+    :realloc_to_nothing(pick, site) => "realloc {@free(pick)} (nil) 0 {site.name}"
     :begin => {
       @open.push(@now())
       "begin x"

@@ -279,9 +279,11 @@ random places (the one `tested claim`), with the cores taking their turns in ran
 reads that fail, and through the command itself, with its options. The plain version's figures are
 compared with a slow model in turn.
 
-Another test looks up each line that a report cites in its trace, and one works out the warnings'
-rows from the trace and the printed plan. A third studies each trace with and without `--ignore`, and
-checks that the totals as traced and the other sites' findings are the same. The rest of the wording
-has example tests. Scripts run 4.4 million events, a million reallocs among 500 sites, a plan of
-80,000 splits, and 100,000 sites with 9,000 prefixes through the built program.
+Other tests look up each line that a report cites in its trace, work out the "Found" line and the
+reallocs' rows from the trace and the printed plan, and cut a trace at each byte of its last line.
+One studies each trace with and without `--ignore`, and checks that the totals as traced and the other
+sites' findings are the same. Another checks that writing frees as reallocs to size 0 changes nothing.
+The rest of the wording has example tests. Scripts run 4.4 million events, a million reallocs among
+500 sites, a plan of 80,000 splits, 100,000 sites with 9,000 prefixes, and 600,000 operations inside
+one another through the built program.
 `PROGRAM=tmp/arenas slow/busy_server.sh` checks the report on the busy server's trace.

@@ -1,10 +1,7 @@
 # Notes
 
 ## Open questions
-- Should a realloc's warning name an ignored site? `--ignore` leaves sites out of the report, but rule
-  7 says that the report names both sites. Rule 7 wins for now, as a library that reallocs a pool's
-  block would corrupt the heap. So the row stays, with the ignored site on the heap. The plan still
-  has the other site's allocator, even though that realloc may be in code that can't be edited.
+None.
 
 ## Rules that must always hold
 1. I'm never told to use a stack where a block was freed while a newer one from its site was live.
@@ -19,7 +16,7 @@
    another, the report names both sites and both allocators. That includes `--split`'s pools, and
    the sites that `--ignore` leaves out.
 8. Every such warning is true: its count is exact, and its line is the first realloc that moves a
-   block from that site and allocator to the other.
+   block from that site and allocator, or from before the trace, to the other.
 9. Each block of my trace has exactly one allocator under the plan, and a split's pool holds only
    its own site's blocks of its one size.
 10. No candidate that `--split` leaves out would save more than one that it chooses.
@@ -61,6 +58,7 @@
   control characters. A prefix may end inside a character. An empty one is a bad option.
 - The report's opening lines go in this order: the first, "Skipped", "Ignored", "Found", "Line".
 - The "Ignored" line counts each site once, and is left out if no site is ignored.
+- A realloc's warning names an ignored site, and the plan keeps the other site's allocator.
 - An ignored site's lines are checked like any others, so a fault in one refuses the trace.
 - A trace may stop inside an operation. A block of that operation that's still live spoils an arena,
   as nothing shows that it dies in time.

@@ -177,6 +177,16 @@ unless it's blank or a comment, the report warns of it. So does a refusal of tha
   heap are replayed again together, and so are the arena's sites, which share it. Every buffer is
   held for the whole run.
 
+## Limits
+
+- Operations of one name that run side by side look nested. If the report has a "Found" line, use no
+  arena unless they really nest.
+- The allocator of a block from before the trace is unknown. `--mid-run` skips every free of an
+  address that has no live block, so it skips a double free too.
+- Proposals take no account of memory, and their buffers fit only the traced run. A site that never
+  frees, or an operation that never ends, may outgrow them.
+- A trace that's cut off just after a line feed looks whole.
+
 ## How far it's checked
 
 The program judges and replays each site as the trace is read ([src/study.stet](src/study.stet)
@@ -215,8 +225,8 @@ as most real ones are, they rely on some steps that are [only tested](#where-the
   brings an unknown block into one, with its new site. No other realloc is warned of. Each warning
   has the exact count of its reallocs and the line of the first, and they're in the order of those
   lines.
-- There's a warning just when an operation that may own blocks begins while one of its name is open.
-  It has the exact count of those, and the line of the first.
+- There's a "Found" warning just when an operation that may own blocks begins while one of its name
+  is open. It has the exact count of those, and the line of the first.
 - The names of sites and operations are the trace's own, and the counts of blocks, operations and
   skipped frees are exact.
 - Each free is matched to the live block at its address, and each block to its site and its operation.
@@ -247,7 +257,7 @@ the count and the cited line.
   checked as it runs.
 - **The options.** That the command line is turned into the right settings is only tested.
 - **The format.** The proofs take a line to mean what the parser says. That it follows the format
-  above is only tested.
+  above is only tested, including that a realloc to address 0 and size 0 is a free.
 - **The report.** The words that are printed are only tested. That includes the allocators' names in
   a realloc's warning.
 - **Crashes.** Apart from the scanner's and the parser's, the proofs are about runs that don't

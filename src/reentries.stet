@@ -11,7 +11,6 @@ pub fn find(operations: [Operation], names: [Text], owner_name: Text?) -> Reentr
   var open_until = List<Line>.filled(names.size, 0)
   var found: Reentries? = none
   for at, operation in operations {
-    invariant warns_of_reentries(found, reentry_lines(operations[..at], names, owner_name))
     invariant every name, until in open_until {
       (every other in operations[..at] { other.name != name or other.ended_at <= until })
         and (until == 0

@@ -195,8 +195,9 @@ pub spec fn Ledger.is_first_fault(self, line: Int, statements: [Statement]) -> B
     and not @after(statements[..=row]).is_sound
 }
 
-// The trace has no fault, the results have its sites and its operations by their own names, and
-// rules 1 to 4, 7 to 11, 13 and 14 hold.
+// What right results are. The trace has no fault, and the results have its sites and its operations
+// by their own names. The verdicts, the plan and the splits are right for its blocks, ignored sites
+// stay on the heap, and there are just the warnings that it calls for.
 pub spec fn Ledger.bears_out(self, results: Results) -> Bool {
   @is_sound
     and results.findings.size == @site_labels.size

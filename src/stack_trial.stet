@@ -71,7 +71,7 @@ pub inline fn StackTrial.free(
   @blocks = proof_only(with_free(@blocks, index, line))
   is_under = block.newer != no_block
 
-  // This is where the chain decides rule 1.
+  // A free spoils the stack just when a newer block of its site is live, as the chain shows.
   prove is_under == is_freed_early(@blocks[index], @blocks)
   @spoilers.count += Int(is_under)
   if @spoilers.count == 0 {

@@ -84,8 +84,8 @@ spec fn Stages.ends(self, share: Int) -> Ends {
   if @run.line_count == 0 { ends } else { ends.after(@run.marks, @run.lines_before) }
 }
 
-// Rules 1 to 4 hold for the blocks that each site's events describe. For an arena, the marks also
-// have to agree with the matcher's list of operations.
+// Each site's verdicts and its advice are right for the blocks that its events describe. For an
+// arena, the marks also have to agree with the matcher's list of operations.
 pub spec fn Stages.vouches_for(self, results: Results) -> Bool {
   every site: u32 {
     blocks = @past(site).blocks

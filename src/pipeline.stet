@@ -4,11 +4,11 @@ import tasks
 import ./batch { Batch }
 import ./input { Input, Parts, Piece, Stream }
 import ./ledger { Ledger }
-import ./reading { cut_line_in, statements_in }
+import ./reading { cut_line_in, piece_follows_on, statements_in }
 import ./results { Error, Results, Settings }
 import ./scanner { Scanner }
 import ./schedule { Job, Scanned, Schedule }
-import ./study { Pace, Stages, piece_follows_on }
+import ./study { Pace, Stages }
 
 // With more than this, the others would only wait for the matcher.
 const max_cores = 8

@@ -1,6 +1,6 @@
 // What a trace's text says, going by the parser. The scanner is proved against this.
 import ./digits { starts_with_number }
-import ./ledger { Asked, Statement }
+import ./ledger { Asked, Ledger, Statement, lines_follow_on }
 import ./syntax { Address, is_label, null }
 
 spec fn asked_in(request: syntax.Request) -> Asked {
@@ -45,6 +45,40 @@ pub proof fn pieces_follow_on(text: [u8], cut: Int) {
   if 0 < cut < text.size and text.find('\n') is some(end) {
     pieces_follow_on(text[end + 1..], cut - end - 1)
   }
+}
+
+// A ledger can take a text in such pieces too, and the first fault in a piece is the text's first.
+pub proof fn piece_follows_on(ledger: Ledger, text: [u8], from: Int, to: Int) {
+  require 0 <= from <= to <= text.size
+  require from == 0 or from == text.size or text[from - 1] == '\n'
+  require to == 0 or to == text.size or text[to - 1] == '\n'
+
+  spec before = ledger.after(statements_in(text[..from]))
+  spec piece = statements_in(text[from..to])
+  claim identical(before.after(piece), ledger.after(statements_in(text[..to])))
+  claim cut_line_in(text[..to])
+    == if cut_line_in(text[from..to]) is some(line) {
+      statements_in(text[..from]).size + line
+    } else {
+      cut_line_in(text[..from])
+    }
+
+  claim every line: Int {
+    if before.is_first_fault(line, piece) { ledger.is_first_fault(line, statements_in(text)) }
+  } by {
+    done = statements_in(text[..from]).size
+    if before.is_first_fault(line, piece) {
+      lines_follow_on(ledger, statements_in(text), done, line - ledger.lines - 1)
+    }
+  }
+
+  pieces_follow_on(text[..to], from)
+  lines_follow_on(
+    ledger,
+    statements_in(text[..to]),
+    statements_in(text[..from]).size,
+    statements_in(text[..to]).size,
+  )
 }
 
 pub proof fn return_is_ignored(line: [u8]) {

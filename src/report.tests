@@ -3,6 +3,7 @@ import random
 import ./helpers { any_lines, any_mid_run_lines, any_prefixes }
 import ./results { Settings }
 import ./study { Pace }
+import ./test_driver
 
 fn address_in(word: Str) -> u64 {
   address = if word.strip_prefix("0x") is some(digits) {
@@ -87,7 +88,7 @@ fn check_report(seed: u64) -> Set<Text> {
   var rng = random.new(seed)
   trace = any_lines(edit rng, 120)
   lines = Lines { words: trace.map(line => line.words().map(word => copy word)) }
-  found = study.of_text(trace.join("\n"), Settings {}, [], Pace {})
+  found = test_driver.of_text(trace.join("\n"), Settings {}, [], Pace {})
   parts = write(found)
   for proposal in found.plan {
     label = found.findings[proposal.sites[0]].label
@@ -163,7 +164,7 @@ test "the warnings are just the trace's reallocs that cross between the plan's a
     ignored_prefixes: if each(false, true) { any_prefixes(edit rng) } else { [] },
   }
 
-  report = write(study.of_text(trace.join("\n"), settings, [], Pace {})).join("")
+  report = write(test_driver.of_text(trace.join("\n"), settings, [], Pace {})).join("")
   allocators = allocators_in(report)
 
   var crossing = List<(Int, Text)>(), allocated_at = Map<Int, Int>()  // By the line of the free.
@@ -211,13 +212,13 @@ test "the report counts just the operations that begin while one of their name i
       + "{first}: use no arena unless they really nest"
   })
 
-  report = write(study.of_text(trace.join("\n"), settings, [], Pace {})).join("")
+  report = write(test_driver.of_text(trace.join("\n"), settings, [], Pace {})).join("")
   expect report.lines().filter(row => row.starts_with("Found ")).join("") == expected.join("")
 }
 
 // The report on a text, or its refusal.
 fn answer_to(text: Str) -> Text {
-  write(study.of_text(text, Settings {}, [], Pace {}) catch e { return e.message() }).join("")
+  write(test_driver.of_text(text, Settings {}, [], Pace {}) catch e { return e.message() }).join("")
 }
 
 test "wherever a trace is cut, the answer is that of its whole lines, or says which may be cut off" (

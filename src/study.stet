@@ -20,12 +20,11 @@ import ./events { Run, share_count }
 import ./history { History }
 import ./ignoring
 import ./journal { Journal }
-import ./ledger { Ledger, lines_follow_on }
+import ./ledger { Ledger }
 import ./matcher { Matcher, Outline }
 import ./moves
 import ./past { Ends, Past }
-import ./plain/summary
-import ./reading { cut_line_in, pieces_follow_on, statements_in }
+import ./reading { cut_line_in, statements_in }
 import ./reentries
 import ./results {
   Cost, Error, Finding, Pattern, Proposal, Results, Settings, Split, calls_per_buffer,
@@ -285,74 +284,4 @@ pub fn Stages.finish(take self) -> Results {
     skipped_frees: outline.skipped_frees,
     cut_line: outline.cut_line,
   }
-}
-
-// Studies a trace that's given in pieces, which end at the first line feed after each of `cuts`.
-pub fn of_text(text: [u8], settings: Settings, cuts: [u16], pace: Pace) -> Results {
-  tested claim same as summary.of_text
-
-  of_pieces(text, settings, cuts, pace)
-}
-
-// Tests would work out these claims too if they were `of_text`'s, and have time for fewer traces.
-fn of_pieces(text: [u8], settings: Settings, cuts: [u16], pace: Pace) -> Results {
-  spec empty = Ledger { settings }
-
-  // A trace gets results that are right for it, or else is refused at its first faulty line.
-  claim if succeeds { empty.after(statements_in(text)).bears_out(result) }
-  claim if fails Error(error) { empty.is_first_fault(error.line, statements_in(text)) }
-
-  // A line that may be cut off is said to be, unless an earlier one is refused.
-  claim if succeeds { result.cut_line == cut_line_in(text) }
-  claim if fails Error(error) { error.may_be_cut_off == (cut_line_in(text) == error.line) }
-
-  var stages = Stages.new(settings, pace), scanner = Scanner.new(0), batch = Batch {}, at = 0
-  for cut in cuts {
-    invariant stages.keeps_up_with(scanner)
-      and identical(stages.matcher.ledger, empty.after(statements_in(text[..at])))
-      and stages.matcher.cut_line == cut_line_in(text[..at])
-
-    near = min(at + cut, text.size)
-    end = min(near + text[near..].find_or_end('\n') + 1, text.size)
-    proof piece_follows_on(empty, text, at, end)
-    stages.add(text[at..end], edit scanner, edit batch)
-    at = end
-  }
-
-  proof piece_follows_on(empty, text, at, text.size)
-  stages.add(text[at..], edit scanner, edit batch)
-  stages.finish()
-}
-
-pub proof fn piece_follows_on(ledger: Ledger, text: [u8], from: Int, to: Int) {
-  require 0 <= from <= to <= text.size
-  require from == 0 or from == text.size or text[from - 1] == '\n'
-  require to == 0 or to == text.size or text[to - 1] == '\n'
-
-  spec before = ledger.after(statements_in(text[..from]))
-  spec piece = statements_in(text[from..to])
-  claim identical(before.after(piece), ledger.after(statements_in(text[..to])))
-  claim cut_line_in(text[..to])
-    == if cut_line_in(text[from..to]) is some(line) {
-      statements_in(text[..from]).size + line
-    } else {
-      cut_line_in(text[..from])
-    }
-
-  claim every line: Int {
-    if before.is_first_fault(line, piece) { ledger.is_first_fault(line, statements_in(text)) }
-  } by {
-    done = statements_in(text[..from]).size
-    if before.is_first_fault(line, piece) {
-      lines_follow_on(ledger, statements_in(text), done, line - ledger.lines - 1)
-    }
-  }
-
-  pieces_follow_on(text[..to], from)
-  lines_follow_on(
-    ledger,
-    statements_in(text[..to]),
-    statements_in(text[..from]).size,
-    statements_in(text[..to]).size,
-  )
 }

@@ -6,7 +6,7 @@ import ./batch { Batch, Entry, Request, bytes_add_up, other_line }
 import ./events { Event, Mark, Run, no_operation }
 import ./ledger { Ledger, Statement, lines_follow_on, owner_among }
 import ./live { InUse, LiveBlocks, after_events, is_of_row }
-import ./moves { Moves, have_known_sites, keeps_reallocs }
+import ./moves { ReallocLog, have_known_sites }
 import ./numbering { Labeling, Numbering }
 import ./past { operation_index }
 import ./results { Error, Line, Operation, Problem, Route, Settings, before_trace, max_total_bytes }
@@ -30,9 +30,7 @@ pub type Matcher {
   pub readonly operations: List<Operation> = [],
   skipped_frees: Int = 0,
   pub readonly cut_line: Line? = none,
-  // If sites may be split, reallocs are kept whole, as their routes depend on the plan.
-  moves: Moves = Map(),
-  reallocs: List<Realloc> = [],
+  reallocs: ReallocLog,
   is_midway: Bool = false,  // It's in a batch, or it stopped at a fault in one.
   // What the lines so far mean, what it has told the later stages of them, and how much of that
   // came before the current run.
@@ -53,7 +51,8 @@ spec fn Matcher.keeps_ledger(self) -> Bool {
     and @story.is_true_to(@ledger, @live.held)
     and @settings == @ledger.settings
     and @skipped_frees == @ledger.skipped_frees
-    and keeps_reallocs(@moves, @reallocs, @ledger.reallocs, @settings)
+    and @reallocs.has_just(@ledger.reallocs)
+    and @reallocs.suits(@settings)
     and have_known_sites(@ledger.reallocs, @ledger.site_labels.size)
     and (every realloc in @ledger.reallocs { realloc.line <= @ledger.lines })
     and @sites.labels == @ledger.site_labels
@@ -84,7 +83,12 @@ pub fn Matcher.new(take settings: Settings) -> Matcher {
   claim identical(result.ledger, Ledger { settings }) and result.story == Story {}
   claim result.cut_line is none
 
-  Matcher { ledger: proof_only(Ledger { settings }), settings, live: LiveBlocks.new() }
+  Matcher {
+    ledger: proof_only(Ledger { settings }),
+    reallocs: ReallocLog.new(settings),
+    settings,
+    live: LiveBlocks.new(),
+  }
 }
 
 // What the runs' numbers stand for. Operation 1 is the first in the list.
@@ -94,8 +98,7 @@ pub data Outline {
   operations: List<Operation>,
   skipped_frees: Int,
   cut_line: Line?,
-  moves: Moves,
-  reallocs: List<Realloc>,
+  reallocs: ReallocLog,
 }
 
 pub fn Matcher.finish(take self) -> Outline {
@@ -107,7 +110,7 @@ pub fn Matcher.finish(take self) -> Outline {
   claim result.operation_names.size == ledger.names.size
     and every number, name in result.operation_names { name.bytes == ledger.names[number] }
   claim result.skipped_frees == ledger.skipped_frees and result.cut_line == old @cut_line
-  claim keeps_reallocs(result.moves, result.reallocs, ledger.reallocs, ledger.settings)
+  claim result.reallocs.has_just(ledger.reallocs) and result.reallocs.suits(ledger.settings)
 
   Outline {
     site_labels: (take @sites).into_texts(),
@@ -115,7 +118,6 @@ pub fn Matcher.finish(take self) -> Outline {
     operations: take @operations,
     skipped_frees: @skipped_frees,
     cut_line: @cut_line,
-    moves: take @moves,
     reallocs: take @reallocs,
   }
 }
@@ -253,12 +255,7 @@ inline fn Matcher.reallocate(
     line: run.lines_before + line,
   }
 
-  if @settings.max_splits is none {
-    moves.add(edit @moves, realloc, proof_only(@ledger.reallocs))
-  } else {
-    @reallocs.push(realloc)
-  }
-
+  @reallocs.add(realloc, proof_only(@ledger.reallocs))
   @ledger = proof_only(next)
 }
 

@@ -2,7 +2,7 @@ import random { Rng }
 import sim
 import tasks
 import ./helpers { any_pieces, any_settings, any_trace }
-import ./moves { Tally }
+import ./moves { Moves, Tally }
 import ./plain/trace as traces { Trace }
 import ./scanner { Scanner }
 
@@ -39,8 +39,11 @@ fn plain_outcome(text: [u8], settings: Settings) -> Outcome {
     operations: trace.operations,
     skipped_frees: trace.skipped_frees,
     cut_line: trace.cut_line,
-    moves: if settings.max_splits is none { moves_in(trace) } else { Map() },
-    reallocs: if settings.max_splits is none { [] } else { trace.reallocs },
+    reallocs: if settings.max_splits is none {
+      :counted(moves_in(trace))
+    } else {
+      :whole(trace.reallocs)
+    },
   })
 }
 

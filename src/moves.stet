@@ -13,7 +13,7 @@ pub data Tally { count: Int, first_at: Line }
 // The routes are in the order of their first reallocs.
 pub type Moves = Map<Route, Tally>
 
-pub spec fn are_moves_of(moves: Moves, reallocs: [Realloc]) -> Bool {
+spec fn are_moves_of(moves: Moves, reallocs: [Realloc]) -> Bool {
   opaque
   entries = moves.entry_list()
   (every realloc in reallocs {
@@ -32,21 +32,6 @@ spec fn are_in_order(reallocs: [Realloc]) -> Bool {
   }
 }
 
-// The trace's reallocs have all been counted, or if sites may be split, kept whole.
-pub spec fn keeps_reallocs(
-  moves: Moves,
-  kept: [Realloc],
-  reallocs: [Realloc],
-  settings: Settings,
-) -> Bool {
-  opaque
-  if settings.max_splits is none {
-    are_moves_of(moves, reallocs)
-  } else {
-    kept == reallocs and are_in_order(reallocs)
-  }
-}
-
 pub spec fn have_known_sites(reallocs: [Realloc], site_count: Int) -> Bool {
   every realloc in reallocs {
     (realloc.route.from < site_count or realloc.route.from == before_trace)
@@ -54,7 +39,7 @@ pub spec fn have_known_sites(reallocs: [Realloc], site_count: Int) -> Bool {
   }
 }
 
-pub inline fn add(edit moves: Moves, realloc: Realloc, earlier: ProofOnly<List<Realloc>>) {
+inline fn count(edit moves: Moves, realloc: Realloc, earlier: ProofOnly<List<Realloc>>) {
   proved require are_moves_of(moves, earlier)
   proved require every other in earlier { other.line < realloc.line }
   claim are_moves_of(moves, earlier + [realloc])
@@ -92,7 +77,7 @@ fn sources_of(splits: [Split], site_count: Size) -> Map<(u32, Size), Source> {
 }
 
 // Counts reallocs that were kept whole, now that the splits are known.
-pub fn of_reallocs(reallocs: [Realloc], site_count: Size, splits: [Split]) -> Moves {
+fn of_reallocs(reallocs: [Realloc], site_count: Size, splits: [Split]) -> Moves {
   spec routed = reallocs.map(realloc => rerouted(realloc, site_count, splits))
   proved require are_in_order(reallocs)
   claim have_sources(splits, site_count) and are_moves_of(result, routed)
@@ -108,7 +93,7 @@ pub fn of_reallocs(reallocs: [Realloc], site_count: Size, splits: [Split]) -> Mo
       to: sources.get((to, realloc.new_size)) else to,
     }
 
-    add(edit moves, Realloc { ..realloc, route }, proof_only(routed[..at]))
+    count(edit moves, Realloc { ..realloc, route }, proof_only(routed[..at]))
   }
 
   moves
@@ -133,7 +118,7 @@ spec fn is_apart(route: Route, findings: [Finding]) -> Bool {
     and not (from is some(one) and to is some(other) and are_together(one.proposal, other.proposal))
 }
 
-pub fn crossings(
+fn crossings_among(
   moves: Moves,
   findings: [Finding],
   plan: ProofOnly<List<Proposal>>,
@@ -176,4 +161,57 @@ pub fn crossings(
   }
 
   found
+}
+
+// What's kept of a trace's reallocs until the plan is made. They're counted as they come, which
+// takes no memory for each. But if sites may be split, their routes aren't known yet.
+pub type ReallocLog = counted(Moves) | whole(List<Realloc>)
+
+pub spec fn ReallocLog.has_just(self, reallocs: [Realloc]) -> Bool {
+  opaque
+  match self {
+    :counted(moves) => are_moves_of(moves, reallocs)
+    :whole(kept) => kept == reallocs and are_in_order(reallocs)
+  }
+}
+
+pub spec fn ReallocLog.suits(self, settings: Settings) -> Bool {
+  (self is :counted(_)) == (settings.max_splits is none)
+}
+
+pub fn ReallocLog.new(settings: Settings) -> ReallocLog {
+  claim result.has_just([]) and result.suits(settings)
+
+  if settings.max_splits is none { :counted(Map()) } else { :whole([]) }
+}
+
+pub inline fn ReallocLog.add(edit self, realloc: Realloc, earlier: ProofOnly<List<Realloc>>) {
+  proved require @has_just(earlier) and every other in earlier { other.line < realloc.line }
+  claim @has_just(earlier + [realloc]) and (self is :counted(_)) == (old self is :counted(_))
+
+  match edit self {
+    :counted(moves) => count(edit moves, realloc, earlier)
+    :whole(kept) => kept.push(realloc)
+  }
+}
+
+// Returns the routes whose reallocs cross between the allocators of the plan and its splits.
+pub fn ReallocLog.into_crossings(
+  take self,
+  findings: [Finding],
+  plan: ProofOnly<List<Proposal>>,
+  splits: [Split],
+  reallocs: ProofOnly<List<Realloc>>,
+) -> List<Crossing> {
+  proved require @has_just(reallocs) and have_known_sites(reallocs, findings.size)
+  proved require is_plan_for(plan, findings) and are_separate(splits, findings)
+  proved require self is :whole(_) or splits.is_empty()
+  claim warns_of(result, reallocs, findings.size, plan, splits)
+
+  moves = match take self {
+    :counted(counted) => counted
+    :whole(kept) => of_reallocs(kept, findings.size, splits)
+  }
+
+  crossings_among(moves, findings, plan, proof_only(splits), reallocs)
 }

@@ -251,16 +251,14 @@ pub fn Stages.finish(take self) -> Results {
 
     chosen =
       splits.best(kept.sites, findings, limit, proof_only(kept.blocks_by_site(findings.size)))
-    outline.moves = moves.of_reallocs(outline.reallocs.take(), findings.size, chosen)
   }
 
   peaks = @recorder.history.replay(findings.map(finding => finding.proposal), chosen)
   plan = plan_for(findings, peaks.arena)
-  crossings = moves.crossings(
-    outline.moves,
+  crossings = (take outline.reallocs).into_crossings(
     findings,
     proof_only(plan),
-    proof_only(chosen),
+    chosen,
     proof_only(ledger.reallocs),
   )
   calls_left =

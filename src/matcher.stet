@@ -18,9 +18,9 @@ import ./syntax { Address }
 type Open { operation: u32, outer_owner: u32 }
 
 pub type Matcher {
-  pub readonly settings: Settings,
-  pub readonly lines: Line = 0,
-  pub readonly event_count: Int = 0,
+  settings: Settings,
+  lines: Line = 0,
+  event_count: Int = 0,
   total_bytes: Int = 0,
   live: LiveBlocks,
   open: List<Open> = [],  // The outermost comes first.
@@ -91,8 +91,12 @@ pub fn Matcher.new(take settings: Settings) -> Matcher {
   }
 }
 
-// What the runs' numbers stand for. Operation 1 is the first in the list.
+// What the matcher knows once the trace has ended, including what the runs' numbers stand for.
+// Operation 1 is the first in the list.
 pub data Outline {
+  settings: Settings,
+  lines: Line,
+  event_count: Int,
   site_labels: List<Text>,
   operation_names: List<Text>,
   operations: List<Operation>,
@@ -104,6 +108,7 @@ pub data Outline {
 pub fn Matcher.finish(take self) -> Outline {
   require not @is_midway
   spec ledger = old @ledger
+  claim result.settings == ledger.settings
   claim result.operations == old @operations and result.operations == ledger.operations
   claim result.site_labels.size == ledger.site_labels.size
     and every site, label in result.site_labels { label.bytes == ledger.site_labels[site] }
@@ -113,6 +118,9 @@ pub fn Matcher.finish(take self) -> Outline {
   claim result.reallocs.has_just(ledger.reallocs) and result.reallocs.suits(ledger.settings)
 
   Outline {
+    settings: take @settings,
+    lines: @lines,
+    event_count: @event_count,
     site_labels: (take @sites).into_texts(),
     operation_names: (take @names).into_texts(),
     operations: take @operations,

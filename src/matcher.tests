@@ -33,7 +33,10 @@ fn plain_outcome(text: [u8], settings: Settings) -> Outcome {
     seen.push(Seen { line, site: id.site, signed_size, allocated_at: block.allocated_at })
   }
 
-  :matched(seen, Outline {
+  outline = Outline {
+    settings,
+    lines: text.lines().size,
+    event_count: seen.size,
     site_labels: trace.sites.map(site => site.label),
     operation_names: trace.operation_names,
     operations: trace.operations,
@@ -44,7 +47,9 @@ fn plain_outcome(text: [u8], settings: Settings) -> Outcome {
     } else {
       :whole(trace.reallocs)
     },
-  })
+  }
+
+  :matched(seen, outline)
 }
 
 // Each piece goes to any of three scanners, and is a run of its own.

@@ -5,10 +5,10 @@
 // 3. Each run is added to the history, and sorted by site.
 // 4. Each share of the sites is judged, and replayed in the allocators that it fits.
 //
-// At the end, any ignored sites lose their proposals. The plan is made from the sites' findings,
-// and replayed from the history. It also settles which of the reallocs that the matcher has counted
-// cross allocators. With `--split`, stage 3 also keeps a journal of the blocks, from which the
-// splits are chosen and replayed.
+// At the end, each site gets its finding, and any that's ignored loses its proposal. The plan is
+// made from the findings and replayed from the history (planning.stet), and it settles which of the
+// matcher's reallocs cross allocators (moves.stet). With `--split`, stage 3 also keeps a journal of
+// the blocks, from which the plan's splits are chosen and replayed.
 //
 // The proofs follow the same stages. A text's lines are statements (reading.stet), which add up to
 // a ledger of blocks and operations (ledger.stet). The matcher's events tell the same story
@@ -22,18 +22,15 @@ import ./ignoring
 import ./journal { Journal }
 import ./ledger { Ledger }
 import ./matcher { Matcher, Outline }
-import ./moves
 import ./past { Ends, Past }
+import ./planning
 import ./reading { cut_line_in, statements_in }
 import ./reentries
-import ./results {
-  Cost, Error, Finding, Pattern, Proposal, Results, Settings, Split, calls_per_buffer,
-}
-import ./rules { is_plan_for, is_right_about }
+import ./results { Cost, Error, Finding, Pattern, Results, Settings }
+import ./rules { begins_with_any, is_right_about }
 import ./scanner { Scanner }
 import ./shares { Share }
 import ./sorter { Sorter }
-import ./splits
 import ./story { Story, ends_in, past_in, run_follows_on }
 
 // How much is handled at a time. This changes only the speed, and tests make it small.
@@ -167,68 +164,43 @@ fn Stages.end_run(edit self) {
   @run.line_count = 0
 }
 
-// Each stack and pool serves one site, so its trial was its replay. The other proposals share an
-// arena, as they would in a real program.
-fn plan_for(findings: [Finding], arena_bytes: Int) -> List<Proposal> {
-  claim is_plan_for(result, findings)
-
-  var plan = List<Proposal>(), arena_sites = List<Int>()
-  for site, finding in findings {
-    invariant every proposal in plan {
-      proposal.pattern != :arena
-        and proposal.sites.size == 1
-        and 0 <= proposal.sites[0] < site
-        and findings[proposal.sites[0]].proposal == proposal.pattern
-    }
-
-    pattern = finding.proposal else continue
-    :fits(cost) = finding.trials[Int(pattern)] else panic("a proposed pattern fits")
-    match pattern {
-      :stack | :pool => plan.push(Proposal { pattern, sites: [site], bytes: cost.peak_bytes })
-      :arena => arena_sites.push(site)
-    }
-  }
-
-  if not arena_sites.is_empty() {
-    plan.push(Proposal { pattern: :arena, sites: arena_sites, bytes: arena_bytes })
-  }
-
-  plan
-}
-
+// Gives each site its verdicts, and its proposal unless it's ignored.
 fn findings_of(take shares: List<Share>, outline: Outline) -> List<Finding> {
   proved require shares.size == share_count
   claim result.size == outline.site_labels.size
   claim every site: u32 {
     if result.get(site) is some(finding) {
       finding.label == outline.site_labels[site]
-        and not finding.is_ignored
+        and finding.is_ignored
+          == begins_with_any(finding.label.bytes, outline.settings.ignored_prefixes)
         and (old shares)[site % share_count].vouches_for(finding, site, outline.operations)
     }
   }
 
+  if shares.any(share => share.lines() != outline.lines) { panic("every share has had every run") }
   shares.parallel_each((_, edit share) => share.finish())
-  parallel.filled_by(
+  var findings = parallel.filled_by(
     outline.site_labels.size,
     site => shares[site % share_count].finding(site, outline),
   )
+
+  if findings.sum(finding => finding.on_heap.heap_calls) != outline.event_count {
+    panic("every event has been judged")
+  }
+
+  ignoring.mark_sites(edit findings, outline.settings.ignored_prefixes)
+  findings
 }
 
+// Once the last run has ended, each step needs only the values that it's passed.
 pub fn Stages.finish(take self) -> Results {
   spec was_in_step = (old self).is_in_step()
   claim (old self).vouches_for(result) and result.cut_line == old @matcher.cut_line
   claim if was_in_step { (old @matcher.ledger).bears_out(result) }
 
   @end_run()
-  if @shares.any(share => share.lines() != @matcher.lines) {
-    panic("every share has had every run")
-  }
-
-  (event_count, max_splits) = (@matcher.event_count, @matcher.settings.max_splits)
-  ignored_prefixes = copy @matcher.settings.ignored_prefixes
-  owner_name = copy @matcher.settings.owner_name
-  journal = @recorder.journal.take()
   spec (ledger, shares) = (@matcher.ledger, @shares)
+  Recorder { history, journal, .. } = take @recorder
   var outline = (take @matcher).finish()
   prove if was_in_step {
     every site: u32 {
@@ -238,46 +210,30 @@ pub fn Stages.finish(take self) -> Results {
     }
   }
 
-  var findings = findings_of(take @shares, outline)
-  ignoring.mark_sites(edit findings, ignored_prefixes)
-  heap_calls = findings.sum(finding => finding.on_heap.heap_calls)
-  if heap_calls != event_count { panic("every event has been judged") }
-  var chosen = List<Split>()
-  if max_splits is some(limit) {
-    kept = (take journal) else panic("a study that splits has a journal")
-    prove if was_in_step {
-      kept.blocks_by_site(findings.size) == ledger.blocks_by_site()
-    }
-
-    chosen =
-      splits.best(kept.sites, findings, limit, proof_only(kept.blocks_by_site(findings.size)))
+  findings = findings_of(take @shares, outline)
+  prove if was_in_step and journal is some(kept) {
+    kept.blocks_by_site(findings.size) == ledger.blocks_by_site()
   }
 
-  peaks = @recorder.history.replay(findings.map(finding => finding.proposal), chosen)
-  plan = plan_for(findings, peaks.arena)
+  plan = planning.make(findings, history, journal, outline.settings.max_splits)
   crossings = (take outline.reallocs).into_crossings(
     findings,
-    proof_only(plan),
-    chosen,
+    proof_only(plan.proposals),
+    plan.splits,
     proof_only(ledger.reallocs),
   )
-  calls_left =
-    findings.sum(finding => if finding.proposal is none { finding.on_heap.heap_calls } else { 0 })
-  calls_saved = chosen.sum(split => split.on_heap.heap_calls - calls_per_buffer)
+
   Results {
-    before: Cost { heap_calls, peak_bytes: @recorder.history.heap.peak_bytes },
-    after: Cost {
-      heap_calls: calls_left + calls_per_buffer * plan.size - calls_saved,
-      peak_bytes: peaks.heap
-        + plan.sum(proposal => proposal.bytes)
-        + chosen.sum(split => split.bytes),
-    },
     findings,
-    plan,
-    splits: chosen,
+    before: Cost { heap_calls: outline.event_count, peak_bytes: history.heap.peak_bytes },
+    after: plan.cost,
+    plan: take plan.proposals,
+    splits: take plan.splits,
     crossings,
     operations: outline.operations.size,
-    reentries: reentries.find(outline.operations, outline.operation_names, owner_name),
+    reentries: reentries.find(
+      outline.operations, outline.operation_names, outline.settings.owner_name,
+    ),
     operation_names: take outline.operation_names,
     skipped_frees: outline.skipped_frees,
     cut_line: outline.cut_line,

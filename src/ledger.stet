@@ -3,7 +3,7 @@
 import ./numbering { Labeling, with_label }
 import ./past { with_free }
 import ./results {
-  Line, Operation, Pattern, Results, Route, Settings, before_trace, max_total_bytes, unseen,
+  Line, Operation, Pattern, Results, Route, Settings, Source, before_trace, max_total_bytes, unseen,
 }
 import ./rules {
   Block, Realloc, are_best_splits, begins_with_any, is_plan_for, is_right_about, names_its_owners,
@@ -122,8 +122,9 @@ pub spec fn Ledger.size_at(self, address: Address) -> Size? {
 pub spec fn Ledger.with_realloc(self, address: Address, asked: Asked) -> Ledger {
   after = @with_free(address).with_alloc(asked)
   if address == null { return after }
-  to = after.live.get(asked.address) else return after
-  (from, old_size) = (@live.get(address) else before_trace, @size_at(address) else 0)
+  new_site = after.live.get(asked.address) else return after
+  from = if @live.get(address) is some(number) { Source { number } } else { before_trace }
+  (to, old_size) = (Source { number: new_site }, @size_at(address) else 0)
   realloc = Realloc { route: Route { from, to }, old_size, new_size: asked.size, line: @line() }
   Ledger { ..after, reallocs: @reallocs + [realloc] }
 }

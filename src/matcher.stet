@@ -9,7 +9,9 @@ import ./live { InUse, LiveBlocks, after_events, is_of_row }
 import ./moves { ReallocLog, have_known_sites }
 import ./numbering { Labeling, Numbering }
 import ./past { operation_index }
-import ./results { Error, Line, Operation, Problem, Route, Settings, before_trace, max_total_bytes }
+import ./results {
+  Error, Line, Operation, Problem, Route, Settings, Source, before_trace, max_total_bytes,
+}
 import ./rules { Realloc }
 import ./slots { Slot }
 import ./story { Story, alloc_keeps_it_true, free_keeps_it_true }
@@ -255,10 +257,10 @@ inline fn Matcher.reallocate(
   freed = @free(address, proof_only(batch), line, edit run)
   to = @allocate(request, batch, line, edit run)
   if address == syntax.null { return }
-  (from, old_size) = freed else (before_trace, 0)
+  from = if freed is some((site, _)) { Source.of_site(site) } else { before_trace }
   realloc = Realloc {
-    route: Route { from, to },
-    old_size,
+    route: Route { from, to: Source.of_site(to) },
+    old_size: freed?.1 else 0,
     new_size: request.size,
     line: run.lines_before + line,
   }

@@ -34,8 +34,8 @@ spec fn are_in_order(reallocs: [Realloc]) -> Bool {
 
 pub spec fn have_known_sites(reallocs: [Realloc], site_count: Int) -> Bool {
   every realloc in reallocs {
-    (realloc.route.from < site_count or realloc.route.from == before_trace)
-      and realloc.route.to < site_count
+    (realloc.route.from.number < site_count or realloc.route.from == before_trace)
+      and realloc.route.to.number < site_count
   }
 }
 
@@ -51,10 +51,11 @@ inline fn count(edit moves: Moves, realloc: Realloc, earlier: ProofOnly<List<Rea
 
 // Returns each split's source, by its site and its size.
 fn sources_of(splits: [Split], site_count: Size) -> Map<(u32, Size), Source> {
-  require site_count + splits.size <= before_trace
+  require site_count + splits.size <= before_trace.number
   claim every site: u32 {
     every size: Size {
-      (result.get((site, size)) else site) == source_of(site, size, site_count, splits)
+      (result.get((site, size))?.number else site)
+        == source_of(site, size, site_count, splits).number
     }
   }
 
@@ -63,14 +64,14 @@ fn sources_of(splits: [Split], site_count: Size) -> Map<(u32, Size), Source> {
     invariant every site: u32 {
       every size: Size {
         if splits[..at].find_where(one => holds(one, site, size)) is some(found) {
-          sources.get((site, size)) == site_count + found
+          sources.get((site, size))?.number == site_count + found
         } else {
           not sources.has((site, size))
         }
       }
     }
 
-    _ = sources.get_or_insert((split.site, split.size), u32(site_count + at))
+    _ = sources.get_or_insert((split.site, split.size), Source.of_split(at, site_count))
   }
 
   sources
@@ -89,8 +90,8 @@ fn of_reallocs(reallocs: [Realloc], site_count: Size, splits: [Split]) -> Moves 
 
     Route { from, to } = realloc.route
     route = Route {
-      from: sources.get((from, realloc.old_size)) else from,
-      to: sources.get((to, realloc.new_size)) else to,
+      from: sources.get((from.number, realloc.old_size)) else from,
+      to: sources.get((to.number, realloc.new_size)) else to,
     }
 
     count(edit moves, Realloc { ..realloc, route }, proof_only(routed[..at]))
@@ -101,8 +102,11 @@ fn of_reallocs(reallocs: [Realloc], site_count: Size, splits: [Split]) -> Moves 
 
 // The kind of allocator that a source's blocks have, or none if it's the heap or unknown.
 fn pattern_of(source: Source, findings: [Finding]) -> Pattern? {
-  if source == before_trace { return none }
-  if source < findings.size { findings[source].proposal } else { :pool }
+  match source.origin(findings.size) {
+    :before_trace => none
+    :site(site) => findings[site].proposal
+    :split(_) => :pool
+  }
 }
 
 // Whether two different sources with these patterns have the same allocator.
@@ -112,7 +116,7 @@ fn are_together(one: Pattern?, other: Pattern?) -> Bool {
 
 spec fn is_apart(route: Route, findings: [Finding]) -> Bool {
   opaque
-  (from, to) = (findings.get(route.from), findings.get(route.to))
+  (from, to) = (findings.get(route.from.number), findings.get(route.to.number))
   if route.from == before_trace { return to is none or to?.proposal is not none }
   route.from != route.to
     and not (from is some(one) and to is some(other) and are_together(one.proposal, other.proposal))
@@ -126,7 +130,7 @@ fn crossings_among(
   reallocs: ProofOnly<List<Realloc>>,
 ) -> List<Crossing> {
   spec routed = reallocs.map(realloc => rerouted(realloc, findings.size, splits))
-  require findings.size <= before_trace
+  require findings.size <= before_trace.number
   proved require are_moves_of(moves, routed) and have_known_sites(reallocs, findings.size)
   proved require is_plan_for(plan, findings)
     and are_separate(splits, findings)

@@ -3,8 +3,8 @@ import parallel
 import printf
 import unicode
 import ./results {
-  Cost, Example, Finding, Operation, Pattern, Results, Source, Split, before_trace,
-  calls_per_buffer, cut_off_warning, unseen,
+  Cost, Example, Finding, Operation, Pattern, Results, Source, Split, calls_per_buffer,
+  cut_off_warning, unseen,
 }
 
 // How many of the operations that release a site's arena are named.
@@ -145,13 +145,17 @@ fn plan_table(study: Results) -> Text {
 }
 
 fn label_and_allocator(study: Results, source: Source) -> Text {
-  if source == before_trace { return "from before the trace" }
-  if study.findings.get(source) is some(finding) {
-    return "{label(finding)} ({finding.proposal?.name else "heap"})"
+  match source.origin(study.findings.size) {
+    :before_trace => "from before the trace"
+    :site(site) => {
+      finding = study.findings[site]
+      "{label(finding)} ({finding.proposal?.name else "heap"})"
+    }
+    :split(index) => {
+      split = study.splits[index]
+      "{label(study.findings[split.site])} (pool for {bytes(split.size)})"
+    }
   }
-
-  split = study.splits[source - study.findings.size]
-  "{label(study.findings[split.site])} (pool for {bytes(split.size)})"
 }
 
 fn add_crossings(edit out: Text, study: Results) {

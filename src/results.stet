@@ -79,12 +79,28 @@ pub data Proposal { pattern: Pattern, sites: List<Int>, bytes: Int }
 // without it, and `bytes` is its buffer's size.
 pub data Split { site: u32, size: Size, blocks: Int, first_at: Line, on_heap: Cost, bytes: Int }
 
-// Where a block comes from. The first numbers are the sites', and stand for those of their blocks
-// that aren't in a split's pool. The splits follow, in order.
-pub type Source = u32
+// Where a block comes from.
+pub type Origin =
+  | before_trace  // `--mid-run` skips its free. It's in none of the plan's allocators.
+  | site(Int)     // An index into the findings. The block isn't in a split's pool.
+  | split(Int)    // An index into the splits.
 
-// The source of a block whose free `--mid-run` skips. It's in none of the plan's allocators.
-pub const before_trace: Source = u32.max_value()
+// An origin in half the room, which is quicker when a trace has millions of routes. The sites have
+// the first numbers, the splits follow in order, and the last number is for `before_trace`.
+pub data Source { number: u32 }
+
+pub const before_trace = Source { number: u32.max_value() }
+
+pub inline fn Source.of_site(site: u32) -> Source { Source { number: site } }
+
+pub fn Source.of_split(index: Size, site_count: Size) -> Source {
+  Source { number: u32(site_count + index) }
+}
+
+pub fn Source.origin(self, site_count: Size) -> Origin {
+  if self == before_trace { return :before_trace }
+  if @number < site_count { :site(@number) } else { :split(@number - site_count) }
+}
 
 // The source of a realloc's old block, and that of its new one.
 pub data Route { from: Source, to: Source }

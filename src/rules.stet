@@ -323,7 +323,7 @@ pub spec fn stays_on_heap(results: Results, site: Int) -> Bool {
 
 // One of the plan's allocators would lose a block to this realloc, or be handed one.
 pub spec fn crosses(realloc: Realloc, plan: [Proposal], splits: [Split]) -> Bool {
-  Route { from, to } = realloc.route
+  (from, to) = (realloc.route.from.number, realloc.route.to.number)
   (any proposal in plan { proposal.sites.has(from) != proposal.sites.has(to) })
     or any split in splits {
       holds(split, from, realloc.old_size) != holds(split, to, realloc.new_size)
@@ -332,18 +332,28 @@ pub spec fn crosses(realloc: Realloc, plan: [Proposal], splits: [Split]) -> Bool
 
 // Each site and each split has a source, and none of those is `before_trace`.
 pub spec fn have_sources(splits: [Split], site_count: Int) -> Bool {
-  site_count + splits.size <= before_trace
+  site_count + splits.size <= before_trace.number
 }
 
 pub spec fn source_of(site: u32, size: Size, site_count: Int, splits: [Split]) -> Source {
-  at = splits.find_where(split => holds(split, site, size)) else return site
-  u32.of(site_count + at) else site
+  at = splits.find_where(split => holds(split, site, size)) else return Source { number: site }
+  Source { number: u32.of(site_count + at) else site }
+}
+
+// A block's source is read as the split that holds it, or else as its site.
+pub proof fn sources_read_back(site: u32, size: Size, site_count: Size, splits: [Split]) {
+  require site < site_count and have_sources(splits, site_count)
+  claim match source_of(site, size, site_count, splits).origin(site_count) {
+    :before_trace => false
+    :site(index) => index == site and every split in splits { not holds(split, site, size) }
+    :split(index) => splits.get(index) is some(split) and holds(split, site, size)
+  }
 }
 
 // The same realloc, with its route between its blocks' sources.
 pub spec fn rerouted(realloc: Realloc, site_count: Int, splits: [Split]) -> Realloc {
-  from = source_of(realloc.route.from, realloc.old_size, site_count, splits)
-  to = source_of(realloc.route.to, realloc.new_size, site_count, splits)
+  from = source_of(realloc.route.from.number, realloc.old_size, site_count, splits)
+  to = source_of(realloc.route.to.number, realloc.new_size, site_count, splits)
   Realloc { ..realloc, route: Route { from, to } }
 }
 
@@ -383,7 +393,7 @@ pub proof fn unknown_blocks_are_listed(results: Results, reallocs: [Realloc], at
     are_separate(results.splits, results.findings)
   require warns_of(results.crossings, reallocs, results.findings.size, results.plan, results.splits)
 
-  spec (site, size) = (reallocs[at].route.to, reallocs[at].new_size)
+  spec (site, size) = (reallocs[at].route.to.number, reallocs[at].new_size)
   spec to = source_of(site, size, results.findings.size, results.splits)
   claim (any crossing in results.crossings { crossing.route == Route { from: before_trace, to } })
     == ((any proposal in results.plan { proposal.sites.has(site) })

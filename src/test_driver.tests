@@ -2,7 +2,7 @@
 // calls that this file makes, so such tests belong here.
 import random { Rng }
 import ./helpers { any_lines, any_mid_run_lines, any_prefixes, any_settings, any_trace }
-import ./results { Error, Pattern, before_trace }
+import ./results { Error, Pattern, Source, before_trace }
 
 // Studies a trace in small pieces, runs and sections, so that many of their ends are crossed.
 fn study_in_pieces(edit rng: Rng, text: [u8], settings: Settings) -> Results {
@@ -41,17 +41,20 @@ test "their reallocs cross between all kinds of allocator, but not within the he
     text = any_lines(edit rng, 500).join("\n")
     found = compare(edit rng, text, Settings {})
     for crossing in found.crossings {
-      route = crossing.route
-      kinds.add((found.findings[route.from].proposal, found.findings[route.to].proposal))
+      (from, to) = (crossing.route.from.number, crossing.route.to.number)
+      kinds.add((found.findings[from].proposal, found.findings[to].proposal))
     }
   }
 
   expect kinds.size == 14 and not kinds.has((none, none)) and not kinds.has((:arena, :arena))
 }
 
-fn kind_of(source: Int, found: Results) -> Text {
-  finding = found.findings.get(source) else return "split"
-  finding.proposal?.name else "heap"
+fn kind_of(source: Source, found: Results) -> Text {
+  match source.origin(found.findings.size) {
+    :before_trace => "unknown"
+    :site(site) => found.findings[site].proposal?.name else "heap"
+    :split(_) => "split"
+  }
 }
 
 test "with splits, they also cross between a split's pool and every kind of allocator" {
@@ -124,7 +127,11 @@ fn check_ignoring(seed: u64) -> Set<Text> {
     expect not found.plan.any(proposal => proposal.sites.has(site))
     expect not found.splits.any(split => split.site == site)
     kinds.add(
-      if usual.splits.any(split => split.site == site) { "split" } else { kind_of(site, usual) }
+      if usual.splits.any(split => split.site == site) {
+        "split"
+      } else {
+        kind_of(Source.of_site(u32(site)), usual)
+      }
     )
   }
 

@@ -233,9 +233,9 @@ fn compare(steps: [Step], max_splits: Int = 0, ignored: [SiteName] = []) -> List
     from: if crossing.route.from == before_trace {
       "unknown"
     } else {
-      sources[crossing.route.from]
+      sources[crossing.route.from.number]
     },
-    to: sources[crossing.route.to],
+    to: sources[crossing.route.to.number],
     count: crossing.count,
     first_at: crossing.first_at,
   })

@@ -149,22 +149,22 @@ fn allocator_of(site: Int, size: Size, assignments: [Assignment]) -> Int? {
 }
 
 fn source_of(site: u32, size: Size, trace: Trace, splits: [Split]) -> Source {
-  at = splits.find_where(split => split.site == site and split.size == size) else return site
-  u32(trace.sites.size + at)
+  at = splits.find_where(split => split.site == site and split.size == size)
+  Source { number: if at is some(index) { u32(trace.sites.size + index) } else { site } }
 }
 
 fn crossings_in(trace: Trace, assignments: [Assignment], splits: [Split]) -> List<Crossing> {
   var crossings = List<Crossing>()
   for realloc in trace.reallocs {
     Realloc { route: sites, old_size, new_size, .. } = realloc
-    if allocator_of(sites.from, old_size, assignments)
-        == allocator_of(sites.to, new_size, assignments) {
+    (from, to) = (sites.from.number, sites.to.number)
+    if allocator_of(from, old_size, assignments) == allocator_of(to, new_size, assignments) {
       continue
     }
 
     route = Route {
-      from: source_of(sites.from, old_size, trace, splits),
-      to: source_of(sites.to, new_size, trace, splits),
+      from: source_of(from, old_size, trace, splits),
+      to: source_of(to, new_size, trace, splits),
     }
 
     if crossings.find_where(crossing => crossing.route == route) is some(at) {

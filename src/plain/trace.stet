@@ -1,7 +1,7 @@
 // Builds a trace from its lines, by matching each free with its allocation and each operation's
 // end with its beginning. The rest of the program can then take the trace to be consistent.
 import ../results {
-  Error, Line, Operation, Problem, Route, Settings, before_trace, max_total_bytes,
+  Error, Line, Operation, Problem, Route, Settings, Source, before_trace, max_total_bytes,
 }
 import ../rules { Block, Realloc }
 import ../syntax { Address, Request }
@@ -63,8 +63,9 @@ pub fn Builder.add_line(edit self, text: [u8]) {
       freed = @free(from)
       new = @allocate(request)
       if from != syntax.null {
+        source = if freed is some(id) { Source { number: id.site } } else { before_trace }
         @trace.reallocs.push(Realloc {
-          route: Route { from: freed?.site else before_trace, to: new.site },
+          route: Route { from: source, to: Source { number: new.site } },
           old_size: if freed is some(id) { @trace.block(id).size } else { 0 },
           new_size: request.size,
           line: @line,

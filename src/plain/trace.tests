@@ -32,10 +32,11 @@ test "a realloc is a free and then an allocation" {
 
 test "a realloc is recorded unless it's from address 0" {
   lines = "realloc 0 1 8 a; realloc 1 2 9 b; realloc 1 3 7 b; realloc 3 3 8 b"
+  (a, b) = (Source.of_site(0), Source.of_site(1))
   expect trace_of(lines, Settings { skips_unknown_frees: true }).reallocs == [
-    Realloc { route: Route { from: 0, to: 1 }, old_size: 8, new_size: 9, line: 2 },
-    Realloc { route: Route { from: before_trace, to: 1 }, old_size: 0, new_size: 7, line: 3 },
-    Realloc { route: Route { from: 1, to: 1 }, old_size: 7, new_size: 8, line: 4 },
+    Realloc { route: Route { from: a, to: b }, old_size: 8, new_size: 9, line: 2 },
+    Realloc { route: Route { from: before_trace, to: b }, old_size: 0, new_size: 7, line: 3 },
+    Realloc { route: Route { from: b, to: b }, old_size: 7, new_size: 8, line: 4 },
   ]
 }
 

@@ -3,7 +3,8 @@
 import ./numbering { Labeling, with_label }
 import ./past { with_free }
 import ./results {
-  Line, Operation, Pattern, Results, Route, Settings, Source, before_trace, max_total_bytes, unseen,
+  Error, Line, Operation, Pattern, Results, Route, Settings, Source, before_trace, max_total_bytes,
+  unseen,
 }
 import ./rules {
   Block, Realloc, are_best_splits, begins_with_any, is_plan_for, is_right_about, names_its_owners,
@@ -27,6 +28,10 @@ pub spec fn Statement.bytes(self) -> Int {
   if self is :alloc(asked) | :realloc(_, asked) { asked.size } else { 0 }
 }
 
+// Some lines of a trace. They may be cut off if the last has no line feed, and isn't blank or a
+// comment.
+pub spec data Passage { statements: List<Statement>, may_be_cut_off: Bool }
+
 // A site's blocks, oldest first, and where each of them was.
 pub spec data Account { blocks: List<Block> = [], addresses: List<Address> = [] }
 
@@ -40,6 +45,7 @@ pub spec data Ledger {
   lines: Int = 0,
   total_bytes: Int = 0,
   skipped_frees: Int = 0,
+  cut_line: Int? = none,  // The line that may be cut off.
   site_labels: Labeling = [],
   accounts: List<Account> = [],             // For each of those sites.
   live: SpecMap<Address, u32> = SpecMap(),  // The site of the live block at each address.
@@ -170,7 +176,7 @@ pub spec fn Ledger.with_line(self, statement: Statement) -> Ledger {
 }
 
 pub spec fn Ledger.after(self, statements: [Statement]) -> Ledger {
-  claim result.lines == @lines + statements.size
+  claim result.lines == @lines + statements.size and result.cut_line == @cut_line
   claim result.total_bytes == @total_bytes + statements.sum(statement => statement.bytes())
 
   last = statements.last() else return self
@@ -196,6 +202,21 @@ pub spec fn Ledger.is_first_fault(self, line: Int, statements: [Statement]) -> B
     and not @after(statements[..=row]).is_sound
 }
 
+pub spec fn Ledger.cut_off(self) -> Ledger { Ledger { ..self, cut_line: @lines } }
+
+pub spec fn Ledger.after_reading(self, passage: Passage) -> Ledger {
+  after = @after(passage.statements)
+  if passage.may_be_cut_off { after.cut_off() } else { after }
+}
+
+// What a right refusal is. It's of the passage's first faulty line, and says that the line may be
+// cut off just if it may.
+pub spec fn Ledger.refuses(self, passage: Passage, error: Error) -> Bool {
+  is_last = error.line == @lines + passage.statements.size
+  @is_first_fault(error.line, passage.statements)
+    and error.may_be_cut_off == (is_last and passage.may_be_cut_off)
+}
+
 // What right results are. The trace has no fault, and the results have its sites and its operations
 // by their own names. The verdicts, the plan and the splits are right for its blocks, ignored sites
 // stay on the heap, and there are just the warnings that it calls for.
@@ -212,6 +233,7 @@ pub spec fn Ledger.bears_out(self, results: Results) -> Bool {
     and (every number, name in results.operation_names { name.bytes == @names[number] })
     and results.operations == @operations.size
     and results.skipped_frees == @skipped_frees
+    and results.cut_line == @cut_line
     and warns_of_reentries(
       results.reentries,
       reentry_lines(@operations, results.operation_names, @settings.owner_name),

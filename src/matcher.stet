@@ -4,7 +4,7 @@ part matcher_proofs
 
 import ./batch { Batch, Entry, Request, bytes_add_up, other_line }
 import ./events { Event, Mark, Run, no_operation }
-import ./ledger { Ledger, Statement, lines_follow_on, owner_among }
+import ./ledger { Ledger, Passage, Statement, lines_follow_on, owner_among }
 import ./live { InUse, LiveBlocks, after_events, is_of_row }
 import ./moves { ReallocLog, have_known_sites }
 import ./numbering { Labeling, Numbering }
@@ -31,7 +31,7 @@ pub type Matcher {
   pub readonly names: Numbering = Numbering.new(),
   pub readonly operations: List<Operation> = [],
   skipped_frees: Int = 0,
-  pub readonly cut_line: Line? = none,
+  cut_line: Line? = none,
   reallocs: ReallocLog,
   is_midway: Bool = false,  // It's in a batch, or it stopped at a fault in one.
   // What the lines so far mean, what it has told the later stages of them, and how much of that
@@ -53,6 +53,7 @@ spec fn Matcher.keeps_ledger(self) -> Bool {
     and @story.is_true_to(@ledger, @live.held)
     and @settings == @ledger.settings
     and @skipped_frees == @ledger.skipped_frees
+    and @cut_line == @ledger.cut_line
     and @reallocs.has_just(@ledger.reallocs)
     and @reallocs.suits(@settings)
     and have_known_sites(@ledger.reallocs, @ledger.site_labels.size)
@@ -83,7 +84,6 @@ pub spec fn Matcher.is_adding_to(self, run: Run) -> Bool {
 
 pub fn Matcher.new(take settings: Settings) -> Matcher {
   claim identical(result.ledger, Ledger { settings }) and result.story == Story {}
-  claim result.cut_line is none
 
   Matcher {
     ledger: proof_only(Ledger { settings }),
@@ -116,7 +116,7 @@ pub fn Matcher.finish(take self) -> Outline {
     and every site, label in result.site_labels { label.bytes == ledger.site_labels[site] }
   claim result.operation_names.size == ledger.names.size
     and every number, name in result.operation_names { name.bytes == ledger.names[number] }
-  claim result.skipped_frees == ledger.skipped_frees and result.cut_line == old @cut_line
+  claim result.skipped_frees == ledger.skipped_frees and result.cut_line == ledger.cut_line
   claim result.reallocs.has_just(ledger.reallocs) and result.reallocs.suits(ledger.settings)
 
   Outline {
@@ -378,11 +378,13 @@ inline fn Matcher.add_usual(edit self, batch: Batch, row: Size, line: u32, edit 
 }
 
 // What the batch's lines say, going by the labels that its scanner has passed on.
-pub spec fn Matcher.statements_in(self, batch: Batch) -> [Statement] {
-  batch.statements(
+pub spec fn Matcher.passage_in(self, batch: Batch) -> Passage {
+  statements = batch.statements(
     @sites.known(batch.scanner) + batch.new_sites,
     @names.known(batch.scanner) + batch.new_names,
   )
+
+  Passage { statements, may_be_cut_off: batch.may_be_cut_off }
 }
 
 pub spec fn Matcher.has_learned(self, batch: Batch, before: Matcher) -> Bool {
@@ -417,25 +419,26 @@ inline fn Matcher.start_batch(edit self, batch: Batch, edit run: Run) {
   run.events.grow_to(run.count + batch.line_count + batch.others.size, Event {})
 }
 
+inline fn Matcher.mark_cut_line(edit self) {
+  proved require not @is_midway
+  claim identical(@ledger, (old @ledger).cut_off())
+  claim identical(self, Matcher { ..old self, cut_line: @cut_line, ledger: @ledger })
+
+  (@cut_line, @ledger) = (@lines, proof_only(@ledger.cut_off()))
+}
+
 // Adds the events of the trace's next batch to the run. One that has no lines is begun afresh.
 pub simd fn Matcher.add(edit self, batch: Batch, edit run: Run) {
-  spec statements = (old self).statements_in(batch)
+  spec passage = (old self).passage_in(batch)
+  spec statements = passage.statements
   spec ledger = old @ledger
 
   // A batch is only taken if none of its lines is at fault, and only refused at the first that is.
   claim if succeeds {
-    identical(@ledger, ledger.after(statements)) and @ledger.is_sound
+    identical(@ledger, ledger.after_reading(passage)) and @ledger.is_sound
   }
 
-  claim if fails Error(error) { ledger.is_first_fault(error.line, statements) }
-  claim if succeeds {
-    @cut_line == if batch.may_be_cut_off { @ledger.lines } else { old @cut_line }
-  }
-
-  claim if fails Error(error) {
-    error.may_be_cut_off == (batch.may_be_cut_off and error.line == ledger.lines + batch.line_count)
-  }
-
+  claim if fails Error(error) { ledger.refuses(passage, error) }
   claim if succeeds { @has_learned(batch, old self) }
   claim if succeeds {
     run.line_count == old run.line_count + batch.line_count
@@ -481,7 +484,7 @@ pub simd fn Matcher.add(edit self, batch: Batch, edit run: Run) {
   @sites.end_batch(batch.scanner, batch.new_sites, @batch_sites)
   @names.end_batch(batch.scanner, batch.new_names, @batch_names)
   (@lines, @total_bytes, @is_midway) = (@lines + batch.line_count, Int(total_after), false)
-  if batch.may_be_cut_off { @cut_line = @lines }
+  if batch.may_be_cut_off { @mark_cut_line() }
   @event_count += run.count - events_before
   run.line_count += batch.line_count
   (run.site_limit, run.block_limit) = (@sites.texts.size, @live.number_limit)

@@ -4,7 +4,7 @@ import tasks
 import ./batch { Batch }
 import ./input { Input, Parts, Piece, Stream }
 import ./ledger { Ledger }
-import ./reading { cut_line_in, piece_follows_on, statements_in }
+import ./reading { passage_in, piece_follows_on }
 import ./results { Error, Results, Settings }
 import ./scanner { Scanner }
 import ./schedule { Job, Scanned, Schedule }
@@ -69,22 +69,17 @@ fn study_alone(edit stream: Stream, settings: Settings, pace: Pace, max_bytes: I
   claim if succeeds {
     stream.is_intact()
       and result.is_in_step()
-      and identical(result.matcher.ledger, empty.after(statements_in(stream.given)))
-      and result.matcher.cut_line == cut_line_in(stream.given)
+      and identical(result.matcher.ledger, empty.after_reading(passage_in(stream.given)))
   }
 
-  claim if fails Error(error) {
-    empty.is_first_fault(error.line, statements_in(stream.given))
-      and error.may_be_cut_off == (cut_line_in(stream.given) == error.line)
-  }
+  claim if fails Error(error) { empty.refuses(passage_in(stream.given), error) }
 
   var stages = Stages.new(settings, pace)
   var piece = Piece.new(), scanner = Scanner.new(0), batch = Batch {}
   while not stream.has_ended and stream.bytes_read <= max_bytes {
     invariant stream.is_intact()
       and stages.keeps_up_with(scanner)
-      and identical(stages.matcher.ledger, empty.after(statements_in(stream.given)))
-      and stages.matcher.cut_line == cut_line_in(stream.given)
+      and identical(stages.matcher.ledger, empty.after_reading(passage_in(stream.given)))
 
     spec from = stream.given.size
     stream.read(edit piece)
@@ -98,9 +93,7 @@ fn study_alone(edit stream: Stream, settings: Settings, pace: Pace, max_bytes: I
 // Studies the file, or standard input if there's no path.
 pub fn run(path: Path?, settings: Settings, available_cores: Int, pace: Pace = Pace {}) -> Results {
   claim if succeeds {
-    any Stages.finish(stages) returned _ {
-      stages.vouches_for(result) and result.cut_line == stages.matcher.cut_line
-    }
+    any Stages.finish(stages) returned _ { stages.vouches_for(result) }
   }
 
   // The results are right for the lines that the matcher took. On several cores, this takes it that
@@ -113,9 +106,7 @@ pub fn run(path: Path?, settings: Settings, available_cores: Int, pace: Pace = P
 
   // Unless the work was shared out, those are the lines that `study_alone` read.
   claim if succeeds and share_out never called {
-    any study_alone returned stages {
-      stages.matcher.ledger.bears_out(result) and result.cut_line == stages.matcher.cut_line
-    }
+    any study_alone returned stages { stages.matcher.ledger.bears_out(result) }
   }
 
   claim before Stages.new(used, _) { used == settings }

@@ -1,6 +1,7 @@
 // What a trace's text says, going by the parser. The scanner is proved against this.
 import ./digits { starts_with_number }
-import ./ledger { Asked, Ledger, Statement, lines_follow_on }
+import ./ledger { Asked, Ledger, Passage, Statement, lines_follow_on }
+import ./results { Error }
 import ./syntax { Address, is_label, null }
 
 spec fn asked_in(request: syntax.Request) -> Asked {
@@ -30,10 +31,10 @@ pub spec fn statements_in(text: [u8]) -> [Statement] {
   [statement_of(text[..end])] + statements_in(text[end + 1..])
 }
 
-// The last line's number, if it has no line feed and isn't blank or a comment.
-pub spec fn cut_line_in(text: [u8]) -> Int? {
-  if text.is_empty() or text.last() == '\n' { return none }
-  if statements_in(text).last() == :blank { none } else { statements_in(text).size }
+pub spec fn passage_in(text: [u8]) -> Passage {
+  statements = statements_in(text)
+  has_open_line = not text.is_empty() and text.last() != '\n'
+  Passage { statements, may_be_cut_off: has_open_line and statements.last() != :blank }
 }
 
 // A text can be read in pieces of whole lines.
@@ -53,22 +54,15 @@ pub proof fn piece_follows_on(ledger: Ledger, text: [u8], from: Int, to: Int) {
   require from == 0 or from == text.size or text[from - 1] == '\n'
   require to == 0 or to == text.size or text[to - 1] == '\n'
 
-  spec before = ledger.after(statements_in(text[..from]))
-  spec piece = statements_in(text[from..to])
-  claim identical(before.after(piece), ledger.after(statements_in(text[..to])))
-  claim cut_line_in(text[..to])
-    == if cut_line_in(text[from..to]) is some(line) {
-      statements_in(text[..from]).size + line
-    } else {
-      cut_line_in(text[..from])
-    }
-
-  claim every line: Int {
-    if before.is_first_fault(line, piece) { ledger.is_first_fault(line, statements_in(text)) }
+  spec before = ledger.after_reading(passage_in(text[..from]))
+  spec piece = passage_in(text[from..to])
+  claim identical(before.after_reading(piece), ledger.after_reading(passage_in(text[..to])))
+  claim every error: Error {
+    if before.refuses(piece, error) { ledger.refuses(passage_in(text), error) }
   } by {
     done = statements_in(text[..from]).size
-    if before.is_first_fault(line, piece) {
-      lines_follow_on(ledger, statements_in(text), done, line - ledger.lines - 1)
+    if before.refuses(piece, error) {
+      lines_follow_on(ledger, statements_in(text), done, error.line - ledger.lines - 1)
     }
   }
 

@@ -11,7 +11,7 @@ import ./digits
 import ./labels { Labels, key_at, key_bytes }
 import ./ledger { Asked, Statement }
 import ./numbering { Labeling }
-import ./reading { cut_line_in, has_hex, has_request, has_word, statement_of, statements_in }
+import ./reading { has_hex, has_request, has_word, passage_in, statement_of, statements_in }
 import ./stretch {
   At, Group, Starts, are_starts, group_lines, has_no_feed, is_end, margin, says, stretch_bytes,
   window_bytes,
@@ -353,7 +353,7 @@ pub fn Scanner.scan(edit self, text: [u8], edit batch: Batch) {
   claim @sites.all == old @sites.all + batch.new_sites
     and @names.all == old @names.all + batch.new_names
   claim @number == old @number and batch.scanner == @number
-  claim batch.may_be_cut_off == (cut_line_in(text) is not none)
+  claim batch.may_be_cut_off == passage_in(text).may_be_cut_off
 
   (batch.scanner, batch.line_count, batch.new_sites, batch.new_names) = (@number, 0, [], [])
   (@earlier_sites, @earlier_names) = (@sites.all, @names.all)

@@ -24,7 +24,7 @@ import ./ledger { Ledger }
 import ./matcher { Matcher, Outline }
 import ./past { Ends, Past }
 import ./planning
-import ./reading { cut_line_in, statements_in }
+import ./reading { passage_in }
 import ./reentries
 import ./results { Cost, Error, Finding, Pattern, Results, Settings }
 import ./rules { begins_with_any, is_right_about }
@@ -80,10 +80,11 @@ spec fn Stages.ends(self, share: Int) -> Ends {
   if @run.line_count == 0 { ends } else { ends.after(@run.marks, @run.lines_before) }
 }
 
-// Each site's verdicts and its advice are right for the blocks that its events describe. For an
+// What's right in the results even if the stages aren't in step. The cut-off line is the ledger's,
+// and each site's verdicts and its advice are right for the blocks that its events describe. For an
 // arena, the marks also have to agree with the matcher's list of operations.
 pub spec fn Stages.vouches_for(self, results: Results) -> Bool {
-  every site: u32 {
+  results.cut_line == @matcher.ledger.cut_line and every site: u32 {
     blocks = @past(site).blocks
     every pattern: Pattern {
       if pattern != :arena or @ends(site % share_count).agree_with(@matcher.operations, blocks) {
@@ -115,7 +116,6 @@ pub spec fn Stages.keeps_up_with(self, scanner: Scanner) -> Bool {
 pub fn Stages.new(settings: Settings, pace: Pace = Pace {}) -> Stages {
   claim result.matcher.sites.by_scanner.is_empty() and result.matcher.names.by_scanner.is_empty()
   claim result.is_in_step() and identical(result.matcher.ledger, Ledger { settings })
-  claim result.matcher.cut_line is none
 
   Stages {
     pace,
@@ -133,18 +133,10 @@ pub fn Stages.add(edit self, text: [u8], edit scanner: Scanner, edit batch: Batc
   spec ledger = old @matcher.ledger
   proved require @keeps_up_with(scanner)
   claim if succeeds {
-    @keeps_up_with(scanner) and identical(@matcher.ledger, ledger.after(statements_in(text)))
+    @keeps_up_with(scanner) and identical(@matcher.ledger, ledger.after_reading(passage_in(text)))
   }
 
-  claim if fails Error(error) { ledger.is_first_fault(error.line, statements_in(text)) }
-  claim if succeeds {
-    @matcher.cut_line
-      == if cut_line_in(text) is some(line) { ledger.lines + line } else { old @matcher.cut_line }
-  }
-
-  claim if fails Error(error) {
-    error.may_be_cut_off == (cut_line_in(text) == error.line - ledger.lines)
-  }
+  claim if fails Error(error) { ledger.refuses(passage_in(text), error) }
 
   scanner.scan(text, edit batch)
   @matcher.add(batch, edit @run)
@@ -195,7 +187,7 @@ fn findings_of(take shares: List<Share>, outline: Outline) -> List<Finding> {
 // Once the last run has ended, each step needs only the values that it's passed.
 pub fn Stages.finish(take self) -> Results {
   spec was_in_step = (old self).is_in_step()
-  claim (old self).vouches_for(result) and result.cut_line == old @matcher.cut_line
+  claim (old self).vouches_for(result)
   claim if was_in_step { (old @matcher.ledger).bears_out(result) }
 
   @end_run()

@@ -3,7 +3,7 @@
 import ./batch { Batch }
 import ./ledger { Ledger }
 import ./plain/summary
-import ./reading { cut_line_in, piece_follows_on, statements_in }
+import ./reading { passage_in, piece_follows_on }
 import ./results { Error, Results, Settings }
 import ./scanner { Scanner }
 import ./study { Pace, Stages }
@@ -20,18 +20,13 @@ fn of_pieces(text: [u8], settings: Settings, cuts: [u16], pace: Pace) -> Results
   spec empty = Ledger { settings }
 
   // A trace gets results that are right for it, or else is refused at its first faulty line.
-  claim if succeeds { empty.after(statements_in(text)).bears_out(result) }
-  claim if fails Error(error) { empty.is_first_fault(error.line, statements_in(text)) }
-
-  // A line that may be cut off is said to be, unless an earlier one is refused.
-  claim if succeeds { result.cut_line == cut_line_in(text) }
-  claim if fails Error(error) { error.may_be_cut_off == (cut_line_in(text) == error.line) }
+  claim if succeeds { empty.after_reading(passage_in(text)).bears_out(result) }
+  claim if fails Error(error) { empty.refuses(passage_in(text), error) }
 
   var stages = Stages.new(settings, pace), scanner = Scanner.new(0), batch = Batch {}, at = 0
   for cut in cuts {
     invariant stages.keeps_up_with(scanner)
-      and identical(stages.matcher.ledger, empty.after(statements_in(text[..at])))
-      and stages.matcher.cut_line == cut_line_in(text[..at])
+      and identical(stages.matcher.ledger, empty.after_reading(passage_in(text[..at])))
 
     near = min(at + cut, text.size)
     end = min(near + text[near..].find_or_end('\n') + 1, text.size)

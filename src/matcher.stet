@@ -180,7 +180,7 @@ inline fn Matcher.allocate(
   if request.size > max_total_bytes - @total_bytes { fail Problem.too_many_bytes }
   @total_bytes += request.size
   site = @sites.number(batch.scanner, request.site, batch.new_sites, @batch_sites)
-    else fail Problem.label_not_utf8
+    else fail Problem.malformed(:label_not_utf8)
   spec held = @live.held
   block = @live.add(request.address, request.size, site, run.lines_before + line) catch InUse(e) {
     fail Problem.address_in_use(e.allocated_at)
@@ -291,7 +291,7 @@ inline fn Matcher.begin(edit self, scanned: u32, batch: Batch, line: u32, edit r
   }
 
   name = @names.number(batch.scanner, scanned, batch.new_names, @batch_names)
-    else fail Problem.label_not_utf8
+    else fail Problem.malformed(:label_not_utf8)
   @operations.push(Operation { name, began_at: run.lines_before + line })
   operation = u32(@operations.size)
   @open.push(Open { operation, outer_owner: @owner })

@@ -129,7 +129,6 @@ pub data Results {
 // Why a trace is refused.
 pub type Problem =
   | malformed(syntax.Error)
-  | label_not_utf8
   | too_many_bytes
   | address_in_use(allocated_at: Line)
   | unknown_free
@@ -143,7 +142,6 @@ pub const cut_off_warning = "has no line feed, so it may be cut off: if it is, d
 pub fn Error.message(self) -> Text {
   reason = match @problem {
     :malformed(error) => "{error.message}"
-    :label_not_utf8 => "{syntax.Error.not_utf8.message}"
     :too_many_bytes => "the sizes add up to more than 2^62 bytes"
     :address_in_use(line) => "the block from line {line} is still live at this address"
     :unknown_free => "no block is live at this address (if tracing began late, pass --mid-run)"

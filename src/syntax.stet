@@ -18,14 +18,16 @@ pub type Entry =
 
 pub data Request { address: Address, size: Size, site: [u8] }
 
-pub table Error | message: Str {
-  unknown_event | "expected alloc, free, realloc, begin or end"
-  bad_address   | "expected an address of up to 64 bits, in decimal or with 0x"
-  null_block    | "a block can't be at address 0, so leave failed allocations out"
-  bad_size      | "expected a size in decimal, of at most 2^56 bytes"
-  no_label      | "expected a label at the end of the line"
-  not_utf8      | "the label isn't UTF-8"
-  extra_text    | "expected nothing after the address"
+// What's wrong with a line by itself. A site's or an operation's label is only checked for UTF-8
+// when the matcher first meets it.
+pub table Error  | message: Str {
+  unknown_event  | "expected alloc, free, realloc, begin or end"
+  bad_address    | "expected an address of up to 64 bits, in decimal or with 0x"
+  null_block     | "a block can't be at address 0, so leave failed allocations out"
+  bad_size       | "expected a size in decimal, of at most 2^56 bytes"
+  no_label       | "expected a label at the end of the line"
+  label_not_utf8 | "the label isn't UTF-8"
+  extra_text     | "expected nothing after the address"
 }
 
 const blanks = ascii_set(" \t")
@@ -50,15 +52,31 @@ fn parse_label(text: [u8]) -> [u8] {
   text
 }
 
-// Only a realloc to size 0 may have returned null.
-fn parse_request(text: [u8], is_realloc: Bool) -> Request {
+// What an alloc's line or a realloc's says of its new block. Only the address has been checked.
+data Fields { address: Address, size: Int?, label: [u8] }
+
+inline fn parse_fields(text: [u8]) -> Fields {
   (address_word, after_address) = cut_word(text)
   address = parse_address(address_word)
   (size_word, label) = cut_word(after_address)
-  number = size_word.parse_digits(10)
-  if address == null and not (is_realloc and number == 0) { fail Error.null_block }
-  size = Size.of(number else fail Error.bad_size) else fail Error.bad_size
-  Request { address, size, site: parse_label(label) }
+  Fields { address, size: size_word.parse_digits(10), label }
+}
+
+inline fn Fields.request(self) -> Request {
+  if @address == null { fail Error.null_block }
+  size = Size.of(@size else fail Error.bad_size) else fail Error.bad_size
+  Request { address: @address, size, site: parse_label(@label) }
+}
+
+fn parse_realloc(text: [u8]) -> Entry {
+  (word, rest) = cut_word(text)
+  (from, fields) = (parse_address(word), parse_fields(rest))
+  if fields.address != null or fields.size != 0 { return :realloc(from, fields.request()) }
+
+  // A realloc to size 0 that returned null only freed the old block. Its label makes no site, so
+  // the matcher won't check it.
+  if parse_label(fields.label).utf8() is none { fail Error.label_not_utf8 }
+  :free(from)
 }
 
 pub fn parse(line: [u8]) -> Entry {
@@ -73,7 +91,7 @@ pub fn parse(line: [u8]) -> Entry {
   }
 
   (keyword, rest) = cut_word(line.trim())
-  if keyword == "alloc" { return :alloc(parse_request(rest, is_realloc: false)) }
+  if keyword == "alloc" { return :alloc(parse_fields(rest).request()) }
   if keyword == "free" {
     (word, extra) = cut_word(rest)
     address = parse_address(word)
@@ -81,16 +99,7 @@ pub fn parse(line: [u8]) -> Entry {
     return :free(address)
   }
 
-  if keyword == "realloc" {
-    (word, after_word) = cut_word(rest)
-    (from, request) = (parse_address(word), parse_request(after_word, is_realloc: true))
-    if request.address != null { return :realloc(from, request) }
-
-    // It only freed the old block. The label makes no site, so no later stage will check it.
-    if request.site.utf8() is none { fail Error.not_utf8 }
-    return :free(from)
-  }
-
+  if keyword == "realloc" { return parse_realloc(rest) }
   if keyword == "begin" { return :begin(parse_label(rest)) }
   if keyword == "end" { return :end(parse_label(rest)) }
   if keyword.is_empty() or keyword.starts_with("#") { return :blank }

@@ -28,7 +28,7 @@ test "a realloc to size 0 that returns null is a free, if it has a label" {
   expect parse("realloc 7 {word} {each("0", "00")} a") == :free(7)
   expect parse("realloc {word} {word} 0 a") == :free(null)
   expect parse("realloc 7 {word} 0") fails :no_label
-  expect parse(concat(["realloc 7 {word} 0 ", [u8(0xff)]])) fails :not_utf8
+  expect parse(concat(["realloc 7 {word} 0 ", [u8(0xff)]])) fails :label_not_utf8
   expect parse("realloc x {word} 0 a") fails :bad_address
   expect parse(
     each("alloc {word} 0 a", "realloc 7 {word}", "realloc 7 {word} -0 a")

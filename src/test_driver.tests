@@ -187,7 +187,7 @@ test "a trace is refused for too many bytes, and for a site that isn't UTF-8" {
 
   expect compare(edit rng, concat(["alloc 1 8 ", [u8(0xff)]]), Settings {}) fails Error {
     line: 1,
-    problem: :label_not_utf8,
+    problem: :malformed(:label_not_utf8),
     ..,
   }
 }

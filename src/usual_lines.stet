@@ -44,9 +44,7 @@ proof fn hex_is_read(word: [u8], address: Address) {
 
 proof fn request_is_read(text: [u8], first: Int, second: Int, address: Address, size: Size) {
   require is_request(text, first, second, address, size)
-  claim every is_realloc: Bool {
-    parse_request(text, is_realloc) == Request { address, size, site: text[second + 1..] }
-  }
+  claim parse_fields(text).request() == Request { address, size, site: text[second + 1..] }
 
   hex_is_read(text[..first], address)
   word_is_cut(text, first)

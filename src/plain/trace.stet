@@ -94,7 +94,9 @@ fn Builder.error(self, take problem: Problem) -> Error {
   Error { line: @line, problem, may_be_cut_off: @trace.cut_line == @line }
 }
 
-fn Builder.label_text(self, label: [u8]) -> Text { label.utf8() else fail @error(:label_not_utf8) }
+fn Builder.label_text(self, label: [u8]) -> Text {
+  label.utf8() else fail @error(:malformed(:label_not_utf8))
+}
 
 fn Builder.site_number(edit self, label: [u8]) -> u32 {
   if @site_numbers.get(label) is some(number) { return number }

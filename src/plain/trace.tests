@@ -62,7 +62,7 @@ test "a trace that contradicts itself is refused at the faulty line" {
 test "a label has to be UTF-8" {
   var builder = Builder.new()
   line = concat([each("begin ", "alloc 1 8 "), [u8(0xff)]])
-  expect builder.add_line(line) fails Error { line: 1, problem: :label_not_utf8, .. }
+  expect builder.add_line(line) fails Error { line: 1, problem: :malformed(:label_not_utf8), .. }
 }
 
 test "sizes that would overflow a replay are refused" {

@@ -20,7 +20,7 @@ test "hex is read up to the first byte that isn't a digit" {
   }
 }
 
-test "so is a decimal" {
+test "a decimal is read up to the first byte that isn't a digit" {
   for text in texts(each("99999999", "10203045", "00000876"), each(0..=8)) {
     (value, count) = decimal(text[..8])
     expect (u64(value), count) == plain(text[..8], 10)

@@ -8,23 +8,30 @@ import ./study
 const example: [u8] = embed "../examples/server.trace"
 const example_report: [u8] = embed "../examples/server.report"
 
-fn with_tool(scene: fn()) {
+// Runs the scene on a machine that has the command, and the example trace in the file "in".
+pub fn with_tool(scene: fn()) {
   scenarios.run(main, autostart: false, files: [("in", example.utf8_lossy())], scene)
 }
 
-fn report_on(lines: Str, arguments: Str = "") -> Text {
-  result = run_command(arguments, input: lines.replace(";", "\n"))
+// The trace's lines are separated by line feeds or semicolons, and the last is followed by
+// `ending`.
+pub fn report_on(trace: Str, arguments: Str = "", ending: Str = "\n") -> Text {
+  result = run_command(arguments, input: trace.replace(";", "\n") + ending)
   expect result.exit_code == 0 and result.stderr == ""
   result.stdout
 }
 
-const cut_off = "; this line has no line feed, so it may be cut off: if it is, delete it"
+pub fn expect_report(trace: Str, arguments: Str, expected: Str, ending: Str = "\n") {
+  with_tool(() => { expect report_on(trace, arguments, ending) == "{expected}\n" })
+}
 
-fn refusal(message: Str) -> CommandResult {
+pub fn refusal(message: Str) -> CommandResult {
   CommandResult { exit_code: 1, stderr: "arenas: {message}\n" }
 }
 
-test "the example, from a file and from standard input" with scenarios {
+const cut_off = "; this line has no line feed, so it may be cut off: if it is, delete it"
+
+test "the example gets its report from a file and from standard input" with scenarios {
   with_tool(() => {
     expected = CommandResult { stdout: example_report.utf8_lossy() }
     expect run_command("in") == expected
@@ -36,14 +43,14 @@ test "the example, from a file and from standard input" with scenarios {
 test "a byte-order mark is skipped, but only at the start" with scenarios {
   with_tool(() => {
     expect report_on("\u{feff}alloc 1 8 a") == report_on("alloc 1 8 a")
-    expect run_command("", input: "\n\u{feff}alloc 1 8 a")
-      == refusal("line 2: expected alloc, free, realloc, begin or end{cut_off}")
+    expect run_command("", input: "\n\u{feff}alloc 1 8 a\n")
+      == refusal("line 2: expected alloc, free, realloc, begin or end")
   })
 }
 
 test "an empty trace has nothing to propose" with scenarios {
   with_tool(() => {
-    expect report_on("").ends_with("gain from a stack, a pool or an arena.\n")
+    expect report_on("", ending: "").ends_with("gain from a stack, a pool or an arena.\n")
   })
 }
 
@@ -79,7 +86,7 @@ test "--mid-run skips the frees of unknown blocks, and says so" with scenarios {
   })
 }
 
-test "a trace that stops inside an operation" with scenarios {
+test "a live block spoils an arena if the trace stops inside its operation" with scenarios {
   with_tool(() => {
     expect report_on("begin x; alloc 1 8 a")
       .contains("line 2 allocates a block that's never freed, and 'x' from line 1 never ends")
@@ -106,8 +113,13 @@ test "a faulty trace gets no advice" with scenarios {
       == refusal("line 2: the block from line 1 is still live at this address")
     expect run_command("", input: "begin x\nbegin y\nend x\n")
       == refusal("line 3: operations have to nest, and 'y' from line 2 is open")
-    expect run_command("", input: "\nalloc 1 8")
-      == refusal("line 2: expected a label at the end of the line{cut_off}")
+    expect run_command("", input: "\nalloc 1 8\n")
+      == refusal("line 2: expected a label at the end of the line")
+  })
+}
+
+test "a file that can't be read gets no advice" with scenarios {
+  with_tool(() => {
     expect run_command("x")
       == CommandResult { exit_code: 2, stderr: "arenas: \"x\": no such file or folder\n" }
   })
@@ -119,15 +131,6 @@ test "a reader that goes away ends the tool with 141" with scenarios {
     process.close_output()
     expect process.wait_for_exit(1m) == 141
   })
-}
-
-fn expect_report(trace: Str, arguments: Str, expected: Str) {
-  with_tool(() => { expect report_on("{trace}\n", arguments) == "{expected}\n" })
-}
-
-// The same, for a trace whose last line has no line feed.
-fn expect_unfinished_report(trace: Str, arguments: Str, expected: Str) {
-  with_tool(() => { expect report_on(trace, arguments) == "{expected}\n" })
 }
 
 test "a realloc from a pool to the heap is warned of" with scenarios {
@@ -218,7 +221,7 @@ test "a realloc crosses from the heap to a stack, but not within its site" with 
   expect_report(trace, "", expected)
 }
 
-test "each direction has a row, in the order of their lines, whatever --spoilers says"
+test "each direction of crossing has a row, in the order of their lines, whatever --spoilers says"
     with scenarios {
   trace = """
     alloc 1 10 a
@@ -436,7 +439,7 @@ test "a realloc crosses from the arena to the heap" with scenarios {
   expect_report(trace, "", expected)
 }
 
-test "and no longer does once --operation puts both sites in the arena" with scenarios {
+test "a realloc doesn't cross once --operation puts both its sites in the arena" with scenarios {
   trace = """
     begin request
     begin parse
@@ -480,7 +483,7 @@ test "and no longer does once --operation puts both sites in the arena" with sce
   expect_report(trace, "--operation request", expected)
 }
 
-test "a warning's count has commas, its line has none, and its labels are made safe"
+test "a crossing's count has commas, its line has none, and its labels are made safe"
     with scenarios {
   with_tool(() => {
     text =
@@ -865,7 +868,8 @@ test "an ignored site has no section and no proposal, but is in the totals" with
   expect_report(trace, "--ignore libc --spoilers 1", expected)
 }
 
-test "a site counts once, and a prefix has to match from the start and in case" with scenarios {
+test "an ignored site counts once, and a prefix has to match from the start and in case"
+    with scenarios {
   trace = """
     free 99
     alloc 1 8 libc.so+10
@@ -1133,7 +1137,8 @@ test "an operation inside one of its name keeps its arena, and is warned of" wit
   expect_report(trace, "--spoilers 1", expected)
 }
 
-test "they're counted at any depth, and with --operation only those of that name" with scenarios {
+test "operations inside one of their name count at any depth, if they may own blocks"
+    with scenarios {
   trace = """
     begin request
     begin parse
@@ -1170,7 +1175,8 @@ test "they're counted at any depth, and with --operation only those of that name
   expect_report(trace, "--operation request --spoilers 1", expected)
 }
 
-test "their count has commas, and their line has none" with scenarios {
+test "the count of operations inside one of their name has commas, and the line has none"
+    with scenarios {
   with_tool(() => {
     expect report_on(";".repeat(1199) + "begin x;".repeat(1201))
       .contains("\nFound 1,200 operations inside another of the same name, first at line 1201: ")
@@ -1271,21 +1277,39 @@ test "a last line with no line feed is read, and warned of" with scenarios {
       arena  rejected: spoiled by 1 block
                line 4 allocates a block that no operation owns
     """
-  expect_unfinished_report(trace, "--spoilers 1", expected)
+  expect_report(trace, "--spoilers 1", expected, ending: "")
 }
 
-test "unless it's blank or a comment" with scenarios {
+test "a last line with no line feed isn't warned of if it's blank or a comment" with scenarios {
   with_tool(() => {
     for last in [" \t", "\r", "# the en", " #"] {
-      expect report_on("alloc 1 8 a;{last}") == report_on("alloc 1 8 a;")
+      expect report_on("alloc 1 8 a;{last}", ending: "") == report_on("alloc 1 8 a")
     }
 
-    expect report_on("\u{feff}") == report_on("")
-    expect report_on(";".repeat(1199) + "free 0\r").contains("\nLine 1200 has no line feed, ")
+    expect report_on("\u{feff}", ending: "") == report_on("", ending: "")
   })
 }
 
-test "a refusal says that it may be cut off only of that line" with scenarios {
+test "a last line is warned of though it ends in a carriage return, or follows a byte-order mark"
+    with scenarios {
+  with_tool(() => {
+    expect report_on(";".repeat(1199) + "free 0", ending: "\r")
+      .contains("\nLine 1200 has no line feed, ")
+    expect report_on("\u{feff}alloc 1 8 a", ending: "") == report_on("alloc 1 8 a", ending: "")
+  })
+}
+
+test "a malformed last line's refusal says that it may be cut off" with scenarios {
+  with_tool(() => {
+    expect run_command("", input: "\nalloc 1 8")
+      == refusal("line 2: expected a label at the end of the line{cut_off}")
+    expect run_command("", input: "\n\u{feff}alloc 1 8 a")
+      == refusal("line 2: expected alloc, free, realloc, begin or end{cut_off}")
+  })
+}
+
+test "only the refusal of a last line with no line feed says that it may be cut off"
+    with scenarios {
   with_tool(() => {
     unknown = "no block is live at this address (if tracing began late, pass --mid-run)"
     expect run_command("", input: "alloc 0x1230 8 a\nfree 0x12")
@@ -1323,10 +1347,11 @@ test "a realloc to size 0 that returns null is a free" with scenarios {
                line 1 allocates a block that no operation owns
                and 1 more
     """
-  expect_unfinished_report(trace, "--spoilers 1", expected)
+  expect_report(trace, "--spoilers 1", expected, ending: "")
 }
 
-test "it needs a label, and any other block at address 0 is refused" with scenarios {
+test "a realloc to size 0 needs a label, and any other block at address 0 is refused"
+    with scenarios {
   with_tool(() => {
     expect run_command("", input: "alloc 0x10 8 a\nrealloc 0x10 (nil) 0\n")
       == refusal("line 2: expected a label at the end of the line")
@@ -1376,7 +1401,7 @@ test "the report's opening lines are in order" with scenarios {
                line 6 allocates 9 bytes, where the usual size is 8 bytes
       arena  PROPOSED: saves 2 heap calls, takes 32 bytes (15 extra), released at the end of 'job'
     """
-  expect_unfinished_report(trace, "--mid-run --ignore libc --spoilers 1", expected)
+  expect_report(trace, "--mid-run --ignore libc --spoilers 1", expected, ending: "")
 }
 
 // What the command should do, going by the plain study.
@@ -1411,7 +1436,7 @@ test "the command reports or refuses as the plain study does, with any options" 
   with_tool(() => compare_with_plain(text, settings))
 }
 
-test "and on a trace that's long enough for several parts and runs" with scenarios {
+test "the command agrees with the plain study on a trace of several parts and runs" with scenarios {
   set_time_limit(120s)
   var rng = random.new(3)
   text = any_lines(edit rng, 25_000).join("\n")

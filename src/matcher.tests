@@ -96,7 +96,7 @@ test "the line whose size is one too many is refused, though it's a usual one" {
     == Error { line: 145, problem: :too_many_bytes }
 }
 
-test "a line with two faults is refused for the same one as ever" {
+test "a line with two faults is refused for the one that the plain builder finds" {
   line = each("realloc 0x2 0x1 8 ", "alloc 0x1 8 ", "end ", "begin x\nend ")
   expect refusal(concat(["alloc 0x1 8 a\n", line, [u8(0xff)]])) is not none
 }

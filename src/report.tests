@@ -121,7 +121,7 @@ test "what a report says of a line is true of that line of the trace" (seed: u64
   _ = check_report(seed)
 }
 
-test "such reports have every kind of spoiler" {
+test "the reports on generated traces have every kind of spoiler" {
   var kinds = Set<Text>()
   for seed in 0..60 { kinds.add_all(check_report(u64(seed))) }
   expect kinds.size == 5

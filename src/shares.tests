@@ -49,7 +49,7 @@ fn mark(operation: u32, is_end: Bool, line: u32) -> Mark {
   Mark { operation, name: 0, is_end, line, events_before: 0 }
 }
 
-test "nor do marks that it should never make" {
+test "marks that the matcher should never make get no verdict" {
   expect judge([Run { ..run_of([]), marks: [mark(2, false, 1), mark(2, true, 9)] }]) succeeds
   sim.allow_panics(1)
   marks = each<List<Mark>>(

@@ -25,7 +25,7 @@ test "the results or the fault are those of the plain study" (seed: u64) {
   }
 }
 
-test "such traces have every proposal, and sites with none" {
+test "generated traces have every proposal, and sites with none" {
   var rng = random.new(1), proposed = Set<Pattern?>()
   for _ in 0..30 {
     text = any_lines(edit rng, 300).join("\n")
@@ -35,7 +35,7 @@ test "such traces have every proposal, and sites with none" {
   expect proposed.size == 4
 }
 
-test "their reallocs cross between all kinds of allocator, but not within the heap or the arena" {
+test "reallocs cross between all kinds of allocator, but not within the heap or the arena" {
   var rng = random.new(1), kinds = Set<(Pattern?, Pattern?)>()
   for _ in 0..100 {
     text = any_lines(edit rng, 500).join("\n")
@@ -57,7 +57,7 @@ fn kind_of(source: Source, found: Results) -> Text {
   }
 }
 
-test "with splits, they also cross between a split's pool and every kind of allocator" {
+test "reallocs cross between a split's pool and every kind of allocator" {
   var rng = random.new(1), kinds = Set<(Text, Text)>()
   for _ in 0..100 {
     text = any_lines(edit rng, 500).join("\n")
@@ -143,7 +143,7 @@ test "an ignored site isn't in the plan, and changes no other site's finding" (s
   _ = check_ignoring(seed)
 }
 
-test "such sites would have had every kind of allocator" {
+test "the ignored sites of generated traces would have had every kind of allocator" {
   var kinds = Set<Text>()
   for seed in 0..40 { kinds.add_all(check_ignoring(u64(seed))) }
   expect kinds.size == 5

@@ -479,3 +479,63 @@ test "a block from before the trace crosses to any allocator but the heap" with 
     """
   expect_report(trace, "--mid-run --split 1 --spoilers 1", expected)
 }
+
+test "crossings name a split's pool, an ignored site and an unknown block in one report"
+    with scenarios {
+  trace = """
+    realloc 9 1 24 token
+    alloc 2 24 token
+    alloc 3 7 token
+    realloc 1 1 64 libc.so+10
+    realloc 8 4 5 libc.so+10
+    realloc 1 1 16 top
+    realloc 1 1 48 top
+    realloc 1 1 24 token
+    realloc 3 3 9 libc.so+10
+    free 2
+    free 1
+    """
+  expected = """
+    9 blocks from 3 sites, and 0 operations
+    Skipped 2 frees of blocks that aren't in the trace
+    Ignored 1 site, with 3 blocks
+
+                 heap calls  peak bytes
+    as traced            16         100
+    as proposed          10         188
+    change               -6         +88
+
+    proposed  bytes  for
+    pool         64  token, blocks of 24 bytes
+    stack        48  top
+
+    These reallocs cross allocators, so each must become an allocation, a copy and a free:
+      from before the trace to token (pool for 24 bytes): 1 block, first at line 1
+      token (pool for 24 bytes) to libc.so+10 (heap): 1 block, first at line 4
+      libc.so+10 (heap) to top (stack): 1 block, first at line 6
+      top (stack) to token (pool for 24 bytes): 1 block, first at line 8
+
+    token
+      4 blocks, 8 heap calls, peak of 55 bytes
+      stack  rejected: spoiled by 3 blocks
+               line 4 frees the block from line 1 while the one from line 2 is live
+               and 2 more
+      pool   rejected: spoiled by 1 block
+               line 3 allocates 7 bytes, where the usual size is 24 bytes
+      arena  rejected: spoiled by 4 blocks
+               line 1 allocates a block that no operation owns
+               and 3 more
+      split  PROPOSED: saves 4 heap calls, and leaves 1 block on the heap
+               a pool for 3 blocks of 24 bytes saves 4 heap calls, takes 64 bytes (16 extra)
+
+    top
+      2 blocks, 4 heap calls, peak of 48 bytes
+      stack  PROPOSED: saves 2 heap calls, takes 48 bytes (0 extra)
+      pool   rejected: spoiled by 1 block
+               line 7 allocates 48 bytes, where the usual size is 16 bytes
+      arena  rejected: spoiled by 2 blocks
+               line 6 allocates a block that no operation owns
+               and 1 more
+    """
+  expect_report(trace, "--mid-run --split 1 --ignore libc --spoilers 1", expected)
+}

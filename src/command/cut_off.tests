@@ -40,6 +40,8 @@ test "only the refusal of a last line with no line feed says that it may be cut 
       == refusal("line 2: {unknown}{cut_off}")
     expect run_command("", input: "alloc 0x1230 8 a\nfree 0x12\n") == refusal("line 2: {unknown}")
     expect run_command("", input: "free 0x12\nfree 0x1") == refusal("line 1: {unknown}")
+    expect run_command("", input: "begin request\nbegin parse\nalloc 1 8 a\nend request\nend parse")
+      == refusal("line 4: operations have to nest, and 'parse' from line 2 is open")
   })
 }
 

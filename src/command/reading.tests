@@ -1,5 +1,5 @@
 // How a trace's lines are read, and which traces are refused.
-import server/scenarios { run_command }
+import server/scenarios { CommandResult, run_command, write_file }
 import ../main { expect_report, refusal, report_on, with_tool }
 
 test "a byte-order mark is skipped, but only at the start" with scenarios {
@@ -20,6 +20,8 @@ test "a faulty trace gets no advice" with scenarios {
   with_tool(() => {
     expect run_command("", input: "alloc 1 8 a\nalloc 1 8 a\n")
       == refusal("line 2: the block from line 1 is still live at this address")
+    expect run_command("", input: "alloc 0x10 8 a\nalloc 0x20 8 b\nrealloc 0x10 32 9 a\n")
+      == refusal("line 3: the block from line 2 is still live at this address")
     expect run_command("", input: "begin x\nbegin y\nend x\n")
       == refusal("line 3: operations have to nest, and 'y' from line 2 is open")
     expect run_command("", input: "\nalloc 1 8\n")
@@ -77,4 +79,49 @@ test "a realloc to size 0 that returns null is a free" with scenarios {
                and 1 more
     """
   expect_report(trace, "--spoilers 1", expected, ending: "")
+}
+
+test "a trace of just a comment and a blank line has no blocks" with scenarios {
+  expected = """
+    0 blocks from 0 sites, and 0 operations
+
+                 heap calls  peak bytes
+    as traced             0           0
+    as proposed           0           0
+    change                0           0
+
+    No site would gain from a stack, a pool or an arena.
+    """
+  expect_report("# nothing was traced;", "", expected)
+}
+
+test "a file may have a byte-order mark, odd spacing, both kinds of address and the largest size"
+    with scenarios {
+  trace = "\u{feff}# a note\r\nalloc\t0x1F  48 operator new(long) \r\n\r\nfree (nil)\r\nfree 31\r\n"
+    + "  alloc 31 72057594037927936 operator new(long)\r\nfree 0x1f\r"
+  expected = """
+    2 blocks from 1 site, and 0 operations
+    Line 7 has no line feed, so it may be cut off: if it is, delete it
+
+                 heap calls              peak bytes
+    as traced             4  72,057,594,037,927,936
+    as proposed           2  72,057,594,037,927,936
+    change               -2                       0
+
+    proposed                   bytes  for
+    stack     72,057,594,037,927,936  operator new(long)
+
+    operator new(long)
+      2 blocks, 4 heap calls, peak of 72,057,594,037,927,936 bytes
+      stack  PROPOSED: saves 2 heap calls, takes 72,057,594,037,927,936 bytes (0 extra)
+      pool   rejected: spoiled by 1 block
+               line 6 allocates 72,057,594,037,927,936 bytes, where the usual size is 48 bytes
+      arena  rejected: spoiled by 2 blocks
+               line 2 allocates a block that no operation owns
+               and 1 more
+    """
+  with_tool(() => {
+    write_file("app.trace", trace)
+    expect run_command("--spoilers 1 app.trace") == CommandResult { stdout: "{expected}\n" }
+  })
 }

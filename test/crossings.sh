@@ -1,6 +1,7 @@
 #!/bin/sh
 # Runs a million reallocs through the built program, $PROGRAM: four from each of 500 sites to each.
 set -eu
+. "$(dirname "$0")/common.sh"
 
 awk 'BEGIN {
   for (round = 0; round < 4; round++)
@@ -13,7 +14,6 @@ awk 'BEGIN {
       }
 }'
 
-for cores in 1 3 8; do
-  STET_CORES=$cores "$PROGRAM" trace | grep 'first at line' | cmp expected -
-  cat trace | STET_CORES=$cores "$PROGRAM" | grep 'first at line' | cmp expected -
-done
+"$PROGRAM" trace > out
+grep 'first at line' out | cmp expected -
+expect_same_every_way

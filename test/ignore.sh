@@ -1,15 +1,12 @@
 #!/bin/sh
 # Runs 100,000 sites through the built program, $PROGRAM, with 9,000 prefixes to ignore.
 set -eu
+. "$(dirname "$0")/common.sh"
 
 awk 'BEGIN {
   for (round = 0; round < 2; round++)
     for (site = 0; site < 100000; site++) printf "alloc 1 8 lib+%d\nfree 1\n", site
 }' > trace
-
-expect_line() {
-  grep -qxE -- "$1" out || { echo "expected '$1' in:"; head -50 out; exit 1; }
-}
 
 # Each prefix matches one label of four digits and ten of five, which leaves sites 0 to 999.
 set -- $(awk 'BEGIN { for (site = 1000; site < 10000; site++) print "--ignore=lib+" site }')
@@ -21,8 +18,4 @@ expect_line 'as proposed +398,000 +16,008'
 [ "$(grep -c '^stack ' out)" = 1000 ]
 [ "$(grep -c '^lib+' out)" = 1000 ]
 [ "$(grep -cE 'lib\+[0-9]{4}' out)" = 0 ]
-
-for cores in 1 3 8; do
-  STET_CORES=$cores "$PROGRAM" "$@" trace | cmp out -
-  cat trace | STET_CORES=$cores "$PROGRAM" "$@" | cmp out -
-done
+expect_same_every_way "$@"

@@ -1,6 +1,7 @@
 #!/bin/sh
 # Runs 4.4 million events through the built program, $PROGRAM, with one spoiler hidden among them.
 set -eu
+. "$(dirname "$0")/common.sh"
 
 awk 'BEGIN {
   requests = 200000
@@ -18,27 +19,18 @@ awk 'BEGIN {
   for (r = 0; r < requests; r++) printf "free %d\n", 1000 + r
 }' | tee trace | "$PROGRAM" > out
 
-expect_line() {
-  grep -qE -- "$1" out || { echo "expected '$1' in:"; cat out; exit 1; }
-}
-
-expect_line '^as traced +4,000,000 +8,000,600$'
-expect_line '^as proposed +8 +9,600,784$'
-expect_line '^pool +9,600,000 +session$'
-expect_line '^stack +624 +scratch$'
-expect_line '^arena +128 +token$'
-expect_line '^pool +32 +almost$'
-expect_line 'line 2592595 frees the block from line 2592593 while the one from line 2592594 is live'
-
-# A file is read in parts, and the work is shared out in another way for each number of cores.
-for cores in 1 2 3 8; do
-  STET_CORES=$cores "$PROGRAM" trace | cmp out -
-  cat trace | STET_CORES=$cores "$PROGRAM" | cmp out -
-done
+expect_line 'as traced +4,000,000 +8,000,600'
+expect_line 'as proposed +8 +9,600,784'
+expect_line 'pool +9,600,000 +session'
+expect_line 'stack +624 +scratch'
+expect_line 'arena +128 +token'
+expect_line 'pool +32 +almost'
+expect_line ' +line 2592595 frees the block from line 2592593 while the one from line 2592594 is live'
+expect_same_every_way
 
 # Of two faults, the first is reported, whichever core comes to its line first.
 if { cat trace; echo 'free 1'; cat trace; echo 'nonsense'; } | "$PROGRAM" > out 2>&1; then
   echo 'a faulty trace was accepted'
   exit 1
 fi
-expect_line '^arenas: line 4400001: no block is live'
+expect_line 'arenas: line 4400001: no block is live .*'

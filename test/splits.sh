@@ -1,6 +1,7 @@
 #!/bin/sh
 # Runs 2.4 million events through the built program, $PROGRAM, from 20 sites with 4,000 sizes each.
 set -eu
+. "$(dirname "$0")/common.sh"
 
 # In each round, a block of each size is reallocated to one byte more, while another is live. Sizes
 # 0 and 4,000 get half as many blocks as the others, so the other 79,980 candidates tie.
@@ -12,10 +13,6 @@ awk 'BEGIN {
         printf "realloc 1 1 %d s%d\nfree 1\nfree 2\n", size + 1, site
       }
 }' > trace
-
-expect_line() {
-  grep -qxE -- "$1" out || { echo "expected '$1' in:"; head -50 out; exit 1; }
-}
 
 # Each site's pool for 5,000 bytes comes first, and then the earliest of those that tie.
 "$PROGRAM" --split 22 trace > out
@@ -32,8 +29,4 @@ expect_line '  split  PROPOSED: saves 40,016 heap calls, and leaves 39,990 block
 expect_line 'as proposed +160,080 +[0-9,]+'
 [ "$(grep -c '^pool ' out)" = 80040 ]
 [ "$(grep -c ': 5 blocks, first at line' out)" = 80000 ]
-
-for cores in 1 3 8; do
-  STET_CORES=$cores "$PROGRAM" --split 1000000 trace | cmp out -
-  cat trace | STET_CORES=$cores "$PROGRAM" --split 1000000 | cmp out -
-done
+expect_same_every_way --split 1000000

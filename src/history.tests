@@ -1,16 +1,11 @@
 import sim
 import tasks
-import ./batch { Batch }
-import ./matcher { Matcher }
-import ./results { Cost, Settings }
-import ./scanner { Scanner }
+import ./feed { Feed }
+import ./results { Cost }
 
 fn history_of(lines: Str) -> History {
-  var scanner = Scanner.new(0), matcher = Matcher.new(Settings {}), history = History.new(1)
-  var batch = Batch {}, run = Run {}
-  scanner.scan(lines.replace(";", "\n"), edit batch)
-  matcher.add(batch, edit run)
-  history.add(run)
+  var feed = Feed.new(), history = History.new(1)
+  history.add(feed.run_of(lines.replace(";", "\n")))
   history
 }
 

@@ -1,24 +1,15 @@
 import random
 import sim
 import tasks
-import ./batch { Batch }
+import ./feed { Feed }
 import ./helpers { any_lines, any_pieces }
-import ./matcher { Matcher }
 import ./plain/helpers as plain
-import ./results { Settings }
-import ./scanner { Scanner }
 
 test "a journal has the plain trace's blocks, though their numbers are used again" (seed: u64) {
-  var rng = random.new(seed), journal = Journal.new()
-  var scanner = Scanner.new(0), matcher = Matcher.new(Settings {}), batch = Batch {}, run = Run {}
+  var rng = random.new(seed), journal = Journal.new(), feed = Feed.new()
   lines = any_lines(edit rng, rng.below(600))
   text = lines.join("\n")
-  for piece in any_pieces(edit rng, text) {
-    scanner.scan(piece, edit batch)
-    run.line_count = 0
-    matcher.add(batch, edit run)
-    journal.add(run)
-  }
+  for piece in any_pieces(edit rng, text) { journal.add(feed.run_of(piece)) }
 
   expect journal.sites == plain.trace_of(lines.join(";")).sites.map(site => {
     site.blocks.map(block => Life {

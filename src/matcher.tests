@@ -1,10 +1,10 @@
 import random { Rng }
 import sim
 import tasks
+import ./feed { Feed }
 import ./helpers { any_pieces, any_settings, any_trace }
 import ./moves { Moves, Tally }
 import ./plain/trace as traces { Trace }
-import ./scanner { Scanner }
 
 // An event, with its block known by the line that allocated it.
 data Seen { line: Int, site: u32, signed_size: Int, allocated_at: Int }
@@ -54,12 +54,9 @@ fn plain_outcome(text: [u8], settings: Settings) -> Outcome {
 
 // Each piece goes to any of three scanners, and is a run of its own.
 fn outcome(edit rng: Rng, text: [u8], settings: Settings) -> Outcome {
-  var scanners = List.filled_by(3, number => Scanner.new(number)), matcher = Matcher.new(settings)
-  var batch = Batch {}, run = Run {}, seen = List<Seen>(), lines = Map<u32, Int>()
+  var feed = Feed.new(settings, scanner_count: 3), seen = List<Seen>(), lines = Map<u32, Int>()
   for piece in any_pieces(edit rng, text) {
-    scanners[rng.below(3)].scan(piece, edit batch)
-    run.line_count = 0
-    matcher.add(batch, edit run) catch e { return :refused(e) }
+    run = feed.run_of(piece, scanner: rng.below(3)) catch e { return :refused(e) }
     var numbers = Set<u32>()
     for event in run.events[..run.count] {
       line = run.lines_before + event.line
@@ -74,7 +71,7 @@ fn outcome(edit rng: Rng, text: [u8], settings: Settings) -> Outcome {
     }
   }
 
-  :matched(seen, matcher.finish())
+  :matched(seen, feed.finish())
 }
 
 test "events are matched, and faults found, as the plain builder does it" (seed: u64) {
@@ -102,9 +99,8 @@ test "a line with two faults is refused for the one that the plain builder finds
 }
 
 test "a matcher that has refused a line can't be finished" {
-  var scanner = Scanner.new(0), matcher = Matcher.new(Settings {}), batch = Batch {}, run = Run {}
-  scanner.scan("free 1", edit batch)
-  expect matcher.add(batch, edit run) fails Error { line: 1, problem: :unknown_free, .. }
+  var feed = Feed.new()
+  expect feed.run_of("free 1") fails Error { line: 1, problem: :unknown_free, .. }
   sim.allow_panics(1)
-  expect tasks.isolated(() => (copy matcher).finish()) fails tasks.StopReport(_)
+  expect tasks.isolated(() => (copy feed).finish()) fails tasks.StopReport(_)
 }

@@ -5,6 +5,14 @@ import ./results { Settings }
 import ./study { Pace }
 import ./test_driver
 
+fn study_of(text: Str, settings: Settings = Settings {}) -> Results {
+  test_driver.of_text(text, settings, [], Pace {})
+}
+
+fn report_on(text: Str, settings: Settings = Settings {}) -> Text {
+  write(study_of(text, settings)).join("")
+}
+
 fn address_in(word: Str) -> u64 {
   address = if word.strip_prefix("0x") is some(digits) {
     digits.parse_digits_u64(16)
@@ -17,6 +25,10 @@ fn address_in(word: Str) -> u64 {
 
 // The words of each line of a trace.
 type Lines { words: List<List<Text>> }
+
+fn Lines.of(trace: [Text]) -> Lines {
+  Lines { words: trace.map(line => line.words().map(word => copy word)) }
+}
 
 fn Lines.at(self, line: Int) -> [Text] { @words[line - 1] }
 
@@ -87,8 +99,8 @@ fn Lines.check(self, site: Str, spoiler: Str) -> Text {
 fn check_report(seed: u64) -> Set<Text> {
   var rng = random.new(seed)
   trace = any_lines(edit rng, 120)
-  lines = Lines { words: trace.map(line => line.words().map(word => copy word)) }
-  found = test_driver.of_text(trace.join("\n"), Settings {}, [], Pace {})
+  lines = Lines.of(trace)
+  found = study_of(trace.join("\n"))
   parts = write(found)
   for proposal in found.plan {
     label = found.findings[proposal.sites[0]].label
@@ -157,14 +169,14 @@ test "the warnings are just the trace's reallocs that cross between the plan's a
   var rng = random.new(seed)
   is_mid_run = each(false, true)
   trace = if is_mid_run { any_mid_run_lines(edit rng, 400) } else { any_lines(edit rng, 400) }
-  lines = Lines { words: trace.map(line => line.words().map(word => copy word)) }
+  lines = Lines.of(trace)
   settings = Settings {
     skips_unknown_frees: is_mid_run,
     max_splits: if each(false, true) { 1 + rng.below(20) } else { none },
     ignored_prefixes: if each(false, true) { any_prefixes(edit rng) } else { [] },
   }
 
-  report = write(test_driver.of_text(trace.join("\n"), settings, [], Pace {})).join("")
+  report = report_on(trace.join("\n"), settings)
   allocators = allocators_in(report)
 
   var crossing = List<(Int, Text)>(), allocated_at = Map<Int, Int>()  // By the line of the free.
@@ -197,7 +209,7 @@ test "the report counts just the operations that begin while one of their name i
 ) {
   var rng = random.new(seed)
   trace = any_lines(edit rng, 400)
-  lines = Lines { words: trace.map(line => line.words().map(word => copy word)) }
+  lines = Lines.of(trace)
   settings = Settings { owner_name: if each(false, true) { "op0" } else { none } }
 
   var inner = List<Int>()
@@ -212,13 +224,13 @@ test "the report counts just the operations that begin while one of their name i
       + "{first}: use no arena unless they really nest"
   })
 
-  report = write(test_driver.of_text(trace.join("\n"), settings, [], Pace {})).join("")
+  report = report_on(trace.join("\n"), settings)
   expect report.lines().filter(row => row.starts_with("Found ")).join("") == expected.join("")
 }
 
 // The report on a text, or its refusal.
 fn answer_to(text: Str) -> Text {
-  write(test_driver.of_text(text, Settings {}, [], Pace {}) catch e { return e.message() }).join("")
+  report_on(text) catch e { e.message() }
 }
 
 test "wherever a trace is cut, the answer is that of its whole lines, or says which may be cut off" (

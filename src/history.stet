@@ -50,10 +50,23 @@ const end_mark = 1
 const wide_mark = -1
 const wide_bytes = 24
 
+// This is `site_part == 0 and signed_size == wide_mark` with one branch. Wide events are rare but
+// marks aren't, so a branch on the site alone would often be guessed wrong.
+inline fn is_wide(site_part: Int, signed_size: Int) -> Bool {
+  site_part | (signed_size ^ wide_mark) == 0
+}
+
+// One event in this many is looked at to choose a format, which only affects the room taken. It's a
+// prime, so that the sample seldom keeps step with a loop in the traced program.
+const sample_stride = 61
+
 // Returns the format that takes the least room, going by some of the run's events.
 fn format_for(run: Run) -> Format {
   site_bits = run.site_limit.bit_width()
-  sample = List.filled_by(run.count.ceil_div(61), at => run.events[61 * at].signed_size)
+  sample = List.filled_by(
+    run.count.ceil_div(sample_stride),
+    at => run.events[sample_stride * at].signed_size,
+  )
   var best = Format { code_bytes: 8, site_bits }, least = 8 * sample.size
   for code_bytes in max(2, (site_bits + 2).ceil_div(8))..8 {
     if code_bytes * sample.size >= least { break }
@@ -68,6 +81,15 @@ fn format_for(run: Run) -> Format {
 
 // Some codes that lie together in a page.
 data Record { format: Format, page: Int, start: Size, count: Size = 0, wide: List<Event> = [] }
+
+// Returns a code's site part and its signed size, or for a wide one, those of the next wide event.
+inline fn decode(code: u64, format: Format, wide: [Event], edit wides_read: Int) -> (Int, Int) {
+  (site_part, signed_size) = (format.site_part(code), format.signed_size(code))
+  if not is_wide(site_part, signed_size) { return (site_part, signed_size) }
+  event = wide[wides_read]
+  wides_read += 1
+  (Int(event.site) + 1, event.signed_size)
+}
 
 // A section starts with no operation open, so it can be replayed without those before it.
 type Section = List<Record>
@@ -89,8 +111,12 @@ pub type History {
 // A section ends at its first chance after it has this many events.
 pub fn History.new(section_events: Int) -> History { History { section_events } }
 
-// What an event adds to the bytes that are live.
+// What an event adds to the bytes that are live, and to the blocks. Allocations and frees come in
+// no order that can be guessed, so these don't branch. The shift gives -1 for a free, and
+// otherwise 0.
 inline fn bytes_added(signed_size: Int) -> Int { signed_size - (signed_size >> 63) }
+
+inline fn blocks_added(signed_size: Int) -> Int { (signed_size >> 63) | 1 }
 
 fn History.start_record(edit self, format: Format, max_codes: Int) -> Record {
   needed = format.code_bytes * max_codes + 8
@@ -178,6 +204,17 @@ fn destinations_for(proposals: [Pattern?]) -> List<Destination> {
   destinations
 }
 
+// What the shared arena does next. A step is a size to allocate, or if it's negative, a mark with
+// the count of the arena's live blocks. Frees need no step, as they give no room back.
+type Step = Int
+
+inline fn mark_step(mark: Int, live_blocks: Int) -> Step { ~(mark + 2 * live_blocks) }
+
+inline fn mark_and_live_blocks(step: Step) -> (Int, Int) { (~step & 1, ~step >> 1) }
+
+// This is `if condition { number } else { 0 }`, with no branch to guess.
+inline fn only_if(condition: Bool, number: Int) -> Int { number & -Int(condition) }
+
 type Replay {
   heap: Meter = Meter.new(),
   arena: Arena = Arena.new(),
@@ -186,9 +223,7 @@ type Replay {
   blocks_at_begins: List<Int> = [],  // and how many were when each open operation began.
   // A record's events are narrowed down in these lists, which saves guessing where each one goes.
   codes: List<u64> = [],
-  // A step is a size to allocate, or else has its bits flipped, and is a mark plus twice the count
-  // of the arena's live blocks.
-  arena_steps: List<Int> = [],
+  arena_steps: List<Step> = [],
 }
 
 // Keeps the codes that go somewhere, and returns how many there are.
@@ -211,8 +246,22 @@ inline fn Replay.pick_codes(
   picked_count
 }
 
-// Replays the heap's codes, and returns how many steps the others have for the arena.
-inline fn Replay.add_to_heap(
+// Where an event at a split site goes. Those that go to a pool are counted.
+inline fn destination_by_size(
+  site: u32,
+  signed_size: Int,
+  pooled: Pooled,
+  edit pooled_calls: Int,
+) -> Destination {
+  is_pooled = pooled.has(site, bytes_added(signed_size).abs())
+  pooled_calls += Int(is_pooled)
+  if is_pooled { :nowhere } else { :heap }
+}
+
+// Sends each picked code to its destination: the heap's are replayed now, and the arena's and the
+// marks become steps. Returns the count of steps. It's one loop so that a code is only decoded
+// once.
+inline fn Replay.deal_codes(
   edit self,
   count: Int,
   record: Record,
@@ -222,25 +271,21 @@ inline fn Replay.add_to_heap(
   format = record.format
   @arena_steps.grow_to(count, 0)
   edit steps = @arena_steps[..count]
-  var heap = @heap, arena_blocks = @arena_blocks, step_count = 0, wides = 0
+  var heap = @heap, arena_blocks = @arena_blocks, step_count = 0, wides_read = 0
   for code in @codes[..count] {
-    var site_part = format.site_part(code), signed_size = format.signed_size(code)
-    if site_part | (signed_size ^ wide_mark) == 0 {
-      event = record.wide[wides]
-      (site_part, signed_size, wides) = (Int(event.site) + 1, event.signed_size, wides + 1)
-    }
-
+    (site_part, signed_size) = decode(code, format, record.wide, edit wides_read)
     var destination = destinations[site_part]
     if destination == :by_size {
-      is_pooled = pooled.has(u32(site_part - 1), bytes_added(signed_size).abs())
-      destination = if is_pooled { :nowhere } else { :heap }
-      @pooled_calls += Int(is_pooled)
+      destination = destination_by_size(u32(site_part - 1), signed_size, pooled, edit @pooled_calls)
     }
 
-    heap.change(bytes_added(signed_size) & -Int(destination == :heap))
-    arena_blocks += ((signed_size >> 63) | 1) & -Int(destination == :arena)
+    heap.change(only_if(destination == :heap, bytes_added(signed_size)))
+    arena_blocks += only_if(destination == :arena, blocks_added(signed_size))
+
+    // Every code writes a step, which the next overwrites unless this is a mark or an allocation in
+    // the arena.
     steps[step_count] = if destination == :marks {
-      ~(signed_size + 2 * arena_blocks)
+      mark_step(signed_size, arena_blocks)
     } else {
       signed_size
     }
@@ -252,7 +297,10 @@ inline fn Replay.add_to_heap(
   step_count
 }
 
-// The history doesn't say which block a free is of, so this can only check their count.
+// The history doesn't say which block a free is of. So the arena's blocks all have the same stamp,
+// and a mark can only check their count.
+const no_stamp: u32 = 0
+
 inline fn Replay.add_mark(edit self, mark: Int, live_blocks: Int) {
   if mark == begin_mark {
     if @arena.is_outermost() and live_blocks != 0 { panic("a block in the arena has an operation") }
@@ -265,6 +313,15 @@ inline fn Replay.add_mark(edit self, mark: Int, live_blocks: Int) {
   }
 }
 
+inline fn Replay.take_step(edit self, step: Step) {
+  if step >= 0 {
+    _ = @arena.allocate(step, no_stamp)
+  } else {
+    (mark, live_blocks) = mark_and_live_blocks(step)
+    @add_mark(mark, live_blocks)
+  }
+}
+
 simd fn Replay.add(
   edit self,
   record: Record,
@@ -272,11 +329,9 @@ simd fn Replay.add(
   destinations: [Destination],
   pooled: Pooled,
 ) {
-  count = @add_to_heap(@pick_codes(record, page, destinations), record, destinations, pooled)
-  for at in 0..count {
-    step = @arena_steps[at]
-    if step >= 0 { _ = @arena.allocate(step, 0) } else { @add_mark(~step & 1, ~step >> 1) }
-  }
+  code_count = @pick_codes(record, page, destinations)
+  step_count = @deal_codes(code_count, record, destinations, pooled)
+  for at in 0..step_count { @take_step(@arena_steps[at]) }
 }
 
 pub data Peaks { heap: Int, arena: Int }

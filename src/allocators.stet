@@ -2,10 +2,13 @@
 // stands for the heap.
 //
 // Each hands out the addresses of one buffer, from 0, and its `reserved` is how large that has had
-// to be. Each is proved to keep the blocks that it holds apart, and inside that buffer. It also
-// keeps a stamp for each, which is the block's number, and checks that it still holds a block
-// that's freed. So an allocator that didn't suit its site would panic, rather than give wrong
-// figures.
+// to be. Each is proved to keep the blocks that it holds apart, and inside that buffer.
+//
+// Each also keeps a stamp for each block, and checks it when the block is freed. So an allocator
+// that didn't suit its site would panic, rather than give wrong figures. The caller chooses the
+// stamps, and the check needs those of live blocks to differ. A site's trials use the block's
+// number, and the splits use its index at its site. The history never frees a single block, so it
+// gives them all the same one.
 
 // Blocks are aligned as malloc aligns them on a 64-bit system.
 const alignment = 16

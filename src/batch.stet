@@ -1,4 +1,5 @@
-// A run of a trace's lines, as a scanner has read them.
+// Some consecutive lines of a trace, as a scanner has read them. The matcher turns one or more
+// batches into a run of events (events.stet).
 import ./ledger { Asked, Statement }
 import ./numbering { Labeling }
 import ./syntax { Address }
@@ -36,7 +37,7 @@ pub data Batch {
 }
 
 // The columns have this many spare rows at their end, so that a loop can look ahead without a test.
-pub const lookahead = 16
+pub const rows_ahead = 16
 
 pub spec fn Batch.has_room_for(self, more_lines: Int) -> Bool {
   @line_count + more_lines <= min(@addresses.size, min(@sizes.size, @sites.size))
@@ -45,7 +46,7 @@ pub spec fn Batch.has_room_for(self, more_lines: Int) -> Bool {
 pub fn Batch.make_room(edit self, more_lines: Size) {
   claim @has_room_for(more_lines)
 
-  size = @line_count + more_lines + lookahead
+  size = @line_count + more_lines + rows_ahead
   @addresses.grow_to(size, other_line)
   @sizes.grow_to(size, 0)
   @sites.grow_to(size, 0)

@@ -26,7 +26,7 @@ pub const share_count = 2
 pub data Group { site: u32, start: u32, count: u32 }
 
 // The sorted events have this many spare ones after them, so that a loop can look ahead.
-pub const lookahead = 12
+pub const events_ahead = 12
 
 pub data Run {
   lines_before: Size = 0,

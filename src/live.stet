@@ -3,7 +3,7 @@
 // An address keeps its slot after its block is freed, and is moved to its home slot whenever it's
 // looked for. As a heap soon uses a freed address again, nearly every event finds its address at
 // home, and has nothing to insert or remove.
-import ./batch { Batch, lookahead, other_line }
+import ./batch { Batch, rows_ahead, other_line }
 import ./events { Event, Run }
 import ./results { Line }
 import ./slots {
@@ -216,7 +216,7 @@ pub spec fn LiveBlocks.has_homes_for(self, batch: Batch) -> Bool {
 pub simd fn LiveBlocks.find_homes(edit self, batch: Batch) {
   claim @has_homes_for(batch)
 
-  addresses = batch.addresses[..batch.line_count + lookahead]
+  addresses = batch.addresses[..batch.line_count + rows_ahead]
   @homes.grow_to(addresses.size, no_home)
   edit homes = @homes[..addresses.size]
   (slot_count, salt) = (u32(@slots.size), @salt)
@@ -262,7 +262,7 @@ pub simd fn LiveBlocks.match_usual(
   spec (all_spare, freed_before) = (@spare, @freed[..@freed_count])
   spec lines_before = run.lines_before
   count = batch.line_count - from
-  (addresses, homes) = (batch.addresses[from..][..count], @homes[from..][..count + lookahead])
+  (addresses, homes) = (batch.addresses[from..][..count], @homes[from..][..count + rows_ahead])
   (sizes, sites) = (batch.sizes[from..][..count], batch.sites[from..][..count])
   edit events = run.events[run.count..][..count]
   edit slots = @slots[..]
@@ -281,7 +281,7 @@ pub simd fn LiveBlocks.match_usual(
     // Each row so far has taken one spare number or freed one, so neither list can run out.
     invariant frees <= done and spare_left == count - done + frees
 
-    slots.prefetch(homes[done + lookahead])
+    slots.prefetch(homes[done + rows_ahead])
     spec slots_before = slots
     edit slot = slots.get(homes[done]) else break
     size = Int(sizes[done])

@@ -3,7 +3,7 @@ import sim
 import tasks
 import ./feed { Feed }
 import ./helpers { any_pieces, any_settings, any_trace }
-import ./moves { Moves, Tally }
+import ./moves { Moves, Traffic }
 import ./plain/trace as traces { Trace }
 
 // An event, with its block known by the line that allocated it.
@@ -14,7 +14,7 @@ type Outcome = matched(List<Seen>, Outline) | refused(Error)
 fn moves_in(trace: Trace) -> Moves {
   between_sites = trace.reallocs.filter(realloc => realloc.route.from != realloc.route.to)
   Map.of_pairs(between_sites.group_by(realloc => realloc.route).map((route, reallocs) => {
-    (route, Tally { count: reallocs.size, first_at: reallocs[0].line })
+    (route, Traffic { count: reallocs.size, first_at: reallocs[0].line })
   }))
 }
 

@@ -1,17 +1,18 @@
 // Counts the reallocs that move a block from one source to another. Which of those cross allocators
-// isn't known until the plan is made, so every route that's taken has a tally.
+// isn't known until the plan is made, so every route that's taken is counted.
 import ./results {
   Crossing, Finding, Line, Pattern, Proposal, Route, Settings, Source, Split, before_trace,
 }
 import ./rules {
-  Realloc, are_separate, crosses, have_sources, holds, is_plan_for, is_tally, rerouted, source_of,
+  Realloc, are_separate, crosses, have_sources, holds, is_plan_for, is_traffic, rerouted, source_of,
   warns_of,
 }
 
-pub data Tally { count: Int, first_at: Line }
+// How many reallocs take a route, and where the first is.
+pub data Traffic { count: Int, first_at: Line }
 
 // The routes are in the order of their first reallocs.
-pub type Moves = Map<Route, Tally>
+pub type Moves = Map<Route, Traffic>
 
 spec fn are_moves_of(moves: Moves, reallocs: [Realloc]) -> Bool {
   opaque
@@ -21,7 +22,7 @@ spec fn are_moves_of(moves: Moves, reallocs: [Realloc]) -> Bool {
   })
     and every at, entry in entries {
       entry.key.from != entry.key.to
-        and is_tally(entry.key, entry.value.count, entry.value.first_at, reallocs)
+        and is_traffic(entry.key, entry.value.count, entry.value.first_at, reallocs)
         and every earlier in 0..at { entries[earlier].value.first_at < entry.value.first_at }
     }
 }
@@ -46,7 +47,7 @@ inline fn count(edit moves: Moves, realloc: Realloc, earlier: ProofOnly<List<Rea
 
   Realloc { route, line, .. } = realloc
   if route.from == route.to { return }
-  moves.get_or_insert(route, Tally { count: 0, first_at: line }).count += 1
+  moves.get_or_insert(route, Traffic { count: 0, first_at: line }).count += 1
 }
 
 // Returns each split's source, by its site and its size.
@@ -152,15 +153,15 @@ fn crossings_among(
 
     invariant every row, crossing in found {
       is_apart(crossing.route, findings)
-        and is_tally(crossing.route, crossing.count, crossing.first_at, routed)
+        and is_traffic(crossing.route, crossing.count, crossing.first_at, routed)
         and (every earlier in 0..row { found[earlier].first_at < crossing.first_at })
         and every later in at..entries.size { crossing.first_at < entries[later].value.first_at }
     }
 
-    (route, tally) = (moves.key_at(at), moves.value_at(at))
+    (route, traffic) = (moves.key_at(at), moves.value_at(at))
     (from, to) = (pattern_of(route.from, findings), pattern_of(route.to, findings))
     if not are_together(from, to) {
-      found.push(Crossing { route, count: tally.count, first_at: tally.first_at })
+      found.push(Crossing { route, count: traffic.count, first_at: traffic.first_at })
     }
   }
 

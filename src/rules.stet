@@ -358,7 +358,7 @@ pub spec fn rerouted(realloc: Realloc, site_count: Int, splits: [Split]) -> Real
 }
 
 // This many reallocs take the route, and the earliest of them is on this line.
-pub spec fn is_tally(route: Route, count: Int, first_at: Int, reallocs: [Realloc]) -> Bool {
+pub spec fn is_traffic(route: Route, count: Int, first_at: Int, reallocs: [Realloc]) -> Bool {
   count == reallocs.count(realloc => realloc.route == route)
     and (any realloc in reallocs { realloc.route == route and realloc.line == first_at })
     and every realloc in reallocs { realloc.route != route or realloc.line >= first_at }
@@ -381,7 +381,7 @@ pub spec fn warns_of(
         == any crossing in crossings { crossing.route == routed[at].route }
     })
     and every at, crossing in crossings {
-      is_tally(crossing.route, crossing.count, crossing.first_at, routed)
+      is_traffic(crossing.route, crossing.count, crossing.first_at, routed)
         and every earlier in 0..at { crossings[earlier].first_at < crossing.first_at }
     }
 }

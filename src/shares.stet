@@ -1,6 +1,6 @@
 // Judges a share of the sites, a run at a time.
 import ./chains { LiveBlock }
-import ./events { Group, Run, lookahead, share_count }
+import ./events { Group, Run, events_ahead, share_count }
 import ./matcher { Outline }
 import ./owners { Owners }
 import ./past { Ends, Past }
@@ -81,7 +81,7 @@ inline fn Share.add_group(edit self, group: Group, run: Run) {
 
   index = group.site / share_count
   if index == @sites.size { @add_site(run.by_site[group.start].signed_size) }
-  events = run.by_site[group.start..][..group.count + lookahead]
+  events = run.by_site[group.start..][..group.count + events_ahead]
   spec before = @blocks
   @sites[index].add(events, group.count, edit @blocks, @owners)
   prove every other, site in @sites { site.is_up_to_date(@blocks, @owners) } by {

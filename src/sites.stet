@@ -3,7 +3,7 @@
 import ./allocators { Meter, Pool }
 import ./arena_trial { ArenaTrial }
 import ./chains { Chain, LiveBlock, agree_on, differ_only_in, holds, no_block }
-import ./events { Event, lookahead }
+import ./events { Event, events_ahead }
 import ./owners { Owners, are_same_until }
 import ./past { Past, are_over_by, block_of, is_freeable, operation_index, owner_of }
 import ./results { Cost, Finding, Line, MaxExamples, Operation, Pattern, Trial, fits_in, unseen }
@@ -199,7 +199,7 @@ inline fn Site.add_block(
   true
 }
 
-// Takes the group's events. The list has `lookahead` more after any group's.
+// Takes the group's events. The list has `events_ahead` more after any group's.
 pub inline fn Site.add(
   edit self,
   events: [Event],
@@ -207,7 +207,7 @@ pub inline fn Site.add(
   edit blocks: [LiveBlock],
   owners: Owners,
 ) {
-  require events.size == count + lookahead
+  require events.size == count + events_ahead
   proved require @is_up_to_date(blocks, owners)
   claim @is_up_to_date(blocks, owners) and @chain.site == old @chain.site
   claim @past == (old @past).after(events[..count], owners.lines_before)
@@ -221,7 +221,7 @@ pub inline fn Site.add(
     invariant @is_up_to_date(blocks, owners)
     invariant @past == (old @past).after(events[..at], owners.lines_before)
 
-    blocks.prefetch(events[at + lookahead].block)
+    blocks.prefetch(events[at + events_ahead].block)
     (event, next) = (events[at], events[at + 1])
     at += 1
     if event.signed_size < 0 {

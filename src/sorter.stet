@@ -1,6 +1,6 @@
 // Sorts runs by site, which lets a site's events be judged together, with its state at hand and its
 // branches predictable.
-import ./events { Event, Group, Run, lookahead, of_site, share_count }
+import ./events { Event, Group, Run, events_ahead, of_site, share_count }
 
 pub type Sorter { counts: List<u32> = [], sites: List<u32> = [] }
   claim every count in @counts { count == 0 }
@@ -191,7 +191,7 @@ pub fn Sorter.sort(edit self, edit run: Run) {
 
   @counts.grow_to(run.site_limit, 0)
   @sites.grow_to(run.site_limit + 1, 0)
-  run.by_site.grow_to(run.count + lookahead, Event {})
+  run.by_site.grow_to(run.count + events_ahead, Event {})
   events = run.events[..run.count]
   site_count = count_sites(events, edit @counts, edit @sites)
   sites = @sites[..site_count]

@@ -9,34 +9,34 @@ import ./rules {
 }
 
 // What a site's blocks of one size come to.
-data Tally { blocks: Int = 0, heap_calls: Int = 0, first_at: Line }
+data SizeGroup { blocks: Int = 0, heap_calls: Int = 0, first_at: Line }
 
-spec fn are_tallies_of(tallies: Map<Size, Tally>, blocks: [Block]) -> Bool {
+spec fn are_groups_of(groups: Map<Size, SizeGroup>, blocks: [Block]) -> Bool {
   every size: Size {
-    if tallies.get(size) is some(tally) {
-      tally.blocks == count_of_size(blocks, size)
-        and tally.heap_calls == calls_of_size(blocks, size)
-        and first_line_of_size(blocks, size) == tally.first_at
+    if groups.get(size) is some(group) {
+      group.blocks == count_of_size(blocks, size)
+        and group.heap_calls == calls_of_size(blocks, size)
+        and first_line_of_size(blocks, size) == group.first_at
     } else {
       every block in blocks { block.size != size }
     }
   }
 }
 
-fn tally_sizes(lives: [Life], blocks: ProofOnly<List<Block>>) -> Map<Size, Tally> {
+fn group_sizes(lives: [Life], blocks: ProofOnly<List<Block>>) -> Map<Size, SizeGroup> {
   proved require are_lives_of(lives, blocks)
-  claim are_tallies_of(result, blocks)
+  claim are_groups_of(result, blocks)
 
-  var tallies = Map<Size, Tally>()
+  var groups = Map<Size, SizeGroup>()
   for at, life in lives {
-    invariant are_tallies_of(tallies, blocks[..at])
+    invariant are_groups_of(groups, blocks[..at])
 
-    edit tally = tallies.get_or_insert(life.size, Tally { first_at: life.allocated_at })
-    tally.blocks += 1
-    tally.heap_calls += 1 + Int(life.freed_at != unseen)
+    edit group = groups.get_or_insert(life.size, SizeGroup { first_at: life.allocated_at })
+    group.blocks += 1
+    group.heap_calls += 1 + Int(life.freed_at != unseen)
   }
 
-  tallies
+  groups
 }
 
 // The list has each of the site's candidates that would save work, once.
@@ -56,9 +56,9 @@ fn candidates_at(site: u32, lives: [Life], all: ProofOnly<List<List<Block>>>) ->
   proved require site < all.size and are_lives_of(lives, all[site])
   claim are_candidates_at(result, site, all[site])
 
-  tallies = tally_sizes(lives, proof_only(all[site]))
-  tallies.filter_map((size, tally) => {
-    Tally { blocks, heap_calls, first_at } = tally
+  groups = group_sizes(lives, proof_only(all[site]))
+  groups.filter_map((size, group) => {
+    SizeGroup { blocks, heap_calls, first_at } = group
     if heap_calls <= calls_per_buffer { return none }
     Split { site, size, blocks, first_at, on_heap: Cost { heap_calls }, bytes: 0 }
   })

@@ -1,5 +1,6 @@
 // Builds a trace from its lines, by matching each free with its allocation and each operation's
-// end with its beginning. The rest of the program can then take the trace to be consistent.
+// end with its beginning. The rest of the plain study can then take the trace to be consistent.
+// Only tests run this. The program does the same job in ../matcher.stet.
 import ../results {
   Error, Line, Operation, Problem, Route, Settings, Source, before_trace, max_total_bytes,
 }

@@ -25,11 +25,8 @@ None.
 Reading a trace:
 - Freeing address 0 or `(nil)` does nothing. A realloc from it is just an allocation, so it never
   crosses allocators.
-- Labels have to be UTF-8, even that of a realloc to size 0.
-- A size may be up to 2^56 bytes, and a trace's sizes may add up to 2^62, so that no total overflows.
+- The label of a realloc to size 0 makes no site, but has to be UTF-8 like any other.
 - A last line with no line feed is warned of even if it ends in a carriage return.
-- A file of over 256 KB is read only as far as it went when it was opened. If it shrinks meanwhile,
-  it counts as unreadable.
 
 Verdicts:
 - A realloc frees the old block first, so only a stack's top block can be reallocated. The new block
